@@ -1,0 +1,15 @@
+# Notes
+
+## Open questions about the spec
+- **What if a backup never worked at the same time as the main sensor?** Its offset can't be learned. Using it uncorrected could put a step in the series, and skipping it would break the order of trust. So the run is refused, unless the analyst gives that backup a `fallback_offset`. A backup with no valid reading at all needs none.
+- **Is a backup valid if its corrected value is outside the main sensor's range?** Taken as yes: each sensor is screened by its own range, before it's corrected. The main sensor may have dropped out just because the truth left its range.
+- **Which average is the offset?** Taken as the median difference, so that a few wrong readings inside the plausible range can't drag it. It's one number for the whole file, so drift isn't followed.
+
+## Rules that must always hold
+1. A valid reading from my main sensor is never altered.
+2. Each replacement comes from my most trusted backup that's valid at that moment, converted to the main sensor's units and corrected by its offset.
+3. If no sensor is valid, the gap stays marked. No value is made up, and no dropout, failure code or implausible reading is passed off as a value.
+4. The source labels match a plain version's exactly.
+5. An offset is learned only from the moments when both that backup and the main sensor were valid.
+6. Every moment that I supply comes out once, in its place, with its time.
+7. A run never overwrites its inputs, and never leaves half of a file.
