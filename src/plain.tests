@@ -26,6 +26,27 @@ pub fn merge(readings: Readings, plan: Plan) -> Merged {
   Merged { values: chosen.map(pair => pair.0), sources: chosen.map(pair => pair.1) }
 }
 
+pub fn differences(
+  main: [F64],
+  main_screen: Screen,
+  readings: [F64],
+  backup: Correction,
+) -> List<F64> {
+  var found = List<F64>()
+  for moment, reading in readings {
+    if is_valid(main[moment], main_screen) and is_valid(reading, backup.screen) {
+      found.push(main[moment] - (reading - backup.units.zero) * backup.units.scale)
+    }
+  }
+
+  found
+}
+
+pub fn median(items: [F64]) -> F64 {
+  ordered = items.sorted()
+  (ordered[(items.size - 1) / 2] + ordered[items.size / 2]) / 2.0
+}
+
 // Limits, codes and readings all come from these few numbers, so that they often tie.
 const numbers: List<F64> = [-9999.0, -1.0, -0.0, 0.0, 5e-324, 0.1, 1.0, 1.0000000000000002, 7.5]
 

@@ -26,7 +26,7 @@ pub data Backup is Json {
   failure_codes: List<F64> = [],
   zero: F64 = 0.0,
   scale: F64 = 1.0,
-  fallback_offset: F64?,
+  fallback_offset: F64? = none,
 }
 
 // The backups are in order of trust, with the most trusted first.
