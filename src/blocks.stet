@@ -1,0 +1,109 @@
+// Turns rows of CSV into blocks, which hold each sensor's readings side by side for vector code.
+import csv
+import ./merging { Readings }
+import ./sensors { Setup }
+
+// Where the columns that matter are, among a row's cells.
+pub data Layout { cell_count: Size, time: Size, main: Size, backups: List<Size> }
+
+pub type Problem =
+  | no_header
+  | missing_column(Text)
+  | repeated_column(Text)
+  | bad_row(line: Int, kind: csv.ErrorKind)
+
+Problem is Shown {
+  fn text(self) -> LogLine {
+    match self {
+      :no_header => "there's no header row"
+      :missing_column(name) => "the header has no column {name}"
+      :repeated_column(name) => "the header has more than one column {name}"
+      :bad_row(line, kind) => "line {line}: {kind.message()}"
+    }
+  }
+}
+
+fn find_column(header: [Text], name: Str) -> Size {
+  if header.count(cell => cell.trim() == name) > 1 { fail Problem.repeated_column(name) }
+  header.find_where(cell => cell.trim() == name) else fail Problem.missing_column(name)
+}
+
+pub fn Layout.new(header: [Text], setup: Setup) -> Layout {
+  Layout {
+    cell_count: header.size,
+    time: find_column(header, setup.time_column),
+    main: find_column(header, setup.main.column),
+    backups: setup.backups.map(backup => find_column(header, backup.column)),
+  }
+}
+
+// Whole rows of the input, ending with a line feed.
+pub data Piece { bytes: List<u8>, first_line: Int }
+
+// Calls `handle` with each row's cells and line number. Blank lines aren't rows.
+pub fn Piece.each_row<E>(self, handle: fn([Text], Int) fails E) {
+  // The rows before a bad byte are read first, so that the earliest mistake is the one reported.
+  good = @bytes[..@bytes.find_invalid_utf8() else @bytes.size]
+  whole_lines = good[..(good.find_last('\n') else -1) + 1]
+  is_cut = good.size < @bytes.size
+
+  // The reader drops a byte-order mark at the start of its text. A blank line in front stops that,
+  // so a cell reads the same wherever the input was cut into pieces.
+  text = "\n" + (whole_lines.utf8() else panic("these lines were checked"))
+  var reader = csv.reader(text, ',')
+  loop {
+    has_row = reader.next() catch e {
+      if is_cut and e.kind is :unclosed_quote { break }
+      fail Problem.bad_row(@first_line + e.line - 2, e.kind)
+    }
+
+    if not has_row { break }
+    handle(reader.row, @first_line + reader.line - 2)
+  }
+
+  if is_cut {
+    fail Problem.bad_row(@first_line + good.count(byte => byte == '\n'), :invalid_utf8)
+  }
+}
+
+pub data Block {
+  readings: Readings,
+
+  // Each moment's time as a CSV cell, a comma, and then the main sensor's number as it was written,
+  // if it gave one. Copying that text to the output keeps every digit of it.
+  text: List<u8>,
+  text_ends: List<Size>,
+}
+
+// The time, a comma and the main sensor's number.
+pub inline fn Block.time_and_main(self, moment: Size) -> [u8] {
+  @text[if moment == 0 { 0 } else { @text_ends[moment - 1] }..@text_ends[moment]]
+}
+
+pub fn Block.time(self, moment: Size) -> [u8] { @time_and_main(moment).cut_last(',').0 }
+
+const needs_quotes = ascii_set(",\"\r\n")
+
+pub fn csv_cell(text: Str) -> Text {
+  if text.find_in(needs_quotes) is none { text } else { `"` + text.replace(`"`, `""`) + `"` }
+}
+
+// Anything but a number is a dropout, whether the cell is empty or says NA, ERR or the like.
+pub fn to_reading(cell: [u8]) -> F64 { cell.trim().to_float() else F64.nan() }
+
+pub fn parse(piece: Piece, layout: Layout) -> Block {
+  var main = List<F64>(), backups = layout.backups.map(_ => List<F64>())
+  var text = List<u8>(), text_ends = List<Size>()
+  piece.each_row((cells, line) => {
+    if cells.size != layout.cell_count { fail Problem.bad_row(line, :wrong_cell_count) }
+    reading = to_reading(cells[layout.main])
+    main.push(reading)
+    for index, column in layout.backups { backups[index].push(to_reading(cells[column])) }
+    text.extend(csv_cell(cells[layout.time]))
+    text.push(',')
+    if not reading.is_nan() { text.extend(cells[layout.main].trim()) }
+    text_ends.push(text.size)
+  })
+
+  Block { readings: Readings { main, backups }, text, text_ends }
+}
