@@ -1,0 +1,94 @@
+// Reads the whole input a piece at a time, and parses the pieces on all cores.
+import cores
+import io
+import ./blocks { Block, Layout, Piece, Problem }
+import ./offsets { Evidence }
+import ./sensors { Setup }
+
+// A piece, and the block that's made of it, should fit in a core's own cache.
+pub const usual_piece_bytes = 256 * 1024
+
+// An offset depends on every moment, so nothing can be written until all of this has been read.
+pub data Series {
+  blocks: List<Block>,
+  evidence: List<List<Evidence>>,  // for each backup, for each block
+}
+
+type Input { reader: io.Reader, next_line: Int = 1 }
+
+simd fn count_byte(bytes: [u8], wanted: u8) -> Int { bytes.count(byte => byte == wanted) }
+
+// Returns the next `size` bytes and the rest of the row that they end in, or none at the end of the
+// input. A line feed ends a row only if an even number of quotes come before it.
+fn Input.next(edit self, size: Size) -> Piece? {
+  available = @reader.fill(max(size, 1))
+  if available == 0 { return none }
+  var bytes = List<u8>()
+  bytes.reserve(size + 1024)
+  bytes.extend(@reader.buffered()[..min(size, available)])
+  @reader.skip(bytes.size)
+
+  var quotes = count_byte(bytes, '"')
+  while @reader.read_until('\n') is some(line) {
+    bytes.extend(line)
+    bytes.push('\n')
+    quotes += count_byte(line, '"')
+    if quotes % 2 == 0 { break }
+  }
+
+  if bytes.last() != '\n' { bytes.push('\n') }
+  first_line = @next_line
+  @next_line += count_byte(bytes, '\n')
+  Piece { bytes, first_line }
+}
+
+fn Input.read_header(edit self) -> List<Text> {
+  byte_order_mark = "\u{feff}"
+  _ = @reader.fill(byte_order_mark.size)
+  if @reader.buffered().starts_with(byte_order_mark) { @reader.skip(byte_order_mark.size) }
+
+  var header = List<Text>()
+  while header.is_empty() {
+    row = @next(0) else fail Problem.no_header
+    row.each_row((cells, _) => header.extend(cells))
+  }
+
+  header
+}
+
+fn gather_evidence(block: Block, setup: Setup) -> List<Evidence> {
+  List.filled_by(setup.backups.size, index => {
+    backup = setup.backups[index]
+    readings = block.readings
+    offsets.compare(
+      readings.main,
+      setup.main.screen(),
+      readings.backups[index],
+      backup.screen(),
+      backup.units(),
+    )
+  })
+}
+
+pub fn read(take reader: io.Reader, setup: Setup, piece_bytes: Size = usual_piece_bytes) -> Series {
+  var input = Input { reader }
+  layout = Layout.new(input.read_header(), setup)
+  (series, _) = cores.fold_stream(
+    input,
+    (edit rest) => rest.next(piece_bytes),
+    :in_order,
+    Series { blocks: [], evidence: setup.backups.map(_ => List<Evidence>()) },
+    (take piece) => {
+      block = blocks.parse(piece, layout)
+      evidence = gather_evidence(block, setup)
+      (block, evidence)
+    },
+    (edit so_far, take parsed) => {
+      (block, evidence) = take parsed
+      so_far.blocks.push(block)
+      for index, stretch in take evidence { so_far.evidence[index].push(stretch) }
+    },
+  )
+
+  series
+}
