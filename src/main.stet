@@ -8,6 +8,7 @@ import ./offsets { Offset }
 import ./output
 import ./sensors { Setup }
 import ./series { Series }
+import ./tally { Tally }
 import ./blocks
 
 // Builds one clean series from a main sensor and its backups, and labels each value's source.
@@ -15,6 +16,7 @@ data Options {
   sensors: cli.File,           // JSON with each sensor's range and units, in order of trust
   readings: cli.File,          // CSV with a row for each moment
   out: cli.File?,              // write the merged series here, and not to standard output
+  gaps: cli.File?,             // list the gaps that remain here
   decimals: output.Decimals?,  // round each replacement to N places
 }
 
@@ -69,21 +71,36 @@ fn make_plan(setup: Setup, learned: [Offset]) -> Plan {
 // Only this many blocks' output is held at a time.
 const blocks_per_batch = 32
 
-fn write_merged(to: Path?, input: Series, plan: Plan, style: output.Style) {
+fn write_merged(to: Path?, input: Series, plan: Plan, style: output.Style) -> Tally {
+  sensor_count = 1 + plan.backups.size
+  var total = Tally.new(sensor_count)
   io.save_or_print(to, add => {
     add(output.header)
     for batch in input.blocks.chunks(blocks_per_batch) {
-      texts = parallel.map(batch, block => {
-        output.rows(block, merging.merge(block.readings, plan), style)
+      parts = parallel.map(batch, block => {
+        merged = merging.merge(block.readings, plan)
+        (output.rows(block, merged, style), Tally.of(merged.sources, sensor_count))
       })
 
-      for text in texts { add(text) }
+      for (text, part) in parts {
+        add(text)
+        total.append(part)
+      }
     }
+  })
+
+  total
+}
+
+fn write_gaps(to: Path, input: Series, total: Tally) {
+  io.save_or_print(to, add => {
+    add(output.gaps_header)
+    for run in total.gaps { add(output.gap_row(run, input)) }
   })
 }
 
-fn refuse_to_overwrite(target: cli.File?, kept: cli.File) {
-  file = target else return
+fn refuse_to_overwrite(target: cli.File?, other: cli.File?) {
+  (some(file), some(kept)) = (target, other) else return
   is_same = io.is_same_file(file.path(), kept.path()) catch e {
     fail Failure { trouble: :cannot_start, message: "{e}" }
   }
@@ -99,13 +116,24 @@ fn refuse_to_overwrite(target: cli.File?, kept: cli.File) {
 fn run(options: Options) {
   refuse_to_overwrite(options.out, options.sensors)
   refuse_to_overwrite(options.out, options.readings)
+  refuse_to_overwrite(options.gaps, options.sensors)
+  refuse_to_overwrite(options.gaps, options.readings)
+  refuse_to_overwrite(options.gaps, options.out)
 
   setup = read_setup(options.sensors)
   input = read_series(options.readings, setup)
   learned = learn_offsets(setup, input)
   style = output.Style.new(setup, options.decimals)
-  write_merged(options.out?.path(), input, make_plan(setup, learned), style) catch e {
+  total = write_merged(options.out?.path(), input, make_plan(setup, learned), style) catch e {
     fail Failure { trouble: :lost_output, message: "the merged series wasn't written: {e}" }
+  }
+
+  if options.gaps is some(file) {
+    // Two names for a new file can only be told to be the same now that it exists.
+    refuse_to_overwrite(file, options.out)
+    write_gaps(file.path(), input, total) catch e {
+      fail Failure { trouble: :lost_output, message: "the gaps weren't written: {e}" }
+    }
   }
 }
 

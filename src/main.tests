@@ -37,7 +37,8 @@ fn refusal(exit_code: u8, message: Str) -> CommandResult {
 test "the demo" with scenarios {
   with_tool(() => {
     expect run_command("sensors in --decimals 2") == CommandResult { stdout: demo_merged }
-    expect run_command("sensors in --decimals 2 -o out") == CommandResult {}
+    expect run_command("sensors in --decimals 2 -o out --gaps gaps") == CommandResult {}
+    expect read_file("gaps") == "first_time,last_time,moments\n06:50,07:00,2\n"
     expect read_file("out") == demo_merged
   })
 }
@@ -73,7 +74,18 @@ test "an input is never overwritten" with scenarios {
     expect run_command("sensors in -o ./in") == refusal(2, "writing ./in would overwrite in")
     expect run_command("sensors in -o sensors")
       == refusal(2, "writing sensors would overwrite sensors")
+    expect run_command("sensors in --gaps in") == refusal(2, "writing in would overwrite in")
+    expect run_command("sensors in --gaps sensors")
+      == refusal(2, "writing sensors would overwrite sensors")
     expect read_file("in") == demo_readings and read_file("sensors") == demo_sensors
+  })
+}
+
+test "the gaps never overwrite the merged series" with scenarios {
+  with_tool(() => {
+    expect run_command("sensors in --decimals 2 -o out --gaps ./out")
+      == refusal(2, "writing ./out would overwrite out")
+    expect read_file("out") == demo_merged
   })
 }
 
@@ -81,6 +93,8 @@ test "output that can't be written is reported" with scenarios {
   with_tool(() => {
     expect run_command("sensors in -o no/out")
       == refusal(3, `the merged series wasn't written: "no/out": no such file or folder`)
+    expect run_command("sensors in -o out --gaps no/gaps")
+      == refusal(3, `the gaps weren't written: "no/gaps": no such file or folder`)
   })
 }
 
@@ -88,6 +102,13 @@ test "whatever fails, the output file is the old one or the new one" with scenar
   with_tool(() => {
     write_file("out", "old")
     check_all_or_nothing("sensors in -o out")
+  })
+}
+
+test "so is the list of gaps" with scenarios {
+  with_tool(() => {
+    write_file("gaps", "old")
+    check_all_or_nothing("sensors in --gaps gaps")
   })
 }
 

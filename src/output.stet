@@ -1,7 +1,9 @@
-// Writes the merged series as CSV.
+// Writes the merged series and the list of its gaps, as CSV.
 import ./blocks { Block }
 import ./merging { Merged, gap, main_source }
 import ./sensors { Setup }
+import ./series { Series }
+import ./tally { Gap }
 
 pub const header = "time,value,source\n"
 
@@ -41,4 +43,10 @@ pub fn rows(block: Block, merged: Merged, style: Style) -> List<u8> {
   }
 
   out
+}
+
+pub const gaps_header = "first_time,last_time,moments\n"
+
+pub fn gap_row(run: Gap, input: Series) -> List<u8> {
+  concat([input.time(run.start), ",", input.time(run.end - 1), ",{run.end - run.start}\n"])
 }

@@ -11,7 +11,14 @@ pub const usual_piece_bytes = 256 * 1024
 // An offset depends on every moment, so nothing can be written until all of this has been read.
 pub data Series {
   blocks: List<Block>,
+  block_ends: List<Size>,          // the number of moments up to the end of each block
   evidence: List<List<Evidence>>,  // for each backup, for each block
+}
+
+// `moment` counts from the start of the whole series.
+pub fn Series.time(self, moment: Size) -> [u8] {
+  index = @block_ends.partition_point(end => end <= moment)
+  @blocks[index].time(moment - if index == 0 { 0 } else { @block_ends[index - 1] })
 }
 
 type Input { reader: io.Reader, next_line: Int = 1 }
@@ -77,7 +84,7 @@ pub fn read(take reader: io.Reader, setup: Setup, piece_bytes: Size = usual_piec
     input,
     (edit rest) => rest.next(piece_bytes),
     :in_order,
-    Series { blocks: [], evidence: setup.backups.map(_ => List<Evidence>()) },
+    Series { blocks: [], block_ends: [], evidence: setup.backups.map(_ => List<Evidence>()) },
     (take piece) => {
       block = blocks.parse(piece, layout)
       evidence = gather_evidence(block, setup)
@@ -85,6 +92,7 @@ pub fn read(take reader: io.Reader, setup: Setup, piece_bytes: Size = usual_piec
     },
     (edit so_far, take parsed) => {
       (block, evidence) = take parsed
+      so_far.block_ends.push((so_far.block_ends.last() else 0) + block.readings.main.size)
       so_far.blocks.push(block)
       for index, stretch in take evidence { so_far.evidence[index].push(stretch) }
     },

@@ -60,3 +60,8 @@ test "the size of a piece changes nothing, even for bad input" (
   input = "t,a,b\n" + fragments.map(fragment => fragment.text).join("")
   expect describe(input, size % 32) == describe(input, 1 << 16)
 }
+
+test "a time is found by its place in the whole series" {
+  series = read_bytes("t,a,b\nx,,\n\n\ny,1,2\nz,,\n", each(0..16))
+  expect [0, 1, 2].map(moment => series.time(moment).utf8_lossy()) == ["x", "y", "z"]
+}
