@@ -8,6 +8,7 @@ import ./offsets { Offset }
 import ./output
 import ./sensors { Setup }
 import ./series { Series }
+import ./summary
 import ./tally { Tally }
 import ./blocks
 
@@ -18,10 +19,11 @@ data Options {
   out: cli.File?,              // write the merged series here, and not to standard output
   gaps: cli.File?,             // list the gaps that remain here
   decimals: output.Decimals?,  // round each replacement to N places
+  quiet: Bool,                 // print no summary
 }
 
 Options is cli.Cli {
-  sensors as "SENSORS", readings as "READINGS", out as "-o --out"
+  sensors as "SENSORS", readings as "READINGS", out as "-o --out", quiet as "-q --quiet"
 }
 
 table Trouble  | exit_code: u8 {
@@ -135,6 +137,8 @@ fn run(options: Options) {
       fail Failure { trouble: :lost_output, message: "the gaps weren't written: {e}" }
     }
   }
+
+  if not options.quiet { io.print_error(summary.text(setup, learned, total)) }
 }
 
 fn main() -> u8 {

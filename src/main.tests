@@ -21,6 +21,14 @@ const demo_merged = """
 
   """
 
+const demo_summary = """
+  roof: 4 values kept
+  mast: 2 values supplied; offset -0.5, learned from 4 moments
+  shed: 1 value supplied; offset 1.15, learned from 3 moments
+  2 of 9 moments still missing, in 1 gap
+
+  """
+
 fn with_tool(scene: fn()) {
   scenarios.run(
     main,
@@ -36,8 +44,9 @@ fn refusal(exit_code: u8, message: Str) -> CommandResult {
 
 test "the demo" with scenarios {
   with_tool(() => {
-    expect run_command("sensors in --decimals 2") == CommandResult { stdout: demo_merged }
-    expect run_command("sensors in --decimals 2 -o out --gaps gaps") == CommandResult {}
+    expect run_command("sensors in --decimals 2")
+      == CommandResult { stdout: demo_merged, stderr: demo_summary }
+    expect run_command("sensors in --decimals 2 -o out --gaps gaps -q") == CommandResult {}
     expect read_file("gaps") == "first_time,last_time,moments\n06:50,07:00,2\n"
     expect read_file("out") == demo_merged
   })
@@ -48,6 +57,23 @@ test "a valid main reading keeps every digit, even if replacements are rounded" 
     write_file("in", "time,roof,mast,shed\n1,1.23456789012345678901,,\n2,-0,,\n3,+1.50e1,,\n")
     expect run_command("sensors in --decimals 0").stdout
       == "time,value,source\n1,1.23456789012345678901,roof\n2,-0,roof\n3,+1.50e1,roof\n"
+  })
+}
+
+test "the summary says when an offset wasn't learned" with scenarios {
+  with_tool(() => {
+    write_file("sensors", demo_sensors.replace(`"zero": 32`, `"fallback_offset": 1, "zero": 32`))
+    write_file("in", "time,roof,mast,shed\n1,2,,\n2,,50,\n")
+    expect run_command("sensors in") == CommandResult {
+      stdout: "time,value,source\n1,2,roof\n2,11,mast\n",
+      stderr: """
+        roof: 1 value kept
+        mast: 1 value supplied; offset 1, its fallback, since none could be learned
+        shed: 0 values supplied; never valid
+        0 of 2 moments still missing, in 0 gaps
+
+        """,
+    }
   })
 }
 

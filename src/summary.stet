@@ -1,0 +1,29 @@
+// Tells the analyst what each sensor contributed, and what was learned about it.
+import printf
+import ./offsets { Offset }
+import ./sensors { Setup }
+import ./tally { Tally }
+
+fn describe(offset: Offset) -> Text {
+  match offset {
+    :learned(amount, moments) => {
+      // Six significant digits hide the noise of binary arithmetic, whatever the units.
+      "offset {printf.format_double(amount, 'g', 6)}, learned from {moments.with_noun("moment")}"
+    }
+    :fallback(amount) => "offset {amount}, its fallback, since none could be learned"
+    :unneeded => "never valid"
+  }
+}
+
+pub fn text(setup: Setup, learned: [Offset], total: Tally) -> Text {
+  var summary = "{setup.main.column}: {total.by_source[0].with_noun("value")} kept\n"
+  for index, backup in setup.backups {
+    supplied = total.by_source[index + 1].with_noun("value")
+    summary.add("{backup.column}: {supplied} supplied; {describe(learned[index])}\n")
+  }
+
+  missing = total.gaps.sum(run => run.end - run.start)
+  summary.add("{missing.with_commas()} of {total.moments.with_noun("moment")} still missing")
+  summary.add(", in {total.gaps.size.with_noun("gap")}")
+  summary
+}
