@@ -4,6 +4,10 @@ import server/scenarios {
   write_file,
 }
 
+import ./merging { Readings }
+import ./plain
+import ./sensors { Screen, Units }
+
 const demo_sensors: Str = embed "../demo/sensors.json"
 const demo_readings: Str = embed "../demo/readings.csv"
 
@@ -147,5 +151,81 @@ test "a reader that goes away ends the tool with 141" with scenarios {
     process = start_command("sensors in")
     process.close_output()
     expect process.wait_for_exit(1m) == 141
+  })
+}
+
+// The cells that a generated file has, each with the reading that it stands for.
+table Cell | text: Str | reading: F64 {
+  empty    | ""        | F64.nan()
+  word     | "ERR"     | F64.nan()
+  code     | "3"       | 3.0
+  lowest   | "-2.0"    | -2.0
+  too_low  | "-2.01"   | -2.01
+  fraction | "0.1"     | 0.1
+  whole    | "7"       | 7.0
+  highest  | "1e1"     | 10.0
+  too_high | "10.5"    | 10.5
+}
+
+// The order of trust is a, c, b, which isn't the order of the columns.
+const model_sensors = """
+  \{"time_column": "t", "main": \{"column": "a", "min": -2, "max": 10, "failure_codes": [3]},
+   "backups": [
+    \{"column": "c", "min": 0, "max": 10, "failure_codes": [7], "zero": 1, "scale": 0.3, "fallback_offset": 4},
+    \{"column": "b", "min": -2, "max": 11, "scale": -2, "fallback_offset": 5}]}
+  """
+
+fn model_backup(
+  readings: Readings,
+  main: Screen,
+  index: Int,
+  uncalibrated: Correction,
+) -> Correction {
+  differences = plain.differences(readings.main, main, readings.backups[index], uncalibrated)
+  if differences.is_empty() { return uncalibrated }
+  Correction { ..uncalibrated, offset: plain.median(differences) }
+}
+
+test "the whole command matches the plain version" (rows: List<(Cell, Cell, Cell)>) with scenarios {
+  readings = Readings {
+    main: rows.map(row => row.0.reading),
+    backups: [rows.map(row => row.2.reading), rows.map(row => row.1.reading)],
+  }
+
+  a = Screen { min: -2.0, max: 10.0, failure_codes: [3.0] }
+  c = Correction {
+    screen: Screen { min: 0.0, max: 10.0, failure_codes: [7.0] },
+    units: Units { zero: 1.0, scale: 0.3 },
+    offset: 4.0,
+  }
+
+  b = Correction {
+    screen: Screen { min: -2.0, max: 11.0 },
+    units: Units { scale: -2.0 },
+    offset: 5.0,
+  }
+
+  plan = Plan {
+    main: a,
+    backups: [model_backup(readings, a, 0, c), model_backup(readings, a, 1, b)],
+  }
+
+  merged = plain.merge(readings, plan)
+
+  var input = "b,t,a,c\n", expected = "time,value,source\n"
+  for moment, row in rows {
+    input.add("{row.1.text},{moment},{row.0.text},{row.2.text}\n")
+    expected.add(match merged.sources[moment] {
+      0 => "{moment},{row.0.text},a\n"
+      1 => "{moment},{merged.values[moment]},c\n"
+      2 => "{moment},{merged.values[moment]},b\n"
+      else => "{moment},,gap\n"
+    })
+  }
+
+  with_tool(() => {
+    write_file("sensors", model_sensors)
+    write_file("in", input)
+    expect run_command("sensors in -q") == CommandResult { stdout: expected }
   })
 }
