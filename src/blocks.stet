@@ -5,6 +5,7 @@ import ./sensors { Setup }
 
 // Where the columns that matter are, among a row's cells.
 pub data Layout { cell_count: Size, time: Size, main: Size, backups: List<Size> }
+  where time < cell_count and main < cell_count and time != main
 
 pub type Problem =
   | no_header
@@ -38,7 +39,7 @@ pub fn Layout.new(header: [Text], setup: Setup) -> Layout {
 }
 
 // Whole rows of the input, ending with a line feed.
-pub data Piece { bytes: List<u8>, first_line: Int }
+pub data Piece { bytes: List<u8>, first_line: Int } where bytes.last() == '\n'
 
 // Calls `handle` with each row's cells and line number. Blank lines aren't rows.
 pub fn Piece.each_row<E>(self, handle: fn([Text], Int) fails E) {

@@ -3,6 +3,7 @@ import cores
 import io
 import ./blocks { Block, Layout, Piece, Problem }
 import ./offsets { Evidence }
+import ./scanning
 import ./sensors { Setup }
 
 // A piece, and the block that's made of it, should fit in a core's own cache.
@@ -86,7 +87,7 @@ pub fn read(take reader: io.Reader, setup: Setup, piece_bytes: Size = usual_piec
     :in_order,
     Series { blocks: [], block_ends: [], evidence: setup.backups.map(_ => List<Evidence>()) },
     (take piece) => {
-      block = blocks.parse(piece, layout)
+      block = scanning.parse(piece, layout)
       evidence = gather_evidence(block, setup)
       (block, evidence)
     },

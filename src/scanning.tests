@@ -1,0 +1,90 @@
+import random
+
+const layout = Layout { cell_count: 4, time: 0, main: 2, backups: [3, 1] }
+
+const usual_cells: List<Text> = [
+  "",
+  "0",
+  "-0",
+  "21.5",
+  "-9999",
+  " 3.25 ",
+  "1013.250001",
+  "1e-3",
+  "NA",
+  "é",
+  `""`,
+  `"4.5"`,
+  `"a b"`,
+]
+
+const odd_cells: List<Text> = [
+  `"`,
+  `"1,5"`,
+  `"1`,
+  `2"`,
+  `"a""b"`,
+  `a"b"`,
+  `"""`,
+  "\"\n\"",
+  "\"1\r\"",
+  "\r",
+  "\n",
+  "1,2",
+]
+
+fn any_rows(seed: u64, rows: Int, odd_chance: F64) -> List<u8> {
+  var rng = random.new(seed), text = List<u8>()
+  for _ in 0..rows {
+    for column in 0..4 {
+      cells = if rng.chance(odd_chance) { odd_cells } else { usual_cells }
+      text.extend(cells[rng.below(cells.size)])
+      text.extend(if column < 3 { "," } else if rng.chance(0.3) { "\r\n" } else { "\n" })
+    }
+  }
+
+  text
+}
+
+// NaN isn't equal to itself, so readings are compared by their bits.
+fn reading_bits(block: Block) -> List<List<u64>> {
+  ([block.readings.main] + block.readings.backups).map(column => column.map(x => x.bits()))
+}
+
+fn expect_plain_answer(bytes: [u8]) {
+  if try_parse(bytes, layout) is some(block) {
+    expected = blocks.parse(Piece { bytes, first_line: 1 }, layout)
+    expect reading_bits(block) == reading_bits(expected)
+    expect block.text == expected.text and block.text_ends == expected.text_ends
+  }
+}
+
+test "usual rows take the fast way, and match the CSV reader's" (seed: u64, rows: u8) {
+  bytes = any_rows(seed, 1 + rows % 40, 0.0)
+  expect try_parse(bytes, layout) is not none
+  expect_plain_answer(bytes)
+}
+
+test "odd rows match too, or are left to the CSV reader" (seed: u64) {
+  for round in 0..20 { expect_plain_answer(any_rows(seed +% u64(round), 3, 0.1)) }
+}
+
+test "so do rows with any one separator or quote put in, or any byte taken out" {
+  sample = "\"t\",,1.5,\"2\"\r\n,\"\",-3,4\n".bytes
+  for at in 0..sample.size - 1 {
+    expect_plain_answer(concat([sample[..at], sample[at + 1..]]))
+    for byte in concat([",\n\r\"", [u8(0xff)]]) {
+      expect_plain_answer(concat([sample[..at], [byte], sample[at..]]))
+    }
+  }
+}
+
+test "a short row and a long one don't make up for each other" {
+  expect try_parse("1,2,3\n1,2,3,4,5\n", layout) is none
+}
+
+test "a window can be all separators" {
+  bytes = ",,,\n".repeat(each(15, 16, 17, 32))
+  expect try_parse(bytes, layout) is not none
+  expect_plain_answer(bytes)
+}
