@@ -54,9 +54,7 @@ fn read_series(file: cli.File, setup: Setup) -> Series {
 }
 
 fn learn_offsets(setup: Setup, input: Series) -> List<Offset> {
-  parallel.filled_by(setup.backups.size, index => {
-    offsets.learn(setup.backups[index], input.evidence[index])
-  }) catch e {
+  List.filled_by(setup.backups.size, index => offsets.learn(setup, index, input.blocks)) catch e {
     fail Failure { trouble: :bad_input, message: "{e}" }
   }
 }

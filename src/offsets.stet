@@ -1,58 +1,47 @@
 // Learns each backup's offset from the moments when both it and the main sensor worked.
-import sorted
+import ./blocks { Block }
 import ./lanes { width }
-import ./sensors { Backup, Screen, Units }
+import ./median
+import ./sensors { Screen, Setup, Units }
 
-// What a stretch of the series shows about one backup.
-pub data Evidence {
-  // The main sensor's reading less the backup's converted one, wherever both were valid.
-  differences: List<F64>,
-  valid_readings: Int,
-}
-
-pub simd fn compare(
+// The main sensor's reading less the backup's converted one, wherever both are valid.
+simd fn differences(
   main: [F64],
   main_screen: Screen,
   backup: [F64],
   backup_screen: Screen,
   units: Units,
-) -> Evidence {
+) -> List<F64> {
   require backup.size == main.size
 
-  var differences = List.filled(main.size + width, 0.0), kept: Size = 0, valid_readings = 0
+  var found = List.filled(main.size + width, 0.0), kept: Size = 0
   for at in 0..main.size by width {
     (main_row, backup_row) = (lanes.load(main, at), lanes.load(backup, at))
     main_valid = lanes.screen(main_row, main_screen)
     backup_valid = lanes.screen(backup_row, backup_screen)
-    var row = [0.0; width], backup_count = 0
+    var row = [0.0; width], steps = [0; width]
     for k in 0..width {
       row[k] = main_row[k] - units.convert(backup_row[k])
-      backup_count += backup_valid[k] & 1
+      steps[k] = main_valid[k] & backup_valid[k]
     }
 
     // Every lane is stored, and only the valid ones are stepped past, so there's no branch.
     for k in 0..width {
-      differences[kept] = row[k]
-      kept += main_valid[k] & backup_valid[k] & 1
+      found[kept] = row[k]
+      kept += steps[k] & 1
     }
-
-    valid_readings += backup_count
   }
 
-  differences.truncate(kept)
-  Evidence { differences, valid_readings }
+  found.truncate(kept)
+  found
 }
 
-// Of an even number of items, it's halfway between the middle two.
-fn median(take numbers: List<F64>) -> F64 {
-  require not numbers.is_empty()
+simd fn is_ever_valid(readings: [F64], screen: Screen) -> Bool {
+  for at in 0..readings.size by width {
+    if lanes.screen(lanes.load(readings, at), screen).any(valid => valid != 0) { return true }
+  }
 
-  var items = numbers
-  middle = items.size / 2
-  sorted.select_nth(edit items, middle, (a, b) => a < b)
-  if items.size % 2 == 1 { return items[middle] }
-  below = items[..middle].max() else panic("an even number of items has one before the middle")
-  (below + items[middle]) / 2.0
+  false
 }
 
 pub type Offset =
@@ -76,11 +65,19 @@ NoOverlap is Shown {
   }
 }
 
-// `evidence` has an item for each stretch of the series.
-pub fn learn(backup: Backup, evidence: [Evidence]) -> Offset {
-  differences = evidence.flat_map(stretch => stretch.differences)
-  moments = differences.size
-  if moments > 0 { return :learned(median(differences), moments) }
-  if evidence.all(stretch => stretch.valid_readings == 0) { return :unneeded }
+// `index` is the backup's place among the setup's backups.
+pub fn learn(setup: Setup, index: Size, series: [Block]) -> Offset {
+  backup = setup.backups[index]
+  (main_screen, screen) = (setup.main.screen(), backup.screen())
+  learned = median.of(series.size, block => {
+    readings = series[block].readings
+    differences(readings.main, main_screen, readings.backups[index], screen, backup.units())
+  })
+
+  if learned is some(middle) { return :learned(middle.value, middle.count) }
+  if not series.any(block => is_ever_valid(block.readings.backups[index], screen)) {
+    return :unneeded
+  }
+
   :fallback(backup.fallback_offset else fail NoOverlap { column: backup.column })
 }

@@ -1,10 +1,24 @@
+import ./merging { Readings }
 import ./plain
+import ./sensors { Backup, Main }
 
 const spare = Backup { column: "b", min: 0.0, max: 100.0, failure_codes: [99.0], scale: 0.5 }
 
+// Each moment is a block of its own.
 fn learn_from(main: [F64], readings: [F64], backup: Backup) -> Offset {
-  main_screen = Screen { min: 0.0, max: 50.0, failure_codes: [13.0] }
-  learn(backup, [compare(main, main_screen, readings, backup.screen(), backup.units())])
+  setup = Setup {
+    time_column: "t",
+    main: Main { column: "a", min: 0.0, max: 50.0, failure_codes: [13.0] },
+    backups: [backup],
+  }
+
+  series = List.filled_by(main.size, moment => Block {
+    readings: Readings { main: [main[moment]], backups: [[readings[moment]]] },
+    text: [','],
+    text_ends: [1],
+  })
+
+  learn(setup, 0, series)
 }
 
 test "only the moments when both sensors worked count" {
@@ -26,26 +40,15 @@ test "a backup that never worked beside the main sensor needs a fallback" {
 
 test "a backup that never worked needs no offset" {
   expect learn_from([1.0, 13.0], [99.0, F64.nan()], spare) == :unneeded
-  expect learn(spare, []) == :unneeded
+  expect learn_from([], [], spare) == :unneeded
 }
 
 test "the differences match the plain version's" (seed: u64, moments: u8) {
   (readings, plan) = plain.any_case(seed, moments)
   for index, backup in plan.backups {
     column = readings.backups[index]
-    found = compare(readings.main, plan.main, column, backup.screen, backup.units)
-    expect found.differences == plain.differences(readings.main, plan.main, column, backup)
-    expect found.valid_readings == column.count(reading => plain.is_valid(reading, backup.screen))
-  }
-}
-
-test "the offset is the median, however the series is cut up" (stretches: List<List<i8>>) {
-  evidence = stretches.map(stretch => {
-    Evidence { differences: stretch.map(n => F64(n)), valid_readings: stretch.size }
-  })
-
-  whole = evidence.flat_map(stretch => stretch.differences)
-  if not whole.is_empty() {
-    expect learn(spare, evidence) == :learned(plain.median(whole), whole.size)
+    expect differences(readings.main, plan.main, column, backup.screen, backup.units)
+      == plain.differences(readings.main, plan.main, column, backup)
+    expect is_ever_valid(column, backup.screen) == column.any(x => plain.is_valid(x, backup.screen))
   }
 }

@@ -2,7 +2,6 @@
 import cores
 import io
 import ./blocks { Block, Layout, Piece, Problem }
-import ./offsets { Evidence }
 import ./scanning
 import ./sensors { Setup }
 
@@ -12,8 +11,7 @@ pub const usual_piece_bytes = 256 * 1024
 // An offset depends on every moment, so nothing can be written until all of this has been read.
 pub data Series {
   blocks: List<Block>,
-  block_ends: List<Size>,          // the number of moments up to the end of each block
-  evidence: List<List<Evidence>>,  // for each backup, for each block
+  block_ends: List<Size>,  // the number of moments up to the end of each block
 }
 
 // `moment` counts from the start of the whole series.
@@ -64,20 +62,6 @@ fn Input.read_header(edit self) -> List<Text> {
   header
 }
 
-fn gather_evidence(block: Block, setup: Setup) -> List<Evidence> {
-  List.filled_by(setup.backups.size, index => {
-    backup = setup.backups[index]
-    readings = block.readings
-    offsets.compare(
-      readings.main,
-      setup.main.screen(),
-      readings.backups[index],
-      backup.screen(),
-      backup.units(),
-    )
-  })
-}
-
 pub fn read(take reader: io.Reader, setup: Setup, piece_bytes: Size = usual_piece_bytes) -> Series {
   var input = Input { reader }
   layout = Layout.new(input.read_header(), setup)
@@ -85,17 +69,11 @@ pub fn read(take reader: io.Reader, setup: Setup, piece_bytes: Size = usual_piec
     input,
     (edit rest) => rest.next(piece_bytes),
     :in_order,
-    Series { blocks: [], block_ends: [], evidence: setup.backups.map(_ => List<Evidence>()) },
-    (take piece) => {
-      block = scanning.parse(piece, layout)
-      evidence = gather_evidence(block, setup)
-      (block, evidence)
-    },
-    (edit so_far, take parsed) => {
-      (block, evidence) = take parsed
+    Series { blocks: [], block_ends: [] },
+    (take piece) => scanning.parse(piece, layout),
+    (edit so_far, take block) => {
       so_far.block_ends.push((so_far.block_ends.last() else 0) + block.readings.main.size)
       so_far.blocks.push(block)
-      for index, stretch in take evidence { so_far.evidence[index].push(stretch) }
     },
   )
 

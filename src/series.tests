@@ -24,12 +24,12 @@ fn describe(bytes: [u8], piece_bytes: Size) -> Text {
     }
   }
 
-  "{text} {series.evidence[0].flat_map(stretch => stretch.differences)}"
+  "{text} {series.blocks.flat_map(block => block.readings.main)}"
 }
 
 test "rows are read the same wherever the pieces are cut" {
   input = "\u{feff}\n\"t\",a,b\r\n1,5,4\n\"2\n\"\"x\",,3\r\n\n3,7,5"
-  expect describe(input, each(0..40)) == "1,5,4;\"2\n\"\"x\",,3;3,7,5; [1, 2]"
+  expect describe(input, each(0..40)) == "1,5,4;\"2\n\"\"x\",,3;3,7,5; [5, NaN, 7]"
 }
 
 test "a mistake's line counts from the top of the file" {
