@@ -11,6 +11,11 @@ const largest = F64.max_value() / 4.0
 // Which of a sensor's readings are valid. All of these are in the sensor's own units.
 pub data Screen { min: F64, max: F64, failure_codes: List<F64> = [] }
 
+// NaN, which stands for a missing reading, is in no range.
+pub spec fn Screen.accepts(self, reading: F64) -> Bool {
+  @min <= reading and reading <= @max and every code in @failure_codes { not (reading == code) }
+}
+
 // `zero` is what a backup reads when the main sensor would read 0, and `scale` is the size of its
 // unit in the main sensor's.
 pub data Units { zero: F64 = 0.0, scale: F64 = 1.0 }
