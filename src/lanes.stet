@@ -8,7 +8,7 @@ pub const width = 16
 // last few moments need no code of their own.
 pub inline fn load(readings: [F64], at: Size) -> [F64; width] {
   claim every k in 0..width {
-    if at + k < readings.size { identical(result[k], readings[at + k]) }
+    if at + k < readings.size { identical(result[k], readings[at + k]) } else { result[k].is_nan() }
   }
 
   var row = [F64.nan(); width]

@@ -4,7 +4,28 @@ import ./lanes { width }
 import ./median
 import ./sensors { Screen, Setup, Units }
 
-// The main sensor's reading less the backup's converted one, wherever both are valid.
+// The main sensor's reading less the backup's converted one, wherever both are valid before `end`.
+spec fn plain_differences(
+  main: [F64],
+  main_screen: Screen,
+  backup: [F64],
+  backup_screen: Screen,
+  units: Units,
+  end: Int,
+) -> [F64] {
+  require backup.size == main.size, end <= main.size
+  decreases end
+
+  if end <= 0 { return [] }
+  last = end - 1
+  earlier = plain_differences(main, main_screen, backup, backup_screen, units, last)
+  if main_screen.accepts(main[last]) and backup_screen.accepts(backup[last]) {
+    earlier + [main[last] - (backup[last] - units.zero) * units.scale]
+  } else {
+    earlier
+  }
+}
+
 simd fn differences(
   main: [F64],
   main_screen: Screen,
@@ -13,23 +34,41 @@ simd fn differences(
   units: Units,
 ) -> List<F64> {
   require backup.size == main.size
+  claim identical(
+    result[..],
+    plain_differences(main, main_screen, backup, backup_screen, units, main.size),
+  )
 
-  var found = List.filled(main.size + width, 0.0), kept: Size = 0
-  for at in 0..main.size by width {
+  var found = List.filled(main.size + width, 0.0), kept: Size = 0, at: Size = 0
+  while at < main.size {
+    invariant kept <= min(at, main.size) and found.size == main.size + width
+    invariant identical(
+      found[..kept],
+      plain_differences(main, main_screen, backup, backup_screen, units, min(at, main.size)),
+    )
+
     (main_row, backup_row) = (lanes.load(main, at), lanes.load(backup, at))
     main_valid = lanes.screen(main_row, main_screen)
     backup_valid = lanes.screen(backup_row, backup_screen)
     var row = [0.0; width], steps = [0; width]
     for k in 0..width {
       row[k] = main_row[k] - units.convert(backup_row[k])
-      steps[k] = main_valid[k] & backup_valid[k]
+      steps[k] = Int((main_valid[k] != 0) & (backup_valid[k] != 0))
     }
 
     // Every lane is stored, and only the valid ones are stepped past, so there's no branch.
     for k in 0..width {
+      invariant kept <= min(at + k, main.size) and found.size == main.size + width
+      invariant identical(
+        found[..kept],
+        plain_differences(main, main_screen, backup, backup_screen, units, min(at + k, main.size)),
+      )
+
       found[kept] = row[k]
-      kept += steps[k] & 1
+      kept += steps[k]
     }
+
+    at += width
   }
 
   found.truncate(kept)
