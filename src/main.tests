@@ -229,3 +229,28 @@ test "the whole command matches the plain version" (rows: List<(Cell, Cell, Cell
     expect run_command("sensors in -q") == CommandResult { stdout: expected }
   })
 }
+
+test "the widest ranges that are allowed give finite values" with scenarios {
+  with_tool(() => {
+    range = `"min": -4.4e307, "max": 4.4e307`
+    write_file(
+      "sensors",
+      """
+        \{"time_column": "t", "main": \{"column": "a", {range}}, "backups": [\{"column": "b", {range}}]}
+        """,
+    )
+    write_file("in", "t,a,b\n1,4.4e307,-4.4e307\n2,,4.4e307\n")
+    expect run_command("sensors in").stdout
+      == "time,value,source\n1,4.4e307,a\n2,{4.4e307 * 3.0},b\n"
+  })
+}
+
+test "times and sensors' names are quoted where CSV needs it" with scenarios {
+  with_tool(() => {
+    write_file("sensors", demo_sensors.replace("roof", "roof, °C"))
+    write_file("in", "time,\"roof, °C\",mast,shed\n\"May 1, 6:00\",2,,\n\"May 1, 7:00\",,,\n")
+    expect run_command("sensors in --gaps gaps").stdout
+      == "time,value,source\n\"May 1, 6:00\",2,\"roof, °C\"\n\"May 1, 7:00\",,gap\n"
+    expect read_file("gaps") == "first_time,last_time,moments\n\"May 1, 7:00\",\"May 1, 7:00\",1\n"
+  })
+}

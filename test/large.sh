@@ -1,0 +1,57 @@
+#!/bin/sh
+# Runs two million moments through the built program, on real vector instructions and on one core
+# and several. The expected output is worked out as the readings are made.
+set -eu
+
+cat > sensors.json <<'END'
+{"time_column": "t",
+ "main": {"column": "a", "min": -50, "max": 50, "failure_codes": [33]},
+ "backups": [
+   {"column": "b", "min": -100, "max": 200, "failure_codes": [0.25], "zero": 32, "scale": 0.5},
+   {"column": "c", "min": 2000, "max": 3500, "zero": 2730, "scale": 0.1}]}
+END
+
+# b reads 1.5 too high and c reads 2 too low. Now and then all three are out for long enough to span
+# several of the program's blocks, or a time has a comma, which the fast parser leaves alone.
+awk 'function broken(code, wild,    r) {
+  r = rand()
+  return r < 0.25 ? "" : r < 0.5 ? "ERR" : r < 0.75 ? code : wild
+}
+function end_gap() {
+  if (missing) print first "," last "," missing > "expected_gaps"
+  missing = 0
+}
+BEGIN {
+  srand(1)
+  print "c,t,b,a" > "in"
+  print "time,value,source" > "expected"
+  print "first_time,last_time,moments" > "expected_gaps"
+  for (i = 0; i < 2000000; i++) {
+    time = i % 100000 == 7 ? "\"" i ", late\"" : i
+    truth = (int(rand() * 600) - 300) / 10
+    is_up = i % 500000 < 450000
+    has_a = is_up && rand() < 0.7; has_b = is_up && rand() < 0.6; has_c = is_up && rand() < 0.5
+    a = has_a ? sprintf("%.3f", truth) : broken("33.0", "50.001")
+    b = has_b ? sprintf("%.1f", (truth + 1.5) * 2 + 32) : broken("0.25", "-9999")
+    c = has_c ? sprintf("%.0f", (truth - 2) * 10 + 2730) : broken("0", "65535")
+    print c "," time "," b "," a > "in"
+
+    if (has_a || has_b || has_c) {
+      end_gap()
+      print time "," (has_a ? a ",a" : sprintf("%.1f,%s", truth, has_b ? "b" : "c")) > "expected"
+    } else {
+      if (!missing++) first = time
+      last = time
+      print time ",,gap" > "expected"
+    }
+  }
+  end_gap()
+}'
+
+for cores in 1 4; do
+  STET_CORES=$cores "$PROGRAM" sensors.json in --decimals 1 -o merged --gaps gaps 2> summary
+  cmp expected merged
+  cmp expected_gaps gaps
+  grep -q '^b: .* offset -1.5,' summary
+  grep -q '^c: .* offset 2,' summary
+done
