@@ -13,3 +13,14 @@
 5. An offset is learned only from the moments when both that backup and the main sensor were valid.
 6. Every moment that I supply comes out once, in its place, with its time.
 7. A run never overwrites its inputs, and never leaves half of a file.
+
+## Other rules
+- Times are copied, and never parsed or sorted. A moment that has no row isn't noticed as a gap.
+- The readings are UTF-8, with commas between cells and a point in decimals. So `"21,5"` is a dropout, as are `NaN`, `inf` and a number too large for a 64-bit float.
+- Spaces around a number or a column's name are ignored, as are blank lines, a byte-order mark and columns that no sensor names.
+- A row that isn't valid CSV, or has too few or too many cells, stops the run before anything is written.
+- Readings are compared as 64-bit floats, so the failure code `-9999` also matches `-9999.0`.
+- A sensor can't be named `gap`, have an empty name, or share a column with the time or another sensor. An unknown field in SENSORS is refused.
+- A `scale` of 0 is refused. So is a converted range or a fallback offset beyond a quarter of the largest float, since a replacement could overflow.
+- The merged series is saved first, and then the gaps. If the second save fails, the first stays.
+- If `--out` and `--gaps` name one file, the run exits with 2. If that file is new, the merged series has been saved there by then.
