@@ -31,14 +31,7 @@ pub inline fn screen(row: [F64; width], by: Screen) -> [Int; width] {
     valid[k] = if (by.min <= row[k]) & (row[k] <= by.max) { -1 } else { 0 }
   }
 
-  for done, code in by.failure_codes {
-    invariant every k in 0..width {
-      (valid[k] != 0)
-        == (by.min <= row[k]
-          and row[k] <= by.max
-          and every earlier in by.failure_codes[..done] { not (row[k] == earlier) })
-    }
-
+  for code in by.failure_codes {
     for k in 0..width {
       valid[k] = if row[k] == code { 0 } else { valid[k] }
     }

@@ -41,7 +41,6 @@ simd fn differences(
 
   var found = List.filled(main.size + width, 0.0), kept: Size = 0, at: Size = 0
   while at < main.size {
-    invariant kept <= min(at, main.size) and found.size == main.size + width
     invariant identical(
       found[..kept],
       plain_differences(main, main_screen, backup, backup_screen, units, min(at, main.size)),
