@@ -254,3 +254,19 @@ test "times and sensors' names are quoted where CSV needs it" with scenarios {
     expect read_file("gaps") == "first_time,last_time,moments\n\"May 1, 7:00\",\"May 1, 7:00\",1\n"
   })
 }
+
+test "a mistake in a header or a sensor is named" with scenarios {
+  with_tool(() => {
+    write_file("blank", "\n")
+    write_file("few", "time,roof,mast\n")
+    write_file("twice", "time,roof,mast,shed,roof\n")
+    write_file("binary", [u8(0xff), 0xfe])
+    write_file("flat", demo_sensors.replace(`"scale": 0.1`, `"scale": 0`))
+    expect run_command("sensors blank") == refusal(1, "blank: there's no header row")
+    expect run_command("sensors few") == refusal(1, "few: the header has no column shed")
+    expect run_command("sensors twice")
+      == refusal(1, "twice: the header has more than one column roof")
+    expect run_command("sensors binary").stderr.starts_with("fill-gaps: binary: line 1: ")
+    expect run_command("flat in") == refusal(1, "flat: column shed: its scale is 0")
+  })
+}
