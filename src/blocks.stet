@@ -1,5 +1,6 @@
 // Turns rows of CSV into blocks, which hold each sensor's readings side by side for vector code.
 import csv
+import ./cells { Cells }
 import ./merging { Readings }
 import ./sensors { Setup }
 
@@ -67,21 +68,16 @@ pub fn Piece.each_row<E>(self, handle: fn([Text], Int) fails E) {
   }
 }
 
-pub data Block {
-  readings: Readings,
+// The readings at some moments, and a row of cells for each moment.
+pub data Block { readings: Readings, cells: Cells, time_column: Size, main_column: Size }
 
-  // Each moment's time as a CSV cell, a comma, and then the main sensor's number as it was written,
-  // if it gave one. Copying that text to the output keeps every digit of it.
-  text: List<u8>,
-  text_ends: List<Size>,
+// The time as a CSV cell.
+pub fn Block.time(self, moment: Size) -> [u8] { @cells.get(moment * @cells.per_row + @time_column) }
+
+// The main sensor's number as it was written. Copying that to the output keeps every digit of it.
+pub fn Block.main_text(self, moment: Size) -> [u8] {
+  @cells.get(moment * @cells.per_row + @main_column).trim()
 }
-
-// The time, a comma and the main sensor's number.
-pub inline fn Block.time_and_main(self, moment: Size) -> [u8] {
-  @text[if moment == 0 { 0 } else { @text_ends[moment - 1] }..@text_ends[moment]]
-}
-
-pub fn Block.time(self, moment: Size) -> [u8] { @time_and_main(moment).cut_last(',').0 }
 
 const needs_quotes = ascii_set(",\"\r\n")
 
@@ -94,7 +90,7 @@ pub fn to_reading(cell: [u8]) -> F64 { cell.trim().to_float() else F64.nan() }
 
 pub fn parse(piece: Piece, layout: Layout) -> Block {
   var main = List<F64>(), backups = layout.backups.map(_ => List<F64>())
-  var text = List<u8>(), text_ends = List<Size>()
+  var text = List<u8>(), starts: List<Size> = [0]
   piece.each_row((cells, line) => {
     if cells.size != layout.cell_count { fail Problem.bad_row(line, :wrong_cell_count) }
     reading = to_reading(cells[layout.main])
@@ -102,9 +98,13 @@ pub fn parse(piece: Piece, layout: Layout) -> Block {
     for index, column in layout.backups { backups[index].push(to_reading(cells[column])) }
     text.extend(csv_cell(cells[layout.time]))
     text.push(',')
+    starts.push(text.size)
     if not reading.is_nan() { text.extend(cells[layout.main].trim()) }
-    text_ends.push(text.size)
+    text.push('\n')
+    starts.push(text.size)
   })
 
-  Block { readings: Readings { main, backups }, text, text_ends }
+  // allow(slow-guard): it takes one comparison for each backup.
+  readings = Readings { main, backups }
+  Block { readings, cells: Cells { text, starts, per_row: 2 }, time_column: 0, main_column: 1 }
 }

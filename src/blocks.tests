@@ -19,8 +19,8 @@ fn parse_at_line_10(bytes: [u8]) -> Block { parse(Piece { bytes, first_line: 10 
 test "a block keeps the times, and the main sensor's numbers as they were written" {
   block = parse_at_line_10("1,noon,x, 2.50 \r\n\nERR,\"May 1, \"\"late\"\"\",,\"1,5\"\n")
   expect "{block.readings.main} {block.readings.backups}" == "[2.5, NaN] [[1, NaN]]"
-  expect block.time_and_main(0) == "noon,2.50".bytes
-  expect block.time_and_main(1) == `"May 1, ""late""",`.bytes
+  expect block.time(0) == "noon".bytes and block.main_text(0) == "2.50".bytes
+  expect block.main_text(1).is_empty()
   expect block.time(1) == `"May 1, ""late"""`.bytes
 }
 

@@ -1,40 +1,132 @@
-// Reads the short numbers that sensors write, eight bytes at a time.
+// Reads the short numbers that sensors write, 64 at a time. Each vector lane has a cell, and each
+// step takes one more byte of every cell.
+import arrays
+import masks
 
-const each_byte: u64 = 0x0101_0101_0101_0101
-const powers_of_ten = [1.0, 1e1, 1e2, 1e3, 1e4, 1e5, 1e6, 1e7]
+pub const batch = 64
 
-// Each byte of `digits` is from 0 to 9, and the lowest is the most significant.
-inline fn eight_digits(digits: u64) -> Int {
-  pairs = (digits *% 10 +% (digits >> 8)) & 0x00ff_00ff_00ff_00ff
-  fours = (pairs *% 100 +% (pairs >> 16)) & 0x0000_ffff_0000_ffff
-  Int((fours *% 10_000 +% (fours >> 32)) & 0xffff_ffff)
+type Row = [u8; batch]
+
+// A row of answers has this for true and 0 for false, as a vector comparison does.
+const yes: u8 = 0xff
+
+inline fn yes_if(is_so: Bool) -> u8 {
+  if is_so { yes } else { 0 }
 }
 
-// Reads text[start..end] all at once, if it's an optional minus and then up to eight digits and
-// points, as nearly every reading is. It returns none for anything else, number or not.
-//
-// The digits and the power of ten are both exact as F64s, so their quotient is correctly rounded.
-pub inline fn short_decimal(text: [u8], start: Size, end: Size) -> F64? {
-  require start <= end
+// Each lane's number, made of its digits in the eight rows from `first`.
+inline fn eight_digits<n>(digits: [Row; n], first: Int) -> [i32; batch] {
+  var fours = [[u16(0); batch]; 2], eights = [i32(0); batch]
+  for half in 0..2 {
+    at = first + 4 * half
+    var high = [u8(0); batch], low = [u8(0); batch]
+    for k in 0..batch {
+      high[k] = digits[at][k] *% 10 +% digits[at + 1][k]  // These are at most 99.
+      low[k] = digits[at + 2][k] *% 10 +% digits[at + 3][k]
+    }
 
-  if start + 9 > text.size { return none }
-  is_negative = text[start] == '-'
-  first = start + Int(is_negative)
-  size = end - first
-  if not (1 <= size <= 8) { return none }
-
-  // The shift drops what follows the cell, and puts zeros in front of it.
-  var digits = (text.load_le64(first) ^ (each_byte * '0')) <<% (64 - 8 * size), places = 0
-  not_digits = ((digits +% each_byte * 0x76) | digits) & (each_byte * 0x80)
-  if not_digits != 0 {
-    point = not_digits >> 7
-    is_one_point = (point & (point - 1)) == 0 and (digits & (point *% 0xff)) == point *% ('.' ^ '0')
-    if not is_one_point or size == 1 { return none }
-    before = point - 1
-    digits = ((digits & before) <<% 8) | (digits & (~before <<% 8))
-    places = point.leading_zeros() / 8
+    for k in 0..batch { fours[half][k] = u16(high[k]) * 100 + u16(low[k]) }
   }
 
-  magnitude = F64(eight_digits(digits)) / powers_of_ten[places]
-  magnitude * if is_negative { -1.0 } else { 1.0 }
+  for k in 0..batch { eights[k] = i32(fours[0][k]) * 10_000 + i32(fours[1][k]) }
+  eights
+}
+
+// Splits 1 / divisor into two F64s of its sign, whose sum is right to about 104 bits.
+//
+// A whole number below 2^53 over a power of ten up to 10^15 is never within 2^-90 of halfway
+// between two F64s. So multiplying by both parts, with one rounding, gives just what dividing
+// would.
+fn reciprocal(divisor: F64) -> (F64, F64) {
+  high = (1.0 / divisor).nextafter(0.0)
+  (high, high.mul_add(-divisor, 1.0) / divisor)
+}
+
+// A scale is a number of decimal places below 8, plus 8 if there's a minus. A minus takes up a
+// place, which leaves the last scale free to mean that there's no number.
+const minus: u8 = 8
+const no_number: u8 = 15
+
+const divisors = [
+  1.0,
+  1e1,
+  1e2,
+  1e3,
+  1e4,
+  1e5,
+  1e6,
+  1e7,
+  -1.0,
+  -1e1,
+  -1e2,
+  -1e3,
+  -1e4,
+  -1e5,
+  -1e6,
+  F64.nan(),
+]
+
+const high_parts = arrays.map(divisors, divisor => reciprocal(divisor).0)
+const low_parts = arrays.map(divisors, divisor => reciprocal(divisor).1)
+
+// Reads a batch of cells, given the `n` bytes from the start of each, where `n` is 8 or 16. A cell
+// ends at a comma, a line ending or a quote.
+//
+// It reads those of under `n` bytes that are an optional minus and then digits with at most one
+// point, and gives NaN for an empty cell or a word. The result has a bit for each other cell.
+pub inline fn read<n>(heads: [u8], edit values: [F64]) -> u64 {
+  require heads.size == n * batch, values.size == batch
+
+  var bytes = [[u8(0); batch]; n]
+  for at in 0..n {
+    for k in 0..batch { bytes[at][k] = heads[n * k + at] }
+  }
+
+  // The digits before the point move along one place, to cover it, and zeros follow the last digit.
+  var digits = [[u8(0); batch]; n], previous = [u8(0); batch], places = [u8(n - 1); batch]
+  var in_number = [yes; batch], before_point = [yes; batch], has_digit = [u8(0); batch]
+  var stop = [u8(0); batch]  // the first byte after the number
+  for at in 0..n {
+    for k in 0..batch {
+      byte = bytes[at][k]
+      stop[k] = (byte & in_number[k]) | (stop[k] & ~in_number[k])
+      is_digit = in_number[k] & yes_if(byte -% '0' <= 9)
+      is_minus = yes_if((at == 0) & (byte == '-'))
+      digit = (byte -% '0') & is_digit
+      digits[at][k] = (previous[k] & before_point[k]) | (digit & ~before_point[k])
+      previous[k] = digit
+      in_number[k] = is_digit | is_minus | (before_point[k] & yes_if(byte == '.'))
+      before_point[k] &= is_digit | is_minus
+      places[k] = places[k] +% before_point[k]  // Adding `yes` takes away 1.
+      has_digit[k] |= is_digit
+    }
+  }
+
+  high = eight_digits(digits, 0)
+  if n == 8 {
+    var scales = [u8(0); batch]
+    for k in 0..batch {
+      scales[k] = (places[k] | (minus & yes_if(bytes[0][k] == '-')) | ~has_digit[k]) & no_number
+    }
+
+    for k in 0..batch {
+      (whole, scale) = (F64(high[k]), Int(scales[k]) & 15)
+      values[k] = whole.mul_add(high_parts[scale], whole * low_parts[scale])
+    }
+  } else {
+    // Fifteen digits and the power of ten are both exact, so their quotient is correctly rounded.
+    low = eight_digits(digits, n - 8)
+    for k in 0..batch {
+      divisor = divisors[Int(places[k]) & 7] * if places[k] >= 8 { 1e8 } else { 1.0 }
+      magnitude = (F64(high[k]) * 1e8 + F64(low[k])) / divisor
+      number = if bytes[0][k] == '-' { -magnitude } else { magnitude }
+      values[k] = if has_digit[k] != 0 { number } else { F64.nan() }
+    }
+  }
+
+  masks.bitmask_x64(k => {
+    has_ended = (stop[k] == ',') | (stop[k] == '\n') | (stop[k] == '\r') | (stop[k] == '"')
+    is_word = (has_digit[k] == 0) & (stop[k] > '9')
+    not (has_ended | is_word)
+  })
 }

@@ -1,3 +1,4 @@
+import ./cells { Cells }
 import ./merging { Readings }
 import ./plain
 import ./sensors { Backup, Main }
@@ -14,8 +15,9 @@ fn learn_from(main: [F64], readings: [F64], backup: Backup) -> Offset {
 
   series = List.filled_by(main.size, moment => Block {
     readings: Readings { main: [main[moment]], backups: [[readings[moment]]] },
-    text: [','],
-    text_ends: [1],
+    cells: Cells { text: [',', '\n'], starts: [0, 1, 2], per_row: 2 },
+    time_column: 0,
+    main_column: 1,
   })
 
   learn(setup, 0, series)

@@ -29,7 +29,9 @@ pub fn rows(block: Block, merged: Merged, style: Style) -> List<u8> {
   var out = List<u8>()
   for moment, source in merged.sources {
     if source == main_source {
-      out.extend(block.time_and_main(moment))
+      out.extend(block.time(moment))
+      out.push(',')
+      out.extend(block.main_text(moment))
       out.extend(style.endings[source])
     } else if source == gap {
       out.extend(block.time(moment))

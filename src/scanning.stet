@@ -1,120 +1,189 @@
 // The fast way to parse a piece: vector code finds every separator, and then each column is read
 // straight from the bytes. It leaves anything unusual or wrong to `blocks.parse`.
+import hint
 import masks
 import ./blocks { Block, Layout, Piece }
+import ./cells { Cells }
 import ./merging { Readings }
-import ./numbers
+import ./numbers { batch }
 
-type Grid {
-  starts: List<Size>,  // where each cell starts, row after row, and then the piece's size
-  line_feeds: Int,
-  returns: Int,
-  quotes: Int,
+type Separators {
+  starts: List<Size>,  // the place after each, with room to spare past `count`
+  count: Size,
+  line_feeds: Int = 0,
+  unusual: u64 = 0,  // not 0 if there may be a quote, a carriage return or anything but ASCII
 }
 
-inline fn Grid.add(edit self, window: [u8], at: Size) {
+inline fn Separators.add(edit self, window: [u8], at: Size) {
   require window.size == 64
 
   line_feeds = masks.bitmask_x64(k => window[k] == '\n')
   @line_feeds += line_feeds.count_ones()
-  @returns += masks.bitmask_x64(k => window[k] == '\r').count_ones()
-  @quotes += masks.bitmask_x64(k => window[k] == '"').count_ones()
+  @unusual |= masks.bitmask_x64(k => i8.wrap(window[k]) <= i8('"')) ^ line_feeds
   var separators = line_feeds | masks.bitmask_x64(k => window[k] == ',')
-  while separators != 0 {
-    @starts.push(at + masks.first_set_bit(separators) + 1)
-    separators = masks.clear_first_set_bit(separators)
+  if @count + 64 > @starts.size {
+    hint.cold_path()
+    @starts.grow_by(1024, 0)
+  }
+
+  // Storing eight places, however many there are, saves a branch that can't be predicted.
+  var next = @count
+  @count += separators.count_ones()
+  loop {
+    edit slots = @starts[next..next + 8]
+    for k in 0..8 {
+      slots[k] = at + 1 + masks.first_set_bit(separators)
+      separators = masks.clear_first_set_bit(separators)
+    }
+
+    if separators == 0 { break }
+    next += 8
   }
 }
 
 // Takes every comma and line feed for a separator, even between quotes.
-simd fn find_cells(bytes: [u8]) -> Grid {
-  var grid = Grid { starts: [0], line_feeds: 0, returns: 0, quotes: 0 }, at: Size = 0
-  grid.starts.reserve(bytes.size / 4)
+simd fn find_separators(bytes: [u8]) -> Separators {
+  var found = Separators { starts: [0], count: 1 }, at: Size = 0
+  found.starts.reserve(bytes.size / 6)
   while at + 64 <= bytes.size {
-    grid.add(bytes[at..at + 64], at)
+    found.add(bytes[at..at + 64], at)
     at += 64
   }
 
-  var last = [u8(0); 64]
+  var last = [u8('0'); 64]
   last[..bytes.size - at].copy_from(bytes[at..])
-  grid.add(last, at)
-  grid
+  found.add(last, at)
+  found.starts.truncate(found.count)
+  found
 }
 
-// Where a cell ends, before its separator and any carriage return.
-inline fn Grid.end(self, bytes: [u8], cell: Size) -> Size {
-  end = @starts[cell + 1] - 1
-  end - Int(@returns > 0 and end > 0 and bytes[end - 1] == '\r')
-}
-
-inline fn is_quoted(cell: [u8]) -> Bool {
-  cell.size >= 2 and cell[0] == '"' and cell[cell.size - 1] == '"'
-}
-
-inline fn Grid.text(self, bytes: [u8], cell: Size) -> [u8] {
-  from bytes
-
-  written = bytes[@starts[cell]..@end(bytes, cell)]
-  if @quotes > 0 and is_quoted(written) { written[1..written.size - 1] } else { written }
-}
-
-// True if the grid's cells are the ones that a CSV reader would find. That's so if each line has
-// the right number, each carriage return ends a line, and each quote is one of a pair around a
-// cell.
-fn Grid.is_regular(self, bytes: [u8], cell_count: Size) -> Bool {
-  cells = @starts.size - 1
-  if cells != @line_feeds * cell_count { return false }
-
-  var returns = 0, quotes = 0
-  for row in 1..=@line_feeds {
-    end = @starts[row * cell_count] - 1
-    if bytes[end] != '\n' { return false }
-    returns += Int(@returns > 0 and bytes[end - 1] == '\r')
+pub simd fn count_byte(bytes: [u8], wanted: u8) -> Int {
+  var count = 0, at: Size = 0
+  while at + 64 <= bytes.size {
+    count += masks.bitmask_x64(k => bytes[at + k] == wanted).count_ones()
+    at += 64
   }
 
-  if returns != @returns { return false }
-  if @quotes == 0 { return true }
-  for cell in 0..cells {
-    quotes += 2 * Int(is_quoted(bytes[@starts[cell]..@end(bytes, cell)]))
+  count + bytes[at..].count(byte => byte == wanted)
+}
+
+// True if these cells are the ones that a CSV reader would find. That's so if each line has the
+// right number, each carriage return ends a line, and each quote is one of a pair around a cell.
+fn are_regular(cells: Cells, lines: Int, returns: Int, quotes: Int) -> Bool {
+  (text, starts) = (cells.text[..], cells.starts[..])
+  if starts.size - 1 != lines * cells.per_row { return false }
+  for next in cells.per_row..starts.size by cells.per_row {
+    if text[starts[next] - 1] != '\n' { return false }
   }
 
-  quotes == @quotes
+  var final_returns = 0, dropped = 0
+  if returns > 0 {
+    for next in cells.per_row..starts.size by cells.per_row {
+      final_returns += Int(text[starts[next] - 2] == '\r')
+    }
+  }
+
+  if final_returns != returns { return false }
+  if quotes == 0 { return true }
+  for cell in 0..starts.size - 1 { dropped += 2 * (cells.span(cell).0 - starts[cell]) }
+  dropped == quotes
 }
 
-simd fn Grid.readings(self, bytes: [u8], column: Size, cell_count: Size) -> List<F64> {
-  List.filled_by(@line_feeds, row => {
-    cell = row * cell_count + column
-    (start, end) = (@starts[cell], @end(bytes, cell))
-    if start == end { return F64.nan() }
-    numbers.short_decimal(bytes, start, end) else blocks.to_reading(@text(bytes, cell))
-  })
+// Copies the `n` bytes from the start of each of `count` cells, down a column from `first`.
+inline fn gather<n>(edit heads: [u8], cells: Cells, first: Size, count: Size, has_quotes: Bool) {
+  require count <= batch, heads.size == n * batch
+
+  (text, starts) = (cells.text[..], cells.starts[..])
+  var done: Size = 0, cell: Int = first
+  while done < count {
+    start = starts[cell] + Int(has_quotes and text[starts[cell]] == '"')
+    if start > text.size - n { break }
+    heads[n * done..n * done + n].copy_from(text[start..start + n])
+    done += 1
+    cell += cells.per_row
+  }
+
+  // The last few cells have fewer than `n` bytes after their starts.
+  for k in done..count {
+    head = text[cells.span(first + k * cells.per_row).0..]
+    heads[n * k..n * k + head.size].copy_from(head)
+  }
 }
 
-fn try_parse(bytes: [u8], layout: Layout) -> Block? {
-  grid = find_cells(bytes)
-  cell_count = layout.cell_count
-  if not grid.is_regular(bytes, cell_count) or bytes.utf8() is none { return none }
-
-  main = grid.readings(bytes, layout.main, cell_count)
-  backups = layout.backups.map(column => grid.readings(bytes, column, cell_count))
-  var text = List<u8>(), text_ends = List<Size>()
-  text.reserve(bytes.size)
-  text_ends.reserve_exact(main.size)
-  for row, reading in main {
-    text.extend(grid.text(bytes, row * cell_count + layout.time))
-    text.push(',')
-    if not reading.is_nan() {
-      text.extend(grid.text(bytes, row * cell_count + layout.main).trim())
+// Reads a column from the row `from` on, by the first `n` bytes of each cell. It stops at a batch
+// where those aren't enough for more than `patience` cells, and returns the row that it got to.
+simd fn read_cells<n>(
+  edit readings: [F64],
+  cells: Cells,
+  column: Size,
+  from: Size,
+  patience: Int,
+) -> Size {
+  rows = cells.rows()
+  var heads = [u8(','); n * batch]
+  for row in from..rows by batch {
+    (first, count) = (row * cells.per_row + column, min(batch, rows - row))
+    if cells.has_quotes {
+      gather<n>(edit heads, cells, first, count, true)
+    } else {
+      gather<n>(edit heads, cells, first, count, false)
     }
 
-    text_ends.push(text.size)
+    var unread = numbers.read<n>(heads, edit readings[row..row + batch])
+    if unread.count_ones() > patience { return row }
+    while masks.first_set_bit(unread) < count {
+      k = masks.first_set_bit(unread)
+      readings[row + k] = blocks.to_reading(cells.get(first + k * cells.per_row))
+      unread = masks.clear_first_set_bit(unread)
+    }
   }
 
-  text.shrink_to_fit()
-  Block { readings: Readings { main, backups }, text, text_ends }
+  rows
 }
 
-// Gives the same block as `blocks.parse`, or the same failure.
-pub fn parse(piece: Piece, layout: Layout) -> Block {
-  try_parse(piece.bytes, layout) else blocks.parse(piece, layout)
+fn read_column(cells: Cells, column: Size) -> List<F64> {
+  var readings = List.filled(cells.rows() + batch, 0.0)
+  short_rows = read_cells<8>(edit readings, cells, column, 0, 4)
+  _ = read_cells<16>(edit readings, cells, column, short_rows, batch)
+  readings.truncate(cells.rows())
+  readings
+}
+
+// Gives the bytes back if they need the CSV reader.
+type Attempt = parsed(Block) | irregular(List<u8>)
+
+fn try_parse(take bytes: List<u8>, layout: Layout) -> Attempt {
+  Separators { starts, line_feeds: rows, unusual, .. } = take find_separators(bytes)
+  var returns = 0, quotes = 0
+  if unusual != 0 {
+    if bytes.utf8() is none { return :irregular(bytes) }
+    (returns, quotes) = (count_byte(bytes, '\r'), count_byte(bytes, '"'))
+  }
+
+  found = Cells {
+    text: bytes,
+    starts,
+    per_row: layout.cell_count,
+    has_returns: returns > 0,
+    has_quotes: quotes > 0,
+  }
+
+  if not are_regular(found, rows, returns, quotes) { return :irregular(take found.text) }
+
+  // allow(slow-guard): it takes one comparison for each backup.
+  readings = Readings {
+    main: read_column(found, layout.main),
+    backups: layout.backups.map(column => read_column(found, column)),
+  }
+
+  :parsed(Block { readings, cells: found, time_column: layout.time, main_column: layout.main })
+}
+
+// Gives the same moments as `blocks.parse`, or the same failure.
+pub fn parse(take piece: Piece, layout: Layout) -> Block {
+  Piece { bytes, first_line } = take piece
+  match take try_parse(bytes, layout) {
+    :parsed(block) => block
+    :irregular(same) => blocks.parse(Piece { bytes: same, first_line }, layout)
+  }
 }

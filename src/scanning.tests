@@ -10,6 +10,7 @@ const usual_cells: List<Text> = [
   "-9999",
   " 3.25 ",
   "1013.250001",
+  "-12345678.90123456",
   "1e-3",
   "NA",
   "é",
@@ -52,16 +53,19 @@ fn reading_bits(block: Block) -> List<List<u64>> {
 }
 
 fn expect_plain_answer(bytes: [u8]) {
-  if try_parse(bytes, layout) is some(block) {
+  if try_parse(bytes, layout) is :parsed(block) {
     expected = blocks.parse(Piece { bytes, first_line: 1 }, layout)
     expect reading_bits(block) == reading_bits(expected)
-    expect block.text == expected.text and block.text_ends == expected.text_ends
+    for moment, reading in expected.readings.main {
+      expect block.time(moment) == expected.time(moment)
+      expect reading.is_nan() or block.main_text(moment) == expected.main_text(moment)
+    }
   }
 }
 
 test "usual rows take the fast way, and match the CSV reader's" (seed: u64, rows: u8) {
-  bytes = any_rows(seed, 1 + rows % 40, 0.0)
-  expect try_parse(bytes, layout) is not none
+  bytes = any_rows(seed, 1 + rows % 140, 0.0)
+  expect try_parse(bytes, layout) is :parsed(_)
   expect_plain_answer(bytes)
 }
 
@@ -80,11 +84,15 @@ test "so do rows with any one separator or quote put in, or any byte taken out" 
 }
 
 test "a short row and a long one don't make up for each other" {
-  expect try_parse("1,2,3\n1,2,3,4,5\n", layout) is none
+  expect try_parse("1,2,3\n1,2,3,4,5\n", layout) is :irregular(_)
 }
 
 test "a window can be all separators" {
   bytes = ",,,\n".repeat(each(15, 16, 17, 32))
-  expect try_parse(bytes, layout) is not none
+  expect try_parse(bytes.bytes, layout) is :parsed(_)
   expect_plain_answer(bytes)
+}
+
+test "a number can end at the very end of the piece" {
+  expect_plain_answer("t,1,2,{"1234.567890123456789".first_bytes(each(0..=20))}\n")
 }

@@ -2,7 +2,7 @@
 import cores
 import io
 import ./blocks { Block, Layout, Piece, Problem }
-import ./scanning
+import ./scanning { count_byte }
 import ./sensors { Setup }
 
 // A piece, and the block that's made of it, should fit in a core's own cache.
@@ -21,8 +21,6 @@ pub fn Series.time(self, moment: Size) -> [u8] {
 }
 
 type Input { reader: io.Reader, next_line: Int = 1 }
-
-simd fn count_byte(bytes: [u8], wanted: u8) -> Int { bytes.count(byte => byte == wanted) }
 
 // Returns the next `size` bytes and the rest of the row that they end in, or none at the end of the
 // input. A line feed ends a row only if an even number of quotes come before it.

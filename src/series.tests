@@ -20,7 +20,13 @@ fn describe(bytes: [u8], piece_bytes: Size) -> Text {
   var text = ""
   for block in series.blocks {
     for moment, reading in block.readings.backups[0] {
-      text.add("{block.time_and_main(moment).utf8_lossy()},{reading};")
+      main = if block.readings.main[moment].is_nan() {
+        ""
+      } else {
+        block.main_text(moment).utf8_lossy()
+      }
+
+      text.add("{block.time(moment).utf8_lossy()},{main},{reading};")
     }
   }
 

@@ -1,0 +1,32 @@
+// Rows of cells that are left where they were read, so that nothing is copied until it's written.
+
+pub data Cells {
+  text: List<u8>,      // the cells, each with a separator after it
+  starts: List<Size>,  // where each cell starts, row after row, and then where the last ends
+  per_row: Size,
+  has_returns: Bool = false,  // a carriage return at a cell's end isn't part of it
+  has_quotes: Bool = false,   // nor is a pair of quotes around it
+}
+
+pub fn Cells.rows(self) -> Size { (@starts.size - 1) / @per_row }
+
+// True if each cell is all that lies between its separators.
+pub inline fn Cells.are_bare(self) -> Bool { not (@has_returns or @has_quotes) }
+
+pub inline fn Cells.bare_span(self, cell: Size) -> (Size, Int) {
+  (@starts[cell], @starts[cell + 1] - 1)
+}
+
+// Where a cell starts and ends in the text.
+pub inline fn Cells.span(self, cell: Size) -> (Size, Int) {
+  (start, separator) = @bare_span(cell)
+  if start == separator { return (start, separator) }
+  end = separator - Int(@has_returns and @text[separator - 1] == '\r')
+  is_quoted = @has_quotes and end - start >= 2 and @text[start] == '"' and @text[end - 1] == '"'
+  if is_quoted { (start + 1, end - 1) } else { (start, end) }
+}
+
+pub inline fn Cells.get(self, cell: Size) -> [u8] {
+  (start, end) = @span(cell)
+  @text[start..end]
+}
