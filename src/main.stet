@@ -54,9 +54,7 @@ fn read_series(file: cli.File, setup: Setup) -> Series {
 }
 
 fn learn_offsets(setup: Setup, input: Series) -> List<Offset> {
-  List.filled_by(setup.backups.size, index => offsets.learn(setup, index, input.blocks)) catch e {
-    fail Failure { trouble: :bad_input, message: "{e}" }
-  }
+  offsets.learn(setup, input) catch e { fail Failure { trouble: :bad_input, message: "{e}" } }
 }
 
 fn make_plan(setup: Setup, learned: [Offset]) -> Plan {

@@ -1,28 +1,83 @@
-// Finds the exact median of numbers that come in stretches, on all cores, without gathering them.
+// Finds the exact median of numbers that come in stretches, in one pass and without gathering them.
 //
-// One pass samples the numbers, to guess a narrow range that has the median. Another counts the
-// numbers on each side of that range, and keeps only those inside. A wrong guess only costs time.
+// A sample gives a guess at a narrow range that has the median. The pass counts the numbers on each
+// side of that range, and keeps only those inside. A wrong guess only costs another pass.
+//
+// NaN stands for no number, and is passed over. The sum of any two numbers has to be finite.
+import masks
 import parallel
 import sorted
+import ./lanes { width }
 
-// It's prime, so that it seldom falls in step with a cycle in the readings.
-const sample_step = 127
+pub data Range { low: F64 = -F64.infinity(), high: F64 = F64.infinity() }
 
-// How numbers fall around the range from `low` to `high`. Those at its ends are only counted, since
-// sensors round their readings, and most of the numbers may be equal.
-data Split { below: Int, up_to_low: Int, inside: List<F64>, up_to_high: Int }
+// How numbers fall around a range. Those at its ends are only counted, since sensors round their
+// readings, and most of the numbers may be equal.
+pub data Counts { all: Int = 0, below: Int = 0, up_to_low: Int = 0, up_to_high: Int = 0 }
 
-simd fn split(numbers: [F64], low: F64, high: F64) -> Split {
-  var below = 0, up_to_low = 0, under_high = 0, up_to_high = 0
-  for number in numbers {
-    below += Int(number < low)
-    up_to_low += Int(number <= low)
-    under_high += Int(number < high)
-    up_to_high += Int(number <= high)
+pub data Split { counts: Counts, inside: List<F64> }
+
+pub simd fn split(numbers: [F64], range: Range) -> Split {
+  var counts = Counts {}, inside = List<F64>()
+  for at in 0..numbers.size by width {
+    row = lanes.load(numbers, at)
+    up_to_low = masks.bitmask_x16(k => row[k] <= range.low)
+    counts.all += masks.bitmask_x16(k => not row[k].is_nan()).count_ones()
+    counts.below += masks.bitmask_x16(k => row[k] < range.low).count_ones()
+    counts.up_to_low += up_to_low.count_ones()
+    counts.up_to_high += masks.bitmask_x16(k => row[k] <= range.high).count_ones()
+    var kept = u64(masks.bitmask_x16(k => row[k] < range.high) & ~up_to_low)
+    while kept != 0 {
+      inside.push(numbers[at + masks.first_set_bit(kept)])
+      kept = masks.clear_first_set_bit(kept)
+    }
   }
 
-  inside = if under_high > up_to_low { numbers.filter(x => (low < x) & (x < high)) } else { [] }
-  Split { below, up_to_low, inside, up_to_high }
+  Split { counts, inside }
+}
+
+// With more different numbers than this, they seldom repeat, and a list holds them in less room.
+const most_counted = 1 << 15
+
+// What the stretches so far have shown.
+pub type Search {
+  pub readonly range: Range,
+  pub readonly counts: Counts = Counts {},
+
+  // The numbers inside the range: how often the first ones came, by their bits, and then the
+  // others.
+  repeats: Map<u64, Int> = Map(),
+  others: List<F64> = [],
+}
+
+pub fn Search.new(range: Range) -> Search { Search { range } }
+
+// `part` has to be a split by this search's range.
+pub fn Search.add(edit self, part: Split) {
+  @counts.all += part.counts.all
+  @counts.below += part.counts.below
+  @counts.up_to_low += part.counts.up_to_low
+  @counts.up_to_high += part.counts.up_to_high
+  for number in part.inside {
+    if edit @repeats.get(number.bits()) is some(count) {
+      count += 1
+    } else if @repeats.size < most_counted {
+      @repeats[number.bits()] = 1
+    } else {
+      @others.push(number)
+    }
+  }
+}
+
+fn Search.middles(self) -> [Int; 2] { [(@counts.all - 1) / 2, @counts.all / 2] }
+
+// A range that's sure to have the median. It's this search's own, if the guess was right.
+pub fn Search.sure_range(self) -> Range {
+  var range = @range
+  if @counts.all == 0 { return range }
+  if @middles()[0] < @counts.below { range.low = -F64.infinity() }
+  if @middles()[1] >= @counts.up_to_high { range.high = F64.infinity() }
+  range
 }
 
 fn nth_least(edit numbers: [F64], rank: Int) -> F64 {
@@ -30,64 +85,62 @@ fn nth_least(edit numbers: [F64], rank: Int) -> F64 {
   numbers[rank]
 }
 
-// Returns none if the median isn't between `low` and `high`.
-fn median_between(
-  low: F64,
-  high: F64,
-  count: Int,
-  stretches: Int,
-  numbers_in: pure fn(Int) -> List<F64>,
-) -> F64? {
-  splits = parallel.filled_by(stretches, stretch => split(numbers_in(stretch), low, high))
-  middles = [(count - 1) / 2, count / 2]
-  if middles[0] < splits.sum(part => part.below) { return none }
-  if middles[1] >= splits.sum(part => part.up_to_high) { return none }
+fn Search.count_inside_up_to(self, limit: F64) -> Int {
+  var total = @others.partition_point(number => number <= limit)
+  for bits, count in @repeats {
+    total += if F64.from_bits(bits) <= limit { count } else { 0 }
+  }
 
-  up_to_low = splits.sum(part => part.up_to_low)
-  var inside = splits.flat_map(part => part.inside), total = 0.0
-  for middle in middles {
-    rank = middle - up_to_low
-    total += if rank < 0 {
-      low
-    } else if rank < inside.size {
-      nth_least(edit inside, rank)
+  total
+}
+
+// Searches the F64s in the range for the least one with more than `rank` numbers up to it.
+fn Search.number_at(self, rank: Int) -> F64 {
+  if rank < @counts.up_to_low { return @range.low }
+  var low = @range.low.ordered_bits(), high = @range.high.ordered_bits()
+  while low < high {
+    middle = low + (high - low) / 2
+    if @counts.up_to_low + @count_inside_up_to(F64.from_ordered_bits(middle)) > rank {
+      high = middle
     } else {
-      high
+      low = middle + 1
     }
   }
 
-  total / 2.0
+  F64.from_ordered_bits(high)
 }
 
-fn guess_range(edit sample: [F64]) -> (F64, F64) {
-  require not sample.is_empty()
+// Returns none if there were no numbers. Of an even count, it's halfway between the middle two.
+pub fn Search.median(edit self) -> F64? {
+  require @sure_range() == @range
 
-  // In a random sample, the median's rank has a standard deviation of half the size's square root.
-  (middle, margin) = (sample.size / 2, 3 * sample.size.isqrt())
-  low = nth_least(edit sample, max(middle - margin, 0))
-  (low, nth_least(edit sample, min(middle + margin, sample.size - 1)))
+  if @counts.all == 0 { return none }
+  parallel.sort_with(edit @others, (a, b) => a < b)
+  (0.0 + @number_at(@middles()[0]) + @number_at(@middles()[1])) / 2.0  // It's never -0.
 }
 
-// Of an even number of items, the value is halfway between the middle two.
-pub data Median { value: F64, count: Int }
+// Guesses from short stretches, which are in order and evenly spread among the numbers.
+pub fn guess_range(stretches: [List<F64>]) -> Range {
+  var sample = stretches.flat_map(stretch => stretch.filter(number => not number.is_nan()))
+  if sample.is_empty() { return Range {} }
+  middle = sample.size / 2
+  center = nth_least(edit sample, middle)
 
-// Returns none if there are no numbers. `numbers_in` is called more than once for each stretch. Its
-// numbers can't be NaN, and the sum of any two has to be finite.
-pub fn of(stretches: Int, numbers_in: pure fn(Int) -> List<F64>) -> Median? {
-  samples = parallel.filled_by(stretches, stretch => {
-    numbers = numbers_in(stretch)
-    (
-      numbers.size,
-      List.filled_by(numbers.size.ceil_div(sample_step), k => numbers[k * sample_step]),
-    )
-  })
+  // In a random sample, the variance of the median's rank is a quarter of the size. It's more if
+  // the numbers in a stretch lean the same way, which shows as a jump from one stretch to the next.
+  var jumps = 0, previous = 0
+  for stretch in stretches {
+    lean = stretch.sum(number => Int(number > center) - Int(number < center))
+    jumps += (lean - previous) * (lean - previous)
+    previous = lean
+  }
 
-  count = samples.sum(part => part.0)
-  if count == 0 { return none }
-  var sample = samples.flat_map(part => part.1)
-  (low, high) = guess_range(edit sample)
-  value = median_between(low, high, count, stretches, numbers_in)
-    else median_between(-F64.infinity(), F64.infinity(), count, stretches, numbers_in)
-    else panic("every number is between the infinities")
-  Median { value, count }
+  margin = 1 + 4 * max(jumps / 8, sample.size / 4).isqrt()
+  var range = Range {}
+  if middle - margin > 0 {
+    range.low = nth_least(edit sample[..middle], middle - margin)
+  }
+
+  if middle + margin < sample.size { range.high = nth_least(edit sample[middle..], margin) }
+  range
 }

@@ -1,31 +1,13 @@
 // Learns each backup's offset from the moments when both it and the main sensor worked.
-import ./blocks { Block }
+import parallel
 import ./lanes { width }
-import ./median
-import ./sensors { Screen, Setup, Units }
+import ./median { Range, Search, Split }
+import ./merging { Readings }
+import ./sensors { Backup, Screen, Setup, Units }
+import ./series { Series }
 
-// The main sensor's reading less the backup's converted one, wherever both are valid before `end`.
-spec fn plain_differences(
-  main: [F64],
-  main_screen: Screen,
-  backup: [F64],
-  backup_screen: Screen,
-  units: Units,
-  end: Int,
-) -> [F64] {
-  require backup.size == main.size, end <= main.size
-  decreases end
-
-  if end <= 0 { return [] }
-  last = end - 1
-  earlier = plain_differences(main, main_screen, backup, backup_screen, units, last)
-  if main_screen.accepts(main[last]) and backup_screen.accepts(backup[last]) {
-    earlier + [main[last] - (backup[last] - units.zero) * units.scale]
-  } else {
-    earlier
-  }
-}
-
+// The main sensor's reading less the backup's converted one where both are valid, and NaN
+// elsewhere.
 simd fn differences(
   main: [F64],
   main_screen: Screen,
@@ -34,43 +16,31 @@ simd fn differences(
   units: Units,
 ) -> List<F64> {
   require backup.size == main.size
-  claim identical(
-    result[..],
-    plain_differences(main, main_screen, backup, backup_screen, units, main.size),
-  )
+  tested claim result.size == main.size and every moment in 0..main.size {
+    if main_screen.accepts(main[moment]) and backup_screen.accepts(backup[moment]) {
+      identical(result[moment], main[moment] - (backup[moment] - units.zero) * units.scale)
+    } else {
+      result[moment].is_nan()
+    }
+  }
 
-  var found = List.filled(main.size + width, 0.0), kept: Size = 0, at: Size = 0
+  var found = List<F64>(), at: Size = 0
+  found.reserve(main.size + width)
   while at < main.size {
-    invariant identical(
-      found[..kept],
-      plain_differences(main, main_screen, backup, backup_screen, units, min(at, main.size)),
-    )
-
     (main_row, backup_row) = (lanes.load(main, at), lanes.load(backup, at))
     main_valid = lanes.screen(main_row, main_screen)
     backup_valid = lanes.screen(backup_row, backup_screen)
-    var row = [0.0; width], steps = [0; width]
+    var row = [0.0; width]
     for k in 0..width {
-      row[k] = main_row[k] - units.convert(backup_row[k])
-      steps[k] = Int((main_valid[k] != 0) & (backup_valid[k] != 0))
+      difference = main_row[k] - units.convert(backup_row[k])
+      row[k] = if (main_valid[k] != 0) & (backup_valid[k] != 0) { difference } else { F64.nan() }
     }
 
-    // Every lane is stored, and only the valid ones are stepped past, so there's no branch.
-    for k in 0..width {
-      invariant kept <= min(at + k, main.size) and found.size == main.size + width
-      invariant identical(
-        found[..kept],
-        plain_differences(main, main_screen, backup, backup_screen, units, min(at + k, main.size)),
-      )
-
-      found[kept] = row[k]
-      kept += steps[k]
-    }
-
+    found.extend(row)
     at += width
   }
 
-  found.truncate(kept)
+  found.truncate(main.size)
   found
 }
 
@@ -104,18 +74,60 @@ NoOverlap is Shown {
 }
 
 // `index` is the backup's place among the setup's backups.
-pub fn learn(setup: Setup, index: Size, series: [Block]) -> Offset {
+fn differences_for(setup: Setup, index: Int, readings: Readings) -> List<F64> {
   backup = setup.backups[index]
-  (main_screen, screen) = (setup.main.screen(), backup.screen())
-  learned = median.of(series.size, block => {
-    readings = series[block].readings
-    differences(readings.main, main_screen, readings.backups[index], screen, backup.units())
-  })
+  column = readings.backups[index]
+  differences(readings.main, setup.main.screen(), column, backup.screen(), backup.units())
+}
 
-  if learned is some(middle) { return :learned(middle.value, middle.count) }
-  if not series.any(block => is_ever_valid(block.readings.backups[index], screen)) {
-    return :unneeded
+// What one block shows about a backup, and what all of them do.
+data Finding { split: Split, was_valid: Bool }
+data Evidence { search: Search, was_valid: Bool = false }
+
+fn examine(setup: Setup, index: Int, readings: Readings, range: Range) -> Finding {
+  split = median.split(differences_for(setup, index, readings), range)
+  was_valid =
+    split.counts.all > 0 or is_ever_valid(readings.backups[index], setup.backups[index].screen())
+  Finding { split, was_valid }
+}
+
+// Goes through the series once, looking for each backup's offset in its range.
+fn gather(setup: Setup, input: Series, ranges: [Range]) -> List<Evidence> {
+  input.survey(
+    ranges.map(range => Evidence { search: Search(range) }),
+    readings => List.filled_by(
+      ranges.size,
+      index => examine(setup, index, readings, ranges[index]),
+    ),
+    (edit evidence, take findings) => {
+      for index, finding in findings {
+        evidence[index].search.add(finding.split)
+        evidence[index].was_valid |= finding.was_valid
+      }
+    },
+  )
+}
+
+fn conclude(edit evidence: Evidence, backup: Backup) -> Offset {
+  if evidence.search.median() is some(middle) {
+    return :learned(middle, evidence.search.counts.all)
   }
 
+  if not evidence.was_valid { return :unneeded }
   :fallback(backup.fallback_offset else fail NoOverlap { column: backup.column })
+}
+
+// Returns each backup's offset. It reads every row, even with no backups, and fails at a bad one.
+pub fn learn(setup: Setup, input: Series) -> List<Offset> {
+  guesses = guess_ranges(setup, input.sample())
+  var evidence = gather(setup, input, guesses)
+  sure = evidence.map(found => found.search.sure_range())
+  if sure != guesses { evidence = gather(setup, input, sure) }
+  List.filled_by(evidence.size, index => conclude(edit evidence[index], setup.backups[index]))
+}
+
+fn guess_ranges(setup: Setup, sample: [Readings]) -> List<Range> {
+  parallel.filled_by(setup.backups.size, index => {
+    median.guess_range(sample.map(readings => differences_for(setup, index, readings)))
+  })
 }

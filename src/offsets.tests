@@ -1,7 +1,7 @@
+import ./blocks { Block }
 import ./cells { Cells }
-import ./merging { Readings }
 import ./plain
-import ./sensors { Backup, Main }
+import ./sensors { Main }
 
 const spare = Backup { column: "b", min: 0.0, max: 100.0, failure_codes: [99.0], scale: 0.5 }
 
@@ -13,14 +13,14 @@ fn learn_from(main: [F64], readings: [F64], backup: Backup) -> Offset {
     backups: [backup],
   }
 
-  series = List.filled_by(main.size, moment => Block {
+  held = List.filled_by(main.size, moment => Block {
     readings: Readings { main: [main[moment]], backups: [[readings[moment]]] },
     cells: Cells { text: [',', '\n'], starts: [0, 1, 2], per_row: 2 },
     time_column: 0,
     main_column: 1,
   })
 
-  learn(setup, 0, series)
+  learn(setup, Series { blocks: held, block_ends: [] })[0]
 }
 
 test "only the moments when both sensors worked count" {
@@ -50,6 +50,7 @@ test "the differences match the plain version's" (seed: u64, moments: u8) {
   for index, backup in plan.backups {
     column = readings.backups[index]
     expect differences(readings.main, plan.main, column, backup.screen, backup.units)
+        .filter(x => not x.is_nan())
       == plain.differences(readings.main, plan.main, column, backup)
     expect is_ever_valid(column, backup.screen) == column.any(x => plain.is_valid(x, backup.screen))
   }

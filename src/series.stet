@@ -2,6 +2,7 @@
 import cores
 import io
 import ./blocks { Block, Layout, Piece, Problem }
+import ./merging { Readings }
 import ./scanning { count_byte }
 import ./sensors { Setup }
 
@@ -18,6 +19,31 @@ pub data Series {
 pub fn Series.time(self, moment: Size) -> [u8] {
   index = @block_ends.partition_point(end => end <= moment)
   @blocks[index].time(moment - if index == 0 { 0 } else { @block_ends[index - 1] })
+}
+
+// The most stretches that a sample has.
+const sample_stretches = 1024
+
+// Short stretches of the readings, in order, and evenly spread through the series.
+pub fn Series.sample(self) -> List<Readings> {
+  count = min(@blocks.size, sample_stretches)
+  List.filled_by(count, k => {
+    all = @blocks[k * @blocks.size / count].readings
+    Readings {
+      main: all.main.first_items(50),
+      backups: all.backups.map(column => copy column.first_items(50)),
+    }
+  })
+}
+
+// Calls `look` with each block's readings, on all cores, and adds up what it returns.
+pub inline fn Series.survey<S: Owned + Copy, R: Owned + Copy>(
+  self,
+  take initial: S,
+  look: concurrent fn(Readings) -> R,
+  add: concurrent fn(edit S, take R),
+) -> S {
+  cores.fold(@blocks, :any_order, initial, block => look(block.readings), add)
 }
 
 type Input { reader: io.Reader, next_line: Int = 1 }
