@@ -1,16 +1,15 @@
 // The command: its options, its files and its exit codes.
 import cli
 import io
-import parallel
 import system
+import ./blocks
 import ./merging { Correction, Plan }
 import ./offsets { Offset }
 import ./output
 import ./sensors { Setup }
 import ./series { Series }
 import ./summary
-import ./tally { Tally }
-import ./blocks
+import ./writing
 
 // Builds one clean series from a main sensor and its backups, and labels each value's source.
 data Options {
@@ -35,26 +34,32 @@ table Trouble  | exit_code: u8 {
 type Failure { trouble: Trouble, message: Text }
 
 fn read_setup(file: cli.File) -> Setup {
-  text = io.read(file.path()) catch e { fail Failure { trouble: :cannot_start, message: "{e}" } }
+  text = io.read(file.path()) catch e { fail unreadable(e) }
   sensors.parse(text) catch e {
     fail Failure { trouble: :bad_input, message: "{file.text()}: {e}" }
   }
 }
 
-fn read_series(file: cli.File, setup: Setup) -> Series {
-  series.read(io.reader(file.path()), setup) catch e {
-    fail match e {
-      io.Error(error) => Failure { trouble: :cannot_start, message: "{error}" }
-      blocks.Problem(problem) => Failure {
-        trouble: :bad_input,
-        message: "{file.text()}: {problem}",
-      }
-    }
-  }
+fn bad_readings(file: cli.File, problem: blocks.Problem) -> Failure {
+  Failure { trouble: :bad_input, message: "{file.text()}: {problem}" }
 }
 
-fn learn_offsets(setup: Setup, input: Series) -> List<Offset> {
-  offsets.learn(setup, input) catch e { fail Failure { trouble: :bad_input, message: "{e}" } }
+fn unreadable(error: io.Error) -> Failure { Failure { trouble: :cannot_start, message: "{error}" } }
+
+// Checks every row of the readings, and learns the offsets from them.
+fn read_series(file: cli.File, setup: Setup) -> (Series, List<Offset>) {
+  {
+    var input = series.open(file.path(), setup)
+    learned = offsets.learn(setup, edit input)
+    (input, learned)
+  } catch e {
+    fail match e {
+      io.Error(error) => unreadable(error)
+      series.Unreadable(error) => unreadable(error.cause)
+      blocks.Problem(problem) => bad_readings(file, problem)
+      offsets.NoOverlap(backup) => Failure { trouble: :bad_input, message: "{backup}" }
+    }
+  }
 }
 
 fn make_plan(setup: Setup, learned: [Offset]) -> Plan {
@@ -66,35 +71,17 @@ fn make_plan(setup: Setup, learned: [Offset]) -> Plan {
   Plan { main: setup.main.screen(), backups }
 }
 
-// Only this many blocks' output is held at a time.
-const blocks_per_batch = 32
-
-fn write_merged(to: Path?, input: Series, plan: Plan, style: output.Style) -> Tally {
-  sensor_count = 1 + plan.backups.size
-  var total = Tally.new(sensor_count)
-  io.save_or_print(to, add => {
-    add(output.header)
-    for batch in input.blocks.chunks(blocks_per_batch) {
-      parts = parallel.map(batch, block => {
-        merged = merging.merge(block.readings, plan)
-        (output.rows(block, merged, style), Tally.of(merged.sources, sensor_count))
-      })
-
-      for (text, part) in parts {
-        add(text)
-        total.append(part)
+fn write_merged(options: Options, job: writing.Job) -> writing.Outcome {
+  writing.write_merged(options.out?.path(), job) catch e {
+    fail match e {
+      io.Error(error) => Failure {
+        trouble: :lost_output,
+        message: "the merged series wasn't written: {error}",
       }
+      series.Unreadable(error) => unreadable(error.cause)
+      blocks.Problem(problem) => bad_readings(options.readings, problem)
     }
-  })
-
-  total
-}
-
-fn write_gaps(to: Path, input: Series, total: Tally) {
-  io.save_or_print(to, add => {
-    add(output.gaps_header)
-    for run in total.gaps { add(output.gap_row(run, input)) }
-  })
+  }
 }
 
 fn refuse_to_overwrite(target: cli.File?, other: cli.File?) {
@@ -119,22 +106,24 @@ fn run(options: Options) {
   refuse_to_overwrite(options.gaps, options.out)
 
   setup = read_setup(options.sensors)
-  input = read_series(options.readings, setup)
-  learned = learn_offsets(setup, input)
-  style = output.Style.new(setup, options.decimals)
-  total = write_merged(options.out?.path(), input, make_plan(setup, learned), style) catch e {
-    fail Failure { trouble: :lost_output, message: "the merged series wasn't written: {e}" }
-  }
+  (input, learned) = read_series(options.readings, setup)
+  outcome = write_merged(options, writing.Job {
+    input: take input,
+    plan: make_plan(setup, learned),
+    style: output.Style(setup, options.decimals),
+    lists_gaps: options.gaps is not none,
+  })
 
+  report = summary.text(setup, learned, outcome.total)
   if options.gaps is some(file) {
     // Two names for a new file can only be told to be the same now that it exists.
     refuse_to_overwrite(file, options.out)
-    write_gaps(file.path(), input, total) catch e {
+    writing.write_gaps(file.path(), outcome) catch e {
       fail Failure { trouble: :lost_output, message: "the gaps weren't written: {e}" }
     }
   }
 
-  if not options.quiet { io.print_error(summary.text(setup, learned, total)) }
+  if not options.quiet { io.print_error(report) }
 }
 
 fn main() -> u8 {

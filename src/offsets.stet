@@ -1,5 +1,4 @@
 // Learns each backup's offset from the moments when both it and the main sensor worked.
-import parallel
 import ./lanes { width }
 import ./median { Range, Search, Split }
 import ./merging { Readings }
@@ -80,6 +79,15 @@ fn differences_for(setup: Setup, index: Int, readings: Readings) -> List<F64> {
   differences(readings.main, setup.main.screen(), column, backup.screen(), backup.units())
 }
 
+fn guess_ranges(setup: Setup, input: Series) -> List<Range> {
+  backups = setup.backups.size
+  sample = input.sample(readings => {
+    List.filled_by(backups, index => differences_for(setup, index, readings))
+  })
+
+  List.filled_by(backups, index => median.guess_range(sample.map(stretch => stretch[index])))
+}
+
 // What one block shows about a backup, and what all of them do.
 data Finding { split: Split, was_valid: Bool }
 data Evidence { search: Search, was_valid: Bool = false }
@@ -92,7 +100,7 @@ fn examine(setup: Setup, index: Int, readings: Readings, range: Range) -> Findin
 }
 
 // Goes through the series once, looking for each backup's offset in its range.
-fn gather(setup: Setup, input: Series, ranges: [Range]) -> List<Evidence> {
+fn gather(setup: Setup, edit input: Series, ranges: [Range]) -> List<Evidence> {
   input.survey(
     ranges.map(range => Evidence { search: Search(range) }),
     readings => List.filled_by(
@@ -118,16 +126,10 @@ fn conclude(edit evidence: Evidence, backup: Backup) -> Offset {
 }
 
 // Returns each backup's offset. It reads every row, even with no backups, and fails at a bad one.
-pub fn learn(setup: Setup, input: Series) -> List<Offset> {
-  guesses = guess_ranges(setup, input.sample())
-  var evidence = gather(setup, input, guesses)
+pub fn learn(setup: Setup, edit input: Series) -> List<Offset> {
+  guesses = guess_ranges(setup, input)
+  var evidence = gather(setup, edit input, guesses)
   sure = evidence.map(found => found.search.sure_range())
-  if sure != guesses { evidence = gather(setup, input, sure) }
+  if sure != guesses { evidence = gather(setup, edit input, sure) }
   List.filled_by(evidence.size, index => conclude(edit evidence[index], setup.backups[index]))
-}
-
-fn guess_ranges(setup: Setup, sample: [Readings]) -> List<Range> {
-  parallel.filled_by(setup.backups.size, index => {
-    median.guess_range(sample.map(readings => differences_for(setup, index, readings)))
-  })
 }

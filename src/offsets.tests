@@ -1,26 +1,24 @@
-import ./blocks { Block }
-import ./cells { Cells }
+import io
+import system { FakeDisk }
 import ./plain
 import ./sensors { Main }
 
+with Fs, Disk, FileInfo, FileControl = FakeDisk.new()
+
 const spare = Backup { column: "b", min: 0.0, max: 100.0, failure_codes: [99.0], scale: 0.5 }
 
-// Each moment is a block of its own.
-fn learn_from(main: [F64], readings: [F64], backup: Backup) -> Offset {
+// Each moment is a block of its own, unless `piece_bytes` says otherwise.
+fn learn_from(main: [F64], readings: [F64], backup: Backup, piece_bytes: Size = 1) -> Offset {
   setup = Setup {
     time_column: "t",
     main: Main { column: "a", min: 0.0, max: 50.0, failure_codes: [13.0] },
     backups: [backup],
   }
 
-  held = List.filled_by(main.size, moment => Block {
-    readings: Readings { main: [main[moment]], backups: [[readings[moment]]] },
-    cells: Cells { text: [',', '\n'], starts: [0, 1, 2], per_row: 2 },
-    time_column: 0,
-    main_column: 1,
-  })
-
-  learn(setup, Series { blocks: held, block_ends: [] })[0]
+  rows = List.filled_by(main.size, moment => "{moment},{main[moment]},{readings[moment]}\n")
+  io.save("in", "t,a,b\n" + rows.join(""))
+  var input = series.open("in", setup, piece_bytes)
+  learn(setup, edit input)[0]
 }
 
 test "only the moments when both sensors worked count" {
@@ -31,6 +29,11 @@ test "only the moments when both sensors worked count" {
 
 test "a wrong reading inside the range doesn't drag the offset" {
   expect learn_from([11.0, 12.0, 49.0], [20.0, 22.0, 0.0], spare) == :learned(1.0, 3)
+}
+
+test "an offset is exact even if the sample is misleading" {
+  main = List.filled_by(1001, moment => if moment < 300 { 1.0 } else { 20.0 + F64(moment) / 100.0 })
+  expect learn_from(main, List.filled(1001, 0.0), spare, 1 << 16) == :learned(25.0, 1001)
 }
 
 test "a backup that never worked beside the main sensor needs a fallback" {

@@ -2,7 +2,6 @@
 import ./blocks { Block }
 import ./merging { Merged, gap, main_source }
 import ./sensors { Setup }
-import ./series { Series }
 import ./tally { Gap }
 
 pub const header = "time,value,source\n"
@@ -49,6 +48,11 @@ pub fn rows(block: Block, merged: Merged, style: Style) -> List<u8> {
 
 pub const gaps_header = "first_time,last_time,moments\n"
 
-pub fn gap_row(run: Gap, input: Series) -> List<u8> {
-  concat([input.time(run.start), ",", input.time(run.end - 1), ",{run.end - run.start}\n"])
+pub fn add_gap_row(edit out: List<u8>, run: Gap) {
+  out.extend(run.first_time)
+  out.push(',')
+  out.extend(run.last_time)
+  out.push(',')
+  out.extend_number(run.end - run.start, 10)
+  out.push('\n')
 }

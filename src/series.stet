@@ -1,105 +1,220 @@
-// Reads the whole input a piece at a time, and parses the pieces on all cores.
+// The readings, as pieces that can be parsed on any core, as often as they're needed.
+//
+// An offset depends on every moment, so the series is gone through once before anything is written,
+// and again to write it. A file is read each time, since that's quicker than filling memory with
+// it.
 import cores
 import io
+import random
 import ./blocks { Block, Layout, Piece, Problem }
 import ./merging { Readings }
-import ./scanning { count_byte }
+import ./pieces { Input }
+import ./scanning
 import ./sensors { Setup }
 
-// A piece, and the block that's made of it, should fit in a core's own cache.
-pub const usual_piece_bytes = 256 * 1024
+// A piece, and all that's made of it, should fit in a core's own cache.
+pub const usual_piece_bytes = 128 * 1024
 
-// An offset depends on every moment, so nothing can be written until all of this has been read.
-pub data Series {
-  blocks: List<Block>,
-  block_ends: List<Size>,  // the number of moments up to the end of each block
+// Where a piece is in its file. `checksum` is of what the first reading found there.
+data Place { start: Size, end: Size, first_line: Int = 0, checksum: u64 = 0 }
+
+type Store =
+  | held(List<Piece>)  // A pipe can only be read once.
+  | in_file(io.File)
+
+pub type Series {
+  layout: Layout,
+  piece_bytes: Size,
+  store: Store,
+
+  // Until the file has been surveyed, these are cut at line feeds that may be between quotes, and
+  // only the first has its line number.
+  places: List<Place> = [],
+  is_surveyed: Bool = false,
 }
 
-// `moment` counts from the start of the whole series.
-pub fn Series.time(self, moment: Size) -> [u8] {
-  index = @block_ends.partition_point(end => end <= moment)
-  @blocks[index].time(moment - if index == 0 { 0 } else { @block_ends[index - 1] })
+// Sets a failure to read the series apart from one to write the results.
+pub data Unreadable { cause: io.Error }
+
+// Each piece is parsed as it comes, so that a bad row is refused without waiting for the rest.
+fn hold(take input: Input, layout: Layout, piece_bytes: Size) -> List<Piece> {
+  cores.fold_stream(
+    input,
+    (edit rest) => rest.next(piece_bytes),
+    :in_order,
+    List<Piece>(),
+    (take piece) => {
+      _ = scanning.parse(piece, layout)
+      piece
+    },
+    (edit held, take piece) => held.push(piece),
+  ).0
 }
 
-// The most stretches that a sample has.
-const sample_stretches = 1024
+// Finding a line feed is too little work to hand to another core.
+const cuts_per_job = 256
 
-// Short stretches of the readings, in order, and evenly spread through the series.
-pub fn Series.sample(self) -> List<Readings> {
-  count = min(@blocks.size, sample_stretches)
-  List.filled_by(count, k => {
-    all = @blocks[k * @blocks.size / count].readings
-    Readings {
-      main: all.main.first_items(50),
-      backups: all.backups.map(column => copy column.first_items(50)),
-    }
+fn cut_at_line_feeds(file: io.File, body: Place, piece_bytes: Size) -> List<Place> {
+  marks = List.filled_by(
+    (body.end - body.start).ceil_div(piece_bytes),
+    k => body.start + (k + 1) * piece_bytes,
+  )
+  ends = cores.map(marks.chunks(cuts_per_job).list(), job => {
+    job.filter_map(mark => pieces.next_line_start(file, mark, min(mark + piece_bytes, body.end)))
   })
+
+  var places = List<Place>(), start = body.start
+  for end in ends.flatten() + [body.end] {
+    if end > start { places.push(Place { ..body, start, end }) }
+    start = end
+  }
+
+  places
 }
 
-// Calls `look` with each block's readings, on all cores, and adds up what it returns.
-pub inline fn Series.survey<S: Owned + Copy, R: Owned + Copy>(
+fn cut_at_row_ends(file: io.File, body: Place, piece_bytes: Size) -> List<Place> {
+  reader = file.reader(at: body.start, max_bytes: body.end - body.start)
+  var input = Input { reader, next_line: body.first_line }
+  var places = List<Place>(), start = body.start
+  while input.next(piece_bytes) is some(piece) {
+    end = input.reader.position()
+    places.push(Place { start, end, first_line: piece.first_line })
+    start = end
+  }
+
+  places
+}
+
+// Rows that are added to the file after this aren't part of the series.
+pub fn open(path: Path, setup: Setup, piece_bytes: Size = usual_piece_bytes) -> Series {
+  require piece_bytes > 0
+
+  file = io.open(path)
+  var input = Input { reader: file.reader() }
+  layout = Layout.new(input.read_header(), setup)
+  (start, end) = (input.reader.position(), input.reader.size() else 0)
+  if end - start <= piece_bytes {
+    return Series { layout, piece_bytes, store: :held(hold(input, layout, piece_bytes)) }
+  }
+
+  places = cut_at_line_feeds(file, Place { start, end, first_line: input.next_line }, piece_bytes)
+  Series { layout, piece_bytes, store: :in_file(file), places }
+}
+
+// The number of each piece, in order.
+pub fn Series.indexes(self) -> List<Int> {
+  List.filled_by(if @store is :held(held) { held.size } else { @places.size }, index => index)
+}
+
+// The first `most` bytes of a piece.
+fn Series.bytes(self, index: Int, most: Size = Size.largest()) -> List<u8> {
+  match @store {
+    :held(held) => held[index].bytes.first_items(most)
+    :in_file(file) => {
+      place = @places[index]
+      bytes = file.read_exact(place.start, min(place.end - place.start, most)) catch cause {
+        fail Unreadable { cause }
+      }
+
+      bytes else fail Unreadable { cause: file.error(:changed) }
+    }
+  }
+}
+
+// Returns a piece's block, and the checksum of what was read from the file.
+fn Series.load(self, index: Int) -> (Block, u64) {
+  var bytes = @bytes(index)
+  (first_line, checksum) = match @store {
+    :held(held) => (held[index].first_line, u64(0))
+    :in_file(file) => {
+      (place, found) = (@places[index], pieces.checksum(bytes))
+      if bytes.last() != '\n' and index == @places.size - 1 { bytes.push('\n') }
+      if bytes.last() != '\n' or (@is_surveyed and found != place.checksum) {
+        fail Unreadable { cause: file.error(:changed) }
+      }
+
+      (place.first_line, found)
+    }
+  }
+
+  (scanning.parse(Piece { bytes, first_line }, @layout), checksum)
+}
+
+// Fails if the piece isn't what it was when the series was surveyed.
+pub fn Series.block(self, index: Int) -> Block {
+  require @is_surveyed
+
+  @load(index).0
+}
+
+const sample_stretches = 1024
+const stretch_bytes = 2048
+
+// Calls `look` with short stretches of the readings, which are evenly spread through the series. It
+// leaves out any that can't be parsed by themselves.
+pub inline fn Series.sample<R: Owned + Copy>(self, look: concurrent fn(Readings) -> R) -> List<R> {
+  indexes = @indexes()
+  groups = indexes.chunks(1 + indexes.size / sample_stretches).list()
+  cores
+    .map(groups, group => {
+      // A fixed step might keep in time with a daily cycle.
+      var rng = random.new(group[0])
+      @stretch(group[rng.below(group.size)]).map(readings => look(readings))
+    })
+    .filter_map(seen => seen)
+}
+
+fn Series.stretch(self, index: Int) -> Readings? {
+  var bytes = @bytes(index, stretch_bytes)
+  if not bytes.has('\n') { bytes = @bytes(index) }
+  bytes.truncate(1 + try bytes.find_last('\n'))
+  block = scanning.parse(Piece { bytes, first_line: 1 }, @layout) catch Problem(_) { return none }
+  block.readings
+}
+
+inline fn Series.fold<S: Owned + Copy, R: Owned + Copy>(
   self,
   take initial: S,
   look: concurrent fn(Readings) -> R,
   add: concurrent fn(edit S, take R),
-) -> S {
-  cores.fold(@blocks, :any_order, initial, block => look(block.readings), add)
-}
-
-type Input { reader: io.Reader, next_line: Int = 1 }
-
-// Returns the next `size` bytes and the rest of the row that they end in, or none at the end of the
-// input. A line feed ends a row only if an even number of quotes come before it.
-fn Input.next(edit self, size: Size) -> Piece? {
-  available = @reader.fill(max(size, 1))
-  if available == 0 { return none }
-  var bytes = List<u8>()
-  bytes.reserve(size + 1024)
-  bytes.extend(@reader.buffered()[..min(size, available)])
-  @reader.skip(bytes.size)
-
-  var quotes = count_byte(bytes, '"')
-  while @reader.read_until('\n') is some(line) {
-    bytes.extend(line)
-    bytes.push('\n')
-    quotes += count_byte(line, '"')
-    if quotes % 2 == 0 { break }
-  }
-
-  if bytes.last() != '\n' { bytes.push('\n') }
-  first_line = @next_line
-  @next_line += count_byte(bytes, '\n')
-  Piece { bytes, first_line }
-}
-
-fn Input.read_header(edit self) -> List<Text> {
-  byte_order_mark = "\u{feff}"
-  _ = @reader.fill(byte_order_mark.size)
-  if @reader.buffered().starts_with(byte_order_mark) { @reader.skip(byte_order_mark.size) }
-
-  var header = List<Text>()
-  while header.is_empty() {
-    row = @next(0) else fail Problem.no_header
-    row.each_row((cells, _) => header.extend(cells))
-  }
-
-  header
-}
-
-pub fn read(take reader: io.Reader, setup: Setup, piece_bytes: Size = usual_piece_bytes) -> Series {
-  var input = Input { reader }
-  layout = Layout.new(input.read_header(), setup)
-  (series, _) = cores.fold_stream(
-    input,
-    (edit rest) => rest.next(piece_bytes),
+) -> (S, List<u64>) {
+  cores.fold(
+    @indexes(),
     :in_order,
-    Series { blocks: [], block_ends: [] },
-    (take piece) => scanning.parse(piece, layout),
-    (edit so_far, take block) => {
-      so_far.block_ends.push((so_far.block_ends.last() else 0) + block.readings.main.size)
-      so_far.blocks.push(block)
+    (initial, List<u64>()),
+    index => {
+      (block, checksum) = @load(index)
+      (look(block.readings), checksum)
+    },
+    (edit so_far, take next) => {
+      so_far.1.push(next.1)
+      add(edit so_far.0, take next.0)
     },
   )
+}
 
-  series
+// Calls `look` with each block's readings, on all cores, and adds up what it returns. It fails at
+// the first bad row.
+pub inline fn Series.survey<S: Owned + Copy, R: Owned + Copy>(
+  edit self,
+  initial: S,
+  look: concurrent fn(Readings) -> R,
+  add: concurrent fn(edit S, take R),
+) -> S {
+  (total, checksums) = @fold(initial, look, add) catch Problem(_) {
+    // A piece that was cut between quotes has one that isn't closed. If that wasn't the problem,
+    // this finds the same one again, with its line number.
+    @cut_again()
+    @fold(initial, look, add)
+  }
+
+  for index, edit place in @places { place.checksum = checksums[index] }
+  @is_surveyed = true
+  total
+}
+
+fn Series.cut_again(edit self) {
+  :in_file(file) = @store else return
+  body = Place { ..@places[0], end: @places[@places.size - 1].end }
+  @places = cut_at_row_ends(file, body, @piece_bytes) catch cause { fail Unreadable { cause } }
 }

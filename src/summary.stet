@@ -22,8 +22,8 @@ pub fn text(setup: Setup, learned: [Offset], total: Tally) -> Text {
     summary.add("{backup.column}: {supplied} supplied; {describe(learned[index])}\n")
   }
 
-  missing = total.gaps.sum(run => run.end - run.start)
+  missing = total.missing()
   summary.add("{missing.with_commas()} of {total.moments.with_noun("moment")} still missing")
-  summary.add(", in {total.gaps.size.with_noun("gap")}")
+  summary.add(", in {total.gap_count.with_noun("gap")}")
   summary
 }

@@ -1,29 +1,37 @@
 type Source = Int where -1 <= it <= 1
 
+// Each moment's time is its number.
+fn tally_of(blocks: [List<Int>]) -> (Tally, List<Gap>) {
+  var tally = Tally.new(2), gaps = List<Gap>()
+  for sources in blocks {
+    part = Part.of(sources, 2, moment => "{tally.moments + moment}".into_bytes())
+    tally.append(part, run => gaps.push(run))
+  }
+
+  if tally.last_gap is some(run) { gaps.push(run) }
+  (tally, gaps)
+}
+
 test "a gap that spans blocks is listed once" {
-  var tally = Tally.new(2)
   blocks: List<List<Int>> = [[gap, 0, gap], [], [gap], [gap, 1, 1, gap]]
-  for sources in blocks { tally.append(Tally.of(sources, 2)) }
-  expect tally.gaps
-    == [Gap { start: 0, end: 1 }, Gap { start: 2, end: 5 }, Gap { start: 7, end: 8 }]
+  (tally, gaps) = tally_of(blocks)
+  expect "{gaps.map(run => (run.start, run.end))}" == "[(0, 1), (2, 5), (7, 8)]"
   expect tally.by_source == [1, 2] and tally.moments == 8
 }
 
 test "the gaps are just the moments with no source" (blocks: List<List<Source>>) {
-  var tally = Tally.new(2), all = List<Int>()
-  for block in blocks {
-    sources = block.map(source => Int(source))
-    tally.append(Tally.of(sources, 2))
-    all.extend(sources)
-  }
-
+  sources = blocks.map(block => block.map(source => Int(source)))
+  (tally, gaps) = tally_of(sources)
+  all = sources.flatten()
+  expect tally.gap_count == gaps.size and tally.missing() == all.count(source => source == -1)
   for moment, source in all {
-    expect tally.gaps.count(run => run.start <= moment < run.end) == Int(source == -1)
+    expect gaps.count(run => run.start <= moment < run.end) == Int(source == -1)
   }
 
-  for index, run in tally.gaps {
+  for index, run in gaps {
     expect run.start < run.end <= all.size
-    expect index == 0 or tally.gaps[index - 1].end < run.start
+    expect run.first_time == "{run.start}".bytes and run.last_time == "{run.end - 1}".bytes
+    expect index == 0 or gaps[index - 1].end < run.start
   }
 
   expect tally.by_source == [all.count(source => source == 0), all.count(source => source == 1)]

@@ -1,0 +1,75 @@
+// Cuts the input into pieces of whole rows.
+import io
+import ./blocks { Piece, Problem }
+import ./scanning { count_byte }
+
+pub data Input { reader: io.Reader, next_line: Int = 1 }
+
+// Returns the next `size` bytes and the rest of the row that they end in, or none at the end of the
+// input. A line feed ends a row only if an even number of quotes come before it.
+pub fn Input.next(edit self, size: Size) -> Piece? {
+  available = @reader.fill(max(size, 1))
+  if available == 0 { return none }
+  var bytes = List<u8>()
+  bytes.reserve(size + 1024)
+  bytes.extend(@reader.buffered()[..min(size, available)])
+  @reader.skip(bytes.size)
+
+  var quotes = count_byte(bytes, '"')
+  while @reader.read_until('\n') is some(line) {
+    bytes.extend(line)
+    bytes.push('\n')
+    quotes += count_byte(line, '"')
+    if quotes % 2 == 0 { break }
+  }
+
+  if bytes.last() != '\n' { bytes.push('\n') }
+  first_line = @next_line
+  @next_line += count_byte(bytes, '\n')
+  Piece { bytes, first_line }
+}
+
+pub fn Input.read_header(edit self) -> List<Text> {
+  byte_order_mark = "\u{feff}"
+  _ = @reader.fill(byte_order_mark.size)
+  if @reader.buffered().starts_with(byte_order_mark) { @reader.skip(byte_order_mark.size) }
+
+  var header = List<Text>()
+  while header.is_empty() {
+    row = @next(0) else fail Problem.no_header
+    row.each_row((cells, _) => header.extend(cells))
+  }
+
+  header
+}
+
+// Returns the place after the first line feed between `from` and `end`.
+pub fn next_line_start(file: io.File, from: Size, end: Size) -> Size? {
+  var window = [u8(0); 512]
+  for at in from..end by window.size {
+    size = file.read_at(at, edit window.first_items(end - at))
+    if window[..size].find('\n') is some(place) { return at + place + 1 }
+  }
+
+  none
+}
+
+// It's for noticing that a file was edited, and wouldn't stop someone who set out to match it.
+pub simd fn checksum(bytes: [u8]) -> u64 {
+  var mixed = [u64(0); 8], sums = [u64(0); 8], at: Size = 0
+  while at + 64 <= bytes.size {
+    for k in 0..8 {
+      mixed[k] = mixed[k].rotate_left(29) +% bytes.load_le64(at + 8 * k)
+    }
+
+    for k in 0..8 { sums[k] = sums[k] +% mixed[k] }
+    at += 64
+  }
+
+  var total = u64(bytes.size)
+  for k in 0..8 { total = mix(mix(total, mixed[k]), sums[k]) }
+  for byte in bytes[at..] { total = mix(total, byte) }
+  total
+}
+
+fn mix(total: u64, next: u64) -> u64 { ((total ^ next) *% 0x9e37_79b9_7f4a_7c15).rotate_left(31) }
