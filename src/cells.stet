@@ -13,12 +13,12 @@ pub fn Cells.rows(self) -> Size { (@starts.size - 1) / @per_row }
 // True if each cell is all that lies between its separators.
 pub inline fn Cells.are_bare(self) -> Bool { not (@has_returns or @has_quotes) }
 
-pub inline fn Cells.bare_span(self, cell: Size) -> (Size, Int) {
+pub inline fn Cells.bare_span(self, cell: Int) -> (Size, Int) {
   (@starts[cell], @starts[cell + 1] - 1)
 }
 
 // Where a cell starts and ends in the text.
-pub inline fn Cells.span(self, cell: Size) -> (Size, Int) {
+pub inline fn Cells.span(self, cell: Int) -> (Size, Int) {
   (start, separator) = @bare_span(cell)
   if start == separator { return (start, separator) }
   end = separator - Int(@has_returns and @text[separator - 1] == '\r')

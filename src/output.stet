@@ -1,4 +1,5 @@
 // Writes the merged series and the list of its gaps, as CSV.
+import hint
 import ./blocks { Block }
 import ./merging { Merged, gap, main_source }
 import ./sensors { Setup }
@@ -9,41 +10,163 @@ pub const header = "time,value,source\n"
 // The upper limit is `to_fixed`'s.
 pub type Decimals = Int where 0 <= it <= 100
 
+// Text up to this long is copied by one vector move, along with whatever follows it. The excess is
+// overwritten by what's written next.
+const wide = 32
+
+// A text with enough zeros after it to be copied that way.
+type Padded { bytes: List<u8>, size: Size }
+
+fn Padded.new(text: Str) -> Padded {
+  Padded { bytes: concat([text, [u8(0); wide]]), size: text.size }
+}
+
 pub type Style {
-  endings: List<Text>,  // what follows the value, for each source
+  endings: List<Padded>,  // what follows the value, for each source
+  gap_ending: Padded,
   decimals: Decimals?,
 }
 
 pub fn Style.new(setup: Setup, decimals: Decimals?) -> Style {
-  Style { endings: setup.sensor_columns().map(name => ",{blocks.csv_cell(name)}\n"), decimals }
+  Style {
+    endings: setup.sensor_columns().map(name => Padded(",{blocks.csv_cell(name)}\n")),
+    gap_ending: Padded(",{sensors.gap_label}\n"),
+    decimals,
+  }
 }
+
+const zero_characters = ascii_set("-0.")
 
 // With no `decimals`, it has the fewest digits that read back as the same F64.
 fn replacement_text(value: F64, decimals: Decimals?) -> Text {
   text = if decimals is some(places) { value.to_fixed(places) } else { "{value}" }
-  if text.to_float() == 0.0 { text.trim_prefix("-") } else { text }
+  if text.skip(0, zero_characters) == text.size { text.trim_prefix("-") } else { text }
 }
 
-pub fn rows(block: Block, merged: Merged, style: Style) -> List<u8> {
-  var out = List<u8>()
-  for moment, source in merged.sources {
-    if source == main_source {
-      out.extend(block.time(moment))
-      out.push(',')
-      out.extend(block.main_text(moment))
-      out.extend(style.endings[source])
-    } else if source == gap {
-      out.extend(block.time(moment))
-      out.extend(",,{sensors.gap_label}\n")
-    } else {
-      out.extend(block.time(moment))
-      out.push(',')
-      out.extend(replacement_text(merged.values[moment], style.decimals))
-      out.extend(style.endings[source])
-    }
+// Sensors round their readings, so the same few replacements come up again and again. This keeps
+// the text of recent ones, each in the slot that its bits pick.
+type Recent { slots: List<Spelling> = [] }
+data Spelling { bits: u64, size: Size, text: [u8; wide] }
+
+const slot_bits = 9
+
+// Output so far. The bytes past `size` are room to write in.
+type Sink { bytes: List<u8>, size: Size = 0 }
+
+inline fn Sink.add(edit self, text: [u8], start: Int, end: Int) {
+  if @size + (end - start) + wide > @bytes.size {
+    hint.cold_path()
+    @bytes.grow_by(end - start + 4096, 0)
   }
 
-  out
+  if end - start <= wide and start + wide <= text.size {
+    @bytes[@size..@size + wide].copy_from(text[start..start + wide])
+  } else {
+    hint.cold_path()
+    @bytes[@size..@size + (end - start)].copy_from(text[start..end])
+  }
+
+  @size += end - start
+}
+
+inline fn Sink.add_replacement(edit self, value: F64, decimals: Decimals?, edit recent: Recent) {
+  // No replacement is NaN, so that marks an empty slot.
+  if recent.slots.is_empty() {
+    hint.cold_path()
+    recent.slots.grow_to(1 << slot_bits, Spelling {
+      bits: F64.nan().bits(),
+      size: 0,
+      text: [0; wide],
+    })
+  }
+
+  bits = value.bits()
+  edit slot = recent.slots[Int((bits *% 0x9e37_79b9_7f4a_7c15) >> (64 - slot_bits))]
+  if slot.bits != bits {
+    text = replacement_text(value, decimals)
+    if text.size > wide { return @add(text, 0, text.size) }
+    (slot.bits, slot.size) = (bits, text.size)
+    slot.text[..text.size].copy_from(text)
+  }
+
+  @add(slot.text, 0, slot.size)
+}
+
+// Writes rows from the moment `from`, for as long as they're the main sensor's, each part of them
+// is short and there's room. It returns the moment that it stopped at. Nearly every row is written
+// here, by a loop that makes no call.
+inline fn Sink.add_usual_rows(
+  edit self,
+  block: Block,
+  sources: [Int],
+  from: Size,
+  ending: Padded,
+  span: fn(Int) -> (Size, Int),
+) -> Size {
+  if ending.size > wide { return from }
+  text = block.cells.text[..]
+  edit out = @bytes[..]
+  var label = [u8(0); wide]
+  label.copy_from(ending.bytes[..wide])
+  var moment = from, row = from * block.cells.per_row, at = @size
+  while moment < sources.size and sources[moment] == main_source and at < out.size - 3 * wide {
+    (time, time_end) = span(row + block.time_column)
+    (main, main_end) = span(row + block.main_column)
+    (time_size, main_size) = (time_end - time, main_end - main)
+    if not (0 <= time_size <= wide and 0 < main_size <= wide / 2) { break }
+    if time > text.size - wide or main > text.size - wide { break }
+    if text[main] <= ' ' or text[main_end - 1] <= ' ' { break }
+
+    out[at..at + wide].copy_from(text[time..time + wide])
+    out[at + time_size] = ','
+    at += time_size + 1
+    out[at..at + wide / 2].copy_from(text[main..main + wide / 2])
+    at += main_size
+    out[at..at + wide].copy_from(label)
+    at += ending.size
+    moment += 1
+    row += block.cells.per_row
+  }
+
+  @size = at
+  moment
+}
+
+pub simd fn rows(block: Block, merged: Merged, style: Style) -> List<u8> {
+  (cells, sources) = (block.cells, merged.sources[..])
+  var out = Sink { bytes: [] }, recent = Recent {}, moment: Size = 0
+  out.bytes.reserve(cells.text.size)
+  while moment < sources.size {
+    if sources[moment] == main_source {
+      moment = if cells.are_bare() {
+        out.add_usual_rows(block, sources, moment, style.endings[0], cell => cells.bare_span(cell))
+      } else {
+        out.add_usual_rows(block, sources, moment, style.endings[0], cell => cells.span(cell))
+      }
+
+      if moment == sources.size { break }
+    }
+
+    // The time's separator is copied with it, and made a comma.
+    (time, time_end) = cells.span(moment * cells.per_row + block.time_column)
+    out.add(cells.text, time, time_end + 1)
+    out.bytes[out.size - 1] = ','
+
+    source = sources[moment]
+    if source == main_source {
+      number = block.main_text(moment)
+      out.add(number, 0, number.size)
+    } else if source != gap {
+      out.add_replacement(merged.values[moment], style.decimals, edit recent)
+    }
+
+    ending = if source == gap { style.gap_ending } else { style.endings[source] }
+    out.add(ending.bytes, 0, ending.size)
+    moment += 1
+  }
+
+  out.bytes.truncate(out.size)
+  out.bytes
 }
 
 pub const gaps_header = "first_time,last_time,moments\n"

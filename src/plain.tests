@@ -47,6 +47,14 @@ pub fn median(items: [F64]) -> F64 {
   (ordered[(items.size - 1) / 2] + ordered[items.size / 2]) / 2.0
 }
 
+// `main` is the main sensor's number as it was written, and `names` are in order of trust.
+pub fn row(time: Str, main: Str, value: F64, source: Int, names: [Text], decimals: Int?) -> Text {
+  if source == -1 { return "{time},,gap\n" }
+  if source == 0 { return "{time},{main},{names[0]}\n" }
+  text = if decimals is some(places) { value.to_fixed(places) } else { "{value}" }
+  "{time},{if text.to_float() == 0.0 { text.trim_prefix("-") } else { text }},{names[source]}\n"
+}
+
 // Limits, codes and readings all come from these few numbers, so that they often tie.
 const numbers: List<F64> = [-9999.0, -1.0, -0.0, 0.0, 5e-324, 0.1, 1.0, 1.0000000000000002, 7.5]
 
