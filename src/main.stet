@@ -40,10 +40,6 @@ fn read_setup(file: cli.File) -> Setup {
   }
 }
 
-fn bad_readings(file: cli.File, problem: blocks.Problem) -> Failure {
-  Failure { trouble: :bad_input, message: "{file.text()}: {problem}" }
-}
-
 fn unreadable(error: io.Error) -> Failure { Failure { trouble: :cannot_start, message: "{error}" } }
 
 // Checks every row of the readings, and learns the offsets from them.
@@ -56,7 +52,10 @@ fn read_series(file: cli.File, setup: Setup) -> (Series, List<Offset>) {
     fail match e {
       io.Error(error) => unreadable(error)
       series.Unreadable(error) => unreadable(error.cause)
-      blocks.Problem(problem) => bad_readings(file, problem)
+      blocks.Problem(problem) => Failure {
+        trouble: :bad_input,
+        message: "{file.text()}: {problem}",
+      }
       offsets.NoOverlap(backup) => Failure { trouble: :bad_input, message: "{backup}" }
     }
   }
@@ -79,7 +78,6 @@ fn write_merged(options: Options, job: writing.Job) -> writing.Outcome {
         message: "the merged series wasn't written: {error}",
       }
       series.Unreadable(error) => unreadable(error.cause)
-      blocks.Problem(problem) => bad_readings(options.readings, problem)
     }
   }
 }

@@ -101,29 +101,33 @@ pub fn open(path: Path, setup: Setup, piece_bytes: Size = usual_piece_bytes) -> 
   Series { layout, piece_bytes, store: :in_file(file), places }
 }
 
-// The number of each piece, in order.
-pub fn Series.indexes(self) -> List<Int> {
-  List.filled_by(if @store is :held(held) { held.size } else { @places.size }, index => index)
+pub fn Series.piece_count(self) -> Size {
+  if @store is :held(held) { held.size } else { @places.size }
 }
 
-// The first `most` bytes of a piece.
-fn Series.bytes(self, index: Int, most: Size = Size.largest()) -> List<u8> {
+// The first `most` bytes of a piece. They go in `spare`, since a new list would have to be cleared.
+fn Series.bytes(self, index: Int, take spare: List<u8>, most: Size = Size.largest()) -> List<u8> {
   match @store {
-    :held(held) => held[index].bytes.first_items(most)
+    :held(held) => {
+      spare.clear()
+      spare.extend(held[index].bytes.first_items(most))
+    }
     :in_file(file) => {
       place = @places[index]
-      bytes = file.read_exact(place.start, min(place.end - place.start, most)) catch cause {
-        fail Unreadable { cause }
-      }
-
-      bytes else fail Unreadable { cause: file.error(:changed) }
+      size = min(place.end - place.start, most)
+      spare.truncate(size)
+      spare.grow_to(size, 0)
+      count = file.read_at(place.start, edit spare) catch cause { fail Unreadable { cause } }
+      if count < size { fail Unreadable { cause: file.error(:changed) } }
     }
   }
+
+  spare
 }
 
 // Returns a piece's block, and the checksum of what was read from the file.
-fn Series.load(self, index: Int) -> (Block, u64) {
-  var bytes = @bytes(index)
+fn Series.load(self, index: Int, take spare: List<u8>) -> (Block, u64) {
+  var bytes = @bytes(index, spare)
   (first_line, checksum) = match @store {
     :held(held) => (held[index].first_line, u64(0))
     :in_file(file) => {
@@ -140,11 +144,18 @@ fn Series.load(self, index: Int) -> (Block, u64) {
   (scanning.parse(Piece { bytes, first_line }, @layout), checksum)
 }
 
-// Fails if the piece isn't what it was when the series was surveyed.
-pub fn Series.block(self, index: Int) -> Block {
+// Fails if the piece isn't what it was when the series was surveyed. `spare` is the text of a block
+// that's done with.
+pub fn Series.block(self, index: Int, take spare: List<u8> = []) -> Block {
   require @is_surveyed
 
-  @load(index).0
+  (@load(index, spare) catch Problem(_) { panic("the survey parsed the same bytes") }).0
+}
+
+// The first and the end of each group of `size` pieces.
+fn Series.groups(self, size: Int) -> List<(Int, Int)> {
+  count = @piece_count()
+  List.filled_by(count.ceil_div(size), k => (k * size, min((k + 1) * size, count)))
 }
 
 const sample_stretches = 1024
@@ -153,24 +164,26 @@ const stretch_bytes = 2048
 // Calls `look` with short stretches of the readings, which are evenly spread through the series. It
 // leaves out any that can't be parsed by themselves.
 pub inline fn Series.sample<R: Owned + Copy>(self, look: concurrent fn(Readings) -> R) -> List<R> {
-  indexes = @indexes()
-  groups = indexes.chunks(1 + indexes.size / sample_stretches).list()
-  cores
-    .map(groups, group => {
-      // A fixed step might keep in time with a daily cycle.
-      var rng = random.new(group[0])
-      @stretch(group[rng.below(group.size)]).map(readings => look(readings))
-    })
-    .filter_map(seen => seen)
+  groups = @groups(1 + @piece_count() / sample_stretches)
+  stretches = cores.map(groups, ((first, end)) => {
+    // A fixed step might keep in time with a daily cycle.
+    var rng = random.new(first)
+    @stretch(first + rng.below(end - first)).map(readings => look(readings))
+  })
+
+  stretches.filter_map(seen => seen)
 }
 
 fn Series.stretch(self, index: Int) -> Readings? {
-  var bytes = @bytes(index, stretch_bytes)
-  if not bytes.has('\n') { bytes = @bytes(index) }
+  var bytes = @bytes(index, [], stretch_bytes)
+  if not bytes.has('\n') { bytes = @bytes(index, []) }
   bytes.truncate(1 + try bytes.find_last('\n'))
   block = scanning.parse(Piece { bytes, first_line: 1 }, @layout) catch Problem(_) { return none }
   block.readings
 }
+
+// A core reads this many pieces in turn, into one buffer.
+const pieces_per_job = 16
 
 inline fn Series.fold<S: Owned + Copy, R: Owned + Copy>(
   self,
@@ -179,16 +192,22 @@ inline fn Series.fold<S: Owned + Copy, R: Owned + Copy>(
   add: concurrent fn(edit S, take R),
 ) -> (S, List<u64>) {
   cores.fold(
-    @indexes(),
+    @groups(pieces_per_job),
     :in_order,
     (initial, List<u64>()),
-    index => {
-      (block, checksum) = @load(index)
-      (look(block.readings), checksum)
+    ((first, end)) => {
+      var seen = List<(R, u64)>(), spare = List<u8>()
+      for index in first..end {
+        (block, checksum) = @load(index, spare)
+        seen.push((look(block.readings), checksum))
+        spare = take block.cells.text
+      }
+
+      seen
     },
-    (edit so_far, take next) => {
-      so_far.1.push(next.1)
-      add(edit so_far.0, take next.0)
+    (edit so_far, take seen) => for (found, checksum) in take seen {
+      add(edit so_far.0, found)
+      so_far.1.push(checksum)
     },
   )
 }

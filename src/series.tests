@@ -16,9 +16,10 @@ fn surveyed(bytes: [u8], piece_bytes: Size) -> Series {
   input
 }
 
+fn Series.blocks(self) -> List<Block> { List.filled_by(@piece_count(), index => @block(index)) }
+
 fn read_bytes(bytes: [u8], piece_bytes: Size) -> List<Block> {
-  input = surveyed(bytes, piece_bytes)
-  input.indexes().map(index => input.block(index))
+  surveyed(bytes, piece_bytes).blocks()
 }
 
 // All that was read, without the boundaries between blocks, or else the mistake.
@@ -87,9 +88,7 @@ const two_pieces = "t,a,b\n" + "1,2,3\n".repeat(30)
 test "an edit to any byte of the rows after the survey is noticed" {
   input = surveyed(two_pieces, 100)
   io.open_to_write("in").write_at(each(6..two_pieces.size), "7")
-  expect input.indexes().map(index => input.block(index)) fails Unreadable {
-    cause: io.Error { reason: :changed, .. },
-  }
+  expect input.blocks() fails Unreadable { cause: io.Error { reason: :changed, .. } }
 }
 
 test "so is a file that's cut short" {
@@ -101,5 +100,5 @@ test "so is a file that's cut short" {
 test "rows that are added meanwhile are left for the next run" {
   input = surveyed(two_pieces, 100)
   io.open_to_write("in").add("4,5,6\n")
-  expect input.indexes().sum(index => input.block(index).readings.main.size) == 30
+  expect input.blocks().sum(block => block.readings.main.size) == 30
 }

@@ -1,9 +1,11 @@
 // Merges the series on all cores, and writes it in order.
 import cores
+import file_changes
 import io
 import ./merging { Plan }
+import ./outlet { Outlet }
 import ./output { Style }
-import ./series { Series }
+import ./series { Series, usual_piece_bytes }
 import ./tally { Part, Tally }
 
 pub data Job { input: Series, plan: Plan, style: Style, lists_gaps: Bool }
@@ -11,11 +13,19 @@ pub data Job { input: Series, plan: Plan, style: Style, lists_gaps: Bool }
 // What's left to report once the series has been written. `gap_rows` is none if nobody wants them.
 pub data Outcome { total: Tally, gap_rows: List<u8>? }
 
+fn Outcome.append(edit self, take part: Part) {
+  edit gap_rows = @gap_rows
+  @total.append(part, run => if edit gap_rows is some(rows) { output.add_gap_row(edit rows, run) })
+}
+
 fn Job.start(self) -> Outcome {
-  Outcome {
-    total: Tally(1 + @plan.backups.size),
-    gap_rows: if @lists_gaps { List<u8>() } else { none },
-  }
+  gap_rows: List<u8>? = if @lists_gaps { List<u8>() } else { none }
+  Outcome { total: Tally(1 + @plan.backups.size), gap_rows }
+}
+
+// The numbers of up to `most` pieces, from `first` on.
+fn Job.indexes(self, first: Int, most: Int) -> List<Int> {
+  List.filled_by(min(most, @input.piece_count() - first), k => first + k)
 }
 
 fn Job.merge_piece(self, index: Int) -> (List<u8>, Part) {
@@ -25,20 +35,55 @@ fn Job.merge_piece(self, index: Int) -> (List<u8>, Part) {
   (output.rows(block, merged, @style), part)
 }
 
-fn Outcome.append(edit self, take part: Part) {
-  edit gap_rows = @gap_rows
-  @total.append(part, run => if edit gap_rows is some(rows) { output.add_gap_row(edit rows, run) })
+type Progress {
+  outlet: Outlet,
+  outcome: Outcome,
+  last_size: Size = usual_piece_bytes,  // of the latest piece's output
+}
+
+fn Progress.add(edit self, take piece: (List<u8>, Part)) {
+  (text, part) = take piece
+  @last_size = text.size
+  @outlet.add(text)
+  @outcome.append(part)
+}
+
+// Any pieces too many have to be held, so one with very little output isn't taken as a guide.
+fn Progress.pieces_to_finish_lap(self) -> Int {
+  max(@outlet.wanted(), 0) / max(@last_size, usual_piece_bytes / 8) + 2
+}
+
+// One core writes each piece as its turn comes, while the others merge the next ones.
+fn Job.save(self, to: Path, lap_bytes: Size) -> Outcome {
+  var outcome = @start()
+  file_changes.save_by_writer(to, (edit writer) => {
+    writer.add(output.header)
+    var progress = Progress { outlet: Outlet(writer.take(), lap_bytes), outcome }, done = 0
+    while done < @input.piece_count() {
+      lap = @indexes(done, progress.pieces_to_finish_lap())
+      progress = cores.fold(lap, :in_order, progress, index => @merge_piece(index), Progress.add)
+      progress.outlet.finish_lap()
+      done += lap.size
+    }
+
+    writer = (take progress.outlet).finish()
+    outcome = take progress.outcome
+  })
+
+  outcome
 }
 
 // Only this many pieces' output is held at a time.
 const pieces_per_batch = 32
 
-pub fn write_merged(to: Path?, job: Job) -> Outcome {
-  var outcome = job.start()
+// This can write anywhere, but only from the main core, so merging and writing take turns.
+fn Job.write_in_batches(self, to: Path?) -> Outcome {
+  var outcome = @start()
   io.save_or_print(to, add => {
     add(output.header)
-    for batch in job.input.indexes().chunks(pieces_per_batch) {
-      for (text, part) in take cores.map(batch, index => job.merge_piece(index)) {
+    for first in 0..@input.piece_count() by pieces_per_batch {
+      batch = @indexes(first, pieces_per_batch)
+      for (text, part) in take cores.map(batch, index => @merge_piece(index)) {
         add(text)
         outcome.append(part)
       }
@@ -46,6 +91,20 @@ pub fn write_merged(to: Path?, job: Job) -> Outcome {
   })
 
   outcome
+}
+
+// True of a regular file or a new name, and not of a pipe, a device or a link such as /dev/stdout.
+fn is_plain_file(path: Path) -> Bool {
+  found = io.stat_no_follow(path) else return true
+  found.kind is :file
+}
+
+pub fn write_merged(to: Path?, job: Job) -> Outcome {
+  if to is some(path) and is_plain_file(path) {
+    job.save(path, outlet.usual_lap_bytes)
+  } else {
+    job.write_in_batches(to)
+  }
 }
 
 pub fn write_gaps(to: Path, take outcome: Outcome) {

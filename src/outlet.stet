@@ -1,0 +1,45 @@
+// Writes a large file at the disk's pace. Only speed depends on the two sizes here.
+import file_changes { Writer }
+
+// A Writer writes once it has this much. The system takes writes fastest if they're aligned to it.
+const chunk_bytes = 256 * 1024
+
+// The runtime starts the disk on a file each time a write reaches a multiple of this, unless other
+// cores are at work. If it never did, the final sync would take as long as all of the writing.
+pub const usual_lap_bytes = 8 * 1024 * 1024
+
+// It writes all that it's given until the end of a lap, and holds the rest back for `finish_lap`.
+pub type Outlet { writer: Writer, lap_bytes: Size, waiting: Deque<List<u8>> = Deque() }
+
+pub fn Outlet.new(take writer: Writer, lap_bytes: Size) -> Outlet { Outlet { writer, lap_bytes } }
+
+fn Outlet.write(edit self, text: [u8]) {
+  var rest = text
+  while not rest.is_empty() {
+    chunk = rest.first_items(chunk_bytes - @writer.position() % chunk_bytes)
+    @writer.add(chunk)
+    rest = rest[chunk.size..]
+  }
+}
+
+fn Outlet.unwritten_in_lap(self) -> Int { @lap_bytes - @writer.position() % @lap_bytes }
+
+// How many more bytes it has to be given to finish the lap.
+pub fn Outlet.wanted(self) -> Int { @unwritten_in_lap() - @waiting.map(text => text.size).sum() }
+
+pub fn Outlet.add(edit self, take text: List<u8>) {
+  @waiting.push_back(text)
+  while @waiting.first() is some(next) and next.size < @unwritten_in_lap() {
+    @write(@waiting.pop_front() else panic("it has a first"))
+  }
+}
+
+// Call it while no other core is at work. It does nothing unless the whole lap has been added.
+pub fn Outlet.finish_lap(edit self) {
+  if @waiting.pop_front() is some(text) { @write(text) }
+}
+
+pub fn Outlet.finish(take self) -> Writer {
+  while @waiting.pop_front() is some(text) { @write(text) }
+  take @writer
+}
