@@ -4,8 +4,10 @@ import hint
 import masks
 import ./blocks { Block, Layout, Piece }
 import ./cells { Cells }
+import ./lanes
 import ./merging { Readings }
 import ./numbers { batch }
+import ./sensors { Screen }
 
 type Separators {
   starts: List<Size>,  // the place after each, with room to spare past `count`
@@ -89,70 +91,123 @@ fn are_regular(cells: Cells, lines: Int, returns: Int, quotes: Int) -> Bool {
   dropped == quotes
 }
 
-// Copies the `n` bytes from the start of each of `count` cells, down a column from `first`.
-inline fn gather<n>(edit heads: [u8], cells: Cells, first: Size, count: Size, has_quotes: Bool) {
+// Copies the `n` bytes from the start of each of `count` cells.
+inline fn gather<n>(
+  edit heads: [u8],
+  cells: Cells,
+  count: Size,
+  has_quotes: Bool,
+  cell: fn(Int) -> Int,
+) {
   require count <= batch, heads.size == n * batch
 
   (text, starts) = (cells.text[..], cells.starts[..])
-  var done: Size = 0, cell: Int = first
+  var done: Size = 0
   while done < count {
-    start = starts[cell] + Int(has_quotes and text[starts[cell]] == '"')
+    start = starts[cell(done)] + Int(has_quotes and text[starts[cell(done)]] == '"')
     if start > text.size - n { break }
     heads[n * done..n * done + n].copy_from(text[start..start + n])
     done += 1
-    cell += cells.per_row
   }
 
   // The last few cells have fewer than `n` bytes after their starts.
   for k in done..count {
-    head = text[cells.span(first + k * cells.per_row).0..]
+    head = text[cells.span(cell(k)).0..]
     heads[n * k..n * k + head.size].copy_from(head)
   }
 }
 
-// Reads a column from the row `from` on, by the first `n` bytes of each cell. It stops at a batch
-// where those aren't enough for more than `patience` cells, and returns the row that it got to.
-simd fn read_cells<n>(
-  edit readings: [F64],
+// Adds to `readings` until it has `total`, by the first `n` bytes of each cell. It stops early at a
+// batch where those aren't enough for more than `patience` cells.
+simd fn read_by_heads<n>(
+  edit readings: List<F64>,
   cells: Cells,
-  column: Size,
-  from: Size,
+  total: Size,
   patience: Int,
-) -> Size {
-  rows = cells.rows()
-  var heads = [u8(','); n * batch]
-  for row in from..rows by batch {
-    (first, count) = (row * cells.per_row + column, min(batch, rows - row))
+  cell: fn(Int) -> Int,
+) {
+  var heads = [u8(','); n * batch], values = [0.0; batch]
+  for first in readings.size..total by batch {
+    count = min(batch, total - first)
     if cells.has_quotes {
-      gather<n>(edit heads, cells, first, count, true)
+      gather<n>(edit heads, cells, count, true, k => cell(first + k))
     } else {
-      gather<n>(edit heads, cells, first, count, false)
+      gather<n>(edit heads, cells, count, false, k => cell(first + k))
     }
 
-    var unread = numbers.read<n>(heads, edit readings[row..row + batch])
-    if unread.count_ones() > patience { return row }
+    var unread = numbers.read<n>(heads, edit values)
+    if unread.count_ones() > patience { return }
+    readings.extend(values)
     while masks.first_set_bit(unread) < count {
-      k = masks.first_set_bit(unread)
-      readings[row + k] = blocks.to_reading(cells.get(first + k * cells.per_row))
+      at = first + masks.first_set_bit(unread)
+      readings[at] = blocks.to_reading(cells.get(cell(at)))
       unread = masks.clear_first_set_bit(unread)
     }
   }
 
-  rows
+  readings.truncate(total)
+}
+
+// Reads `total` cells. `cell` gives their numbers, which have to rise.
+fn read_cells(cells: Cells, total: Size, cell: fn(Int) -> Int) -> List<F64> {
+  var readings = List<F64>()
+  readings.reserve(total + batch)
+  read_by_heads<8>(edit readings, cells, total, 4, cell)
+  read_by_heads<16>(edit readings, cells, total, batch, cell)
+  readings
 }
 
 fn read_column(cells: Cells, column: Size) -> List<F64> {
-  var readings = List.filled(cells.rows() + batch, 0.0)
-  short_rows = read_cells<8>(edit readings, cells, column, 0, 4)
-  _ = read_cells<16>(edit readings, cells, column, short_rows, batch)
-  readings.truncate(cells.rows())
+  per_row = cells.per_row
+  read_cells(cells, cells.rows(), row => row * per_row + column)
+}
+
+// The other rows get NaN, or else their readings if it's quicker to read them all.
+fn read_column_at(cells: Cells, column: Size, rows: [Size]) -> List<F64> {
+  if 2 * rows.size > cells.rows() { return read_column(cells, column) }
+  var readings = List.filled(cells.rows(), F64.nan())
+  for k, reading in read_cells(cells, rows.size, at => rows[at] * cells.per_row + column) {
+    readings[rows[k]] = reading
+  }
+
   readings
+}
+
+simd fn invalid_moments(readings: [F64], screen: Screen) -> List<Size> {
+  var moments = List<Size>()
+  for at in 0..readings.size by lanes.width {
+    valid = lanes.screen(lanes.load(readings, at), screen)
+    var invalid = u64(masks.bitmask_x16(k => valid[k] == 0))
+    while invalid != 0 and at + masks.first_set_bit(invalid) < readings.size {
+      moments.push(at + masks.first_set_bit(invalid))
+      invalid = masks.clear_first_set_bit(invalid)
+    }
+  }
+
+  moments
+}
+
+// Which of the backups' readings have to be parsed. Any of the others may be left as NaN.
+pub type Wanted = all | where_main_fails(Screen)
+
+fn read_sensors(cells: Cells, layout: Layout, wanted: Wanted) -> Readings {
+  main = read_column(cells, layout.main)
+  backups = match wanted {
+    :all => layout.backups.map(column => read_column(cells, column))
+    :where_main_fails(screen) => {
+      rows = invalid_moments(main, screen)
+      layout.backups.map(column => read_column_at(cells, column, rows))
+    }
+  }
+
+  // allow(slow-guard): it takes one comparison for each backup.
+  Readings { main, backups }
 }
 
 // Gives the bytes back if they need the CSV reader.
 type Attempt = parsed(Block) | irregular(List<u8>)
 
-fn try_parse(take bytes: List<u8>, layout: Layout) -> Attempt {
+fn try_parse(take bytes: List<u8>, layout: Layout, wanted: Wanted = :all) -> Attempt {
   Separators { starts, line_feeds: rows, unusual, .. } = take find_separators(bytes)
   var returns = 0, quotes = 0
   if unusual != 0 {
@@ -170,19 +225,14 @@ fn try_parse(take bytes: List<u8>, layout: Layout) -> Attempt {
 
   if not are_regular(found, rows, returns, quotes) { return :irregular(take found.text) }
 
-  // allow(slow-guard): it takes one comparison for each backup.
-  readings = Readings {
-    main: read_column(found, layout.main),
-    backups: layout.backups.map(column => read_column(found, column)),
-  }
-
+  readings = read_sensors(found, layout, wanted)
   :parsed(Block { readings, cells: found, time_column: layout.time, main_column: layout.main })
 }
 
 // Gives the same moments as `blocks.parse`, or the same failure.
-pub fn parse(take piece: Piece, layout: Layout) -> Block {
+pub fn parse(take piece: Piece, layout: Layout, wanted: Wanted = :all) -> Block {
   Piece { bytes, first_line } = take piece
-  match take try_parse(bytes, layout) {
+  match take try_parse(bytes, layout, wanted) {
     :parsed(block) => block
     :irregular(same) => blocks.parse(Piece { bytes: same, first_line }, layout)
   }

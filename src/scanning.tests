@@ -1,4 +1,5 @@
 import random
+import ./plain
 
 const layout = Layout { cell_count: 4, time: 0, main: 2, backups: [3, 1] }
 
@@ -95,4 +96,26 @@ test "a window can be all separators" {
 
 test "a number can end at the very end of the piece" {
   expect_plain_answer("t,1,2,{"1234.567890123456789".first_bytes(each(0..=20))}\n")
+}
+
+test "a backup is read wherever the main sensor isn't valid" (seed: u64, rows: u8) {
+  var rng = random.new(seed), bytes = List<u8>()
+  dropout_chance = rng.float()
+  for row in 0..=Int(rows) {
+    main = if rng.chance(dropout_chance) { ["", "3", "10.5"][rng.below(3)] } else { "5" }
+    bytes.extend("t,{row},{main},{usual_cells[rng.below(usual_cells.size)]}\n")
+  }
+
+  screen = Screen { min: 0.0, max: 10.0, failure_codes: [3.0] }
+  piece = Piece { bytes, first_line: 1 }
+  expected = blocks.parse(piece, layout)
+  (all, found) =
+    (reading_bits(expected), reading_bits(parse(piece, layout, :where_main_fails(screen))))
+  expect found[0] == all[0]
+  for moment, reading in expected.readings.main {
+    for sensor in 1..3 {
+      is_skipped = plain.is_valid(reading, screen) and found[sensor][moment] == F64.nan().bits()
+      expect found[sensor][moment] == all[sensor][moment] or is_skipped
+    }
+  }
 }

@@ -9,7 +9,7 @@ import random
 import ./blocks { Block, Layout, Piece, Problem }
 import ./merging { Readings }
 import ./pieces { Input }
-import ./scanning
+import ./scanning { Wanted }
 import ./sensors { Setup }
 
 // A piece, and all that's made of it, should fit in a core's own cache.
@@ -126,7 +126,7 @@ fn Series.bytes(self, index: Int, take spare: List<u8>, most: Size = Size.larges
 }
 
 // Returns a piece's block, and the checksum of what was read from the file.
-fn Series.load(self, index: Int, take spare: List<u8>) -> (Block, u64) {
+fn Series.load(self, index: Int, wanted: Wanted, take spare: List<u8>) -> (Block, u64) {
   var bytes = @bytes(index, spare)
   (first_line, checksum) = match @store {
     :held(held) => (held[index].first_line, u64(0))
@@ -141,15 +141,15 @@ fn Series.load(self, index: Int, take spare: List<u8>) -> (Block, u64) {
     }
   }
 
-  (scanning.parse(Piece { bytes, first_line }, @layout), checksum)
+  (scanning.parse(Piece { bytes, first_line }, @layout, wanted), checksum)
 }
 
 // Fails if the piece isn't what it was when the series was surveyed. `spare` is the text of a block
 // that's done with.
-pub fn Series.block(self, index: Int, take spare: List<u8> = []) -> Block {
+pub fn Series.block(self, index: Int, wanted: Wanted = :all, take spare: List<u8> = []) -> Block {
   require @is_surveyed
 
-  (@load(index, spare) catch Problem(_) { panic("the survey parsed the same bytes") }).0
+  (@load(index, wanted, spare) catch Problem(_) { panic("the survey parsed the same bytes") }).0
 }
 
 // The first and the end of each group of `size` pieces.
@@ -198,7 +198,7 @@ inline fn Series.fold<S: Owned + Copy, R: Owned + Copy>(
     ((first, end)) => {
       var seen = List<(R, u64)>(), spare = List<u8>()
       for index in first..end {
-        (block, checksum) = @load(index, spare)
+        (block, checksum) = @load(index, :all, spare)
         seen.push((look(block.readings), checksum))
         spare = take block.cells.text
       }

@@ -29,7 +29,7 @@ fn Job.indexes(self, first: Int, most: Int) -> List<Int> {
 }
 
 fn Job.merge_piece(self, index: Int) -> (List<u8>, Part) {
-  block = @input.block(index)
+  block = @input.block(index, :where_main_fails(@plan.main))
   merged = merging.merge(block.readings, @plan)
   part = Part.of(merged.sources, 1 + @plan.backups.size, moment => copy block.time(moment))
   (output.rows(block, merged, @style), part)
