@@ -30,3 +30,8 @@ pub inline fn Cells.get(self, cell: Size) -> [u8] {
   (start, end) = @span(cell)
   @text[start..end]
 }
+
+// The lists of cells that are done with. Overwriting them is quicker than clearing new ones.
+pub data Spare { text: List<u8> = [], starts: List<Size> = [] }
+
+pub fn Cells.into_spare(take self) -> Spare { Spare { text: take @text, starts: take @starts } }

@@ -18,22 +18,35 @@ pub data Counts { all: Int = 0, below: Int = 0, up_to_low: Int = 0, up_to_high: 
 pub data Split { counts: Counts, inside: List<F64> }
 
 pub simd fn split(numbers: [F64], range: Range) -> Split {
-  var counts = Counts {}, inside = List<F64>()
+  var below = [0; width], above = [0; width], at_low = 0, at_high = 0, inside = List<F64>()
   for at in 0..numbers.size by width {
     row = lanes.load(numbers, at)
-    up_to_low = masks.bitmask_x16(k => row[k] <= range.low)
-    counts.all += masks.bitmask_x16(k => not row[k].is_nan()).count_ones()
-    counts.below += masks.bitmask_x16(k => row[k] < range.low).count_ones()
-    counts.up_to_low += up_to_low.count_ones()
-    counts.up_to_high += masks.bitmask_x16(k => row[k] <= range.high).count_ones()
-    var kept = u64(masks.bitmask_x16(k => row[k] < range.high) & ~up_to_low)
-    while kept != 0 {
-      inside.push(numbers[at + masks.first_set_bit(kept)])
-      kept = masks.clear_first_set_bit(kept)
+    for k in 0..width {
+      below[k] += Int(row[k] < range.low)
+      above[k] += Int(row[k] > range.high)
+    }
+
+    var within = u64(masks.bitmask_x16(k => (range.low <= row[k]) & (row[k] <= range.high)))
+    while within != 0 {
+      number = numbers[at + masks.first_set_bit(within)]
+      if number == range.low {
+        at_low += 1
+      } else if number == range.high {
+        at_high += 1
+      } else {
+        inside.push(number)
+      }
+
+      within = masks.clear_first_set_bit(within)
     }
   }
 
-  Split { counts, inside }
+  up_to_low = below.sum() + at_low
+  up_to_high = up_to_low + inside.size + at_high
+  Split {
+    counts: Counts { all: up_to_high + above.sum(), below: below.sum(), up_to_low, up_to_high },
+    inside,
+  }
 }
 
 // With more different numbers than this, they seldom repeat, and a list holds them in less room.

@@ -27,17 +27,20 @@ fn Outlet.unwritten_in_lap(self) -> Int { @lap_bytes - @writer.position() % @lap
 // How many more bytes it has to be given to finish the lap.
 pub fn Outlet.wanted(self) -> Int { @unwritten_in_lap() - @waiting.map(text => text.size).sum() }
 
-pub fn Outlet.add(edit self, take text: List<u8>) {
+// `reuse` is called with each text that has been written, here and below.
+fn Outlet.write_next(edit self, reuse: fn(take List<u8>)) {
+  text = @waiting.pop_front() else return
+  @write(text)
+  reuse(text)
+}
+
+pub fn Outlet.add(edit self, take text: List<u8>, reuse: fn(take List<u8>)) {
   @waiting.push_back(text)
-  while @waiting.first() is some(next) and next.size < @unwritten_in_lap() {
-    @write(@waiting.pop_front() else panic("it has a first"))
-  }
+  while @waiting.first() is some(next) and next.size < @unwritten_in_lap() { @write_next(reuse) }
 }
 
 // Call it while no other core is at work. It does nothing unless the whole lap has been added.
-pub fn Outlet.finish_lap(edit self) {
-  if @waiting.pop_front() is some(text) { @write(text) }
-}
+pub fn Outlet.finish_lap(edit self, reuse: fn(take List<u8>)) { @write_next(reuse) }
 
 pub fn Outlet.finish(take self) -> Writer {
   while @waiting.pop_front() is some(text) { @write(text) }

@@ -45,10 +45,12 @@ fn replacement_text(value: F64, decimals: Decimals?) -> Text {
 
 // Sensors round their readings, so the same few replacements come up again and again. This keeps
 // the text of recent ones, each in the slot that its bits pick.
-type Recent { slots: List<Spelling> = [] }
+pub type Recent { slots: List<Spelling> = [] }
 data Spelling { bits: u64, size: Size, text: [u8; wide] }
 
-const slot_bits = 9
+const slot_bits = 10
+
+pub fn Recent.new() -> Recent { Recent {} }
 
 // Output so far. The bytes past `size` are room to write in.
 type Sink { bytes: List<u8>, size: Size = 0 }
@@ -132,10 +134,17 @@ inline fn Sink.add_usual_rows(
   moment
 }
 
-pub simd fn rows(block: Block, merged: Merged, style: Style) -> List<u8> {
+// The rows overwrite `spare`. `recent` can only be used with one style.
+pub simd fn rows(
+  block: Block,
+  merged: Merged,
+  style: Style,
+  take spare: List<u8>,
+  edit recent: Recent,
+) -> List<u8> {
   (cells, sources) = (block.cells, merged.sources[..])
-  var out = Sink { bytes: [] }, recent = Recent {}, moment: Size = 0
-  out.bytes.reserve(cells.text.size)
+  var out = Sink { bytes: spare }, moment: Size = 0
+  if out.bytes.is_empty() { out.bytes.reserve_exact(cells.text.size * 5 / 4) }
   while moment < sources.size {
     if sources[moment] == main_source {
       moment = if cells.are_bare() {

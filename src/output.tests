@@ -46,6 +46,11 @@ test "rows match the plain version's, however long their parts are" (seed: u64, 
 
   layout = Layout { cell_count: 3, time: 2, main: 0, backups: [1] }
   piece = Piece { bytes: input.bytes, first_line: 1 }
-  expect rows(scanning.parse(piece, layout), merged, Style(setup, decimals)) == expected.bytes
-  expect rows(blocks.parse(piece, layout), merged, Style(setup, decimals)) == expected.bytes
+  style = Style(setup, decimals)
+  var recent = Recent()
+  expect rows(scanning.parse(piece, layout), merged, style, [], edit recent) == expected.bytes
+
+  // It's the same over a used list, and with the spellings of the first time.
+  used = List.filled(rng.below(9000), u8('x'))
+  expect rows(blocks.parse(piece, layout), merged, style, used, edit recent) == expected.bytes
 }

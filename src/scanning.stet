@@ -25,7 +25,7 @@ inline fn Separators.add(edit self, window: [u8], at: Size) {
   var separators = line_feeds | masks.bitmask_x64(k => window[k] == ',')
   if @count + 64 > @starts.size {
     hint.cold_path()
-    @starts.grow_by(1024, 0)
+    @starts.grow_by(256, 0)
   }
 
   // Storing eight places, however many there are, saves a branch that can't be predicted.
@@ -44,9 +44,10 @@ inline fn Separators.add(edit self, window: [u8], at: Size) {
 }
 
 // Takes every comma and line feed for a separator, even between quotes.
-simd fn find_separators(bytes: [u8]) -> Separators {
-  var found = Separators { starts: [0], count: 1 }, at: Size = 0
-  found.starts.reserve(bytes.size / 6)
+simd fn find_separators(bytes: [u8], take spare: List<Size>) -> Separators {
+  spare.grow_to(1, 0)
+  spare[0] = 0
+  var found = Separators { starts: spare, count: 1 }, at: Size = 0
   while at + 64 <= bytes.size {
     found.add(bytes[at..at + 64], at)
     at += 64
@@ -207,8 +208,13 @@ fn read_sensors(cells: Cells, layout: Layout, wanted: Wanted) -> Readings {
 // Gives the bytes back if they need the CSV reader.
 type Attempt = parsed(Block) | irregular(List<u8>)
 
-fn try_parse(take bytes: List<u8>, layout: Layout, wanted: Wanted = :all) -> Attempt {
-  Separators { starts, line_feeds: rows, unusual, .. } = take find_separators(bytes)
+fn try_parse(
+  take bytes: List<u8>,
+  layout: Layout,
+  wanted: Wanted = :all,
+  take spare: List<Size> = [],
+) -> Attempt {
+  Separators { starts, line_feeds: rows, unusual, .. } = take find_separators(bytes, spare)
   var returns = 0, quotes = 0
   if unusual != 0 {
     if bytes.utf8() is none { return :irregular(bytes) }
@@ -229,10 +235,16 @@ fn try_parse(take bytes: List<u8>, layout: Layout, wanted: Wanted = :all) -> Att
   :parsed(Block { readings, cells: found, time_column: layout.time, main_column: layout.main })
 }
 
-// Gives the same moments as `blocks.parse`, or the same failure.
-pub fn parse(take piece: Piece, layout: Layout, wanted: Wanted = :all) -> Block {
+// Gives the same moments as `blocks.parse`, or the same failure. The cells' starts overwrite
+// `spare`.
+pub fn parse(
+  take piece: Piece,
+  layout: Layout,
+  wanted: Wanted = :all,
+  take spare: List<Size> = [],
+) -> Block {
   Piece { bytes, first_line } = take piece
-  match take try_parse(bytes, layout, wanted) {
+  match take try_parse(bytes, layout, wanted, spare) {
     :parsed(block) => block
     :irregular(same) => blocks.parse(Piece { bytes: same, first_line }, layout)
   }

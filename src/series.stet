@@ -7,6 +7,7 @@ import cores
 import io
 import random
 import ./blocks { Block, Layout, Piece, Problem }
+import ./cells { Spare }
 import ./merging { Readings }
 import ./pieces { Input }
 import ./scanning { Wanted }
@@ -115,6 +116,7 @@ fn Series.bytes(self, index: Int, take spare: List<u8>, most: Size = Size.larges
     :in_file(file) => {
       place = @places[index]
       size = min(place.end - place.start, most)
+      if spare.is_empty() { spare.reserve_exact(size + size / 64) }  // Pieces vary a little.
       spare.truncate(size)
       spare.grow_to(size, 0)
       count = file.read_at(place.start, edit spare) catch cause { fail Unreadable { cause } }
@@ -126,8 +128,8 @@ fn Series.bytes(self, index: Int, take spare: List<u8>, most: Size = Size.larges
 }
 
 // Returns a piece's block, and the checksum of what was read from the file.
-fn Series.load(self, index: Int, wanted: Wanted, take spare: List<u8>) -> (Block, u64) {
-  var bytes = @bytes(index, spare)
+fn Series.load(self, index: Int, wanted: Wanted, take spare: Spare) -> (Block, u64) {
+  var bytes = @bytes(index, take spare.text)
   (first_line, checksum) = match @store {
     :held(held) => (held[index].first_line, u64(0))
     :in_file(file) => {
@@ -141,12 +143,16 @@ fn Series.load(self, index: Int, wanted: Wanted, take spare: List<u8>) -> (Block
     }
   }
 
-  (scanning.parse(Piece { bytes, first_line }, @layout, wanted), checksum)
+  (scanning.parse(Piece { bytes, first_line }, @layout, wanted, take spare.starts), checksum)
 }
 
-// Fails if the piece isn't what it was when the series was surveyed. `spare` is the text of a block
-// that's done with.
-pub fn Series.block(self, index: Int, wanted: Wanted = :all, take spare: List<u8> = []) -> Block {
+// Fails if the piece isn't what it was when the series was surveyed.
+pub fn Series.block(
+  self,
+  index: Int,
+  wanted: Wanted = :all,
+  take spare: Spare = Spare {},
+) -> Block {
   require @is_surveyed
 
   (@load(index, wanted, spare) catch Problem(_) { panic("the survey parsed the same bytes") }).0
@@ -196,11 +202,11 @@ inline fn Series.fold<S: Owned + Copy, R: Owned + Copy>(
     :in_order,
     (initial, List<u64>()),
     ((first, end)) => {
-      var seen = List<(R, u64)>(), spare = List<u8>()
+      var seen = List<(R, u64)>(), spare = Spare {}
       for index in first..end {
         (block, checksum) = @load(index, :all, spare)
         seen.push((look(block.readings), checksum))
-        spare = take block.cells.text
+        spare = (take block.cells).into_spare()
       }
 
       seen

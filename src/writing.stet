@@ -2,9 +2,10 @@
 import cores
 import file_changes
 import io
+import ./cells { Spare }
 import ./merging { Plan }
 import ./outlet { Outlet }
-import ./output { Style }
+import ./output { Recent, Style }
 import ./series { Series, usual_piece_bytes }
 import ./tally { Part, Tally }
 
@@ -28,11 +29,30 @@ fn Job.indexes(self, first: Int, most: Int) -> List<Int> {
   List.filled_by(min(most, @input.piece_count() - first), k => first + k)
 }
 
+// What merging one piece leaves for another.
+data Scratch { spare: Spare = Spare {}, recent: Recent = Recent() }
+
+// Reusing memory saves clearing it, and leaves less of it idle in each core's heap.
+locked port Spares = Shelf { take_scratch, take_output, put_scratch, put_output }
+
+type Shelf { scratches: List<Scratch> = [], outputs: List<List<u8>> = [] }
+
+fn Shelf.take_scratch(edit self) -> Scratch { @scratches.pop() else Scratch {} }
+fn Shelf.take_output(edit self) -> List<u8> { @outputs.pop() else [] }
+fn Shelf.put_scratch(edit self, take scratch: Scratch) { @scratches.push(scratch) }
+fn Shelf.put_output(edit self, take text: List<u8>) { @outputs.push(text) }
+
+fn reuse(take text: List<u8>) { Spares.put_output(text) }
+
 fn Job.merge_piece(self, index: Int) -> (List<u8>, Part) {
-  block = @input.block(index, :where_main_fails(@plan.main))
+  var scratch = Spares.take_scratch()
+  block = @input.block(index, :where_main_fails(@plan.main), replace(edit scratch.spare, Spare {}))
   merged = merging.merge(block.readings, @plan)
   part = Part.of(merged.sources, 1 + @plan.backups.size, moment => copy block.time(moment))
-  (output.rows(block, merged, @style), part)
+  text = output.rows(block, merged, @style, Spares.take_output(), edit scratch.recent)
+  scratch.spare = (take block.cells).into_spare()
+  Spares.put_scratch(scratch)
+  (text, part)
 }
 
 type Progress {
@@ -44,7 +64,7 @@ type Progress {
 fn Progress.add(edit self, take piece: (List<u8>, Part)) {
   (text, part) = take piece
   @last_size = text.size
-  @outlet.add(text)
+  @outlet.add(text, reuse)
   @outcome.append(part)
 }
 
@@ -62,7 +82,7 @@ fn Job.save(self, to: Path, lap_bytes: Size) -> Outcome {
     while done < @input.piece_count() {
       lap = @indexes(done, progress.pieces_to_finish_lap())
       progress = cores.fold(lap, :in_order, progress, index => @merge_piece(index), Progress.add)
-      progress.outlet.finish_lap()
+      progress.outlet.finish_lap(reuse)
       done += lap.size
     }
 
@@ -85,6 +105,7 @@ fn Job.write_in_batches(self, to: Path?) -> Outcome {
       batch = @indexes(first, pieces_per_batch)
       for (text, part) in take cores.map(batch, index => @merge_piece(index)) {
         add(text)
+        reuse(text)
         outcome.append(part)
       }
     }
@@ -100,15 +121,17 @@ fn is_plain_file(path: Path) -> Bool {
 }
 
 pub fn write_merged(to: Path?, job: Job) -> Outcome {
-  if to is some(path) and is_plain_file(path) {
-    job.save(path, outlet.usual_lap_bytes)
-  } else {
-    job.write_in_batches(to)
+  with Spares = Shelf {} {
+    if to is some(path) and is_plain_file(path) {
+      job.save(path, outlet.usual_lap_bytes)
+    } else {
+      job.write_in_batches(to)
+    }
   }
 }
 
 pub fn write_gaps(to: Path, take outcome: Outcome) {
-  var rows = outcome.gap_rows else panic("the job lists its gaps")
+  var rows = outcome.gap_rows.take() else panic("the job lists its gaps")
   if outcome.total.last_gap is some(run) { output.add_gap_row(edit rows, run) }
   io.save_or_print(to, add => {
     add(output.gaps_header)

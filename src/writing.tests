@@ -4,7 +4,7 @@ import ./offsets
 import ./sensors { Backup, Main, Setup }
 import ./series { Unreadable }
 
-with Fs, Disk, FileInfo, FileControl = FakeDisk.new()
+with Fs, Disk, FileInfo, FileControl = FakeDisk.new(), Spares = Shelf {}
 
 const spare = Backup { column: "b", min: 0.0, max: 9.0 }
 
