@@ -180,7 +180,19 @@ pub simd fn rows(
 
 pub const gaps_header = "first_time,last_time,moments\n"
 
-pub fn add_gap_row(edit out: List<u8>, run: Gap) {
+// The rows of gaps are kept in pages, so that none has to move as more are added.
+pub data GapRows { pages: List<List<u8>> = [] }
+
+const page_bytes = 32 * 1024
+
+pub fn GapRows.add(edit self, run: Gap) {
+  longest = run.first_time.size + run.last_time.size + 24
+  if (@pages.last()?.size else page_bytes) + longest > page_bytes {
+    @pages.push([])
+    @pages[@pages.size - 1].reserve_exact(page_bytes)
+  }
+
+  edit out = @pages[@pages.size - 1]
   out.extend(run.first_time)
   out.push(',')
   out.extend(run.last_time)

@@ -5,42 +5,42 @@ import io
 import ./cells { Spare }
 import ./merging { Plan }
 import ./outlet { Outlet }
-import ./output { Recent, Style }
+import ./output { GapRows, Recent, Style }
 import ./series { Series, usual_piece_bytes }
 import ./tally { Part, Tally }
 
 pub data Job { input: Series, plan: Plan, style: Style, lists_gaps: Bool }
 
 // What's left to report once the series has been written. `gap_rows` is none if nobody wants them.
-pub data Outcome { total: Tally, gap_rows: List<u8>? }
+pub data Outcome { total: Tally, gap_rows: GapRows? }
 
 fn Outcome.append(edit self, take part: Part) {
   edit gap_rows = @gap_rows
-  @total.append(part, run => if edit gap_rows is some(rows) { output.add_gap_row(edit rows, run) })
+  @total.append(part, run => if edit gap_rows is some(rows) { rows.add(run) })
 }
 
 fn Job.start(self) -> Outcome {
-  gap_rows: List<u8>? = if @lists_gaps { List<u8>() } else { none }
+  gap_rows: GapRows? = if @lists_gaps { GapRows {} } else { none }
   Outcome { total: Tally(1 + @plan.backups.size), gap_rows }
-}
-
-// The numbers of up to `most` pieces, from `first` on.
-fn Job.indexes(self, first: Int, most: Int) -> List<Int> {
-  List.filled_by(min(most, @input.piece_count() - first), k => first + k)
 }
 
 // What merging one piece leaves for another.
 data Scratch { spare: Spare = Spare {}, recent: Recent = Recent() }
 
 // Reusing memory saves clearing it, and leaves less of it idle in each core's heap.
-locked port Spares = Shelf { take_scratch, take_output, put_scratch, put_output }
+locked port Spares = Shelf { take_scratch, take_output, put_scratch, put_output, outputs_lent }
 
-type Shelf { scratches: List<Scratch> = [], outputs: List<List<u8>> = [] }
+type Shelf { scratches: List<Scratch> = [], outputs: List<List<u8>> = [], made: Int = 0 }
 
 fn Shelf.take_scratch(edit self) -> Scratch { @scratches.pop() else Scratch {} }
-fn Shelf.take_output(edit self) -> List<u8> { @outputs.pop() else [] }
 fn Shelf.put_scratch(edit self, take scratch: Scratch) { @scratches.push(scratch) }
 fn Shelf.put_output(edit self, take text: List<u8>) { @outputs.push(text) }
+fn Shelf.outputs_lent(self) -> Int { @made - @outputs.size }
+
+fn Shelf.take_output(edit self) -> List<u8> {
+  @made += Int(@outputs.is_empty())
+  @outputs.pop() else []
+}
 
 fn reuse(take text: List<u8>) { Spares.put_output(text) }
 
@@ -68,22 +68,36 @@ fn Progress.add(edit self, take piece: (List<u8>, Part)) {
   @outcome.append(part)
 }
 
-// Any pieces too many have to be held, so one with very little output isn't taken as a guide.
-fn Progress.pieces_to_finish_lap(self) -> Int {
-  max(@outlet.wanted(), 0) / max(@last_size, usual_piece_bytes / 8) + 2
+// Merges about as many pieces as will finish the outlet's lap, and returns the number of the next.
+// One core writes each as its turn comes, while the others merge the next ones.
+fn Job.run_lap(self, first: Int, take progress: Progress) -> (Progress, Int) {
+  likely = max(progress.outlet.wanted(), 0) / max(progress.last_size, 1) + 2
+  end = min(first + likely, @input.piece_count())
+
+  // A fold has up to four pieces in hand for each core. More are out only if the lap is full.
+  most_lent = 4 * cores.count() + 2
+  cores.fold_stream(
+    first,
+    (edit next) => {
+      if next == end or (next > first and Spares.outputs_lent() > most_lent) { return none }
+      next += 1
+      next - 1
+    },
+    :in_order,
+    progress,
+    (take index) => @merge_piece(index),
+    Progress.add,
+  )
 }
 
-// One core writes each piece as its turn comes, while the others merge the next ones.
 fn Job.save(self, to: Path, lap_bytes: Size) -> Outcome {
   var outcome = @start()
   file_changes.save_by_writer(to, (edit writer) => {
     writer.add(output.header)
     var progress = Progress { outlet: Outlet(writer.take(), lap_bytes), outcome }, done = 0
     while done < @input.piece_count() {
-      lap = @indexes(done, progress.pieces_to_finish_lap())
-      progress = cores.fold(lap, :in_order, progress, index => @merge_piece(index), Progress.add)
+      (progress, done) = @run_lap(done, progress)
       progress.outlet.finish_lap(reuse)
-      done += lap.size
     }
 
     writer = (take progress.outlet).finish()
@@ -102,7 +116,7 @@ fn Job.write_in_batches(self, to: Path?) -> Outcome {
   io.save_or_print(to, add => {
     add(output.header)
     for first in 0..@input.piece_count() by pieces_per_batch {
-      batch = @indexes(first, pieces_per_batch)
+      batch = List.filled_by(min(pieces_per_batch, @input.piece_count() - first), k => first + k)
       for (text, part) in take cores.map(batch, index => @merge_piece(index)) {
         add(text)
         reuse(text)
@@ -132,9 +146,9 @@ pub fn write_merged(to: Path?, job: Job) -> Outcome {
 
 pub fn write_gaps(to: Path, take outcome: Outcome) {
   var rows = outcome.gap_rows.take() else panic("the job lists its gaps")
-  if outcome.total.last_gap is some(run) { output.add_gap_row(edit rows, run) }
+  if outcome.total.last_gap is some(run) { rows.add(run) }
   io.save_or_print(to, add => {
     add(output.gaps_header)
-    add(rows)
+    for page in rows.pages { add(page) }
   })
 }
