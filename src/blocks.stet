@@ -79,7 +79,7 @@ pub fn Block.main_text(self, moment: Size) -> [u8] {
   @cells.get(moment * @cells.per_row + @main_column).trim()
 }
 
-const needs_quotes = ascii_set(",\"\r\n")
+pub const needs_quotes = ascii_set(",\"\r\n")
 
 pub fn csv_cell(text: Str) -> Text {
   if text.find_in(needs_quotes) is none { text } else { `"` + text.replace(`"`, `""`) + `"` }
@@ -88,6 +88,7 @@ pub fn csv_cell(text: Str) -> Text {
 // Anything but a number is a dropout, whether the cell is empty or says NA, ERR or the like.
 pub fn to_reading(cell: [u8]) -> F64 { cell.trim().to_float() else F64.nan() }
 
+// The plain way to parse a piece. It says what's wrong with one that `scanning.parse` can't read.
 pub fn parse(piece: Piece, layout: Layout) -> Block {
   var main = List<F64>(), backups = layout.backups.map(_ => List<F64>())
   var text = List<u8>(), starts: List<Size> = [0]

@@ -1,5 +1,5 @@
 // The fast way to parse a piece: vector code finds every separator, and then each column is read
-// straight from the bytes. It leaves anything unusual or wrong to `blocks.parse`.
+// straight from the bytes. It leaves unusual rows to `tidying`, and wrong ones to `blocks.parse`.
 import hint
 import masks
 import ./blocks { Block, Layout, Piece }
@@ -8,6 +8,7 @@ import ./lanes
 import ./merging { Readings }
 import ./numbers { batch }
 import ./sensors { Screen }
+import ./tidying
 
 type Separators {
   starts: List<Size>,  // the place after each, with room to spare past `count`
@@ -205,34 +206,20 @@ fn read_sensors(cells: Cells, layout: Layout, wanted: Wanted) -> Readings {
   Readings { main, backups }
 }
 
-// Gives the bytes back if they need the CSV reader.
-type Attempt = parsed(Block) | irregular(List<u8>)
+// Gives the bytes back if they can't be split that way.
+type Attempt = split(Cells) | irregular(List<u8>)
 
-fn try_parse(
-  take bytes: List<u8>,
-  layout: Layout,
-  wanted: Wanted = :all,
-  take spare: List<Size> = [],
-) -> Attempt {
-  Separators { starts, line_feeds: rows, unusual, .. } = take find_separators(bytes, spare)
+fn split_in_place(take bytes: List<u8>, per_row: Size, take spare: List<Size>) -> Attempt {
+  Separators { starts, line_feeds, unusual, .. } = take find_separators(bytes, spare)
   var returns = 0, quotes = 0
   if unusual != 0 {
     if bytes.utf8() is none { return :irregular(bytes) }
     (returns, quotes) = (count_byte(bytes, '\r'), count_byte(bytes, '"'))
   }
 
-  found = Cells {
-    text: bytes,
-    starts,
-    per_row: layout.cell_count,
-    has_returns: returns > 0,
-    has_quotes: quotes > 0,
-  }
-
-  if not are_regular(found, rows, returns, quotes) { return :irregular(take found.text) }
-
-  readings = read_sensors(found, layout, wanted)
-  :parsed(Block { readings, cells: found, time_column: layout.time, main_column: layout.main })
+  found = Cells { text: bytes, starts, per_row, has_returns: returns > 0, has_quotes: quotes > 0 }
+  if are_regular(found, line_feeds, returns, quotes) { return :split(found) }
+  :irregular(take found.text)
 }
 
 // Gives the same moments as `blocks.parse`, or the same failure. The cells' starts overwrite
@@ -244,8 +231,15 @@ pub fn parse(
   take spare: List<Size> = [],
 ) -> Block {
   Piece { bytes, first_line } = take piece
-  match take try_parse(bytes, layout, wanted, spare) {
-    :parsed(block) => block
-    :irregular(same) => blocks.parse(Piece { bytes: same, first_line }, layout)
+  found = match take split_in_place(bytes, layout.cell_count, spare) {
+    :split(in_place) => in_place
+    :irregular(same) => {
+      tidied = tidying.tidy(same, layout)
+        else return blocks.parse(Piece { bytes: same, first_line }, layout)
+      tidied
+    }
   }
+
+  readings = read_sensors(found, layout, wanted)
+  Block { readings, cells: found, time_column: layout.time, main_column: layout.main }
 }

@@ -1,5 +1,6 @@
 import random
 import ./plain
+import ./tidying
 
 const layout = Layout { cell_count: 4, time: 0, main: 2, backups: [3, 1] }
 
@@ -53,24 +54,31 @@ fn reading_bits(block: Block) -> List<List<u64>> {
   ([block.readings.main] + block.readings.backups).map(column => column.map(x => x.bits()))
 }
 
+fn is_split_in_place(bytes: [u8]) -> Bool { split_in_place(bytes, 4, [9, 9, 9]) is :split(_) }
+
 fn expect_plain_answer(bytes: [u8]) {
-  if try_parse(bytes, layout) is :parsed(block) {
-    expected = blocks.parse(Piece { bytes, first_line: 1 }, layout)
-    expect reading_bits(block) == reading_bits(expected)
-    for moment, reading in expected.readings.main {
-      expect block.time(moment) == expected.time(moment)
-      expect reading.is_nan() or block.main_text(moment) == expected.main_text(moment)
-    }
+  piece = Piece { bytes, first_line: 1 }
+  expected = blocks.parse(piece, layout) catch _ {
+    expect not is_split_in_place(bytes) and tidying.tidy(bytes, layout) is none
+    return
+  }
+
+  expect tidying.tidy(bytes, layout) is not none
+  block = parse(piece, layout)
+  expect reading_bits(block) == reading_bits(expected)
+  for moment, reading in expected.readings.main {
+    expect block.time(moment) == expected.time(moment)
+    expect reading.is_nan() or block.main_text(moment) == expected.main_text(moment)
   }
 }
 
 test "usual rows take the fast way, and match the CSV reader's" (seed: u64, rows: u8) {
   bytes = any_rows(seed, 1 + rows % 140, 0.0)
-  expect try_parse(bytes, layout) is :parsed(_)
+  expect is_split_in_place(bytes)
   expect_plain_answer(bytes)
 }
 
-test "odd rows match too, or are left to the CSV reader" (seed: u64) {
+test "odd rows match too, unless the CSV reader refuses them" (seed: u64) {
   for round in 0..20 { expect_plain_answer(any_rows(seed +% u64(round), 3, 0.1)) }
 }
 
@@ -85,12 +93,12 @@ test "so do rows with any one separator or quote put in, or any byte taken out" 
 }
 
 test "a short row and a long one don't make up for each other" {
-  expect try_parse("1,2,3\n1,2,3,4,5\n", layout) is :irregular(_)
+  expect not is_split_in_place("1,2,3\n1,2,3,4,5\n")
 }
 
 test "a window can be all separators" {
   bytes = ",,,\n".repeat(each(15, 16, 17, 32))
-  expect try_parse(bytes.bytes, layout) is :parsed(_)
+  expect is_split_in_place(bytes.bytes)
   expect_plain_answer(bytes)
 }
 

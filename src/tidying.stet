@@ -1,0 +1,65 @@
+// Copies the cells of valid CSV that the vector code can't split, such as any with blank lines or
+// commas between quotes, into a form whose numbers it can read.
+import ./blocks { Layout, needs_quotes }
+import ./cells { Cells }
+
+// The place of the first comma, quote or line ending from `from` on.
+inline fn next_special(bytes: [u8], from: Int) -> Int {
+  var at = from
+  while not needs_quotes.has(bytes[at]) { at += 1 }
+  at
+}
+
+// The place of the quote that closes a cell, looking from `from` on.
+fn closing_quote(bytes: [u8], from: Int) -> Int? {
+  var at = from
+  loop {
+    at += try bytes[at..].find('"')
+    if bytes[at + 1] != '"' { return at }
+    at += 2
+  }
+}
+
+// Returns none if there's a mistake in the rows, which have to end with a line feed.
+//
+// A time keeps its quotes just if it needs them. Any other cell that would need them, even once
+// it's trimmed, isn't a number, and is left empty.
+pub fn tidy(bytes: [u8], layout: Layout) -> Cells? {
+  require bytes.last() == '\n'
+
+  if bytes.utf8() is none { return none }
+  var text = List<u8>(), starts: List<Size> = [0], at = 0, column = 0
+  text.reserve(bytes.size)
+  while at < bytes.size {
+    start = at
+    if bytes[start] != '"' {
+      at = next_special(bytes, start)
+      text.extend(bytes[start..at])
+    } else {
+      special = next_special(bytes, start + 1)
+      at = 1 + try closing_quote(bytes, special)
+      inside = bytes[start + 1..at - 1]
+      if special == at - 1 {
+        text.extend(inside)
+      } else if column == layout.time {
+        text.extend(bytes[start..at])
+      } else if inside.trim().find_in(needs_quotes) is none {
+        text.extend(inside.trim())
+      }
+    }
+
+    is_empty = at == start
+    if bytes[at] == '\r' and bytes[at + 1] == '\n' { at += 1 }
+    separator = bytes[at]
+    at += 1
+    if column == 0 and is_empty and separator == '\n' { continue }
+
+    is_last = column == layout.cell_count - 1
+    if separator != (if is_last { '\n' } else { ',' }) { return none }
+    text.push(separator)
+    starts.push(text.size)
+    column = if is_last { 0 } else { column + 1 }
+  }
+
+  Cells { text, starts, per_row: layout.cell_count }
+}
