@@ -15,7 +15,8 @@ simd fn differences(
   units: Units,
 ) -> List<F64> {
   require backup.size == main.size
-  tested claim result.size == main.size and every moment in 0..main.size {
+  claim result.size == main.size
+  claim every moment in 0..main.size {
     if main_screen.accepts(main[moment]) and backup_screen.accepts(backup[moment]) {
       identical(result[moment], main[moment] - (backup[moment] - units.zero) * units.scale)
     } else {
@@ -26,6 +27,15 @@ simd fn differences(
   var found = List<F64>(), at: Size = 0
   found.reserve(main.size + width)
   while at < main.size {
+    invariant found.size == at
+    invariant every moment in 0..min(at, main.size) {
+      if main_screen.accepts(main[moment]) and backup_screen.accepts(backup[moment]) {
+        identical(found[moment], main[moment] - (backup[moment] - units.zero) * units.scale)
+      } else {
+        found[moment].is_nan()
+      }
+    }
+
     (main_row, backup_row) = (lanes.load(main, at), lanes.load(backup, at))
     main_valid = lanes.screen(main_row, main_screen)
     backup_valid = lanes.screen(backup_row, backup_screen)
