@@ -1,6 +1,5 @@
 // Reads the short numbers that sensors write, 64 at a time. Each vector lane has a cell, and each
 // step takes one more byte of every cell.
-import arrays
 import masks
 
 pub const batch = 64
@@ -32,42 +31,31 @@ inline fn eight_digits<n>(digits: [Row; n], first: Int) -> [i32; batch] {
   eights
 }
 
-// Splits 1 / divisor into two F64s of its sign, whose sum is right to about 104 bits.
-//
-// A whole number below 2^53 over a power of ten up to 10^15 is never within 2^-90 of halfway
-// between two F64s. So multiplying by both parts, with one rounding, gives just what dividing
-// would.
-fn reciprocal(divisor: F64) -> (F64, F64) {
-  high = (1.0 / divisor).nextafter(0.0)
-  (high, high.mul_add(-divisor, 1.0) / divisor)
-}
-
 // A scale is a number of decimal places below 8, plus 8 if there's a minus. A minus takes up a
 // place, which leaves the last scale free to mean that there's no number.
 const minus: u8 = 8
 const no_number: u8 = 15
 
-const divisors = [
-  1.0,
-  1e1,
-  1e2,
-  1e3,
-  1e4,
-  1e5,
-  1e6,
-  1e7,
-  -1.0,
-  -1e1,
-  -1e2,
-  -1e3,
-  -1e4,
-  -1e5,
-  -1e6,
-  F64.nan(),
-]
+const powers_of_ten = [1.0, 1e1, 1e2, 1e3, 1e4, 1e5, 1e6, 1e7]
 
-const high_parts = arrays.map(divisors, divisor => reciprocal(divisor).0)
-const low_parts = arrays.map(divisors, divisor => reciprocal(divisor).1)
+// What to multiply by for each scale, as two F64s of one sign whose sum is right to about 104 bits.
+//
+// A whole number of seven digits over one of these powers is never within 2^-72 of halfway between
+// two F64s. So multiplying by both parts, with one rounding, gives just what dividing would.
+data Factors { high: [F64; 16], low: [F64; 16] }
+
+fn Factors.new() -> Factors {
+  var high = [F64.nan(); 16], low = [F64.nan(); 16]
+  for scale in 0..Int(no_number) {
+    divisor = powers_of_ten[scale % 8] * if scale >= minus { -1.0 } else { 1.0 }
+    high[scale] = (1.0 / divisor).nextafter(0.0)
+    low[scale] = high[scale].mul_add(-divisor, 1.0) / divisor
+  }
+
+  Factors { high, low }
+}
+
+const factors = Factors()
 
 // Reads a batch of cells, given the `n` bytes from the start of each, where `n` is 8 or 16. A cell
 // ends at a comma, a line ending or a quote.
@@ -111,13 +99,13 @@ pub inline fn read<n>(heads: [u8], edit values: [F64]) -> u64 {
 
     for k in 0..batch {
       (whole, scale) = (F64(high[k]), Int(scales[k]) & 15)
-      values[k] = whole.mul_add(high_parts[scale], whole * low_parts[scale])
+      values[k] = whole.mul_add(factors.high[scale], whole * factors.low[scale])
     }
   } else {
     // Fifteen digits and the power of ten are both exact, so their quotient is correctly rounded.
     low = eight_digits(digits, n - 8)
     for k in 0..batch {
-      divisor = divisors[Int(places[k]) & 7] * if places[k] >= 8 { 1e8 } else { 1.0 }
+      divisor = powers_of_ten[Int(places[k]) & 7] * if places[k] >= 8 { 1e8 } else { 1.0 }
       magnitude = (F64(high[k]) * 1e8 + F64(low[k])) / divisor
       number = if bytes[0][k] == '-' { -magnitude } else { magnitude }
       values[k] = if has_digit[k] != 0 { number } else { F64.nan() }

@@ -1,5 +1,4 @@
 // Writes the merged series and the list of its gaps, as CSV.
-import hint
 import ./blocks { Block }
 import ./merging { Merged, gap, main_source }
 import ./sensors { Setup }
@@ -56,15 +55,11 @@ pub fn Recent.new() -> Recent { Recent {} }
 type Sink { bytes: List<u8>, size: Size = 0 }
 
 inline fn Sink.add(edit self, text: [u8], start: Int, end: Int) {
-  if @size + (end - start) + wide > @bytes.size {
-    hint.cold_path()
-    @bytes.grow_by(end - start + 4096, 0)
-  }
+  if @size + (end - start) + wide > @bytes.size { @bytes.grow_by(end - start + 4096, 0) }
 
   if end - start <= wide and start + wide <= text.size {
     @bytes[@size..@size + wide].copy_from(text[start..start + wide])
   } else {
-    hint.cold_path()
     @bytes[@size..@size + (end - start)].copy_from(text[start..end])
   }
 
@@ -74,7 +69,6 @@ inline fn Sink.add(edit self, text: [u8], start: Int, end: Int) {
 inline fn Sink.add_replacement(edit self, value: F64, decimals: Decimals?, edit recent: Recent) {
   // No replacement is NaN, so that marks an empty slot.
   if recent.slots.is_empty() {
-    hint.cold_path()
     recent.slots.grow_to(1 << slot_bits, Spelling {
       bits: F64.nan().bits(),
       size: 0,

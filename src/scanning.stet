@@ -1,6 +1,5 @@
 // The fast way to parse a piece: vector code finds every separator, and then each column is read
 // straight from the bytes. It leaves unusual rows to `tidying`, and wrong ones to `blocks.parse`.
-import hint
 import masks
 import ./blocks { Block, Layout, Piece }
 import ./cells { Cells }
@@ -24,10 +23,7 @@ inline fn Separators.add(edit self, window: [u8], at: Size) {
   @line_feeds += line_feeds.count_ones()
   @unusual |= masks.bitmask_x64(k => i8.wrap(window[k]) <= i8('"')) ^ line_feeds
   var separators = line_feeds | masks.bitmask_x64(k => window[k] == ',')
-  if @count + 64 > @starts.size {
-    hint.cold_path()
-    @starts.grow_by(256, 0)
-  }
+  if @count + 64 > @starts.size { @starts.grow_by(256, 0) }
 
   // Storing eight places, however many there are, saves a branch that can't be predicted.
   var next = @count
