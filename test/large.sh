@@ -55,3 +55,23 @@ for cores in 1 4; do
   grep -q '^b: .* offset -1.5,' summary
   grep -q '^c: .* offset 2,' summary
 done
+
+# A pipe is held in memory, and standard output is written in batches.
+cat in | "$PROGRAM" sensors.json /dev/stdin --decimals 1 --gaps gaps -q | cmp expected -
+cmp expected_gaps gaps
+
+# Runs a command once output has begun, while the full pipe holds the program up.
+midway() {
+  { "$PROGRAM" sensors.json in --decimals 1 -q 2> err && echo 0 > code || echo $? > code; } |
+    { dd bs=1 count=1 2> /dev/null; "$@"; cat; } > merged
+}
+
+add_row() { echo '2750,late,39,2' >> in; }
+midway add_row
+test "$(cat code)" = 0
+cmp expected merged
+
+edit_row() { printf x | dd of=in bs=1 seek=30000000 conv=notrunc 2> /dev/null; }
+midway edit_row
+test "$(cat code)" = 2
+grep -q '^fill-gaps: "in": .*changed' err
