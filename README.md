@@ -54,7 +54,18 @@ The exit code is 0 even if gaps remain. It's 1 for a mistake in an input, 2 for 
 
 ## Speed
 
-Screening, correcting and choosing run in vector lanes, 16 moments at a time, and every stage but reading and writing uses all cores. On a four-core Xeon, ten million moments from three sensors (360 MB) take 0.3 s, or 0.7 s with saving to disk. The series is held in memory, which for that file peaks at 670 MB.
+Numbers are parsed in vector lanes, 64 at a time, and screened, corrected and chosen 16 at a time, on all cores. A file is read twice: once to check it and learn the offsets, and again to write the series. A few files take another reading, such as those with line breaks inside cells.
+
+These are for one-second readings from three sensors, with the series and the gaps saved to disk, on a shared four-core Xeon whose times vary by about a fifth. `--decimals 2` takes the same time. `bench/time.sh [DAYS]` makes the load and times it.
+
+| Readings | Time | Peak memory |
+|-|-|-|
+| One year: 31.5 million rows, 1.2 GB | 0.65 s | 15 MB |
+| Five years: 5.9 GB | 3.3 s | 19 MB |
+
+The input was in the system's cache. Just writing and syncing a year's output takes that disk 0.4 s.
+
+Some things take more memory. A pipe can't be read twice, so all of it is held. The list for `--gaps` is held until the series has been saved. And the differences near each median are kept, which adds up if they have so many digits that they seldom repeat.
 
 ## What's proved, and what's tested
 
@@ -65,7 +76,8 @@ Proved of the vector code, for any numbers and any count of backups, on every ca
 - The differences that an offset is learned from are those of just the moments when both sensors were valid.
 
 Only tested:
-- Reading the two inputs, taking the median, handing each backup its own settings and offset, and writing the series, the gaps and the summary. The fast parser is compared with a general CSV reader, and the whole command with a second plain version, on generated files. The built program is checked on two million moments.
+- Reading the two inputs, which when writing skips backups that the main sensor makes needless. Also taking the median, handing each backup its own settings and offset, and writing the series, the gaps and the summary. The fast parser is compared with a general CSV reader, and the whole command with a second plain version, on generated files. The built program is checked on two million moments.
+- That a file that's edited between its two readings is noticed.
 - That no input is overwritten, and that a kill, a power cut or a failing disk leaves each output file old or new, but never partial.
 
 Indexes and integer arithmetic that the compiler couldn't prove safe are checked at run time.
