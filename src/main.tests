@@ -1,9 +1,12 @@
 // These tests run the real main on a simulated machine.
+import json
+import random
 import server/scenarios {
   CommandResult, check_all_or_nothing, check_concurrent, read_file, run_command, start_command,
   write_file,
 }
 
+import ./drawn
 import ./merging { Readings }
 import ./plain
 import ./sensors { Screen, Units }
@@ -228,6 +231,44 @@ test "the whole command matches the plain version" (rows: List<(Cell, Cell, Cell
     write_file("in", input)
     expect run_command("sensors in -q") == CommandResult { stdout: expected }
   })
+}
+
+fn expect_plain_run(seed: u64, moments: Int, padding: Size) {
+  var rng = random.new(seed)
+  setup = drawn.any_setup(edit rng)
+  rows = drawn.any_rows(edit rng, setup, moments)
+  decimals: Int? = if rng.chance(0.5) { rng.below(5) } else { none }
+  is_saved = rng.chance(0.5)
+  write_file("sensors", json.encode(setup))
+  write_file("in", drawn.any_file(edit rng, setup, rows, padding))
+
+  var command = "sensors in --gaps gaps"
+  if is_saved { command.add(" -o out") }
+  if decimals is some(places) { command.add(" --decimals {places}") }
+  found = run_command(command)
+  expected = plain.run(setup, rows, decimals) catch plain.NoOffset(backup) {
+    expect found == refusal(1, "{offsets.NoOverlap { column: backup.column }}")
+    expect read_file("out") is none and read_file("gaps") is none
+    return
+  }
+
+  stdout = if is_saved { "" } else { expected.series }
+  expect found == CommandResult { stdout, stderr: expected.summary }
+  expect read_file("out") == if is_saved { expected.series } else { none }
+  expect read_file("gaps") == expected.gaps
+}
+
+test "so do the series, the gaps and the summary, for any setup" (seed: u64, moments: u8)
+    with scenarios {
+  with_tool(() => expect_plain_run(seed, moments, 1))
+}
+
+test "and for a file of several pieces" (seed: u64) with scenarios {
+  with_tool(() => expect_plain_run(seed, 200, series.usual_piece_bytes / 60))
+}
+
+test "and for pieces of many moments" with scenarios {
+  with_tool(() => expect_plain_run(each(1, 2, 3), 12_000, 8))
 }
 
 test "the widest ranges that are allowed give finite values" with scenarios {

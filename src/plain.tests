@@ -1,8 +1,9 @@
 // The plain version: one moment at a time, from the spec's words. It shares only types with the
 // vector code.
+import printf
 import random
 import ./merging { Correction, Merged, Plan, Readings }
-import ./sensors { Screen, Units }
+import ./sensors { Backup, Screen, Setup, Units }
 
 pub fn is_valid(reading: F64, screen: Screen) -> Bool {
   if reading.is_nan() or reading < screen.min or reading > screen.max { return false }
@@ -93,4 +94,83 @@ pub fn any_case(seed: u64, moments: Int) -> (Readings, Plan) {
 
   plan = Plan { main: any_screen(edit rng), backups }
   (Readings { main: any_column(edit rng, moments), backups: columns }, plan)
+}
+
+// A row of READINGS. `cells` has each sensor's text, in order of trust.
+pub data Row { time: Text, cells: List<Text> }
+
+// All that a run writes.
+pub data Written { series: Text, gaps: Text, summary: Text }
+
+pub data NoOffset { column: Text }
+
+fn column_of(rows: [Row], sensor: Int) -> List<F64> {
+  rows.map(row => row.cells[sensor].trim().to_float() else F64.nan())
+}
+
+// Returns a backup's correction, and what the summary says of its offset.
+fn calibrate(
+  main: [F64],
+  main_screen: Screen,
+  readings: [F64],
+  backup: Backup,
+) -> (Correction, Text) {
+  screen = Screen { min: backup.min, max: backup.max, failure_codes: backup.failure_codes }
+  bare = Correction { screen, units: Units { zero: backup.zero, scale: backup.scale }, offset: 0.0 }
+  shared_moments = differences(main, main_screen, readings, bare)
+  if not shared_moments.is_empty() {
+    offset = 0.0 + median(shared_moments)
+    count = shared_moments.size.with_noun("moment")
+    note = "offset {printf.format_double(offset, 'g', 6)}, learned from {count}"
+    return (Correction { ..bare, offset }, note)
+  }
+
+  if not readings.any(reading => is_valid(reading, screen)) { return (bare, "never valid") }
+  offset = backup.fallback_offset else fail NoOffset { column: backup.column }
+  (Correction { ..bare, offset }, "offset {offset}, its fallback, since none could be learned")
+}
+
+fn gap_rows(rows: [Row], sources: [Int]) -> List<Text> {
+  var listed = List<Text>(), length = 0
+  for moment, source in sources {
+    length = if source == -1 { length + 1 } else { 0 }
+    if length > 0 and sources.get(moment + 1) != -1 {
+      listed.push("{rows[moment + 1 - length].time},{rows[moment].time},{length}\n")
+    }
+  }
+
+  listed
+}
+
+// The whole command, for names that need no quotes.
+pub fn run(setup: Setup, rows: [Row], decimals: Int?) -> Written {
+  main = column_of(rows, 0)
+  screen = Screen {
+    min: setup.main.min,
+    max: setup.main.max,
+    failure_codes: setup.main.failure_codes,
+  }
+
+  backups = List.filled_by(setup.backups.size, index => column_of(rows, index + 1))
+  calibrated =
+    List.filled_by(backups.size, k => calibrate(main, screen, backups[k], setup.backups[k]))
+  plan = Plan { main: screen, backups: calibrated.map(pair => pair.0) }
+  Merged { values, sources } = merge(Readings { main, backups }, plan)
+
+  names = [setup.main.column] + setup.backups.map(backup => backup.column)
+  var series = "time,value,source\n"
+  for at, given in rows {
+    series.add(row(given.time, given.cells[0].trim(), values[at], sources[at], names, decimals))
+  }
+
+  var summary = "{names[0]}: {sources.count(source => source == 0).with_noun("value")} kept\n"
+  for index, (_, note) in calibrated {
+    supplied = sources.count(source => source == index + 1).with_noun("value")
+    summary.add("{names[index + 1]}: {supplied} supplied; {note}\n")
+  }
+
+  gaps = gap_rows(rows, sources)
+  summary.add("{sources.count(source => source == -1).with_commas()} of ")
+  summary.add("{rows.size.with_noun("moment")} still missing, in {gaps.size.with_noun("gap")}\n")
+  Written { series, gaps: "first_time,last_time,moments\n" + gaps.join(""), summary }
 }

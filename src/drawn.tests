@@ -1,0 +1,80 @@
+// Draws whole inputs for the command. Each sensor has settings of its own, so that giving it
+// another's changes the output.
+import random { Rng }
+import ./plain { Row }
+import ./sensors { Backup, Main, Setup }
+
+fn any_backup(edit rng: Rng, column: Text) -> Backup {
+  low = F64(rng.below(40) - 20)
+  fallback_offset: F64? = if rng.chance(0.8) { F64(rng.below(80) - 40) / 8.0 } else { none }
+  Backup {
+    column,
+    min: low,
+    max: low + F64(rng.below(30)),
+    failure_codes: List.filled_by(rng.below(3), _ => low + F64(rng.below(9))),
+    zero: F64(rng.below(20) - 10),
+    scale: [1.0, 0.125, -2.0, 0.3, 5.0 / 9.0][rng.below(5)],
+    fallback_offset,
+  }
+}
+
+pub fn any_setup(edit rng: Rng) -> Setup {
+  like = any_backup(edit rng, "main")
+  Setup {
+    time_column: "t",
+    main: Main { column: "main", min: like.min, max: like.max, failure_codes: like.failure_codes },
+    backups: List.filled_by(rng.below(5), index => any_backup(edit rng, "backup {index}")),
+  }
+}
+
+// A number in the range or just outside it, which is often an end of it or a failure code.
+fn any_number(edit rng: Rng, low: F64, high: F64) -> Text {
+  whole = low + (rng.float() * (high - low + 3.0)).floor() - 1.0
+  match rng.below(8) {
+    0 => (whole + rng.float()).to_fixed(rng.below(18))
+    1 => "{whole * 10.0}e-1"
+    2 => " {whole.to_fixed(2)} "
+    3 | 4 => "{whole + 0.5}"
+    else => "{whole}"
+  }
+}
+
+// A sensor may never fail, never work, fail in short bursts, or be out for long stretches.
+fn any_column(edit rng: Rng, moments: Int, low: F64, high: F64) -> List<Text> {
+  (out_chance, change) = ([0.0, 0.1, 0.3, 0.6, 1.0][rng.below(5)], [1.0, 0.02][rng.below(2)])
+  var is_out = rng.chance(out_chance)
+  List.filled_by(moments, _ => {
+    if rng.chance(change) { is_out = rng.chance(out_chance) }
+    if is_out { ["", "ERR", "NaN", "-9999"][rng.below(4)] } else { any_number(edit rng, low, high) }
+  })
+}
+
+pub fn any_rows(edit rng: Rng, setup: Setup, moments: Int) -> List<Row> {
+  var columns: List<List<Text>> = [any_column(edit rng, moments, setup.main.min, setup.main.max)]
+  for backup in setup.backups {
+    columns.push(any_column(edit rng, moments, backup.min, backup.max))
+  }
+
+  // Some times need quotes, and a line break in one makes the file be cut a second way.
+  odd_chance = [0.0, 0.0, 0.05][rng.below(3)]
+  List.filled_by(moments, moment => {
+    is_odd = rng.chance(odd_chance)
+    time = if is_odd { "\"{moment}{[",", "\n"][rng.below(2)]} late\"" } else { "{moment}" }
+    Row { time, cells: columns.map(column => column[moment]) }
+  })
+}
+
+// The columns come in any order. `padding` is the size of one that no sensor names.
+pub fn any_file(edit rng: Rng, setup: Setup, rows: [Row], padding: Size) -> Text {
+  var order = List.filled_by(setup.backups.size + 3, column => column)
+  rng.shuffle(edit order)
+  line_ending = ["\n", "\n", "\r\n"][rng.below(3)]
+  header = Row { time: "t", cells: ["main"] + setup.backups.map(backup => backup.column) }
+  var file = ""
+  for row in [header] + rows {
+    cells = [row.time, "x".repeat(padding)] + row.cells
+    file.add(order.map(column => cells[column]).join(",") + line_ending)
+  }
+
+  file
+}
