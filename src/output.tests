@@ -10,6 +10,10 @@ test replacement_text {
   -0.0, none      => "0"
   21.5, 2         => "21.50"
   -21.5, 0        => "-22"
+  1.125, 2        => "1.13"
+  -1.125, 2       => "-1.13"
+  2.5, 0          => "3"
+  1.005, 2        => "1.00"  // As an F64, it's just under the tie.
   -0.004, 2       => "0.00"
   -0.006, 2       => "-0.01"
 }
