@@ -193,3 +193,30 @@ pub simd fn merge(readings: Readings, plan: Plan) -> Merged {
   sources.truncate(moments)
   Merged { values, sources }
 }
+
+pub spec fn agree_where_main_fails(a: [F64], b: [F64], main: [F64], screen: Screen) -> Bool {
+  every moment, reading in main {
+    screen.accepts(reading) or (moment < min(a.size, b.size) and identical(a[moment], b[moment]))
+  }
+}
+
+// What the backups read while the main sensor is valid changes nothing, so it needn't be parsed.
+pub proof fn skipped_readings_change_nothing(parsed: Readings, whole: Readings, plan: Plan) {
+  require parsed.backups.size == plan.backups.size, whole.backups.size == plan.backups.size
+  require identical(parsed.main, whole.main)
+  require every index, backup in parsed.backups {
+    agree_where_main_fails(backup, whole.backups[index], whole.main, plan.main)
+  }
+
+  claim merge(parsed, plan).sources == merge(whole, plan).sources
+  claim every moment, source in merge(whole, plan).sources {
+    source == gap
+      or identical(merge(parsed, plan).values[moment], merge(whole, plan).values[moment])
+  }
+
+  prove every moment in 0..whole.main.size {
+    every trusted in 0..=plan.backups.size {
+      plain_source(parsed, plan, moment, trusted) == plain_source(whole, plan, moment, trusted)
+    }
+  }
+}

@@ -160,24 +160,71 @@ fn read_column(cells: Cells, column: Size) -> List<F64> {
   read_cells(cells, cells.rows(), row => row * per_row + column)
 }
 
+fn read_rows(cells: Cells, column: Size, rows: [Size]) -> List<F64> {
+  read_cells(cells, rows.size, at => rows[at] * cells.per_row + column)
+}
+
+// A cell is read as the same number, whichever cells are read with it. That's only tested, so the
+// claims below have it as a condition.
+spec fn is_read_alike(listed: [F64], rows: [Size], whole: [F64]) -> Bool {
+  listed.size == rows.size
+    and every k, row in rows { row < whole.size and identical(listed[k], whole[row]) }
+}
+
 // The other rows get NaN, or else their readings if it's quicker to read them all.
 fn read_column_at(cells: Cells, column: Size, rows: [Size]) -> List<F64> {
+  claim if read_column(cells, column) returns whole
+      and read_rows(cells, column, rows) returns listed
+      and is_read_alike(listed, rows, whole) {
+    every row in rows { row < result.size and identical(result[row], whole[row]) }
+  }
+
   if 2 * rows.size > cells.rows() { return read_column(cells, column) }
   var readings = List.filled(cells.rows(), F64.nan())
-  for k, reading in read_cells(cells, rows.size, at => rows[at] * cells.per_row + column) {
+  for k, reading in read_rows(cells, column, rows) {
+    invariant if read_column(cells, column) returns whole
+        and read_rows(cells, column, rows) returns listed
+        and is_read_alike(listed, rows, whole) {
+      every done in 0..k {
+        rows[done] < readings.size and identical(readings[rows[done]], whole[rows[done]])
+      }
+    }
+
     readings[rows[k]] = reading
   }
 
   readings
 }
 
+// `moments` has just those before `end` whose reading isn't valid, in order.
+spec fn lists_invalid(moments: [Size], readings: [F64], screen: Screen, end: Int) -> Bool {
+  (every moment in moments {
+    moment < min(end, readings.size) and not screen.accepts(readings[moment])
+  })
+    and (every k in 1..moments.size { moments[k - 1] < moments[k] })
+    and every moment in 0..min(end, readings.size) {
+      screen.accepts(readings[moment]) or moments.has(moment)
+    }
+}
+
 simd fn invalid_moments(readings: [F64], screen: Screen) -> List<Size> {
+  claim lists_invalid(result, readings, screen, readings.size)
+
   var moments = List<Size>()
   for at in 0..readings.size by lanes.width {
+    invariant lists_invalid(moments, readings, screen, at)
+
     valid = lanes.screen(lanes.load(readings, at), screen)
     var invalid = u64(masks.bitmask_x16(k => valid[k] == 0))
+    spec var from = 0
     while invalid != 0 and at + masks.first_set_bit(invalid) < readings.size {
+      invariant 0 <= from <= lanes.width and lists_invalid(moments, readings, screen, at + from)
+      invariant every k in 0..64 {
+        has_bit(invalid, k) == (from <= k < lanes.width and valid[k] == 0)
+      }
+
       moments.push(at + masks.first_set_bit(invalid))
+      spec from = masks.first_set_bit(invalid) + 1
       invalid = masks.clear_first_set_bit(invalid)
     }
   }
@@ -189,6 +236,21 @@ simd fn invalid_moments(readings: [F64], screen: Screen) -> List<Size> {
 pub type Wanted = all | where_main_fails(Screen)
 
 fn read_sensors(cells: Cells, layout: Layout, wanted: Wanted) -> Readings {
+  claim identical(result.main, read_column(cells, layout.main))
+  claim result.backups.size == layout.backups.size
+  claim every index, column in layout.backups {
+    if read_column(cells, column) returns whole {
+      match wanted {
+        :all => identical(result.backups[index], whole)
+        :where_main_fails(screen) => if invalid_moments(result.main, screen) returns rows
+            and read_rows(cells, column, rows) returns listed
+            and is_read_alike(listed, rows, whole) {
+          merging.agree_where_main_fails(result.backups[index], whole, result.main, screen)
+        }
+      }
+    }
+  }
+
   main = read_column(cells, layout.main)
   backups = match wanted {
     :all => layout.backups.map(column => read_column(cells, column))

@@ -8,6 +8,7 @@ import ./outlet { Outlet }
 import ./output { GapRows, Recent, Style }
 import ./series { Series, usual_piece_bytes }
 import ./tally { Part, Tally }
+import ./scanning
 
 pub data Job { input: Series, plan: Plan, style: Style, lists_gaps: Bool }
 
@@ -45,6 +46,12 @@ fn Shelf.take_output(edit self) -> List<u8> {
 fn reuse(take text: List<u8>) { Spares.put_output(text) }
 
 fn Job.merge_piece(self, index: Int) -> (List<u8>, Part) {
+  // Backups are skipped by the same screen that the merge judges the main sensor by.
+  claim before merging.merge(_, plan) { identical(plan, @plan) }
+  claim before scanning.read_sensors(_, _, wanted) {
+    wanted is :where_main_fails(screen) and identical(screen, @plan.main)
+  }
+
   var scratch = Spares.take_scratch()
   block = @input.block(index, :where_main_fails(@plan.main), replace(edit scratch.spare, Spare {}))
   merged = merging.merge(block.readings, @plan)
