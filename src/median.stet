@@ -9,25 +9,101 @@ import parallel
 import sorted
 import ./lanes { width }
 
-pub data Range { low: F64 = -F64.infinity(), high: F64 = F64.infinity() }
+pub data Range { low: F64 = -F64.infinity(), high: F64 = F64.infinity() } where low <= high
 
 // How numbers fall around a range. Those at its ends are only counted, since sensors round their
 // readings, and most of the numbers may be equal.
 pub data Counts { all: Int = 0, below: Int = 0, up_to_low: Int = 0, up_to_high: Int = 0 }
 
-pub data Split { counts: Counts, inside: List<F64> }
+spec fn count_below(numbers: [F64], limit: F64) -> Int { numbers.count(number => number < limit) }
+spec fn count_up_to(numbers: [F64], limit: F64) -> Int { numbers.count(number => number <= limit) }
+pub spec fn count_all(numbers: [F64]) -> Int { numbers.count(number => not number.is_nan()) }
+
+spec fn inside_of(numbers: [F64], range: Range) -> [F64] {
+  numbers.filter(number => range.low < number and number < range.high)
+}
+
+spec fn Counts.are_of(self, numbers: [F64], range: Range) -> Bool {
+  @all == count_all(numbers)
+    and @below == count_below(numbers, range.low)
+    and @up_to_low == count_up_to(numbers, range.low)
+    and @up_to_high == count_up_to(numbers, range.high)
+}
+
+pub type Split {
+  pub readonly numbers: ProofOnly<List<F64>>,
+  pub readonly range: Range,
+  pub readonly counts: Counts,
+  inside: List<F64>,
+}
+  claim @counts.are_of(@numbers, @range)
+  claim identical(@inside, inside_of(@numbers, @range))
+
+proof fn counts_add_up(numbers: [F64], range: Range) {
+  claim count_up_to(numbers, range.low)
+    == count_below(numbers, range.low) + numbers.count(number => number == range.low)
+  claim count_up_to(numbers, range.high)
+    == count_up_to(numbers, range.low)
+      + inside_of(numbers, range).size
+      + numbers.count(number => number == range.high and number != range.low)
+  claim count_all(numbers)
+    == count_up_to(numbers, range.high) + numbers.count(number => number > range.high)
+}
+
+spec fn is_tallied(done: [F64], range: Range, at_low: Int, at_high: Int, inside: [F64]) -> Bool {
+  at_low == done.count(number => number == range.low)
+    and at_high == done.count(number => number == range.high and number != range.low)
+    and identical(inside, inside_of(done, range))
+}
+
+proof fn outside_is_not_tallied(
+  numbers: [F64],
+  from: Int,
+  to: Int,
+  range: Range,
+  at_low: Int,
+  at_high: Int,
+  inside: [F64],
+) {
+  require 0 <= from <= to <= numbers.size,
+    is_tallied(numbers[..from], range, at_low, at_high, inside)
+  require every k in from..to { not (range.low <= numbers[k] and numbers[k] <= range.high) }
+  claim is_tallied(numbers[..to], range, at_low, at_high, inside)
+
+  prove every k in from..=to { is_tallied(numbers[..k], range, at_low, at_high, inside) }
+}
 
 pub simd fn split(numbers: [F64], range: Range) -> Split {
+  claim identical(result.numbers, numbers) and identical(result.range, range)
+
   var below = [0; width], above = [0; width], at_low = 0, at_high = 0, inside = List<F64>()
   for at in 0..numbers.size by width {
+    invariant below.sum() == count_below(numbers[..min(at, numbers.size)], range.low)
+    invariant above.sum() == numbers[..min(at, numbers.size)].count(number => number > range.high)
+    invariant is_tallied(numbers[..min(at, numbers.size)], range, at_low, at_high, inside)
+
     row = lanes.load(numbers, at)
     for k in 0..width {
+      invariant below.sum() == count_below(numbers[..min(at + k, numbers.size)], range.low)
+      invariant above.sum()
+        == numbers[..min(at + k, numbers.size)].count(number => number > range.high)
+
       below[k] += Int(row[k] < range.low)
       above[k] += Int(row[k] > range.high)
     }
 
     var within = u64(masks.bitmask_x16(k => (range.low <= row[k]) & (row[k] <= range.high)))
+    spec var from = 0
     while within != 0 {
+      invariant 0 <= from <= width and at + from <= numbers.size
+      invariant is_tallied(numbers[..at + from], range, at_low, at_high, inside)
+      invariant every k in 0..64 {
+        has_bit(within, k) == (from <= k < width and range.low <= row[k] and row[k] <= range.high)
+      }
+
+      spec lane = masks.first_set_bit(within)
+      proof outside_is_not_tallied(numbers, at + from, at + lane, range, at_low, at_high, inside)
+      spec from = lane + 1
       number = numbers[at + masks.first_set_bit(within)]
       if number == range.low {
         at_low += 1
@@ -39,11 +115,24 @@ pub simd fn split(numbers: [F64], range: Range) -> Split {
 
       within = masks.clear_first_set_bit(within)
     }
+
+    proof outside_is_not_tallied(
+      numbers,
+      at + from,
+      min(at + width, numbers.size),
+      range,
+      at_low,
+      at_high,
+      inside,
+    )
   }
 
+  proof counts_add_up(numbers, range)
   up_to_low = below.sum() + at_low
   up_to_high = up_to_low + inside.size + at_high
   Split {
+    numbers: proof_only(numbers),
+    range,
     counts: Counts { all: up_to_high + above.sum(), below: below.sum(), up_to_low, up_to_high },
     inside,
   }
