@@ -143,6 +143,7 @@ const most_counted = 1 << 15
 
 // What the stretches so far have shown.
 pub type Search {
+  pub readonly numbers: ProofOnly<List<F64>> = proof_only([]),
   pub readonly range: Range,
   pub readonly counts: Counts = Counts {},
 
@@ -151,16 +152,38 @@ pub type Search {
   repeats: Map<u64, Int> = Map(),
   others: List<F64> = [],
 }
+  claim @counts.are_of(@numbers, @range)
+  claim are_kept(inside_of(@numbers, @range), @repeats, @others)
 
-pub fn Search.new(range: Range) -> Search { Search { range } }
+spec fn repeats_up_to(entries: [MapEntry<u64, Int>], limit: F64) -> Int {
+  entries.sum(entry => if F64.from_bits(entry.key) <= limit { entry.value } else { 0 })
+}
 
-// `part` has to be a split by this search's range.
+spec fn are_kept(numbers: [F64], repeats: Map<u64, Int>, others: [F64]) -> Bool {
+  (every number in others { not number.is_nan() }) and every limit: F64 {
+    repeats_up_to(repeats.entry_list(), limit) + count_up_to(others, limit)
+      == count_up_to(numbers, limit)
+  }
+}
+
+pub fn Search.new(range: Range) -> Search {
+  claim result.numbers.is_empty() and identical(result.range, range)
+
+  Search { range }
+}
+
 pub fn Search.add(edit self, part: Split) {
+  require part.range == @range
+  claim identical(@numbers, old @numbers + part.numbers) and identical(@range, old @range)
+
+  proof equal_ranges_split_alike(part.numbers, part.range, @range)
   @counts.all += part.counts.all
   @counts.below += part.counts.below
   @counts.up_to_low += part.counts.up_to_low
   @counts.up_to_high += part.counts.up_to_high
-  for number in part.inside {
+  for at, number in part.inside {
+    invariant are_kept(inside_of(@numbers, @range) + part.inside[..at], @repeats, @others)
+
     if edit @repeats.get(number.bits()) is some(count) {
       count += 1
     } else if @repeats.size < most_counted {
@@ -169,12 +192,32 @@ pub fn Search.add(edit self, part: Split) {
       @others.push(number)
     }
   }
+
+  @numbers = proof_only(@numbers + part.numbers)
+}
+
+proof fn equal_ranges_split_alike(numbers: [F64], a: Range, b: Range) {
+  require a == b
+  claim count_below(numbers, a.low) == count_below(numbers, b.low)
+  claim count_up_to(numbers, a.low) == count_up_to(numbers, b.low)
+  claim count_up_to(numbers, a.high) == count_up_to(numbers, b.high)
+  claim identical(inside_of(numbers, a), inside_of(numbers, b))
 }
 
 fn Search.middles(self) -> [Int; 2] { [(@counts.all - 1) / 2, @counts.all / 2] }
 
+pub spec fn has_middles(numbers: [F64], range: Range) -> Bool {
+  all = count_all(numbers)
+  all == 0
+    or (count_below(numbers, range.low) <= (all - 1) / 2
+      and all / 2 < count_up_to(numbers, range.high))
+}
+
 // A range that's sure to have the median. It's this search's own, if the guess was right.
 pub fn Search.sure_range(self) -> Range {
+  claim has_middles(@numbers, result)
+  claim if has_middles(@numbers, @range) { identical(result, @range) }
+
   var range = @range
   if @counts.all == 0 { return range }
   if @middles()[0] < @counts.below { range.low = -F64.infinity() }
@@ -187,21 +230,78 @@ fn nth_least(edit numbers: [F64], rank: Int) -> F64 {
   numbers[rank]
 }
 
+spec fn is_rising(numbers: [F64]) -> Bool {
+  every j in 0..numbers.size {
+    every i in 0..j { numbers[i] <= numbers[j] }
+  }
+}
+
 fn Search.count_inside_up_to(self, limit: F64) -> Int {
+  proved require is_rising(@others)
+  claim result == count_up_to(inside_of(@numbers, @range), limit)
+
   var total = @others.partition_point(number => number <= limit)
+  prove total == count_up_to(@others, limit) by {
+    prove count_up_to(@others[..total], limit) == total
+    prove count_up_to(@others[total..], limit) == 0
+  }
+
   for bits, count in @repeats {
+    invariant total + repeats_up_to(_rest.entry_list(), limit)
+      == count_up_to(@others, limit) + repeats_up_to(@repeats.entry_list(), limit)
+
     total += if F64.from_bits(bits) <= limit { count } else { 0 }
   }
 
   total
 }
 
+// If the numbers were sorted, `number` would be at the index `rank`.
+pub spec fn has_rank(numbers: [F64], number: F64, rank: Int) -> Bool {
+  count_below(numbers, number) <= rank < count_up_to(numbers, number)
+}
+
+proof fn counts_around(numbers: [F64], range: Range, limit: F64, next: F64) {
+  require range.low <= limit, limit <= range.high, next <= range.high
+  require every number: F64 {
+    if number < next { number <= limit }
+  }
+
+  claim count_below(numbers, next)
+    <= count_up_to(numbers, range.low) + count_up_to(inside_of(numbers, range), limit)
+  claim count_up_to(numbers, range.low) + count_up_to(inside_of(numbers, range), limit)
+    <= count_up_to(numbers, limit)
+}
+
+proof fn bits_are_in_order(range: Range, bits: u64) {
+  require range.low.ordered_bits() <= bits < range.high.ordered_bits()
+  claim range.low <= F64.from_ordered_bits(bits) and F64.from_ordered_bits(bits) <= range.high
+  claim F64.from_ordered_bits(bits + 1) <= range.high
+  claim every number: F64 {
+    if number < F64.from_ordered_bits(bits + 1) { number <= F64.from_ordered_bits(bits) }
+  }
+}
+
 // Searches the F64s in the range for the least one with more than `rank` numbers up to it.
 fn Search.number_at(self, rank: Int) -> F64 {
+  proved require is_rising(@others), @counts.below <= rank < @counts.up_to_high
+  claim has_rank(@numbers, result, rank)
+
   if rank < @counts.up_to_low { return @range.low }
   var low = @range.low.ordered_bits(), high = @range.high.ordered_bits()
   while low < high {
+    invariant @range.low.ordered_bits() <= low <= high <= @range.high.ordered_bits()
+    invariant count_below(@numbers, F64.from_ordered_bits(low)) <= rank
+    invariant rank < count_up_to(@numbers, F64.from_ordered_bits(high))
+
     middle = low + (high - low) / 2
+    proof bits_are_in_order(@range, middle)
+    proof counts_around(
+      @numbers,
+      @range,
+      F64.from_ordered_bits(middle),
+      F64.from_ordered_bits(middle + 1),
+    )
     if @counts.up_to_low + @count_inside_up_to(F64.from_ordered_bits(middle)) > rank {
       high = middle
     } else {
@@ -212,9 +312,23 @@ fn Search.number_at(self, rank: Int) -> F64 {
   F64.from_ordered_bits(high)
 }
 
-// Returns none if there were no numbers. Of an even count, it's halfway between the middle two.
+// Of an even count, it's halfway between the middle two.
+pub spec fn is_median(numbers: [F64], median: F64) -> Bool {
+  all = count_all(numbers)
+  any lower: F64 {
+    any upper: F64 {
+      has_rank(numbers, lower, (all - 1) / 2)
+        and has_rank(numbers, upper, all / 2)
+        and identical(median, (0.0 + lower + upper) / 2.0)
+    }
+  }
+}
+
+// Returns none if there were no numbers.
 pub fn Search.median(edit self) -> F64? {
   require @sure_range() == @range
+  claim if result is some(middle) { is_median(@numbers, middle) } else { count_all(@numbers) == 0 }
+  claim identical(@numbers, old @numbers) and @counts == old @counts
 
   if @counts.all == 0 { return none }
   parallel.sort_with(edit @others, (a, b) => a < b)
