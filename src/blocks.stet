@@ -30,7 +30,20 @@ fn find_column(header: [Text], name: Str) -> Size {
   header.find_where(cell => cell.trim() == name) else fail Problem.missing_column(name)
 }
 
+spec fn is_named(header: [Text], column: Size, name: Str) -> Bool {
+  column < header.size and header[column].trim() == name
+}
+
 pub fn Layout.new(header: [Text], setup: Setup) -> Layout {
+  claim if succeeds {
+    is_named(header, result.time, setup.time_column)
+      and is_named(header, result.main, setup.main.column)
+      and result.backups.size == setup.backups.size
+      and every index, column in result.backups {
+        is_named(header, column, setup.backups[index].column)
+      }
+  }
+
   Layout {
     cell_count: header.size,
     time: find_column(header, setup.time_column),

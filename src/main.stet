@@ -62,6 +62,20 @@ fn read_series(file: cli.File, setup: Setup) -> (Series, List<Offset>) {
 }
 
 fn make_plan(setup: Setup, learned: [Offset]) -> Plan {
+  // Each sensor gets its own range, failure codes, units and offset, and its place in the order.
+  claim every reading: F64 { result.main.accepts(reading) == setup.main.is_valid(reading) }
+  claim result.backups.size == setup.backups.size
+  claim every index, backup in setup.backups {
+    given = result.backups[index]
+    identical(given.units.zero, backup.zero)
+      and identical(given.units.scale, backup.scale)
+      and (every reading: F64 { given.screen.accepts(reading) == backup.is_valid(reading) })
+      and match learned[index] {
+        :learned(amount, _) | :fallback(amount) => identical(given.offset, amount)
+        :unneeded => true
+      }
+  }
+
   backups = List.filled_by(setup.backups.size, index => {
     backup = setup.backups[index]
     Correction { screen: backup.screen(), units: backup.units(), offset: learned[index].amount() }
@@ -97,6 +111,16 @@ fn refuse_to_overwrite(target: cli.File?, other: cli.File?) {
 }
 
 fn run(options: Options) {
+  // The merge follows the plan for this setup and these offsets.
+  claim before merging.merge(_, plan) { last make_plan returned made and identical(plan, made) }
+  claim before make_plan(setup, learned) {
+    last read_setup returned parsed
+      and identical(setup, parsed)
+      and any offsets.learn(given, _) returned found {
+        identical(given, setup) and identical(found, learned)
+      }
+  }
+
   refuse_to_overwrite(options.out, options.sensors)
   refuse_to_overwrite(options.out, options.readings)
   refuse_to_overwrite(options.gaps, options.sensors)

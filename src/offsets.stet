@@ -54,7 +54,11 @@ simd fn differences(
 }
 
 simd fn is_ever_valid(readings: [F64], screen: Screen) -> Bool {
+  claim result == any reading in readings { screen.accepts(reading) }
+
   for at in 0..readings.size by width {
+    invariant every moment in 0..min(at, readings.size) { not screen.accepts(readings[moment]) }
+
     if lanes.screen(lanes.load(readings, at), screen).any(valid => valid != 0) { return true }
   }
 
@@ -82,8 +86,22 @@ NoOverlap is Shown {
   }
 }
 
+spec fn are_differences(found: [F64], setup: Setup, index: Int, readings: Readings) -> Bool {
+  if not (0 <= index < min(setup.backups.size, readings.backups.size)) { return false }
+  (backup, column) = (setup.backups[index], readings.backups[index])
+  found.size == readings.main.size and every moment, main in readings.main {
+    if setup.main.is_valid(main) and backup.is_valid(column[moment]) {
+      identical(found[moment], main - backup.converted(column[moment]))
+    } else {
+      found[moment].is_nan()
+    }
+  }
+}
+
 // `index` is the backup's place among the setup's backups.
 fn differences_for(setup: Setup, index: Int, readings: Readings) -> List<F64> {
+  claim are_differences(result, setup, index, readings)
+
   backup = setup.backups[index]
   column = readings.backups[index]
   differences(readings.main, setup.main.screen(), column, backup.screen(), backup.units())
@@ -103,30 +121,70 @@ data Finding { split: Split, was_valid: Bool }
 data Evidence { search: Search, was_valid: Bool = false }
 
 fn examine(setup: Setup, index: Int, readings: Readings, range: Range) -> Finding {
+  claim are_differences(result.split.numbers, setup, index, readings)
+  claim result.was_valid
+    == any reading in readings.backups[index] { setup.backups[index].is_valid(reading) }
+
   split = median.split(differences_for(setup, index, readings), range)
   was_valid =
     split.counts.all > 0 or is_ever_valid(readings.backups[index], setup.backups[index].screen())
   Finding { split, was_valid }
 }
 
+fn examine_all(setup: Setup, readings: Readings, ranges: [Range]) -> List<Finding> {
+  claim result.size == ranges.size
+  claim every index, finding in result {
+    are_differences(finding.split.numbers, setup, index, readings)
+  }
+
+  List.filled_by(ranges.size, index => examine(setup, index, readings, ranges[index]))
+}
+
+fn add_findings(edit evidence: List<Evidence>, take findings: List<Finding>) {
+  require findings.size == evidence.size
+  claim evidence.size == findings.size
+  claim every index, finding in findings {
+    identical(
+      evidence[index].search.numbers,
+      (old evidence)[index].search.numbers + finding.split.numbers,
+    ) and evidence[index].was_valid == ((old evidence)[index].was_valid or finding.was_valid)
+  }
+
+  for index, finding in findings {
+    evidence[index].search.add(finding.split)
+    evidence[index].was_valid |= finding.was_valid
+  }
+}
+
 // Goes through the series once, looking for each backup's offset in its range.
 fn gather(setup: Setup, edit input: Series, ranges: [Range]) -> List<Evidence> {
   input.survey(
     ranges.map(range => Evidence { search: Search(range) }),
-    readings => List.filled_by(
-      ranges.size,
-      index => examine(setup, index, readings, ranges[index]),
-    ),
-    (edit evidence, take findings) => {
-      for index, finding in findings {
-        evidence[index].search.add(finding.split)
-        evidence[index].was_valid |= finding.was_valid
-      }
-    },
+    readings => examine_all(setup, readings, ranges),
+    add_findings,
   )
 }
 
-fn conclude(edit evidence: Evidence, backup: Backup) -> Offset {
+spec fn follows_from(offset: Offset, evidence: Evidence, backup: Backup) -> Bool {
+  shared_moments = median.count_all(evidence.search.numbers)
+  match offset {
+    :learned(amount, moments) =>
+      moments == shared_moments and median.is_median(evidence.search.numbers, amount)
+    :fallback(amount) => shared_moments == 0
+      and evidence.was_valid
+      and backup.fallback_offset is some(given)
+      and identical(amount, given)
+    :unneeded => shared_moments == 0 and not evidence.was_valid
+  }
+}
+
+fn conclude(take evidence: Evidence, backup: Backup) -> Offset {
+  claim if succeeds { follows_from(result, old evidence, backup) }
+  claim fails
+    == (old evidence.search.counts.all == 0
+      and old evidence.was_valid
+      and backup.fallback_offset is none)
+
   if evidence.search.median() is some(middle) {
     return :learned(middle, evidence.search.counts.all)
   }
@@ -137,9 +195,20 @@ fn conclude(edit evidence: Evidence, backup: Backup) -> Offset {
 
 // Returns each backup's offset. It reads every row, even with no backups, and fails at a bad one.
 pub fn learn(setup: Setup, edit input: Series) -> List<Offset> {
+  claim if succeeds {
+    last gather returned evidence
+      and result.size == evidence.size
+      and result.size <= setup.backups.size
+      and every index, offset in result {
+        follows_from(offset, evidence[index], setup.backups[index])
+      }
+  }
+
   guesses = guess_ranges(setup, input)
   var evidence = gather(setup, edit input, guesses)
   sure = evidence.map(found => found.search.sure_range())
   if sure != guesses { evidence = gather(setup, edit input, sure) }
-  List.filled_by(evidence.size, index => conclude(edit evidence[index], setup.backups[index]))
+  var learned = List<Offset>()
+  for index, found in take evidence { learned.push(conclude(found, setup.backups[index])) }
+  learned
 }

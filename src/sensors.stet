@@ -37,6 +37,18 @@ pub data Backup is Json {
 // The backups are in order of trust, with the most trusted first.
 pub data Setup is Json { time_column: Text, main: Main, backups: List<Backup> }
 
+// The next three are the README's words, on the analyst's own fields. Claims use them to check that
+// each sensor is handed its own settings.
+pub spec fn Main.is_valid(self, reading: F64) -> Bool {
+  @min <= reading and reading <= @max and every code in @failure_codes { not (reading == code) }
+}
+
+pub spec fn Backup.is_valid(self, reading: F64) -> Bool {
+  @min <= reading and reading <= @max and every code in @failure_codes { not (reading == code) }
+}
+
+pub spec fn Backup.converted(self, reading: F64) -> F64 { (reading - @zero) * @scale }
+
 pub fn Main.screen(self) -> Screen {
   Screen { min: @min, max: @max, failure_codes: @failure_codes }
 }
