@@ -84,6 +84,10 @@ pub fn Piece.each_row<E>(self, handle: fn([Text], Int) fails E) {
 // The readings at some moments, and a row of cells for each moment.
 pub data Block { readings: Readings, cells: Cells, time_column: Size, main_column: Size }
 
+pub spec fn Block.cell_at(self, moment: Int, column: Int) -> [u8] {
+  @cells.contents(moment * @cells.per_row + column)
+}
+
 // The time as a CSV cell.
 pub fn Block.time(self, moment: Size) -> [u8] { @cells.get(moment * @cells.per_row + @time_column) }
 

@@ -8,6 +8,26 @@ pub data Cells {
   has_quotes: Bool = false,   // nor is a pair of quotes around it
 }
 
+// Each cell starts after the one before it, and has room for its separator.
+pub spec fn are_in_order(starts: [Size], text_size: Int) -> Bool {
+  (every start in starts { start <= text_size })
+    and every k in 1..starts.size { starts[k - 1] < starts[k] }
+}
+
+pub spec fn Cells.is_sound(self) -> Bool { are_in_order(@starts, @text.size) }
+
+// What a cell says. It's the plain version of `get`.
+pub spec fn Cells.contents(self, cell: Int) -> [u8] {
+  if not (0 <= cell < @starts.size - 1 and @starts[cell] < @starts[cell + 1] <= @text.size) {
+    return []
+  }
+
+  whole = @text[@starts[cell]..@starts[cell + 1] - 1]
+  line = if @has_returns and whole.last() == '\r' { whole[..whole.size - 1] } else { whole }
+  is_quoted = @has_quotes and line.size >= 2 and line[0] == '"' and line[line.size - 1] == '"'
+  if is_quoted { line[1..line.size - 1] } else { line }
+}
+
 pub fn Cells.rows(self) -> Size { (@starts.size - 1) / @per_row }
 
 // True if each cell is all that lies between its separators.
@@ -19,6 +39,10 @@ pub inline fn Cells.bare_span(self, cell: Int) -> (Size, Int) {
 
 // Where a cell starts and ends in the text.
 pub inline fn Cells.span(self, cell: Int) -> (Size, Int) {
+  claim if @is_sound() {
+    result.0 <= result.1 < @text.size and @text[result.0..result.1] == @contents(cell)
+  }
+
   (start, separator) = @bare_span(cell)
   if start == separator { return (start, separator) }
   end = separator - Int(@has_returns and @text[separator - 1] == '\r')
