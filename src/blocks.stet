@@ -1,6 +1,6 @@
 // Turns rows of CSV into blocks, which hold each sensor's readings side by side for vector code.
 import csv
-import ./cells { Cells }
+import ./cells { Cells, are_in_order }
 import ./merging { Readings }
 import ./sensors { Setup }
 
@@ -84,6 +84,13 @@ pub fn Piece.each_row<E>(self, handle: fn([Text], Int) fails E) {
 // The readings at some moments, and a row of cells for each moment.
 pub data Block { readings: Readings, cells: Cells, time_column: Size, main_column: Size }
 
+// Its cells are in order, and it has one moment for each row of them.
+pub spec fn Block.is_sound(self) -> Bool {
+  @cells.is_sound()
+    and @cells.per_row > 0
+    and @readings.main.size == (@cells.starts.size - 1) / @cells.per_row
+}
+
 pub spec fn Block.cell_at(self, moment: Int, column: Int) -> [u8] {
   @cells.contents(moment * @cells.per_row + column)
 }
@@ -107,9 +114,13 @@ pub fn to_reading(cell: [u8]) -> F64 { cell.trim().to_float() else F64.nan() }
 
 // The plain way to parse a piece. It says what's wrong with one that `scanning.parse` can't read.
 pub fn parse(piece: Piece, layout: Layout) -> Block {
+  claim if succeeds { result.is_sound() }
+
   var main = List<F64>(), backups = layout.backups.map(_ => List<F64>())
   var text = List<u8>(), starts: List<Size> = [0]
   piece.each_row((cells, line) => {
+    invariant are_in_order(starts, text.size) and starts.size == 2 * main.size + 1
+
     if cells.size != layout.cell_count { fail Problem.bad_row(line, :wrong_cell_count) }
     reading = to_reading(cells[layout.main])
     main.push(reading)

@@ -16,8 +16,15 @@ type Separators {
   unusual: u64 = 0,  // not 0 if there may be a quote, a carriage return or anything but ASCII
 }
 
-inline fn Separators.add(edit self, window: [u8], at: Size) {
+spec fn Separators.are_in_order(self, end: Int) -> Bool {
+  1 <= @count <= @starts.size and cells.are_in_order(@starts[..@count], end)
+}
+
+// Past its first `size` bytes, the window has only padding.
+inline fn Separators.add(edit self, window: [u8], at: Size, size: Size) {
   require window.size == 64
+  proved require @are_in_order(at), size <= 64, every k in size..64 { window[k] == '0' }
+  claim @are_in_order(at + size)
 
   line_feeds = masks.bitmask_x64(k => window[k] == '\n')
   @line_feeds += line_feeds.count_ones()
@@ -28,9 +35,27 @@ inline fn Separators.add(edit self, window: [u8], at: Size) {
   // Storing eight places, however many there are, saves a branch that can't be predicted.
   var next = @count
   @count += separators.count_ones()
+  spec var filled = next, from = 0
   loop {
+    invariant filled == next and 1 <= filled and filled + separators.count_ones() == @count
+    invariant 0 <= from <= size and every bit in 0..64 {
+      if has_bit(separators, bit) { from <= bit < size }
+    }
+
+    invariant filled <= @starts.size and cells.are_in_order(@starts[..filled], at + from)
+
     edit slots = @starts[next..next + 8]
     for k in 0..8 {
+      invariant next <= filled <= next + k and (separators == 0 or filled == next + k)
+      invariant filled + separators.count_ones() == @count
+      invariant 0 <= from <= size and every bit in 0..64 {
+        if has_bit(separators, bit) { from <= bit < size }
+      }
+
+      invariant cells.are_in_order(@starts[..filled], at + from)
+
+      spec from = if separators == 0 { from } else { masks.first_set_bit(separators) + 1 }
+      spec filled += Int(separators != 0)
       slots[k] = at + 1 + masks.first_set_bit(separators)
       separators = masks.clear_first_set_bit(separators)
     }
@@ -42,17 +67,21 @@ inline fn Separators.add(edit self, window: [u8], at: Size) {
 
 // Takes every comma and line feed for a separator, even between quotes.
 simd fn find_separators(bytes: [u8], take spare: List<Size>) -> Separators {
+  claim cells.are_in_order(result.starts, bytes.size)
+
   spare.grow_to(1, 0)
   spare[0] = 0
   var found = Separators { starts: spare, count: 1 }, at: Size = 0
   while at + 64 <= bytes.size {
-    found.add(bytes[at..at + 64], at)
+    invariant found.are_in_order(at)
+
+    found.add(bytes[at..at + 64], at, 64)
     at += 64
   }
 
   var last = [u8('0'); 64]
   last[..bytes.size - at].copy_from(bytes[at..])
-  found.add(last, at)
+  found.add(last, at, bytes.size - at)
   found.starts.truncate(found.count)
   found
 }
@@ -124,8 +153,13 @@ simd fn read_by_heads<n>(
   patience: Int,
   cell: fn(Int) -> Int,
 ) {
+  claim if old readings.size <= total { readings.size <= total }
+  claim if old readings.size <= total and patience >= batch { readings.size == total }
+
   var heads = [u8(','); n * batch], values = [0.0; batch]
   for first in readings.size..total by batch {
+    invariant readings.size == first
+
     count = min(batch, total - first)
     if cells.has_quotes {
       gather<n>(edit heads, cells, count, true, k => cell(first + k))
@@ -148,6 +182,8 @@ simd fn read_by_heads<n>(
 
 // Reads `total` cells. `cell` gives their numbers, which have to rise.
 fn read_cells(cells: Cells, total: Size, cell: fn(Int) -> Int) -> List<F64> {
+  claim result.size == total
+
   var readings = List<F64>()
   readings.reserve(total + batch)
   read_by_heads<8>(edit readings, cells, total, 4, cell)
@@ -288,6 +324,8 @@ pub fn parse(
   wanted: Wanted = :all,
   take spare: List<Size> = [],
 ) -> Block {
+  claim if succeeds { result.is_sound() }
+
   Piece { bytes, first_line } = take piece
   found = match take split_in_place(bytes, layout.cell_count, spare) {
     :split(in_place) => in_place

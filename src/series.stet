@@ -154,6 +154,7 @@ pub fn Series.block(
   take spare: Spare = Spare {},
 ) -> Block {
   require @is_surveyed
+  claim if succeeds { result.is_sound() }
 
   (@load(index, wanted, spare) catch Problem(_) { panic("the survey parsed the same bytes") }).0
 }

@@ -26,11 +26,14 @@ fn closing_quote(bytes: [u8], from: Int) -> Int? {
 // it's trimmed, isn't a number, and is left empty.
 pub fn tidy(bytes: [u8], layout: Layout) -> Cells? {
   require bytes.last() == '\n'
+  claim if result is some(tidied) { tidied.is_sound() and tidied.per_row == layout.cell_count }
 
   if bytes.utf8() is none { return none }
   var text = List<u8>(), starts: List<Size> = [0], at = 0, column = 0
   text.reserve(bytes.size)
   while at < bytes.size {
+    invariant cells.are_in_order(starts, text.size)
+
     start = at
     if bytes[start] != '"' {
       at = next_special(bytes, start)

@@ -52,6 +52,15 @@ fn Job.merge_piece(self, index: Int) -> (List<u8>, Part) {
     wanted is :where_main_fails(screen) and identical(screen, @plan.main)
   }
 
+  // The text has one row for each of the piece's own, and is made from the merge of its readings.
+  claim if succeeds {
+    last Series.block(_, loaded, _, _) returned block
+      and loaded == index
+      and last merging.merge(readings, _) returned merged
+      and identical(readings, block.readings)
+      and result.0 == output.plain_rows(block, merged, @style, block.cells.rows())
+  }
+
   var scratch = Spares.take_scratch()
   block = @input.block(index, :where_main_fails(@plan.main), replace(edit scratch.spare, Spare {}))
   merged = merging.merge(block.readings, @plan)
