@@ -272,7 +272,22 @@ pub data GapRows { pages: List<List<u8>> = [] }
 
 const page_bytes = 32 * 1024
 
+pub spec fn plain_gap_rows(runs: [Gap]) -> [u8] {
+  runs.flat_map(
+    run => run.first_time
+      + [',']
+      + run.last_time
+      + [',']
+      + signed_decimal(run.end - run.start)
+      + ['\n']
+  )
+}
+
+pub spec fn GapRows.text(self) -> [u8] { @pages.flat_map(page => page) }
+
 pub fn GapRows.add(edit self, run: Gap) {
+  claim @text() == (old self).text() + plain_gap_rows([run])
+
   longest = run.first_time.size + run.last_time.size + 24
   if (@pages.last()?.size else page_bytes) + longest > page_bytes {
     @pages.push([])

@@ -1,11 +1,18 @@
+import ./blocks { Layout, Piece, parse }
+
 type Source = Int where -1 <= it <= 1
 
 // Each moment's time is its number.
+fn block_at(first: Int, moments: Size) -> Block {
+  rows = List.filled_by(moments, moment => "{first + moment},\n").join("") + "\n"
+  layout = Layout { cell_count: 2, time: 0, main: 1, backups: [] }
+  parse(Piece { bytes: rows.bytes, first_line: 1 }, layout)
+}
+
 fn tally_of(blocks: [List<Int>]) -> (Tally, List<Gap>) {
   var tally = Tally.new(2), gaps = List<Gap>()
   for sources in blocks {
-    part = Part.of(sources, 2, moment => "{tally.moments + moment}".into_bytes())
-    tally.append(part, run => gaps.push(run))
+    gaps.append(tally.append(Part.of(sources, 2, block_at(tally.moments, sources.size))))
   }
 
   if tally.last_gap is some(run) { gaps.push(run) }

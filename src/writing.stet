@@ -13,11 +13,32 @@ import ./scanning
 pub data Job { input: Series, plan: Plan, style: Style, lists_gaps: Bool }
 
 // What's left to report once the series has been written. `gap_rows` is none if nobody wants them.
-pub data Outcome { total: Tally, gap_rows: GapRows? }
+pub type Outcome { pub readonly total: Tally, gap_rows: GapRows? }
+  claim if @gap_rows is some(rows) { rows.text() == output.plain_gap_rows(@total.finished) }
 
 fn Outcome.append(edit self, take part: Part) {
-  edit gap_rows = @gap_rows
-  @total.append(part, run => if edit gap_rows is some(rows) { rows.add(run) })
+  claim @total.seen == (old @total.seen).then(part.seen)
+
+  finished = @total.append(part)
+  if edit @gap_rows is some(rows) {
+    spec earlier = rows.text()
+    for done, run in finished {
+      invariant rows.text() == earlier + output.plain_gap_rows(finished[..done])
+
+      rows.add(run)
+    }
+  }
+}
+
+fn Outcome.all_gap_rows(take self) -> GapRows {
+  // There's a row for each run of moments that are labelled `gap`, and no other.
+  spec runs = tally.all_gaps(old @total.finished, old @total.last_gap)
+  claim (old @total.seen).have_gaps(runs) and result.text() == output.plain_gap_rows(runs)
+
+  Outcome { total, gap_rows } = take self
+  var rows = take gap_rows else panic("the job lists its gaps")
+  if total.last_gap is some(run) { rows.add(run) }
+  rows
 }
 
 fn Job.start(self) -> Outcome {
@@ -58,13 +79,14 @@ fn Job.merge_piece(self, index: Int) -> (List<u8>, Part) {
       and loaded == index
       and last merging.merge(readings, _) returned merged
       and identical(readings, block.readings)
+      and result.1.seen == tally.Moments.of(merged.sources, block)
       and result.0 == output.plain_rows(block, merged, @style, block.cells.rows())
   }
 
   var scratch = Spares.take_scratch()
   block = @input.block(index, :where_main_fails(@plan.main), replace(edit scratch.spare, Spare {}))
   merged = merging.merge(block.readings, @plan)
-  part = Part.of(merged.sources, 1 + @plan.backups.size, moment => copy block.time(moment))
+  part = Part.of(merged.sources, 1 + @plan.backups.size, block)
   text = output.rows(block, merged, @style, Spares.take_output(), edit scratch.recent)
   scratch.spare = (take block.cells).into_spare()
   Spares.put_scratch(scratch)
@@ -161,8 +183,7 @@ pub fn write_merged(to: Path?, job: Job) -> Outcome {
 }
 
 pub fn write_gaps(to: Path, take outcome: Outcome) {
-  var rows = outcome.gap_rows.take() else panic("the job lists its gaps")
-  if outcome.total.last_gap is some(run) { rows.add(run) }
+  rows = outcome.all_gap_rows()
   io.save_or_print(to, add => {
     add(output.gaps_header)
     for page in rows.pages { add(page) }
