@@ -12,13 +12,30 @@ import ./scanning
 
 pub data Job { input: Series, plan: Plan, style: Style, lists_gaps: Bool }
 
+// What came of merging the piece with this number.
+data Rows { index: Int, text: List<u8>, part: Part }
+
 // What's left to report once the series has been written. `gap_rows` is none if nobody wants them.
-pub type Outcome { pub readonly total: Tally, gap_rows: GapRows? }
+pub type Outcome {
+  pub readonly total: Tally,
+  gap_rows: GapRows?,
+  pieces: ProofOnly<List<Rows>> = proof_only([]),
+}
+  claim @total.seen.sources == @pieces.flat_map(piece => piece.part.seen.sources)
+  claim @total.seen.times == @pieces.flat_map(piece => piece.part.seen.times)
   claim if @gap_rows is some(rows) { rows.text() == output.plain_gap_rows(@total.finished) }
 
-fn Outcome.append(edit self, take part: Part) {
-  claim @total.seen == (old @total.seen).then(part.seen)
+// It has the first `count` pieces, each once and in order.
+spec fn Outcome.has_pieces(self, count: Int) -> Bool {
+  @pieces.map(piece => piece.index) == range_list(0, count)
+}
 
+// Counts the next piece, and returns its text.
+fn Outcome.append(edit self, take piece: Rows) -> List<u8> {
+  claim @pieces == old @pieces + [old piece] and result == old piece.text
+
+  @pieces = proof_only(@pieces + [piece])
+  Rows { text, part, .. } = take piece
   finished = @total.append(part)
   if edit @gap_rows is some(rows) {
     spec earlier = rows.text()
@@ -28,6 +45,8 @@ fn Outcome.append(edit self, take part: Part) {
       rows.add(run)
     }
   }
+
+  text
 }
 
 fn Outcome.all_gap_rows(take self) -> GapRows {
@@ -35,7 +54,7 @@ fn Outcome.all_gap_rows(take self) -> GapRows {
   spec runs = tally.all_gaps(old @total.finished, old @total.last_gap)
   claim (old @total.seen).have_gaps(runs) and result.text() == output.plain_gap_rows(runs)
 
-  Outcome { total, gap_rows } = take self
+  Outcome { total, gap_rows, pieces: _ } = take self
   var rows = take gap_rows else panic("the job lists its gaps")
   if total.last_gap is some(run) { rows.add(run) }
   rows
@@ -66,12 +85,14 @@ fn Shelf.take_output(edit self) -> List<u8> {
 
 fn reuse(take text: List<u8>) { Spares.put_output(text) }
 
-fn Job.merge_piece(self, index: Int) -> (List<u8>, Part) {
+fn Job.merge_piece(self, index: Int) -> Rows {
   // Backups are skipped by the same screen that the merge judges the main sensor by.
   claim before merging.merge(_, plan) { identical(plan, @plan) }
   claim before scanning.read_sensors(_, _, wanted) {
     wanted is :where_main_fails(screen) and identical(screen, @plan.main)
   }
+
+  claim if succeeds { result.index == index }
 
   // The text has one row for each of the piece's own, and is made from the merge of its readings.
   claim if succeeds {
@@ -79,8 +100,8 @@ fn Job.merge_piece(self, index: Int) -> (List<u8>, Part) {
       and loaded == index
       and last merging.merge(readings, _) returned merged
       and identical(readings, block.readings)
-      and result.1.seen == tally.Moments.of(merged.sources, block)
-      and result.0 == output.plain_rows(block, merged, @style, block.cells.rows())
+      and result.part.seen == tally.Moments.of(merged.sources, block)
+      and result.text == output.plain_rows(block, merged, @style, block.cells.rows())
   }
 
   var scratch = Spares.take_scratch()
@@ -90,7 +111,7 @@ fn Job.merge_piece(self, index: Int) -> (List<u8>, Part) {
   text = output.rows(block, merged, @style, Spares.take_output(), edit scratch.recent)
   scratch.spare = (take block.cells).into_spare()
   Spares.put_scratch(scratch)
-  (text, part)
+  Rows { index, text, part }
 }
 
 type Progress {
@@ -98,17 +119,21 @@ type Progress {
   outcome: Outcome,
   last_size: Size = usual_piece_bytes,  // of the latest piece's output
 }
+  claim @outlet.given == @outcome.pieces.flat_map(piece => piece.text)
 
-fn Progress.add(edit self, take piece: (List<u8>, Part)) {
-  (text, part) = take piece
-  @last_size = text.size
-  @outlet.add(text, reuse)
-  @outcome.append(part)
+fn Progress.add(edit self, take piece: Rows) {
+  @last_size = piece.text.size
+  @outlet.add(@outcome.append(piece), reuse)
 }
 
 // Merges about as many pieces as will finish the outlet's lap, and returns the number of the next.
 // One core writes each as its turn comes, while the others merge the next ones.
 fn Job.run_lap(self, first: Int, take progress: Progress) -> (Progress, Int) {
+  proved require 0 <= first <= @input.piece_count(), progress.outcome.has_pieces(first)
+  claim if succeeds {
+    first <= result.1 <= @input.piece_count() and result.0.outcome.has_pieces(result.1)
+  }
+
   likely = max(progress.outlet.wanted(), 0) / max(progress.last_size, 1) + 2
   end = min(first + likely, @input.piece_count())
 
@@ -129,11 +154,16 @@ fn Job.run_lap(self, first: Int, take progress: Progress) -> (Progress, Int) {
 }
 
 fn Job.save(self, to: Path, lap_bytes: Size) -> Outcome {
+  claim if succeeds { result.has_pieces(@input.piece_count()) }
+
   var outcome = @start()
   file_changes.save_by_writer(to, (edit writer) => {
     writer.add(output.header)
-    var progress = Progress { outlet: Outlet(writer.take(), lap_bytes), outcome }, done = 0
+    var progress = Progress { outlet: Outlet(writer.take(), lap_bytes), outcome: @start() }
+    var done = 0
     while done < @input.piece_count() {
+      invariant 0 <= done <= @input.piece_count() and progress.outcome.has_pieces(done)
+
       (progress, done) = @run_lap(done, progress)
       progress.outlet.finish_lap(reuse)
     }
@@ -148,19 +178,39 @@ fn Job.save(self, to: Path, lap_bytes: Size) -> Outcome {
 // Only this many pieces' output is held at a time.
 const pieces_per_batch = 32
 
+fn Job.merge_batch(self, first: Int, count: Size) -> List<Rows> {
+  claim if succeeds {
+    result.size == count and every k, piece in result { piece.index == first + k }
+  }
+
+  cores.map(List.filled_by(count, k => first + k), index => @merge_piece(index))
+}
+
+fn Job.add_batches(self, add: fn([u8]) fails io.Error) -> Outcome {
+  claim if succeeds { result.has_pieces(@input.piece_count()) }
+
+  var outcome = @start()
+  for first in 0..@input.piece_count() by pieces_per_batch {
+    invariant outcome.has_pieces(min(first, @input.piece_count()))
+
+    for k, piece in take @merge_batch(first, min(pieces_per_batch, @input.piece_count() - first)) {
+      invariant outcome.has_pieces(first + k)
+
+      text = outcome.append(piece)
+      add(text)
+      reuse(text)
+    }
+  }
+
+  outcome
+}
+
 // This can write anywhere, but only from the main core, so merging and writing take turns.
 fn Job.write_in_batches(self, to: Path?) -> Outcome {
   var outcome = @start()
   io.save_or_print(to, add => {
     add(output.header)
-    for first in 0..@input.piece_count() by pieces_per_batch {
-      batch = List.filled_by(min(pieces_per_batch, @input.piece_count() - first), k => first + k)
-      for (text, part) in take cores.map(batch, index => @merge_piece(index)) {
-        add(text)
-        reuse(text)
-        outcome.append(part)
-      }
-    }
+    outcome = @add_batches(add)
   })
 
   outcome
@@ -173,6 +223,8 @@ fn is_plain_file(path: Path) -> Bool {
 }
 
 pub fn write_merged(to: Path?, job: Job) -> Outcome {
+  claim if succeeds { result.has_pieces(job.input.piece_count()) }
+
   with Spares = Shelf {} {
     if to is some(path) and is_plain_file(path) {
       job.save(path, outlet.usual_lap_bytes)
