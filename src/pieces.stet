@@ -8,6 +8,11 @@ pub data Input { reader: io.Reader, next_line: Int = 1 }
 // Returns the next `size` bytes and the rest of the row that they end in, or none at the end of the
 // input. A line feed ends a row only if an even number of quotes come before it.
 pub fn Input.next(edit self, size: Size) -> Piece? {
+  spec start = (old @reader).position()
+  claim if succeeds {
+    (result is none) == (@reader.position() == start) and start <= @reader.position()
+  }
+
   available = @reader.fill(max(size, 1))
   if available == 0 { return none }
   var bytes = List<u8>()
@@ -16,11 +21,15 @@ pub fn Input.next(edit self, size: Size) -> Piece? {
   @reader.skip(bytes.size)
 
   var quotes = count_byte(bytes, '"')
-  while @reader.read_until('\n') is some(line) {
+  while @reader.fill(1) > 0 {
+    invariant @reader.position() == start + bytes.size
+      and (bytes.size > 0 or @reader.buffered().size > 0)
+
+    line = @reader.buffered().first_items(@reader.buffered().find_or_end('\n') + 1)
     bytes.extend(line)
-    bytes.push('\n')
     quotes += count_byte(line, '"')
-    if quotes % 2 == 0 { break }
+    @reader.skip(line.size)
+    if bytes.last() == '\n' and quotes % 2 == 0 { break }
   }
 
   if bytes.last() != '\n' { bytes.push('\n') }

@@ -19,6 +19,15 @@ pub const usual_piece_bytes = 128 * 1024
 // Where a piece is in its file. `checksum` is of what the first reading found there.
 data Place { start: Size, end: Size, first_line: Int = 0, checksum: u64 = 0 }
 
+// The places follow one another from `start` to `end`, so each byte between is in just one.
+spec fn cover(places: [Place], start: Int, end: Int) -> Bool {
+  if places.is_empty() { return start == end }
+  places[0].start == start
+    and places[places.size - 1].end == end
+    and (every place in places { place.start < place.end })
+    and every k in 1..places.size { places[k - 1].end == places[k].start }
+}
+
 type Store =
   | held(List<Piece>)  // A pipe can only be read once.
   | in_file(io.File)
@@ -27,12 +36,14 @@ pub type Series {
   layout: Layout,
   piece_bytes: Size,
   store: Store,
+  body: Place = Place { start: 0, end: 0 },  // all the rows after the header, unless they're held
 
   // Until the file has been surveyed, these are cut at line feeds that may be between quotes, and
   // only the first has its line number.
   places: List<Place> = [],
   is_surveyed: Bool = false,
 }
+  claim cover(@places, @body.start, @body.end)
 
 // Sets a failure to read the series apart from one to write the results.
 pub data Unreadable { cause: io.Error }
@@ -56,6 +67,9 @@ fn hold(take input: Input, layout: Layout, piece_bytes: Size) -> List<Piece> {
 const cuts_per_job = 256
 
 fn cut_at_line_feeds(file: io.File, body: Place, piece_bytes: Size) -> List<Place> {
+  proved require body.start <= body.end
+  claim if succeeds { cover(result, body.start, body.end) }
+
   marks = List.filled_by(
     (body.end - body.start).ceil_div(piece_bytes),
     k => body.start + (k + 1) * piece_bytes,
@@ -64,25 +78,42 @@ fn cut_at_line_feeds(file: io.File, body: Place, piece_bytes: Size) -> List<Plac
     job.filter_map(mark => pieces.next_line_start(file, mark, min(mark + piece_bytes, body.end)))
   })
 
+  cut_at(ends.flatten(), body)
+}
+
+fn cut_at(ends: [Size], body: Place) -> List<Place> {
+  proved require body.start <= body.end
+  claim cover(result, body.start, body.end)
+
   var places = List<Place>(), start = body.start
-  for end in ends.flatten() + [body.end] {
-    if end > start { places.push(Place { ..body, start, end }) }
-    start = end
+  for end in ends {
+    invariant start <= body.end and cover(places, body.start, start)
+
+    if start < end < body.end {
+      places.push(Place { ..body, start, end })
+      start = end
+    }
   }
 
+  if start < body.end { places.push(Place { ..body, start }) }
   places
 }
 
 fn cut_at_row_ends(file: io.File, body: Place, piece_bytes: Size) -> List<Place> {
+  claim if succeeds { cover(result, body.start, body.end) }
+
   reader = file.reader(at: body.start, max_bytes: body.end - body.start)
   var input = Input { reader, next_line: body.first_line }
   var places = List<Place>(), start = body.start
   while input.next(piece_bytes) is some(piece) {
+    invariant cover(places, body.start, start) and start == input.reader.position()
+
     end = input.reader.position()
     places.push(Place { start, end, first_line: piece.first_line })
     start = end
   }
 
+  if start != body.end { fail file.error(:changed) }
   places
 }
 
@@ -98,8 +129,9 @@ pub fn open(path: Path, setup: Setup, piece_bytes: Size = usual_piece_bytes) -> 
     return Series { layout, piece_bytes, store: :held(hold(input, layout, piece_bytes)) }
   }
 
-  places = cut_at_line_feeds(file, Place { start, end, first_line: input.next_line }, piece_bytes)
-  Series { layout, piece_bytes, store: :in_file(file), places }
+  body = Place { start, end, first_line: input.next_line }
+  places = cut_at_line_feeds(file, body, piece_bytes)
+  Series { layout, piece_bytes, store: :in_file(file), body, places }
 }
 
 pub fn Series.piece_count(self) -> Size {
@@ -108,6 +140,16 @@ pub fn Series.piece_count(self) -> Size {
 
 // The first `most` bytes of a piece. They go in `spare`, since a new list would have to be cleared.
 fn Series.bytes(self, index: Int, take spare: List<u8>, most: Size = Size.largest()) -> List<u8> {
+  proved require most > 0
+  claim never uses files except [files.read]
+  claim every contents: List<u8> {
+    if succeeds and @store is :in_file(file) and io.holds(file.name, contents) {
+      place = @places[index]
+      result.size == min(place.end - place.start, most)
+        and appears_at(contents, result, place.start)
+    }
+  }
+
   match @store {
     :held(held) => {
       spare.clear()
@@ -241,6 +283,5 @@ pub inline fn Series.survey<S: Owned + Copy, R: Owned + Copy>(
 
 fn Series.cut_again(edit self) {
   :in_file(file) = @store else return
-  body = Place { ..@places[0], end: @places[@places.size - 1].end }
-  @places = cut_at_row_ends(file, body, @piece_bytes) catch cause { fail Unreadable { cause } }
+  @places = cut_at_row_ends(file, @body, @piece_bytes) catch cause { fail Unreadable { cause } }
 }

@@ -102,3 +102,10 @@ test "rows that are added meanwhile are left for the next run" {
   io.open_to_write("in").add("4,5,6\n")
   expect input.blocks().sum(block => block.readings.main.size) == 30
 }
+
+test "a file that's cut short just before it's cut at its rows' ends is noticed" {
+  io.save("in", two_pieces)
+  var input = open("in", setup, 100)
+  io.open_to_write("in").resize(two_pieces.size - 6)
+  expect input.cut_again() fails Unreadable { cause: io.Error { reason: :changed, .. } }
+}
