@@ -5,12 +5,27 @@ import ./scanning { count_byte }
 
 pub data Input { reader: io.Reader, next_line: Int = 1 }
 
+spec fn as_lines(bytes: [u8]) -> [u8] {
+  if bytes.last() == '\n' { bytes } else { bytes + ['\n'] }
+}
+
 // Returns the next `size` bytes and the rest of the row that they end in, or none at the end of the
 // input. A line feed ends a row only if an even number of quotes come before it.
 pub fn Input.next(edit self, size: Size) -> Piece? {
   spec start = (old @reader).position()
   claim if succeeds {
     (result is none) == (@reader.position() == start) and start <= @reader.position()
+  }
+
+  claim @reader.name == old @reader.name and @reader.end == old @reader.end
+  claim never uses files except [files.read]
+
+  // It has the bytes that the reader moved past, and a line feed if they lack a last one.
+  claim every contents: List<u8> {
+    if succeeds and io.holds(@reader.name, contents) and result is some(piece) {
+      @reader.position() <= contents.size
+        and piece.bytes == as_lines(contents[start..@reader.position()])
+    }
   }
 
   available = @reader.fill(max(size, 1))
@@ -24,6 +39,10 @@ pub fn Input.next(edit self, size: Size) -> Piece? {
   while @reader.fill(1) > 0 {
     invariant @reader.position() == start + bytes.size
       and (bytes.size > 0 or @reader.buffered().size > 0)
+    invariant @reader.name == old @reader.name and @reader.end == old @reader.end
+    invariant every contents: List<u8> {
+      if io.holds(@reader.name, contents) { appears_at(contents, bytes, start) }
+    }
 
     line = @reader.buffered().first_items(@reader.buffered().find_or_end('\n') + 1)
     bytes.extend(line)
