@@ -203,8 +203,19 @@ pub fn Series.block(
 
 // The first and the end of each group of `size` pieces.
 fn Series.groups(self, size: Int) -> List<(Int, Int)> {
+  proved require size > 0
+  claim result.flat_map(((first, end)) => range_list(first, end)) == range_list(0, @piece_count())
+
   count = @piece_count()
-  List.filled_by(count.ceil_div(size), k => (k * size, min((k + 1) * size, count)))
+  var groups = List<(Int, Int)>()
+  for start in 0..count by size {
+    invariant groups.flat_map(((first, end)) => range_list(first, end))
+      == range_list(0, min(start, count))
+
+    groups.push((start, min(start + size, count)))
+  }
+
+  groups
 }
 
 const sample_stretches = 1024
@@ -234,30 +245,60 @@ fn Series.stretch(self, index: Int) -> Readings? {
 // A core reads this many pieces in turn, into one buffer.
 const pieces_per_job = 16
 
+// A piece that was read, and its checksum.
+data Visit { index: Int, checksum: u64 }
+
+inline fn Series.visit<R: Owned + Copy>(
+  self,
+  first: Int,
+  end: Int,
+  look: fn(Readings) -> R,
+) -> List<(R, Visit)> {
+  claim if succeeds { result.map(seen => seen.1.index) == range_list(first, end) }
+
+  var seen = List<(R, Visit)>(), spare = Spare {}
+  for index in first..end {
+    (block, checksum) = @load(index, :all, spare)
+    seen.push((look(block.readings), Visit { index, checksum }))
+    spare = (take block.cells).into_spare()
+  }
+
+  seen
+}
+
+// What has been added up so far, and from which pieces.
+data Survey<S> { total: S, visits: List<Visit> = [] }
+
+spec fn Survey.pieces(self) -> [Int] { @visits.map(visit => visit.index) }
+
+inline fn Survey.add_all<S: Owned + Copy, R: Owned + Copy>(
+  edit self,
+  take seen: List<(R, Visit)>,
+  add: fn(edit S, take R),
+) {
+  claim @pieces() == (old self).pieces() + (old seen).map(each => each.1.index)
+
+  for (found, visit) in take seen {
+    add(edit @total, found)
+    @visits.push(visit)
+  }
+}
+
 inline fn Series.fold<S: Owned + Copy, R: Owned + Copy>(
   self,
   take initial: S,
   look: concurrent fn(Readings) -> R,
   add: concurrent fn(edit S, take R),
-) -> (S, List<u64>) {
+) -> Survey<S> {
+  // Each piece is added once, in order.
+  claim if succeeds { result.pieces() == range_list(0, @piece_count()) }
+
   cores.fold(
     @groups(pieces_per_job),
     :in_order,
-    (initial, List<u64>()),
-    ((first, end)) => {
-      var seen = List<(R, u64)>(), spare = Spare {}
-      for index in first..end {
-        (block, checksum) = @load(index, :all, spare)
-        seen.push((look(block.readings), checksum))
-        spare = (take block.cells).into_spare()
-      }
-
-      seen
-    },
-    (edit so_far, take seen) => for (found, checksum) in take seen {
-      add(edit so_far.0, found)
-      so_far.1.push(checksum)
-    },
+    Survey { total: initial },
+    ((first, end)) => @visit(first, end, look),
+    (edit so_far, take seen) => so_far.add_all(seen, add),
   )
 }
 
@@ -269,14 +310,14 @@ pub inline fn Series.survey<S: Owned + Copy, R: Owned + Copy>(
   look: concurrent fn(Readings) -> R,
   add: concurrent fn(edit S, take R),
 ) -> S {
-  (total, checksums) = @fold(initial, look, add) catch Problem(_) {
+  Survey { total, visits } = @fold(initial, look, add) catch Problem(_) {
     // A piece that was cut between quotes has one that isn't closed. If that wasn't the problem,
     // this finds the same one again, with its line number.
     @cut_again()
     @fold(initial, look, add)
   }
 
-  for index, edit place in @places { place.checksum = checksums[index] }
+  for index, edit place in @places { place.checksum = visits[index].checksum }
   @is_surveyed = true
   total
 }
