@@ -1,5 +1,6 @@
 // The command: its options, its files and its exit codes.
 import cli
+import file_changes
 import io
 import system
 import ./blocks
@@ -110,7 +111,24 @@ fn refuse_to_overwrite(target: cli.File?, other: cli.File?) {
   }
 }
 
+spec fn was_told_from_inputs(path: Path, options: Options) -> Bool {
+  io.is_same_file(path, options.sensors.path()) returned false
+    and io.is_same_file(path, options.readings.path()) returned false
+}
+
 fn run(options: Options) {
+  // A file is only written by an all-or-nothing save, and once it's known not to be an input.
+  claim never uses files except [
+    files.read,
+    file_changes.save_by_writer,
+    file_changes.Writer.add,
+    io.save_or_print,
+  ]
+  claim before file_changes.save_by_writer(path, _, _) { was_told_from_inputs(path, options) }
+  claim before io.save_or_print(to, _) {
+    if to is some(path) { was_told_from_inputs(path, options) }
+  }
+
   // The merge follows the plan for this setup and these offsets.
   claim before merging.merge(_, plan) { last make_plan returned made and identical(plan, made) }
   claim before make_plan(setup, learned) {
