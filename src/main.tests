@@ -102,6 +102,25 @@ test "bad input is refused before anything is written" with scenarios {
   })
 }
 
+table BadRow  | text: Str   | message: Str {
+  short       | "1,2,3"     | "a row has a different number of cells than the header"
+  open_quote  | "\"1,2,3,4" | "a quote isn't closed"
+  inner_quote | "1,2\",3,4" | "an unquoted cell contains a quote"
+}
+
+// The sample for the offsets comes upon the bad row at line 5, but not the later ones.
+test "so is a bad row anywhere in a file of several pieces" with scenarios {
+  (bad, earlier) = (each(BadRow.all), each(3, 700, 1000))
+  row = "{"x".repeat(series.usual_piece_bytes / 400)},10,50,2830\n"
+  rows = row.repeat(earlier) + "{bad.text}\n" + row.repeat(1000 - earlier)
+  with_tool(() => {
+    write_file("in", "time,roof,mast,shed\n" + rows)
+    expect run_command("sensors in --gaps gaps")
+      == refusal(1, "in: line {earlier + 2}: {bad.message}")
+    expect read_file("gaps") is none
+  })
+}
+
 test "an input is never overwritten" with scenarios {
   with_tool(() => {
     expect run_command("sensors in -o ./in") == refusal(2, "writing ./in would overwrite in")
