@@ -135,6 +135,12 @@ pub fn open(path: Path, setup: Setup, piece_bytes: Size = usual_piece_bytes) -> 
 }
 
 pub fn Series.piece_count(self) -> Size {
+  // No row is beyond the pieces that are counted.
+  claim match @store {
+    :held(held) => result == held.size
+    :in_file(_) => result <= @places.size and cover(@places[..result], @body.start, @body.end)
+  }
+
   if @store is :held(held) { held.size } else { @places.size }
 }
 
@@ -171,6 +177,15 @@ fn Series.bytes(self, index: Int, take spare: List<u8>, most: Size = Size.larges
 
 // Returns a piece's block, and the checksum of what was read from the file.
 fn Series.load(self, index: Int, wanted: Wanted, take spare: Spare) -> (Block, u64) {
+  // All of that piece is parsed, with nothing added but a last line feed.
+  claim before scanning.parse(piece, layout, _, _) {
+    last Series.bytes(_, loaded, _, most) returned whole
+      and loaded == index
+      and most == Size.largest()
+      and (piece.bytes == whole or piece.bytes == whole + ['\n'])
+      and layout == @layout
+  }
+
   var bytes = @bytes(index, take spare.text)
   (first_line, checksum) = match @store {
     :held(held) => (held[index].first_line, u64(0))
@@ -196,6 +211,7 @@ pub fn Series.block(
   take spare: Spare = Spare {},
 ) -> Block {
   require @is_surveyed
+  claim before Series.load(_, loaded, _, _) { loaded == index }
   claim if succeeds { result.is_sound() }
 
   (@load(index, wanted, spare) catch Problem(_) { panic("the survey parsed the same bytes") }).0
