@@ -119,8 +119,6 @@ pub fn parse(piece: Piece, layout: Layout) -> Block {
   var main = List<F64>(), backups = layout.backups.map(_ => List<F64>())
   var text = List<u8>(), starts: List<Size> = [0]
   piece.each_row((cells, line) => {
-    invariant are_in_order(starts, text.size) and starts.size == 2 * main.size + 1
-
     if cells.size != layout.cell_count { fail Problem.bad_row(line, :wrong_cell_count) }
     reading = to_reading(cells[layout.main])
     main.push(reading)

@@ -214,6 +214,7 @@ pub proof fn skipped_readings_change_nothing(parsed: Readings, whole: Readings, 
       or identical(merge(parsed, plan).values[moment], merge(whole, plan).values[moment])
   }
 
+  // The labels agree with no backups, and go on agreeing as each is added.
   prove every moment in 0..whole.main.size {
     every trusted in 0..=plan.backups.size {
       plain_source(parsed, plan, moment, trusted) == plain_source(whole, plan, moment, trusted)

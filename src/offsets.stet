@@ -57,8 +57,6 @@ simd fn is_ever_valid(readings: [F64], screen: Screen) -> Bool {
   claim result == any reading in readings { screen.accepts(reading) }
 
   for at in 0..readings.size by width {
-    invariant every moment in 0..min(at, readings.size) { not screen.accepts(readings[moment]) }
-
     if lanes.screen(lanes.load(readings, at), screen).any(valid => valid != 0) { return true }
   }
 

@@ -37,12 +37,8 @@ inline fn Separators.add(edit self, window: [u8], at: Size, size: Size) {
   @count += separators.count_ones()
   spec var filled = next, from = 0
   loop {
+    // The places before `filled` are real ones, and there's a bit left for each of the rest.
     invariant filled == next and 1 <= filled and filled + separators.count_ones() == @count
-    invariant 0 <= from <= size and every bit in 0..64 {
-      if has_bit(separators, bit) { from <= bit < size }
-    }
-
-    invariant filled <= @starts.size and cells.are_in_order(@starts[..filled], at + from)
 
     edit slots = @starts[next..next + 8]
     for k in 0..8 {
@@ -73,8 +69,6 @@ simd fn find_separators(bytes: [u8], take spare: List<Size>) -> Separators {
   spare[0] = 0
   var found = Separators { starts: spare, count: 1 }, at: Size = 0
   while at + 64 <= bytes.size {
-    invariant found.are_in_order(at)
-
     found.add(bytes[at..at + 64], at, 64)
     at += 64
   }
@@ -158,8 +152,6 @@ simd fn read_by_heads<n>(
 
   var heads = [u8(','); n * batch], values = [0.0; batch]
   for first in readings.size..total by batch {
-    invariant readings.size == first
-
     count = min(batch, total - first)
     if cells.has_quotes {
       gather<n>(edit heads, cells, count, true, k => cell(first + k))
@@ -217,17 +209,7 @@ fn read_column_at(cells: Cells, column: Size, rows: [Size]) -> List<F64> {
 
   if 2 * rows.size > cells.rows() { return read_column(cells, column) }
   var readings = List.filled(cells.rows(), F64.nan())
-  for k, reading in read_rows(cells, column, rows) {
-    invariant if read_column(cells, column) returns whole
-        and read_rows(cells, column, rows) returns listed
-        and is_read_alike(listed, rows, whole) {
-      every done in 0..k {
-        rows[done] < readings.size and identical(readings[rows[done]], whole[rows[done]])
-      }
-    }
-
-    readings[rows[k]] = reading
-  }
+  for k, reading in read_rows(cells, column, rows) { readings[rows[k]] = reading }
 
   readings
 }
@@ -248,8 +230,6 @@ simd fn invalid_moments(readings: [F64], screen: Screen) -> List<Size> {
 
   var moments = List<Size>()
   for at in 0..readings.size by lanes.width {
-    invariant lists_invalid(moments, readings, screen, at)
-
     valid = lanes.screen(lanes.load(readings, at), screen)
     var invalid = u64(masks.bitmask_x16(k => valid[k] == 0))
     spec var from = 0

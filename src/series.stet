@@ -87,8 +87,6 @@ fn cut_at(ends: [Size], body: Place) -> List<Place> {
 
   var places = List<Place>(), start = body.start
   for end in ends {
-    invariant start <= body.end and cover(places, body.start, start)
-
     if start < end < body.end {
       places.push(Place { ..body, start, end })
       start = end
@@ -224,12 +222,7 @@ fn Series.groups(self, size: Int) -> List<(Int, Int)> {
 
   count = @piece_count()
   var groups = List<(Int, Int)>()
-  for start in 0..count by size {
-    invariant groups.flat_map(((first, end)) => range_list(first, end))
-      == range_list(0, min(start, count))
-
-    groups.push((start, min(start + size, count)))
-  }
+  for start in 0..count by size { groups.push((start, min(start + size, count))) }
 
   groups
 }

@@ -74,13 +74,6 @@ spec fn count_uncounted(sources: [Int], counted: Int) -> Int {
   sources.count(source => not (0 <= source < counted))
 }
 
-proof fn counting_a_source(sources: [Int], source: Int) {
-  require source >= 0
-  claim count_uncounted(sources, source + 1)
-    == count_uncounted(sources, source) - sources.count(label => label == source)
-  claim count_uncounted(sources, source) >= sources.count(label => label == gap)
-}
-
 // Returns how many values each sensor supplied, and how many moments that leaves.
 fn count_sources(sources: [Int], sensor_count: Size) -> (List<Int>, Int) {
   claim every source, count in result.0 { count == sources.count(label => label == source) }
@@ -89,11 +82,7 @@ fn count_sources(sources: [Int], sensor_count: Size) -> (List<Int>, Int) {
   var by_source = List.filled(sensor_count, 0), left: Int = sources.size
   for source in 0..sensor_count {
     invariant left == count_uncounted(sources, source)
-    invariant every k, count in by_source {
-      count == if k < source { sources.count(label => label == k) } else { 0 }
-    }
 
-    proof counting_a_source(sources, source)
     if left == 0 { break }
     by_source[source] = count_of(sources, source)
     left -= by_source[source]

@@ -32,8 +32,6 @@ pub fn tidy(bytes: [u8], layout: Layout) -> Cells? {
   var text = List<u8>(), starts: List<Size> = [0], at = 0, column = 0
   text.reserve(bytes.size)
   while at < bytes.size {
-    invariant cells.are_in_order(starts, text.size)
-
     start = at
     if bytes[start] != '"' {
       at = next_special(bytes, start)

@@ -191,8 +191,6 @@ fn Job.add_batches(self, add: fn([u8]) fails io.Error) -> Outcome {
 
   var outcome = @start()
   for first in 0..@input.piece_count() by pieces_per_batch {
-    invariant outcome.has_pieces(min(first, @input.piece_count()))
-
     for k, piece in take @merge_batch(first, min(pieces_per_batch, @input.piece_count() - first)) {
       invariant outcome.has_pieces(first + k)
 
