@@ -67,6 +67,8 @@ The input was in the system's cache. Just writing and syncing a year's output ta
 
 Some things take more memory. A pipe can't be read twice, so all of it is held. The list for `--gaps` is held until the series has been saved. And the differences near each median are kept, which adds up if they have so many digits that they seldom repeat.
 
+A row is also held whole, so a file whose row never ends takes about twice its own size before it's refused. One stray quote does that, and so do lines that end with just a carriage return. A quote on line 5 of a 352 MB file took about 700 MB, where the sound file takes 14 MB.
+
 ## What's proved, and what's tested
 
 Proved of the vector code, for any numbers and any count of backups, on every call that returns:
