@@ -19,7 +19,7 @@
 - The readings are UTF-8, with commas between cells and a point in decimals. So `"21,5"` is a dropout, as are `NaN`, `inf` and a number too large for a 64-bit float.
 - Spaces around a number or a column's name are ignored, as are blank lines, a byte-order mark and columns that no sensor names.
 - A row that isn't valid CSV, or has too few or too many cells, stops the run before anything is written.
-- Rows that are added to the readings during a run are left out of it. If earlier rows are edited between the program's two readings of them, it exits with 2 and saves nothing, though it may have printed part of the series.
+- Rows that are added to the readings during a run are left out of it. If earlier rows are edited or cut off between the program's two readings of them, it exits with 2 and saves nothing, though it may have printed part of the series.
 - Readings are compared as 64-bit floats, so the failure code `-9999` also matches `-9999.0`.
 - A sensor can't be named `gap`, have an empty name, or share a column with the time or another sensor. An unknown field in SENSORS is refused.
 - A `scale` of 0 is refused. So is a converted range or a fallback offset beyond a quarter of the largest float, since a replacement could overflow.

@@ -71,15 +71,20 @@ A row is also held whole, so a file whose row never ends takes about twice its o
 
 ## What's proved, and what's tested
 
-Proved of the vector code, for any numbers and any count of backups, on every call that returns:
-- A valid main reading is chosen, bit for bit.
-- Otherwise the value is the most trusted valid backup's reading, converted and then corrected by the offset that it's given. If there's none, the moment is marked as a gap.
-- Every moment gets one value and one source label, and the labels are exactly those of a plain version, `plain_source` in src/merging.stet.
-- The differences that an offset is learned from are those of just the moments when both sensors were valid.
+Each stage is proved by itself, for any input and any count of backups, on every call that returns. No one claim runs from the input's bytes to the output's, so each item says where its proof stops. A *piece* is a stretch of rows that one core works on.
 
-Only tested:
-- Reading the two inputs, which when writing skips backups that the main sensor makes needless. Also taking the median, handing each backup its own settings and offset, and writing the series, the gaps and the summary. The fast parser is compared with a general CSV reader, and the whole command with a second plain version, on generated files. The built program is checked on two million moments.
-- That a file that's edited between its two readings is noticed.
-- That no input is overwritten, and that a kill, a power cut or a failing disk leaves each output file old or new, but never partial.
+- **Choosing.** A valid main reading is chosen, bit for bit. Otherwise the value is the most trusted valid backup's reading, converted and then corrected by its offset. If there's none, the moment is marked as a gap. The labels are exactly those of a plain version, `plain_source` in src/merging.stet. This starts from numbers: finding a row's cells, and reading the numbers in them, are only tested.
+- **Skipping.** While the series is written, backups may be parsed only where the main sensor isn't valid. None of those moments is missed, and the skipped readings can't change a value or a label. That supposes that a cell reads the same whichever cells are read with it, which is only tested.
+- **Settings.** Each sensor's column is the one with its name. The merge is given each sensor's own range, failure codes, units and offset, in the order of trust. Reading SENSORS and the header is only tested.
+- **Offsets.** A piece's differences are those of just the moments when both sensors were valid. The offset is the exact median of the differences that were gathered, however they were split up and whatever the sample guessed, and the fallback is used only if there were none. Each piece is visited once, but handing its differences on to the search is only tested. That the last search's range has the median is checked on every run.
+- **Cutting.** A file's pieces cover the bytes after its header exactly once, however they're cut, and all of each piece goes to the parser. That a cut never splits a row is only tested. So is keeping every piece of a pipe or a small file, which are held in memory.
+- **Rows.** A piece's output has one row for each of its own, in order, with that row's time and the chosen sensor's name. The main sensor's number is its cell's bytes, less any spaces around them, and a gap has no value. Spelling and rounding a replacement, and quoting a time or a name, are only tested.
+- **Order.** Every piece is merged into the output once, in order. When it goes to a file, no text is lost or repeated while it waits its turn. The last calls, which pass the headers and the text to a file or to standard output, are only tested.
+- **Gaps.** The rows for `--gaps` are exactly the runs of moments labelled `gap`, each whole, with its first and last time and its length. The counts of gaps and of each sensor's values match the labels. Making the summary from them is only tested.
+- **Files.** Output goes only through the standard library's saves, and only to a name that was first found not to be either input. That a kill, a power cut or a failing disk leaves each file old or new, but never partial, is only tested.
 
-Indexes and integer arithmetic that the compiler couldn't prove safe are checked at run time.
+Also only tested: that a mistake in an input is refused and named, and that a file that's edited between its two readings is noticed.
+
+The tests compare the fast parser with a general CSV reader. They compare the whole command's series, gaps and summary with a second plain version's, for generated setups, files and `--decimals`, including files of several pieces. The built program is checked on two million moments.
+
+The proofs take it that work on several cores gives a plain loop's result. Indexes and integer arithmetic that the compiler couldn't prove safe are checked at run time.
