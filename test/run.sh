@@ -39,3 +39,32 @@ expect_text err 'no such file or folder'
 
 expect_exit 0 "$PROGRAM" --help
 expect_text out usage
+
+# The shell can point standard output at any of the run's other files, by any of their names.
+expect_refused() {
+  cp "$1" before
+  expect_exit 2 sh -c "\"\$PROGRAM\" $2"
+  expect_text err "$3"
+  cmp before "$1"
+}
+
+expect_refused in 'sensors.json in >> in' 'standard output is in'
+expect_refused in 'sensors.json in 1<> link' 'standard output is in'
+expect_refused in 'sensors.json /dev/stdin < in >> in' 'standard output is /dev/stdin'
+expect_refused sensors.json 'sensors.json in >> sensors.json' 'standard output is sensors.json'
+
+: > both
+ln -s both link_to_both
+expect_refused both 'sensors.json in --gaps both > both' 'standard output is both'
+expect_refused both 'sensors.json in --gaps link_to_both > both' 'standard output is link_to_both'
+
+# Nothing is lost if the gaps are printed after the series, or the series isn't printed.
+printf 'first_time,last_time,moments\n3,3,1\n' > expected_gaps
+for stream in /dev/stdout /dev/stderr /dev/fd/1; do
+  "$PROGRAM" sensors.json in -q --gaps $stream > both 2>&1
+  cat expected expected_gaps | diff - both
+done
+
+"$PROGRAM" sensors.json in -q --gaps /dev/null > /dev/null
+"$PROGRAM" sensors.json in -q -o merged --gaps both > both
+diff expected_gaps both
