@@ -97,6 +97,14 @@ fn write_merged(options: Options, job: writing.Job) -> writing.Outcome {
   }
 }
 
+fn standard_output() -> Path { "/dev/stdout" }
+
+// Such a name is written in order, after whatever has been printed, and its file is never replaced.
+fn names_stream(file: cli.File) -> Bool {
+  name = file.text()
+  name == "/dev/stdout" or name == "/dev/stderr" or name.starts_with("/dev/fd/")
+}
+
 fn refuse_to_overwrite(target: cli.File?, other: cli.File?) {
   (some(file), some(kept)) = (target, other) else return
   is_same = io.is_same_file(file.path(), kept.path()) catch e {
@@ -116,17 +124,35 @@ spec fn was_told_from_inputs(path: Path, options: Options) -> Bool {
     and io.is_same_file(path, options.readings.path()) returned false
 }
 
+// Only a regular file keeps what's printed. One terminal can be both an input and the output.
+spec fn printing_was_told_from(file: cli.File) -> Bool {
+  io.is_same_file(standard_output(), file.path()) returned false
+    or any io.stat(path) returned found { path == standard_output() and found?.kind != :file }
+}
+
 fn run(options: Options) {
-  // A file is only written by an all-or-nothing save, and once it's known not to be an input.
+  // Output is only printed or saved whole, and once it's known not to be going to an input.
   claim never uses files except [
     files.read,
     file_changes.save_by_writer,
     file_changes.Writer.add,
     io.save_or_print,
   ]
+  claim never uses Stdout except [io.save_or_print]
   claim before file_changes.save_by_writer(path, _, _) { was_told_from_inputs(path, options) }
   claim before io.save_or_print(to, _) {
-    if to is some(path) { was_told_from_inputs(path, options) }
+    match to {
+      some(path) => was_told_from_inputs(path, options)
+      none => printing_was_told_from(options.sensors) and printing_was_told_from(options.readings)
+    }
+  }
+
+  // The gaps never replace the series, wherever that went.
+  claim before writing.write_gaps(path, _) {
+    options.gaps is some(gaps) and path == gaps.path() and match options.out {
+      some(out) => io.is_same_file(path, out.path()) returned false
+      none => names_stream(gaps) or printing_was_told_from(gaps)
+    }
   }
 
   // The merge follows the plan for this setup and these offsets.
