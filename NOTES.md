@@ -25,3 +25,4 @@
 - A `scale` of 0 is refused. So is a converted range or a fallback offset beyond a quarter of the largest float, since a replacement could overflow.
 - The merged series is saved first, and then the gaps. If the second save fails, the first stays.
 - If `--out` and `--gaps` name one file, the run exits with 2. If that file is new, the merged series has been saved there by then.
+- Without `--out`, it also exits with 2, and prints nothing, if the shell has sent standard output to an input or to the file for `--gaps`. But `--gaps` may be `/dev/stdout`, `/dev/stderr` or `/dev/fd/N`, since the gaps then follow the series.

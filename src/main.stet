@@ -119,6 +119,22 @@ fn refuse_to_overwrite(target: cli.File?, other: cli.File?) {
   }
 }
 
+// The shell may have pointed standard output at one of the run's other files.
+fn refuse_to_print_into(file: cli.File) {
+  is_same = {
+    io.stat(standard_output())?.kind == :file and io.is_same_file(standard_output(), file.path())
+  } catch e {
+    fail Failure { trouble: :cannot_start, message: "{e}" }
+  }
+
+  if is_same {
+    fail Failure {
+      trouble: :cannot_start,
+      message: "standard output is {file.text()}, so the merged series can't be printed",
+    }
+  }
+}
+
 spec fn was_told_from_inputs(path: Path, options: Options) -> Bool {
   io.is_same_file(path, options.sensors.path()) returned false
     and io.is_same_file(path, options.readings.path()) returned false
@@ -170,6 +186,11 @@ fn run(options: Options) {
   refuse_to_overwrite(options.gaps, options.sensors)
   refuse_to_overwrite(options.gaps, options.readings)
   refuse_to_overwrite(options.gaps, options.out)
+  if options.out is none {
+    refuse_to_print_into(options.sensors)
+    refuse_to_print_into(options.readings)
+    if options.gaps is some(file) and not names_stream(file) { refuse_to_print_into(file) }
+  }
 
   setup = read_setup(options.sensors)
   (input, learned) = read_series(options.readings, setup)
