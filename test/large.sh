@@ -75,3 +75,56 @@ edit_row() { printf x | dd of=in bs=1 seek=30000000 conv=notrunc 2> /dev/null; }
 midway edit_row
 test "$(cat code)" = 2
 grep -q '^fill-gaps: "in": .*changed' err
+
+# Sends a signal once a save has begun. The program is paused first, to be sure that it's still
+# saving. If it had finished, this tries again.
+stop_while_saving() {
+  signal=$1
+  shift
+  for _ in $(seq 20); do
+    rm -rf saved
+    mkdir saved
+    echo old > saved/file
+    ln -sf saved/file link
+    "$@" 2> err > /dev/null &
+    while ! is_saving && kill -0 $! 2> /dev/null && read -r line < saved/file && [ "$line" = old ]; do
+      :
+    done
+
+    kill -STOP $! 2> /dev/null || true
+    was_saving=false
+    if is_saving; then was_saving=true; kill "-$signal" $!; fi
+    kill -CONT $! 2> /dev/null || true
+    code=0
+    wait $! || code=$?
+    if $was_saving; then return; fi
+  done
+
+  echo "no save was caught under way: $*"
+  exit 1
+}
+
+is_saving() {
+  set -- saved/.[!.]*
+  [ -e "$1" ]
+}
+
+# Every other moment is a gap, so both files take a while to save.
+awk 'BEGIN { print "t,a,b,c"; for (i = 0; i < 4000000; i++) print i "," (i % 2 ? 1 : "") ",," }' > in
+"$PROGRAM" sensors.json in -q -o whole-o --gaps whole--gaps
+
+# A stopped run ends by its signal, and leaves nothing but the old file or the whole new one.
+for signal in INT TERM HUP; do
+  for option in -o --gaps; do
+    for name in saved/file link; do
+      stop_while_saving $signal env --default-signal "$PROGRAM" sensors.json in -q $option $name
+      test "$(ls -A saved)" = file || { echo "$signal $option $name left:" $(ls -A saved); exit 1; }
+      echo old | cmp -s - saved/file || cmp "whole$option" saved/file
+      test "$(kill -l "$code")" = $signal
+    done
+  done
+done
+
+stop_while_saving HUP nohup "$PROGRAM" sensors.json in -q -o saved/file
+test "$code" = 0
+cmp whole-o saved/file
