@@ -2,6 +2,7 @@
 import cli
 import file_changes
 import io
+import sockets
 import system
 import ./blocks
 import ./merging { Correction, Plan }
@@ -212,6 +213,10 @@ fn run(options: Options) {
 
   if not options.quiet { io.print_error(report) }
 }
+
+// A save writes to a hidden file first. It only runs where a signal cancels it, which removes that.
+claim before file_changes.save_by_writer(_, _, _) inside sockets.until_signal { true }
+claim before io.save_with(_, _, _) inside sockets.until_signal { true }
 
 fn main() -> u8 {
   options = cli.read<Options>("fill-gaps") catch e { return cli.report(e) }
