@@ -26,3 +26,4 @@
 - The merged series is saved first, and then the gaps. If the second save fails, the first stays.
 - If `--out` and `--gaps` name one file, the run exits with 2. If that file is new, the merged series has been saved there by then.
 - Without `--out`, it also exits with 2, and prints nothing, if the shell has sent standard output to an input or to the file for `--gaps`. But `--gaps` may be `/dev/stdout`, `/dev/stderr` or `/dev/fd/N`, since the gaps then follow the series.
+- Ctrl-C, SIGTERM or SIGHUP during a save removes the unfinished file, and then ends the run by that signal. SIGINT does so even in a script's background job, but SIGHUP doesn't under `nohup`. `kill -9` or a power cut can leave it, as a hidden `.NAME.….saving~` beside the output. The next save to that name removes it.

@@ -2,7 +2,7 @@
 import cli
 import file_changes
 import io
-import sockets
+import sockets { Signals }
 import system
 import ./blocks
 import ./merging { Correction, Plan }
@@ -10,6 +10,7 @@ import ./offsets { Offset }
 import ./output
 import ./sensors { Setup }
 import ./series { Series }
+import ./stopping { Stopped }
 import ./summary
 import ./writing
 
@@ -88,12 +89,13 @@ fn make_plan(setup: Setup, learned: [Offset]) -> Plan {
 
 fn write_merged(options: Options, job: writing.Job) -> writing.Outcome {
   writing.write_merged(options.out?.path(), job) catch e {
-    fail match e {
-      io.Error(error) => Failure {
+    match e {
+      io.Error(error) => fail Failure {
         trouble: :lost_output,
         message: "the merged series wasn't written: {error}",
       }
-      series.Unreadable(error) => unreadable(error.cause)
+      series.Unreadable(error) => fail unreadable(error.cause)
+      Stopped(stopped) => fail stopped
     }
   }
 }
@@ -206,7 +208,7 @@ fn run(options: Options) {
   if options.gaps is some(file) {
     // Two names for a new file can only be told to be the same now that it exists.
     refuse_to_overwrite(file, options.out)
-    writing.write_gaps(file.path(), outcome) catch e {
+    writing.write_gaps(file.path(), outcome) catch io.Error(e) {
       fail Failure { trouble: :lost_output, message: "the gaps weren't written: {e}" }
     }
   }
@@ -214,17 +216,21 @@ fn run(options: Options) {
   if not options.quiet { io.print_error(report) }
 }
 
-// A save writes to a hidden file first. It only runs where a signal cancels it, which removes that.
-claim before file_changes.save_by_writer(_, _, _) inside sockets.until_signal { true }
-claim before io.save_with(_, _, _) inside sockets.until_signal { true }
+// A save writes to a hidden file first, so it only runs where a signal lets it remove that.
+claim before file_changes.save_by_writer(_, _, _) inside stopping.at_signal { true }
+claim before io.save_with(_, _, _) inside stopping.at_signal { true }
 
 fn main() -> u8 {
   options = cli.read<Options>("fill-gaps") catch e { return cli.report(e) }
-  run(options) catch failure {
-    return io.report(
-      failure.trouble.exit_code,
-      "fill-gaps: {system.unquoted_line(failure.message)}",
-    )
+  run(options) catch e {
+    return match e {
+      Failure(failure) =>
+        io.report(failure.trouble.exit_code, "fill-gaps: {system.unquoted_line(failure.message)}")
+      Stopped(stopped) => {
+        Signals.exit_with_signal(stopped.signal)
+        stopped.signal.exit_code()
+      }
+    }
   }
 
   0

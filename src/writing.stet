@@ -7,6 +7,7 @@ import ./merging { Plan }
 import ./outlet { Outlet }
 import ./output { GapRows, Recent, Style }
 import ./series { Series, usual_piece_bytes }
+import ./stopping { Stopped }
 import ./tally { Part, Tally }
 import ./scanning
 
@@ -153,7 +154,7 @@ fn Job.run_lap(self, first: Int, take progress: Progress) -> (Progress, Int) {
   )
 }
 
-fn Job.save(self, to: Path, lap_bytes: Size) -> Outcome {
+fn Job.save(self, to: Path, lap_bytes: Size, check: fn() fails Stopped) -> Outcome {
   claim if succeeds { result.has_pieces(@input.piece_count()) }
 
   var outcome = @start()
@@ -166,6 +167,7 @@ fn Job.save(self, to: Path, lap_bytes: Size) -> Outcome {
 
       (progress, done) = @run_lap(done, progress)
       progress.outlet.finish_lap(reuse)
+      check()
     }
 
     writer = (take progress.outlet).finish()
@@ -186,7 +188,7 @@ fn Job.merge_batch(self, first: Int, count: Size) -> List<Rows> {
   cores.map(List.filled_by(count, k => first + k), index => @merge_piece(index))
 }
 
-fn Job.add_batches(self, add: fn([u8]) fails io.Error) -> Outcome {
+fn Job.add_batches(self, add: fn([u8]) fails io.Error, check: fn() fails Stopped) -> Outcome {
   claim if succeeds { result.has_pieces(@input.piece_count()) }
 
   var outcome = @start()
@@ -198,17 +200,21 @@ fn Job.add_batches(self, add: fn([u8]) fails io.Error) -> Outcome {
       add(text)
       reuse(text)
     }
+
+    check()
   }
 
   outcome
 }
 
 // This can write anywhere, but only from the main core, so merging and writing take turns.
-fn Job.write_in_batches(self, to: Path?) -> Outcome {
+fn Job.write_in_batches(self, to: Path?, check: fn() fails Stopped) -> Outcome {
+  claim if succeeds { result.has_pieces(@input.piece_count()) }
+
   var outcome = @start()
   io.save_or_print(to, add => {
     add(output.header)
-    outcome = @add_batches(add)
+    outcome = @add_batches(add, check)
   })
 
   outcome
@@ -224,18 +230,25 @@ pub fn write_merged(to: Path?, job: Job) -> Outcome {
   claim if succeeds { result.has_pieces(job.input.piece_count()) }
 
   with Spares = Shelf {} {
-    if to is some(path) and is_plain_file(path) {
-      job.save(path, outlet.usual_lap_bytes)
-    } else {
-      job.write_in_batches(to)
-    }
+    stopping.at_signal(to, check => {
+      if to is some(path) and is_plain_file(path) {
+        job.save(path, outlet.usual_lap_bytes, check)
+      } else {
+        job.write_in_batches(to, check)
+      }
+    })
   }
 }
 
 pub fn write_gaps(to: Path, take outcome: Outcome) {
   rows = outcome.all_gap_rows()
-  io.save_or_print(to, add => {
-    add(output.gaps_header)
-    for page in rows.pages { add(page) }
+  stopping.at_signal(to, check => {
+    io.save_or_print(to, add => {
+      add(output.gaps_header)
+      for page in rows.pages {
+        add(page)
+        check()
+      }
+    })
   })
 }

@@ -1,3 +1,4 @@
+import sockets
 import system { FakeDisk }
 import ./merging { Correction }
 import ./offsets
@@ -5,6 +6,7 @@ import ./sensors { Backup, Main, Setup }
 import ./series { Unreadable }
 
 with Fs, Disk, FileInfo, FileControl = FakeDisk.new(), Spares = Shelf {}
+with Signals = sockets.FakeSignals.new()
 
 const spare = Backup { column: "b", min: 0.0, max: 9.0 }
 
@@ -31,9 +33,9 @@ test "the series and its gaps are the same, whatever the sizes of pieces and lap
   job = new_job(each(1, 7, 40, 1000))
   lap_bytes: Size? = each(none, 1, 19, 64, 1000)
   outcome = if lap_bytes is some(size) {
-    job.save("out", size)
+    job.save("out", size, () => {})
   } else {
-    job.write_in_batches("out")
+    job.write_in_batches("out", () => {})
   }
 
   write_gaps("gaps", outcome)
@@ -45,7 +47,7 @@ test "however the cores take turns and whatever fails, the file is the old one o
   job = new_job(20)
   var is_saved = false
   simulate(() => {
-    _ = job.save("out", 64) catch _ { return }
+    _ = job.save("out", 64, () => {}) catch _ { return }
     is_saved = true
   })
 

@@ -128,3 +128,9 @@ done
 stop_while_saving HUP nohup "$PROGRAM" sensors.json in -q -o saved/file
 test "$code" = 0
 cmp whole-o saved/file
+
+# A signal still ends a run at once if it's stuck on a pipe that nobody reads.
+mkfifo stuck
+code=0
+timeout --preserve-status -k 4 2 "$PROGRAM" sensors.json in -q -o stuck || code=$?
+test "$(kill -l "$code")" = TERM
