@@ -330,3 +330,11 @@ test "a mistake in a header or a sensor is named" with scenarios {
     expect run_command("flat in") == refusal(1, "flat: column shed: its scale is 0")
   })
 }
+
+test "a name can be copied from the header with the space before it" with scenarios {
+  with_tool(() => {
+    write_file("sensors", demo_sensors.replace(`"roof"`, `" roof"`))
+    write_file("in", demo_readings.replace(",roof", ", roof"))
+    expect run_command("sensors in --decimals 2 -q") == CommandResult { stdout: demo_merged }
+  })
+}
