@@ -338,3 +338,14 @@ test "a name can be copied from the header with the space before it" with scenar
     expect run_command("sensors in --decimals 2 -q") == CommandResult { stdout: demo_merged }
   })
 }
+
+test "spaces around any name, in either file, change nothing" with scenarios {
+  name = each("time", "roof", "mast", "shed")
+  (in_sensors, in_header) = (each(" {name}", "{name}  "), each("{name}", " {name} "))
+  with_tool(() => {
+    write_file("sensors", demo_sensors.replace("\"{name}\"", "\"{in_sensors}\""))
+    write_file("in", demo_readings.replace(name, in_header))
+    expect run_command("sensors in --decimals 2")
+      == CommandResult { stdout: demo_merged, stderr: demo_summary }
+  })
+}

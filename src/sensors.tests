@@ -35,6 +35,12 @@ test mistake_in_backup {
   `"column": "b", "min": 0, "max": 1, "fallback_offset": 1e308` => :too_large
 }
 
+test "spaces don't get a name past the checks" {
+  name = each("a", "t", "gap", "")
+  expect mistake_in_backup("\"column\": \" {name} \", \"min\": 0, \"max\": 1")
+    == mistake_in_backup("\"column\": \"{name}\", \"min\": 0, \"max\": 1")
+}
+
 test "the main sensor's range is checked too" {
   expect parse_with(
     `"column": "a", "min": 1, "max": 0`,
