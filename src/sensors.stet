@@ -86,8 +86,16 @@ fn mistake_in(screen: Screen, units: Units, fallback_offset: F64?) -> Mistake? {
   if extremes.all(extreme => extreme.abs() <= largest) { none } else { :too_large }
 }
 
+// Spaces around a name are ignored here, as they are in the header.
+fn Setup.trim_names(edit self) {
+  @time_column = @time_column.trim()
+  @main.column = @main.column.trim()
+  for edit backup in @backups { backup.column = backup.column.trim() }
+}
+
 pub fn parse(text: [u8]) -> Setup {
-  setup = json.decode_strict<Setup>(text, accepts_non_finite: false)
+  var setup = json.decode_strict<Setup>(text, accepts_non_finite: false)
+  setup.trim_names()
   var seen = Set.of([setup.time_column])
   for column in setup.sensor_columns() {
     if column == gap_label { fail BadSensor { column, mistake: :reserved_name } }
