@@ -184,6 +184,15 @@ fn run(options: Options) {
       }
   }
 
+  // The rows are labelled with this setup's names, and rounded as the options say.
+  claim before writing.write_merged(_, job) {
+    last read_setup returned parsed
+      and last output.Style.new(named, decimals) returned style
+      and identical(named, parsed)
+      and decimals == options.decimals
+      and job.style == style
+  }
+
   refuse_to_overwrite(options.out, options.sensors)
   refuse_to_overwrite(options.out, options.readings)
   refuse_to_overwrite(options.gaps, options.sensors)

@@ -306,6 +306,16 @@ pub fn parse(
 ) -> Block {
   claim if succeeds { result.is_sound() }
 
+  // The readings are those of the block's own cells, and its time and main text are the layout's.
+  claim if succeeds and blocks.parse never called {
+    result.time_column == layout.time
+      and result.main_column == layout.main
+      and last read_sensors(given_cells, given_layout, _) returned readings
+      and given_cells == result.cells
+      and given_layout == layout
+      and identical(readings, result.readings)
+  }
+
   Piece { bytes, first_line } = take piece
   found = match take split_in_place(bytes, layout.cell_count, spare) {
     :split(in_place) => in_place
