@@ -67,7 +67,7 @@ The input was in the system's cache. Just writing and syncing a year's output ta
 
 Some things take more memory. A pipe can't be read twice, so all of it is held. The list for `--gaps` is held until the series has been saved. And the differences near each median are kept, which adds up if they have so many digits that they seldom repeat.
 
-A row is also held whole, so a file whose row never ends takes about twice its own size before it's refused. One stray quote does that, and so do lines that end with just a carriage return. A quote on line 5 of a 352 MB file took about 700 MB, where the sound file takes 14 MB.
+A row is also held whole, so a file whose row never ends takes two or three times the size of that row before it's refused. One stray quote does that, and so do lines that end with just a carriage return, or a long run of zero bytes at the end. A quote on line 5 of a 352 MB file took about 700 MB, where the sound file takes 14 MB.
 
 ## What's proved, and what's tested
 
@@ -81,7 +81,7 @@ Each stage is proved by itself, for any input and any count of backups, on every
 - **Rows.** A piece's output has one row for each of its own, in order, with that row's time and the chosen sensor's name. The main sensor's number is its cell's bytes, less any spaces around them, and a gap has no value. Spelling and rounding a replacement, and quoting a time or a name, are only tested.
 - **Order.** Every piece is merged into the output once, in order. When it goes to a file, no text is lost or repeated while it waits its turn. The last calls, which pass the headers and the text to a file or to standard output, are only tested.
 - **Gaps.** The rows for `--gaps` are exactly the runs of moments labelled `gap`, each whole, with its first and last time and its length. The counts of gaps and of each sensor's values match the labels. Making the summary from them is only tested.
-- **Files.** Output goes only through the standard library's saves, and only to a name that was first found not to be either input. That a kill, a power cut or a failing disk leaves each file old or new, but never partial, is only tested.
+- **Files.** The series and the gaps go only through the standard library's saves and prints, and never to a file that's either input, even by way of standard output. The gaps don't replace the series. The files are compared before the writing starts, so that supposes that nobody swaps them meanwhile. That a kill, a power cut or a failing disk leaves each file old or new, but never partial, is only tested. So is removing the unfinished file at Ctrl-C.
 
 Also only tested: that a mistake in an input is refused and named, and that a file that's edited between its two readings is noticed.
 
