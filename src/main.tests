@@ -349,3 +349,55 @@ test "spaces around any name, in either file, change nothing" with scenarios {
       == CommandResult { stdout: demo_merged, stderr: demo_summary }
   })
 }
+
+const roof_and_mast = """
+  \{"time_column": "time", "main": \{"column": "roof", "min": -40, "max": 50},
+   "backups": [\{"column": "mast", "min": -40, "max": 122, "zero": 32, "scale": 0.5}]}
+  """
+
+fn run_on(readings: Str, options: Str = "", sensors: Str = roof_and_mast) -> CommandResult {
+  write_file("sensors", sensors)
+  write_file("in", readings)
+  run_command("sensors in {options}")
+}
+
+const style_advice = "but a number can't have a comma or a Unicode minus"
+
+test "a reading with a thousands separator is refused, and not replaced" with scenarios {
+  sensors = """
+    \{"time_column": "time", "main": \{"column": "baro", "min": 900, "max": 1100},
+     "backups": [\{"column": "spare", "min": 900, "max": 1100}]}
+    """
+  readings = """
+    time,baro,spare
+    06:00,999.5,998.5
+    06:10,"1,000.25",999
+    06:20,"1,001.5","1,000.5"
+    """
+  with_tool(() => {
+    expect run_on(readings, "", sensors)
+      == refusal(1, "in: line 3: column baro has \"1,000.25\", {style_advice}")
+  })
+}
+
+test "so is a Unicode minus, even in a backup that the moment doesn't need" with scenarios {
+  with_tool(() => {
+    expect run_on("time,roof,mast\n06:00,1,34\n06:10,-18.5,−5\n06:20,,36\n")
+      == refusal(1, "in: line 3: column mast has \"−5\", {style_advice}")
+  })
+}
+
+test "other cells are still dropouts, and times and notes can be in any style" with scenarios {
+  readings = """
+    time,roof,mast,note
+    "1,5",5.0,41,"21,5"
+    b,E42,43,−5
+    c,"E4,2",45,
+    d,1.2.3,−,
+    """
+  with_tool(() => {
+    expect run_on(readings, "--decimals 1 -q") == CommandResult {
+      stdout: "time,value,source\n\"1,5\",5.0,roof\nb,6.0,mast\nc,7.0,mast\nd,,gap\n",
+    }
+  })
+}
