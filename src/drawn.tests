@@ -78,3 +78,47 @@ pub fn any_file(edit rng: Rng, setup: Setup, rows: [Row], padding: Size) -> Text
 
   file
 }
+
+// Bits of numbers, in every style, and of things that only look like numbers.
+pub const fragments: List<Text> = ["1", "05", ",", ".", "-", "−", "–", "e", " ", "\n", `"`]
+
+fn any_odd_cell(edit rng: Rng) -> Text {
+  var cell = if rng.chance(0.5) { any_number(edit rng, -2000.0, 2000.0) } else { "" }
+  for _ in 0..rng.below(3) {
+    cell = fragments[rng.below(fragments.size)] + cell
+    if rng.chance(0.5) { cell.add(fragments[rng.below(fragments.size)]) }
+  }
+
+  if rng.chance(0.3) { cell.replace("-", "−") } else { cell.replace(".", [".", ","][rng.below(2)]) }
+}
+
+// A file such as a spreadsheet saves, which may have a few mistakes. `padding` is the size of a
+// usual note.
+pub fn any_export(edit rng: Rng, setup: Setup, moments: Int, padding: Size) -> Text {
+  header = [setup.time_column, "note"] + setup.sensor_columns()
+  (odd_chance, mistake_chance) = ([0.0, 0.1][rng.below(2)], F64(rng.below(4)) / F64(moments + 1))
+  var rows: List<List<Text>> = [header]
+  for moment, row in any_rows(edit rng, setup, moments) {
+    var cells = ["{moment}", "x".repeat(padding)] + row.cells
+    if rng.chance(odd_chance) { cells[rng.below(2)] = any_odd_cell(edit rng) }
+    if rng.chance(mistake_chance) { cells[rng.below(cells.size)] = any_odd_cell(edit rng) }
+    if rng.chance(mistake_chance / 10.0) { cells.push("one too many") }
+    rows.push(cells)
+  }
+
+  var order = List.filled_by(header.size, column => column)
+  rng.shuffle(edit order)
+  (line_ending, quote_chance) = (["\n", "\r\n"][rng.below(2)], [0.0, 0.3][rng.below(2)])
+  var file = ""
+  for cells in rows {
+    written = (order.map(column => cells[column]) + cells[order.size..]).map(cell => {
+      needed = plain.quoted_if_needed(cell)
+      if needed == cell and rng.chance(quote_chance) { "\"{cell}\"" } else { needed }
+    })
+
+    file.add(written.join(",") + line_ending)
+    if rng.chance(odd_chance / 10.0) { file.add(line_ending) }
+  }
+
+  file
+}

@@ -1,4 +1,5 @@
 // These tests run the real main on a simulated machine.
+import csv
 import json
 import random
 import server/scenarios {
@@ -400,4 +401,35 @@ test "other cells are still dropouts, and times and notes can be in any style" w
       stdout: "time,value,source\n\"1,5\",5.0,roof\nb,6.0,mast\nc,7.0,mast\nd,,gap\n",
     }
   })
+}
+
+fn expect_plain_export(seed: u64, moments: Int, padding: Size) {
+  var rng = random.new(seed)
+  setup = drawn.any_setup(edit rng)
+  file = drawn.any_export(edit rng, setup, moments, padding)
+  found = run_on(file, "--gaps gaps", json.encode(setup))
+  expected = plain.run(setup, plain.moments(setup, file), none) catch e {
+    expect found == refusal(1, match e {
+      plain.Refused(row) => "in: line {row.line}: {row.what}"
+      plain.NoOffset(backup) => "{offsets.NoOverlap { column: backup.column }}"
+      csv.ParseError(_) => panic("an export is valid CSV")
+    })
+
+    expect read_file("gaps") is none
+    return
+  }
+
+  expect found == CommandResult { stdout: expected.series, stderr: expected.summary }
+  expect read_file("gaps") == expected.gaps
+}
+
+test "a spreadsheet's file gives the plain version's results, or its first mistake" (
+  seed: u64,
+  moments: u8,
+) with scenarios {
+  with_tool(() => expect_plain_export(seed, moments, 1))
+}
+
+test "so does one of several pieces" (seed: u64) with scenarios {
+  with_tool(() => expect_plain_export(seed, 200, series.usual_piece_bytes / 60))
 }

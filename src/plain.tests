@@ -1,5 +1,6 @@
 // The plain version: one moment at a time, from the spec's words. It shares only types with the
 // vector code.
+import csv
 import printf
 import random
 import ./merging { Correction, Merged, Plan, Readings }
@@ -98,6 +99,56 @@ pub fn any_case(seed: u64, moments: Int) -> (Readings, Plan) {
 
 // A row of READINGS. `cells` has each sensor's text, in order of trust.
 pub data Row { time: Text, cells: List<Text> }
+
+// A mistake in READINGS. `what` is the message's words after the line number.
+pub data Refused { line: Int, what: LogLine }
+
+pub fn is_number_in_other_style(cell: Str) -> Bool {
+  var mended = ""
+  for character in cell.chars {
+    if character == '−' {
+      mended.push('-')
+    } else if character != ',' {
+      mended.push_char(character)
+    }
+  }
+
+  cell.trim().to_float() is none and mended.trim().to_float() is not none
+}
+
+pub fn quoted_if_needed(cell: Str) -> Text {
+  is_plain = not cell.bytes.any(byte => byte is ',' | '"' | '\r' | '\n')
+  if is_plain { cell } else { `"` + cell.replace(`"`, `""`) + `"` }
+}
+
+// The moments in a file that's valid CSV, and whose header has each of the setup's columns.
+pub fn moments(setup: Setup, file: Str) -> List<Row> {
+  var reader = csv.reader(file, ','), rows = List<Row>()
+  _ = reader.next()
+  header = reader.row.map(name => copy name.trim())
+  names = [setup.main.column] + setup.backups.map(backup => backup.column)
+  time = header.find(setup.time_column) else panic("there's no time column")
+  columns = names.map(name => header.find(name) else panic("a sensor has no column"))
+  while reader.next() {
+    (cells, line) = (reader.row, reader.line)
+    if cells.size != header.size {
+      fail Refused { line, what: "a row has a different number of cells than the header" }
+    }
+
+    for column in columns {
+      if is_number_in_other_style(cells[column]) {
+        fail Refused {
+          line,
+          what: "column {header[column]} has {cells[column]}, but a number can't have a comma or a Unicode minus",
+        }
+      }
+    }
+
+    rows.push(Row { time: quoted_if_needed(cells[time]), cells: columns.map(at => cells[at]) })
+  }
+
+  rows
+}
 
 // All that a run writes.
 pub data Written { series: Text, gaps: Text, summary: Text }

@@ -1,4 +1,5 @@
 import random
+import ./drawn
 import ./plain
 import ./tidying
 
@@ -124,6 +125,21 @@ test "a backup is read wherever the main sensor isn't valid" (seed: u64, rows: u
     for sensor in 1..3 {
       is_skipped = plain.is_valid(reading, screen) and found[sensor][moment] == F64.nan().bits()
       expect found[sensor][moment] == all[sensor][moment] or is_skipped
+    }
+  }
+}
+
+test "a short cell is refused just if it's a sensor's, and is a number in another style" {
+  column = each(0..4)
+  var cells: List<Text> = [""]
+  for _ in 0..4 {
+    cells = cells.flat_map(start => drawn.fragments.map(next => start + next))
+    for cell in cells {
+      var row: List<Text> = ["0", "1", "2", "3"]
+      row[column] = plain.quoted_if_needed(cell)
+      piece = Piece { bytes: "{row.join(",")}\n".bytes, first_line: 1 }
+      is_refused = (parse(piece, layout).cells.rows() == 0) catch _ { true }
+      expect is_refused == (column != layout.time and plain.is_number_in_other_style(cell))
     }
   }
 }
