@@ -36,7 +36,9 @@ A summary goes to standard error:
 
     fill-gaps SENSORS READINGS [-o FILE] [--gaps FILE] [--decimals N] [--quiet]
 
-READINGS is CSV with a header, and a row for each moment. To read a pipe, name `/dev/stdin`. A cell that isn't a number, such as an empty one or `ERR`, is a dropout.
+READINGS is CSV with a header, and a row for each moment. To read a pipe, name `/dev/stdin`.
+
+A sensor's cell that isn't a number is a dropout, such as an empty one, `ERR`, `"E4,2"` or `1.2.3`. But if it would be a number with its commas removed and each Unicode minus (U+2212) made a plain one, as `"1,000.25"`, `"21,5"` and `−5` would, the run is refused, with the line, the column and the cell. That goes for every sensor at every moment, and not for times or other columns.
 
 SENSORS is JSON, like [demo/sensors.json](demo/sensors.json). It has the `time_column`, the `main` sensor, and any number of `backups`, with the most trusted first. Each sensor has these fields:
 

@@ -4,15 +4,19 @@ import ./cells { Cells, are_in_order }
 import ./merging { Readings }
 import ./sensors { Setup }
 
-// Where the columns that matter are, among a row's cells.
-pub data Layout { cell_count: Size, time: Size, main: Size, backups: List<Size> }
-  where time < cell_count and main < cell_count and time != main
+// Every column's name, and where the columns that matter are among them.
+pub data Layout { names: List<Text>, time: Size, main: Size, backups: List<Size> }
+  where time < names.size and main < names.size and time != main
+
+// The sensors' columns, in order of trust.
+pub fn Layout.sensors(self) -> List<Size> { [@main] + @backups }
 
 pub type Problem =
   | no_header
   | missing_column(Text)
   | repeated_column(Text)
   | bad_row(line: Int, kind: csv.ErrorKind)
+  | other_style(line: Int, column: Text, cell: Text)
 
 Problem is Shown {
   fn text(self) -> LogLine {
@@ -21,6 +25,7 @@ Problem is Shown {
       :missing_column(name) => "the header has no column {name}"
       :repeated_column(name) => "the header has more than one column {name}"
       :bad_row(line, kind) => "line {line}: {kind.message()}"
+      :other_style(line, column, cell) => "line {line}: column {column} has {cell}, but a number can't have a comma or a Unicode minus"
     }
   }
 }
@@ -45,7 +50,7 @@ pub fn Layout.new(header: [Text], setup: Setup) -> Layout {
   }
 
   Layout {
-    cell_count: header.size,
+    names: header.map(name => copy name.trim()),
     time: find_column(header, setup.time_column),
     main: find_column(header, setup.main.column),
     backups: setup.backups.map(backup => find_column(header, backup.column)),
@@ -112,6 +117,14 @@ pub fn csv_cell(text: Str) -> Text {
 // Anything but a number is a dropout, whether the cell is empty or says NA, ERR or the like.
 pub fn to_reading(cell: [u8]) -> F64 { cell.trim().to_float() else F64.nan() }
 
+pub const unicode_minus = "\u{2212}"
+
+// True of a cell such as 1,000.25 or 21,5, which has to be refused before it's taken for a dropout.
+pub fn is_in_other_style(cell: [u8]) -> Bool {
+  to_reading(cell).is_nan()
+    and not to_reading(cell.replace(",", "").replace(unicode_minus, "-")).is_nan()
+}
+
 // The plain way to parse a piece. It says what's wrong with one that `scanning.parse` can't read.
 pub fn parse(piece: Piece, layout: Layout) -> Block {
   claim if succeeds { result.is_sound() }
@@ -119,7 +132,13 @@ pub fn parse(piece: Piece, layout: Layout) -> Block {
   var main = List<F64>(), backups = layout.backups.map(_ => List<F64>())
   var text = List<u8>(), starts: List<Size> = [0]
   piece.each_row((cells, line) => {
-    if cells.size != layout.cell_count { fail Problem.bad_row(line, :wrong_cell_count) }
+    if cells.size != layout.names.size { fail Problem.bad_row(line, :wrong_cell_count) }
+    for column in layout.sensors() {
+      if is_in_other_style(cells[column]) {
+        fail Problem.other_style(line, layout.names[column], cells[column])
+      }
+    }
+
     reading = to_reading(cells[layout.main])
     main.push(reading)
     for index, column in layout.backups { backups[index].push(to_reading(cells[column])) }

@@ -6,7 +6,7 @@ const setup = Setup {
   backups: [Backup { column: "b", min: 0.0, max: 9.0 }],
 }
 
-const layout = Layout { cell_count: 4, time: 1, main: 3, backups: [0] }
+const layout = Layout { names: ["b", "t", "other", "a"], time: 1, main: 3, backups: [0] }
 
 test "columns are found by name, in any order" {
   expect Layout.new(["b", " t", "other", "a"], setup) == layout
@@ -17,7 +17,7 @@ test "columns are found by name, in any order" {
 fn parse_at_line_10(bytes: [u8]) -> Block { parse(Piece { bytes, first_line: 10 }, layout) }
 
 test "a block keeps the times, and the main sensor's numbers as they were written" {
-  block = parse_at_line_10("1,noon,x, 2.50 \r\n\nERR,\"May 1, \"\"late\"\"\",,\"1,5\"\n")
+  block = parse_at_line_10("1,noon,x, 2.50 \r\n\nERR,\"May 1, \"\"late\"\"\",,\"E1,5\"\n")
   expect "{block.readings.main} {block.readings.backups}" == "[2.5, NaN] [[1, NaN]]"
   expect block.time(0) == "noon".bytes and block.main_text(0) == "2.50".bytes
   expect block.main_text(1).is_empty()
@@ -30,7 +30,7 @@ test "anything but a finite number is a dropout" {
 }
 
 test "a byte-order mark inside the file is kept" {
-  time_first = Layout { cell_count: 2, time: 0, main: 1, backups: [] }
+  time_first = Layout { names: ["t", "a"], time: 0, main: 1, backups: [] }
   piece = Piece { bytes: "\u{feff}x,1\n".bytes, first_line: 2 }
   expect parse(piece, time_first).time(0) == "\u{feff}x".bytes
 }

@@ -48,7 +48,7 @@ test "rows match the plain version's, however long their parts are" (seed: u64, 
     backups: [Backup { column: names[1], min: 0.0, max: 9.0 }],
   }
 
-  layout = Layout { cell_count: 3, time: 2, main: 0, backups: [1] }
+  layout = Layout { names: [names[0], names[1], "t"], time: 2, main: 0, backups: [1] }
   piece = Piece { bytes: input.bytes, first_line: 1 }
   style = Style(setup, decimals)
   var recent = Recent()

@@ -7,6 +7,7 @@ import ./lanes
 import ./merging { Readings }
 import ./numbers { batch }
 import ./sensors { Screen }
+import ./sifting
 import ./tidying
 
 type Separators {
@@ -280,20 +281,23 @@ fn read_sensors(cells: Cells, layout: Layout, wanted: Wanted) -> Readings {
   Readings { main, backups }
 }
 
-// Gives the bytes back if they can't be split that way.
+// Gives the bytes back if they can't be split that way, or have a mistake.
 type Attempt = split(Cells) | irregular(List<u8>)
 
-fn split_in_place(take bytes: List<u8>, per_row: Size, take spare: List<Size>) -> Attempt {
+fn split_in_place(take bytes: List<u8>, layout: Layout, take spare: List<Size>) -> Attempt {
   Separators { starts, line_feeds, unusual, .. } = take find_separators(bytes, spare)
-  var returns = 0, quotes = 0
+  var returns = 0, quotes = 0, signs = List<Size>()
   if unusual != 0 {
     if bytes.utf8() is none { return :irregular(bytes) }
     (returns, quotes) = (count_byte(bytes, '\r'), count_byte(bytes, '"'))
+    signs = sifting.find_signs(bytes)
   }
 
+  per_row = layout.names.size
   found = Cells { text: bytes, starts, per_row, has_returns: returns > 0, has_quotes: quotes > 0 }
-  if are_regular(found, line_feeds, returns, quotes) { return :split(found) }
-  :irregular(take found.text)
+  if not are_regular(found, line_feeds, returns, quotes) { return :irregular(take found.text) }
+  if sifting.has_number_in_other_style(found, layout, signs) { return :irregular(take found.text) }
+  :split(found)
 }
 
 // Gives the same moments as `blocks.parse`, or the same failure. The cells' starts overwrite
@@ -317,7 +321,7 @@ pub fn parse(
   }
 
   Piece { bytes, first_line } = take piece
-  found = match take split_in_place(bytes, layout.cell_count, spare) {
+  found = match take split_in_place(bytes, layout, spare) {
     :split(in_place) => in_place
     :irregular(same) => {
       tidied = tidying.tidy(same, layout)

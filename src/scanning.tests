@@ -3,7 +3,7 @@ import ./drawn
 import ./plain
 import ./tidying
 
-const layout = Layout { cell_count: 4, time: 0, main: 2, backups: [3, 1] }
+const layout = Layout { names: ["t", "c", "a", "b"], time: 0, main: 2, backups: [3, 1] }
 
 const usual_cells: List<Text> = [
   "",
@@ -55,7 +55,7 @@ fn reading_bits(block: Block) -> List<List<u64>> {
   ([block.readings.main] + block.readings.backups).map(column => column.map(x => x.bits()))
 }
 
-fn is_split_in_place(bytes: [u8]) -> Bool { split_in_place(bytes, 4, [9, 9, 9]) is :split(_) }
+fn is_split_in_place(bytes: [u8]) -> Bool { split_in_place(bytes, layout, [9, 9, 9]) is :split(_) }
 
 fn expect_plain_answer(bytes: [u8]) {
   piece = Piece { bytes, first_line: 1 }
@@ -141,5 +141,15 @@ test "a short cell is refused just if it's a sensor's, and is a number in anothe
       is_refused = (parse(piece, layout).cells.rows() == 0) catch _ { true }
       expect is_refused == (column != layout.time and plain.is_number_in_other_style(cell))
     }
+  }
+}
+
+test "a Unicode minus is noticed wherever it falls in a piece" {
+  main_first = Layout { names: ["a", "t"], time: 1, main: 0, backups: [] }
+  (cell, later) = (each("−5", "−.5", "5e−1"), each("", "1,{"x".repeat(70)}\n"))
+  for size in 0..140 {
+    earlier = if size == 0 { "" } else { "1,{"x".repeat(size - 1)}\n" }
+    piece = Piece { bytes: "{earlier}{cell},\n{later}".bytes, first_line: 1 }
+    expect parse(piece, main_first) fails blocks.Problem.other_style(1 + min(size, 1), "a", cell)
   }
 }

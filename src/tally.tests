@@ -5,7 +5,7 @@ type Source = Int where -1 <= it <= 1
 // Each moment's time is its number.
 fn block_at(first: Int, moments: Size) -> Block {
   rows = List.filled_by(moments, moment => "{first + moment},\n").join("") + "\n"
-  layout = Layout { cell_count: 2, time: 0, main: 1, backups: [] }
+  layout = Layout { names: ["t", "a"], time: 0, main: 1, backups: [] }
   parse(Piece { bytes: rows.bytes, first_line: 1 }, layout)
 }
 

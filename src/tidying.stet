@@ -2,6 +2,7 @@
 // commas between quotes, into a form whose numbers it can read.
 import ./blocks { Layout, needs_quotes }
 import ./cells { Cells }
+import ./sifting
 
 // The place of the first comma, quote or line ending from `from` on.
 inline fn next_special(bytes: [u8], from: Int) -> Int {
@@ -22,15 +23,17 @@ fn closing_quote(bytes: [u8], from: Int) -> Int? {
 
 // Returns none if there's a mistake in the rows, which have to end with a line feed.
 //
-// A time keeps its quotes just if it needs them. Any other cell that would need them, even once
-// it's trimmed, isn't a number, and is left empty.
+// A cell keeps its quotes just if it needs them, unless it's a sensor's number with a line break
+// beside it, which is trimmed.
 pub fn tidy(bytes: [u8], layout: Layout) -> Cells? {
   require bytes.last() == '\n'
-  claim if result is some(tidied) { tidied.is_sound() and tidied.per_row == layout.cell_count }
+  claim if result is some(tidied) { tidied.is_sound() and tidied.per_row == layout.names.size }
 
   if bytes.utf8() is none { return none }
   var text = List<u8>(), starts: List<Size> = [0], at = 0, column = 0
   text.reserve(bytes.size)
+  sensors = layout.sensors()
+  var suspects = List<Size>()  // places in `text` that may be in a number in another style
   while at < bytes.size {
     start = at
     if bytes[start] != '"' {
@@ -42,9 +45,12 @@ pub fn tidy(bytes: [u8], layout: Layout) -> Cells? {
       inside = bytes[start + 1..at - 1]
       if special == at - 1 {
         text.extend(inside)
-      } else if column == layout.time {
+      } else if not sensors.has(column) {
         text.extend(bytes[start..at])
-      } else if inside.trim().find_in(needs_quotes) is none {
+      } else if blocks.to_reading(inside).is_nan() {
+        suspects.push(text.size)
+        text.extend(bytes[start..at])
+      } else {
         text.extend(inside.trim())
       }
     }
@@ -55,12 +61,16 @@ pub fn tidy(bytes: [u8], layout: Layout) -> Cells? {
     at += 1
     if column == 0 and is_empty and separator == '\n' { continue }
 
-    is_last = column == layout.cell_count - 1
+    is_last = column == layout.names.size - 1
     if separator != (if is_last { '\n' } else { ',' }) { return none }
     text.push(separator)
     starts.push(text.size)
     column = if is_last { 0 } else { column + 1 }
   }
 
-  Cells { text, starts, per_row: layout.cell_count }
+  suspects.append(sifting.find_signs(text))
+  suspects.sort()
+  tidied = Cells { text, starts, per_row: layout.names.size }
+  if sifting.has_number_in_other_style(tidied, layout, suspects) { return none }
+  tidied
 }

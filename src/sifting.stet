@@ -1,0 +1,58 @@
+// Looks through a piece's cells for any that mustn't be read as they are. `blocks.parse` has the
+// plain version of these rules.
+import masks
+import ./blocks { Layout, unicode_minus }
+import ./cells { Cells }
+
+// A tidied cell still has its quotes if it needs them.
+inline fn unquoted(cells: Cells, cell: Size) -> [u8] {
+  text = cells.get(cell)
+  if text.first() == '"' { text[1..text.size - 1] } else { text }
+}
+
+// True if the five bytes from `at` may have a Unicode minus in the middle, with no digit before it
+// and a digit or a point after it.
+inline fn is_sign_at(bytes: [u8], at: Int) -> Bool {
+  (before, after) = (bytes[at], bytes[at + 4])
+  (before -% '0' > 9) & (bytes[at + 3] == unicode_minus[2]) & (after -% '.' <= '9' - '.')
+}
+
+// Returns places in order, with one in each number that has a Unicode minus and no comma.
+pub simd fn find_signs(bytes: [u8]) -> List<Size> {
+  var places = List<Size>(), at: Size = 0
+  if bytes.starts_with(unicode_minus) { places.push(0) }
+  while at + 68 <= bytes.size {
+    window = bytes[at..at + 68]
+    var signs = masks.bitmask_x64(k => is_sign_at(window, k))
+    while signs != 0 {
+      places.push(at + 1 + masks.first_set_bit(signs))
+      signs = masks.clear_first_set_bit(signs)
+    }
+
+    at += 64
+  }
+
+  for rest in at..bytes.size - 4 {
+    if is_sign_at(bytes, rest) { places.push(rest + 1) }
+  }
+
+  places
+}
+
+// It looks only at the sensors' cells that have one of these places in them, which are in order.
+pub fn has_number_in_other_style(cells: Cells, layout: Layout, places: [Size]) -> Bool {
+  (sensors, starts, per_row) = (layout.sensors(), cells.starts[..], cells.per_row)
+  var first: Size = 0
+  for place in places {
+    while starts[first + per_row] <= place { first += per_row }
+    for column in sensors {
+      cell = first + column
+      if starts[cell] <= place < starts[cell + 1]
+          and blocks.is_in_other_style(unquoted(cells, cell)) {
+        return true
+      }
+    }
+  }
+
+  false
+}
