@@ -433,3 +433,30 @@ test "a spreadsheet's file gives the plain version's results, or its first mista
 test "so does one of several pieces" (seed: u64) with scenarios {
   with_tool(() => expect_plain_export(seed, 200, series.usual_piece_bytes / 60))
 }
+
+test "a spreadsheet's empty rows aren't moments, but other rows with no time are" with scenarios {
+  readings = "time,roof,mast,note\n,,,\na,5,42,\n , ,\"\",\n,7,46,\n,,,visit\nb,,,\n,,,\n"
+  with_tool(() => {
+    expect run_on(readings) == CommandResult {
+      stdout: "time,value,source\na,5,roof\n,7,roof\n,,gap\nb,,gap\n",
+      stderr: """
+        roof: 2 values kept
+        mast: 0 values supplied; offset 0, learned from 2 moments
+        2 of 4 moments still missing, in 1 gap
+
+        """,
+    }
+  })
+}
+
+test "an empty row is skipped above the header too, but only if it has the right count of cells"
+    with scenarios {
+  with_tool(() => {
+    expect run_on(",,\n\n\"\", ,\ntime,roof,mast\na,5,42\n", "-q")
+      == CommandResult { stdout: "time,value,source\na,5,roof\n" }
+    expect run_on(each(",\ntime,roof,mast\n", ",,\n,\ntime,roof,mast\n", ",,\n"))
+      == refusal(1, "in: the header has no column time")
+    expect run_on(",,\ntime,roof,mast\n,,\n,\n")
+      == refusal(1, "in: line 4: a row has a different number of cells than the header")
+  })
+}
