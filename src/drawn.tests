@@ -92,18 +92,40 @@ fn any_odd_cell(edit rng: Rng) -> Text {
   if rng.chance(0.3) { cell.replace("-", "−") } else { cell.replace(".", [".", ","][rng.below(2)]) }
 }
 
+fn any_spaces(edit rng: Rng) -> Text { ["", "", "", "", " ", "  \t"][rng.below(6)] }
+
+fn any_empty_row(edit rng: Rng, size: Size) -> List<Text> {
+  List.filled_by(size, _ => any_spaces(edit rng))
+}
+
 // A file such as a spreadsheet saves, which may have a few mistakes. `padding` is the size of a
 // usual note.
 pub fn any_export(edit rng: Rng, setup: Setup, moments: Int, padding: Size) -> Text {
   header = [setup.time_column, "note"] + setup.sensor_columns()
   (odd_chance, mistake_chance) = ([0.0, 0.1][rng.below(2)], F64(rng.below(4)) / F64(moments + 1))
-  var rows: List<List<Text>> = [header]
+  extra_chance = [0.0, 0.01, 0.3][rng.below(3)]
+  var rows = List<List<Text>>()
+  while rng.chance(extra_chance) { rows.push(any_empty_row(edit rng, header.size)) }
+  rows.push(header)
   for moment, row in any_rows(edit rng, setup, moments) {
     var cells = ["{moment}", "x".repeat(padding)] + row.cells
     if rng.chance(odd_chance) { cells[rng.below(2)] = any_odd_cell(edit rng) }
     if rng.chance(mistake_chance) { cells[rng.below(cells.size)] = any_odd_cell(edit rng) }
-    if rng.chance(mistake_chance / 10.0) { cells.push("one too many") }
+    if rng.chance(extra_chance) { cells[0] = any_spaces(edit rng) }
     rows.push(cells)
+
+    // These are empty, or are but for one cell.
+    while rng.chance(extra_chance) {
+      var extra = any_empty_row(edit rng, header.size)
+      if rng.chance(0.3) {
+        extra[rng.below(extra.size)] = fragments[rng.below(fragments.size)]
+      }
+
+      rows.push(extra)
+    }
+
+    edit latest = rows[rows.size - 1]
+    if rng.chance(mistake_chance / 10.0) { latest.push("") }
   }
 
   var order = List.filled_by(header.size, column => column)

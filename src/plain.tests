@@ -124,7 +124,7 @@ pub fn quoted_if_needed(cell: Str) -> Text {
 // The moments in a file that's valid CSV, and whose header has each of the setup's columns.
 pub fn moments(setup: Setup, file: Str) -> List<Row> {
   var reader = csv.reader(file, ','), rows = List<Row>()
-  _ = reader.next()
+  while reader.next() and reader.row.all(cell => cell.trim() == "") {}
   header = reader.row.map(name => copy name.trim())
   names = [setup.main.column] + setup.backups.map(backup => backup.column)
   time = header.find(setup.time_column) else panic("there's no time column")
@@ -135,6 +135,7 @@ pub fn moments(setup: Setup, file: Str) -> List<Row> {
       fail Refused { line, what: "a row has a different number of cells than the header" }
     }
 
+    if cells.all(cell => cell.trim() == "") { continue }
     for column in columns {
       if is_number_in_other_style(cells[column]) {
         fail Refused {

@@ -19,8 +19,8 @@ const setup = Setup {
 const readings = "t,a,b\n" + "1,5,4\n2,,3\n3,,\n4,,\n5,,\n".repeat(4)
 const merged = output.header + "1,5,a\n2,4,b\n3,,gap\n4,,gap\n5,,gap\n".repeat(4)
 
-fn new_job(piece_bytes: Size) -> Job {
-  io.save("in", readings)
+fn new_job(piece_bytes: Size, file: Str = readings) -> Job {
+  io.save("in", file)
   io.save("out", "old")
   var input = series.open("in", setup, piece_bytes)
   offset = offsets.learn(setup, edit input)[0].amount()
@@ -39,6 +39,14 @@ test "the series and its gaps are the same, whatever the sizes of pieces and lap
   }
 
   write_gaps("gaps", outcome)
+  expect io.read_text("out") == merged
+  expect io.read_text("gaps") == output.gaps_header + "3,5,3\n".repeat(4)
+}
+
+test "skipped rows change nothing, even if they fill whole pieces in the middle of a gap" {
+  skipped = each(",,\n", " ,\"\",\" \"\r\n").repeat(each(1, 9))
+  job = new_job(each(1, 7, 40, 10_000), readings.replace("\n", "\n" + skipped))
+  write_gaps("gaps", write_merged("out", job))
   expect io.read_text("out") == merged
   expect io.read_text("gaps") == output.gaps_header + "3,5,3\n".repeat(4)
 }
