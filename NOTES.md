@@ -21,7 +21,8 @@
 - Times are copied, and never parsed or sorted. A moment that has no row isn't noticed as a gap.
 - The readings are UTF-8, with commas between cells and a point in decimals. `NaN`, `inf` and a number too large for a 64-bit float are dropouts.
 - The message for a number in another style gives the line where its row starts. If the row has several, it names the most trusted sensor's.
-- Spaces around a number or a column's name are ignored, as are empty lines, a byte-order mark and columns that no sensor names. A line of just spaces is a row with too few cells.
+- Spaces around a number or a column's name are ignored, as are empty lines, a byte-order mark and columns that no sensor names. A line of just spaces is a row with too few cells. Tabs, form feeds and quoted line breaks count as spaces, here and in an empty row.
+- Empty rows are skipped above the header too, if they have as many cells as it does.
 - A row that isn't valid CSV, or has too few or too many cells, stops the run before anything is written.
 - Rows that are added to the readings during a run are left out of it. If earlier rows are edited or cut off between the program's two readings of them, it exits with 2 and saves nothing, though it may have printed part of the series.
 - Readings are compared as 64-bit floats, so the failure code `-9999` also matches `-9999.0`.

@@ -125,6 +125,8 @@ pub fn is_in_other_style(cell: [u8]) -> Bool {
     and not to_reading(cell.replace(",", "").replace(unicode_minus, "-")).is_nan()
 }
 
+pub fn is_empty_row(cells: [Text]) -> Bool { cells.all(cell => cell.trim().is_empty()) }
+
 // The plain way to parse a piece. It says what's wrong with one that `scanning.parse` can't read.
 pub fn parse(piece: Piece, layout: Layout) -> Block {
   claim if succeeds { result.is_sound() }
@@ -133,6 +135,7 @@ pub fn parse(piece: Piece, layout: Layout) -> Block {
   var text = List<u8>(), starts: List<Size> = [0]
   piece.each_row((cells, line) => {
     if cells.size != layout.names.size { fail Problem.bad_row(line, :wrong_cell_count) }
+    if is_empty_row(cells) { return }
     for column in layout.sensors() {
       if is_in_other_style(cells[column]) {
         fail Problem.other_style(line, layout.names[column], cells[column])

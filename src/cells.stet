@@ -55,6 +55,26 @@ pub inline fn Cells.get(self, cell: Size) -> [u8] {
   @text[start..end]
 }
 
+// Removes these rows, which are in order, by moving the others up.
+pub fn Cells.remove_rows(edit self, rows: [Size]) {
+  claim if (old self).is_sound() { @is_sound() }
+  claim @per_row == old @per_row
+
+  var kept = @per_row * (rows.first() else return)
+  for k, row in rows {
+    (first, end) = (@per_row * (row + 1), @per_row * (rows.get(k + 1) else @rows()))
+    (from, to) = (@starts[first], @starts[kept])
+    @text.copy_items(from, to, @starts[end] - from)
+    for cell in first..end {
+      kept += 1
+      @starts[kept] = @starts[cell + 1] - (from - to)
+    }
+  }
+
+  @text.truncate(@starts[kept])
+  @starts.truncate(kept + 1)
+}
+
 // The lists of cells that are done with. Overwriting them is quicker than clearing new ones.
 pub data Spare { text: List<u8> = [], starts: List<Size> = [] }
 

@@ -62,13 +62,23 @@ pub fn Input.read_header(edit self) -> List<Text> {
   _ = @reader.fill(byte_order_mark.size)
   if @reader.buffered().starts_with(byte_order_mark) { @reader.skip(byte_order_mark.size) }
 
-  var header = List<Text>()
-  while header.is_empty() {
-    row = @next(0) else fail Problem.no_header
-    row.each_row((cells, _) => header.extend(cells))
+  // An empty row is only skipped if it has as many cells as the header below it.
+  var header = @next_row() else fail Problem.no_header
+  while blocks.is_empty_row(header) and @next_row() is some(below) and below.size == header.size {
+    header = below
   }
 
   header
+}
+
+fn Input.next_row(edit self) -> List<Text>? {
+  var row = List<Text>()
+  while row.is_empty() {
+    piece = try @next(0)
+    piece.each_row((cells, _) => row.extend(cells))
+  }
+
+  row
 }
 
 // Returns the place after the first line feed between `from` and `end`.

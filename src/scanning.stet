@@ -294,9 +294,17 @@ fn split_in_place(take bytes: List<u8>, layout: Layout, take spare: List<Size>) 
   }
 
   per_row = layout.names.size
-  found = Cells { text: bytes, starts, per_row, has_returns: returns > 0, has_quotes: quotes > 0 }
+  var found = Cells {
+    text: bytes,
+    starts,
+    per_row,
+    has_returns: returns > 0,
+    has_quotes: quotes > 0,
+  }
+
   if not are_regular(found, line_feeds, returns, quotes) { return :irregular(take found.text) }
-  if sifting.has_number_in_other_style(found, layout, signs) { return :irregular(take found.text) }
+  skipped = sifting.rows_to_skip(found, layout, signs) else return :irregular(take found.text)
+  found.remove_rows(skipped)
   :split(found)
 }
 

@@ -1,5 +1,5 @@
-// Looks through a piece's cells for any that mustn't be read as they are. `blocks.parse` has the
-// plain version of these rules.
+// Looks through a piece's cells for rows that aren't moments, and for numbers that mustn't be taken
+// for dropouts. `blocks.parse` has the plain version of these rules.
 import masks
 import ./blocks { Layout, unicode_minus }
 import ./cells { Cells }
@@ -40,7 +40,7 @@ pub simd fn find_signs(bytes: [u8]) -> List<Size> {
 }
 
 // It looks only at the sensors' cells that have one of these places in them, which are in order.
-pub fn has_number_in_other_style(cells: Cells, layout: Layout, places: [Size]) -> Bool {
+fn has_number_in_other_style(cells: Cells, layout: Layout, places: [Size]) -> Bool {
   (sensors, starts, per_row) = (layout.sensors(), cells.starts[..], cells.per_row)
   var first: Size = 0
   for place in places {
@@ -55,4 +55,52 @@ pub fn has_number_in_other_style(cells: Cells, layout: Layout, places: [Size]) -
   }
 
   false
+}
+
+// `first` is the row's first cell.
+fn is_empty_row(cells: Cells, first: Size) -> Bool {
+  for cell in first..first + cells.per_row {
+    if not unquoted(cells, cell).trim().is_empty() { return false }
+  }
+
+  true
+}
+
+// The bytes that the time cell of a row that's no moment can have, with its separator. Nearly every
+// real time is told from such a cell by its first byte.
+fn doubtful_bytes() -> [Bool; 256] {
+  var is_doubtful = [false; 256]
+  for byte in " \t\n\r\u{c}\",".bytes { is_doubtful[byte] = true }
+  is_doubtful
+}
+
+// The first cell in `from`'s column, from there on, that has only doubtful bytes.
+fn next_doubtful(cells: Cells, from: Int, is_doubtful: [Bool; 256]) -> Int? {
+  (text, starts, per_row) = (cells.text[..], cells.starts[..], cells.per_row)
+  var cell = from
+  while cell < starts.size - 1 {
+    var at = starts[cell]
+    while is_doubtful[text[at]] {
+      at += 1
+      if at == starts[cell + 1] { return cell }
+    }
+
+    cell += per_row
+  }
+
+  none
+}
+
+// Returns the rows that aren't moments, in order, or none if a row has a mistake. `suspects` are
+// places in order, with one in each sensor's cell that may be a number in another style.
+pub fn rows_to_skip(cells: Cells, layout: Layout, suspects: [Size]) -> List<Size>? {
+  if has_number_in_other_style(cells, layout, suspects) { return none }
+  is_doubtful = doubtful_bytes()
+  var skipped = List<Size>(), from: Int = layout.time
+  while next_doubtful(cells, from, is_doubtful) is some(time) {
+    if is_empty_row(cells, time - layout.time) { skipped.push(time / cells.per_row) }
+    from = time + cells.per_row
+  }
+
+  skipped
 }

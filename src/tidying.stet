@@ -70,7 +70,8 @@ pub fn tidy(bytes: [u8], layout: Layout) -> Cells? {
 
   suspects.append(sifting.find_signs(text))
   suspects.sort()
-  tidied = Cells { text, starts, per_row: layout.names.size }
-  if sifting.has_number_in_other_style(tidied, layout, suspects) { return none }
+  var tidied = Cells { text, starts, per_row: layout.names.size }
+  skipped = try sifting.rows_to_skip(tidied, layout, suspects)
+  tidied.remove_rows(skipped)
   tidied
 }
