@@ -98,26 +98,47 @@ fn any_empty_row(edit rng: Rng, size: Size) -> List<Text> {
   List.filled_by(size, _ => any_spaces(edit rng))
 }
 
-// A file such as a spreadsheet saves, which may have a few mistakes. `padding` is the size of a
-// usual note.
+// A name may be empty, need quotes, or look like a time or a reading.
+pub fn with_any_names(edit rng: Rng, take setup: Setup) -> Setup {
+  setup.time_column = ["t", "time", "", "10t", "é", `when, "local"`][rng.below(6)]
+  setup.main.column = ["main", "7", "−5", "1,5", `rain (")`][rng.below(5)]
+  setup
+}
+
+// With `mistake_chance`, it has two columns swapped, or one name changed.
+fn any_later_header(edit rng: Rng, header: [Text], mistake_chance: F64) -> List<Text> {
+  var names = header.map(name => any_spaces(edit rng) + name + any_spaces(edit rng))
+  if rng.chance(mistake_chance) { names.swap(rng.below(names.size), rng.below(names.size)) }
+  if rng.chance(mistake_chance) { names[rng.below(names.size)].add(any_odd_cell(edit rng)) }
+  names
+}
+
+// A file such as a spreadsheet saves, or several joined, which may have a few mistakes. `padding`
+// is the size of a usual note.
 pub fn any_export(edit rng: Rng, setup: Setup, moments: Int, padding: Size) -> Text {
-  header = [setup.time_column, "note"] + setup.sensor_columns()
+  header = [setup.time_column, ["note", `a "b", c`][rng.below(2)]] + setup.sensor_columns()
   (odd_chance, mistake_chance) = ([0.0, 0.1][rng.below(2)], F64(rng.below(4)) / F64(moments + 1))
   extra_chance = [0.0, 0.01, 0.3][rng.below(3)]
   var rows = List<List<Text>>()
   while rng.chance(extra_chance) { rows.push(any_empty_row(edit rng, header.size)) }
   rows.push(header)
+  first_rows = rows.size
+
+  // If the time column has no name, a row with no time is a mistake.
+  timeless_chance = if setup.time_column == "" { mistake_chance / 4.0 } else { extra_chance }
   for moment, row in any_rows(edit rng, setup, moments) {
     var cells = ["{moment}", "x".repeat(padding)] + row.cells
     if rng.chance(odd_chance) { cells[rng.below(2)] = any_odd_cell(edit rng) }
     if rng.chance(mistake_chance) { cells[rng.below(cells.size)] = any_odd_cell(edit rng) }
-    if rng.chance(extra_chance) { cells[0] = any_spaces(edit rng) }
+    if rng.chance(timeless_chance) { cells[0] = any_spaces(edit rng) }
     rows.push(cells)
 
-    // These are empty, or are but for one cell.
+    // These are headers, or are empty, or are but for one cell.
     while rng.chance(extra_chance) {
       var extra = any_empty_row(edit rng, header.size)
-      if rng.chance(0.3) {
+      if rng.chance(0.4) {
+        extra = any_later_header(edit rng, header, mistake_chance / extra_chance / 4.0)
+      } else if rng.chance(timeless_chance / extra_chance / 3.0) {
         extra[rng.below(extra.size)] = fragments[rng.below(fragments.size)]
       }
 
@@ -132,12 +153,15 @@ pub fn any_export(edit rng: Rng, setup: Setup, moments: Int, padding: Size) -> T
   rng.shuffle(edit order)
   (line_ending, quote_chance) = (["\n", "\r\n"][rng.below(2)], [0.0, 0.3][rng.below(2)])
   var file = ""
-  for cells in rows {
+  for at, cells in rows {
     written = (order.map(column => cells[column]) + cells[order.size..]).map(cell => {
       needed = plain.quoted_if_needed(cell)
       if needed == cell and rng.chance(quote_chance) { "\"{cell}\"" } else { needed }
     })
 
+    is_later_header = at >= first_rows and cells[2].trim() == setup.main.column
+    can_be_marked = at == 0 or (is_later_header and not written[0].has('"'))
+    if can_be_marked and rng.chance(0.3) { file.add("\u{feff}") }
     file.add(written.join(",") + line_ending)
     if rng.chance(odd_chance / 10.0) { file.add(line_ending) }
   }

@@ -405,7 +405,8 @@ test "other cells are still dropouts, and times and notes can be in any style" w
 
 fn expect_plain_export(seed: u64, moments: Int, padding: Size) {
   var rng = random.new(seed)
-  setup = drawn.any_setup(edit rng)
+  usual = drawn.any_setup(edit rng)
+  setup = drawn.with_any_names(edit rng, usual)
   file = drawn.any_export(edit rng, setup, moments, padding)
   found = run_on(file, "--gaps gaps", json.encode(setup))
   expected = plain.run(setup, plain.moments(setup, file), none) catch e {

@@ -121,11 +121,15 @@ pub fn quoted_if_needed(cell: Str) -> Text {
   if is_plain { cell } else { `"` + cell.replace(`"`, `""`) + `"` }
 }
 
+fn as_names(cells: [Text]) -> List<Text> {
+  ([copy cells[0].trim_prefix("\u{feff}")] + cells[1..]).map(cell => copy cell.trim())
+}
+
 // The moments in a file that's valid CSV, and whose header has each of the setup's columns.
 pub fn moments(setup: Setup, file: Str) -> List<Row> {
   var reader = csv.reader(file, ','), rows = List<Row>()
   while reader.next() and reader.row.all(cell => cell.trim() == "") {}
-  header = reader.row.map(name => copy name.trim())
+  header = as_names(reader.row)
   names = [setup.main.column] + setup.backups.map(backup => backup.column)
   time = header.find(setup.time_column) else panic("there's no time column")
   columns = names.map(name => header.find(name) else panic("a sensor has no column"))
@@ -135,7 +139,11 @@ pub fn moments(setup: Setup, file: Str) -> List<Row> {
       fail Refused { line, what: "a row has a different number of cells than the header" }
     }
 
-    if cells.all(cell => cell.trim() == "") { continue }
+    if cells.all(cell => cell.trim() == "") or as_names(cells) == header { continue }
+    if as_names(cells)[time] == setup.time_column {
+      fail Refused { line, what: "the headers differ: this one isn't the same as the first" }
+    }
+
     for column in columns {
       if is_number_in_other_style(cells[column]) {
         fail Refused {
@@ -194,7 +202,7 @@ fn gap_rows(rows: [Row], sources: [Int]) -> List<Text> {
   listed
 }
 
-// The whole command, for names that need no quotes.
+// The whole command.
 pub fn run(setup: Setup, rows: [Row], decimals: Int?) -> Written {
   main = column_of(rows, 0)
   screen = Screen {
@@ -210,9 +218,10 @@ pub fn run(setup: Setup, rows: [Row], decimals: Int?) -> Written {
   Merged { values, sources } = merge(Readings { main, backups }, plan)
 
   names = [setup.main.column] + setup.backups.map(backup => backup.column)
+  labels = names.map(name => quoted_if_needed(name))
   var series = "time,value,source\n"
   for at, given in rows {
-    series.add(row(given.time, given.cells[0].trim(), values[at], sources[at], names, decimals))
+    series.add(row(given.time, given.cells[0].trim(), values[at], sources[at], labels, decimals))
   }
 
   var summary = "{names[0]}: {sources.count(source => source == 0).with_noun("value")} kept\n"

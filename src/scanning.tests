@@ -153,3 +153,26 @@ test "a Unicode minus is noticed wherever it falls in a piece" {
     expect parse(piece, main_first) fails blocks.Problem.other_style(1 + min(size, 1), "a", cell)
   }
 }
+
+test "rows that are nearly headers, or nearly empty, match the plain parser's too" {
+  near: List<Text> = [
+    "",
+    " ",
+    `""`,
+    "\"\n\"",
+    `","`,
+    "t",
+    "tt",
+    "\u{feff}",
+    "\u{feff} t",
+    "\"\nt\"",
+    "c",
+    "−1",
+  ]
+  others = each(",", `a,"b"`, "a,1", "1,2")
+  for time in near {
+    for second in near {
+      expect_plain_answer("0,1,2,3\n{time},{second},{others}\n4,5,6,7\n")
+    }
+  }
+}

@@ -60,6 +60,10 @@ table Fragment | text: Str {
   row          | "1,2,3\n"
   quoted_row   | "\"1\",\"\",3\r\n"
   two_lines    | "\"\n\",2,3\n"
+  header       | "t,a,b\n"
+  other_header | "t,b,a\n"
+  empty_row    | ",,\n"
+  minus        | "−"
   digit        | "4"
   comma        | ","
   quote        | "\""

@@ -44,7 +44,8 @@ test "the series and its gaps are the same, whatever the sizes of pieces and lap
 }
 
 test "skipped rows change nothing, even if they fill whole pieces in the middle of a gap" {
-  skipped = each(",,\n", " ,\"\",\" \"\r\n").repeat(each(1, 9))
+  skipped =
+    each(",,\n", " ,\"\",\" \"\r\n", "t,a,b\n", "\u{feff}t,\"a\", b\n,,\n").repeat(each(1, 9))
   job = new_job(each(1, 7, 40, 10_000), readings.replace("\n", "\n" + skipped))
   write_gaps("gaps", write_merged("out", job))
   expect io.read_text("out") == merged
