@@ -4,7 +4,6 @@
 - **What if a backup never worked at the same time as the main sensor?** Its offset can't be learned. Using it uncorrected could put a step in the series, and skipping it would break the order of trust. So the run is refused, unless the analyst gives that backup a `fallback_offset`. A backup with no valid reading at all needs none.
 - **Is a backup valid if its corrected value is outside the main sensor's range?** Taken as yes: each sensor is screened by its own range, before it's corrected. The main sensor may have dropped out just because the truth left its range.
 - **Which average is the offset?** Taken as the median difference, so that a few wrong readings inside the plausible range can't drag it. It's one number for the whole file, so drift isn't followed.
-- **Is a row with no real time a moment?** Taken as yes, since times aren't parsed. A second header, as after `cat jan.csv feb.csv`, comes out as `time,,gap`, and a spreadsheet's empty row as `,,gap`. Both count as gaps. The alternative is to skip or refuse them.
 - **Is there a longest row?** Taken as no. So one stray quote makes the rest of the file a single row, which is held in memory before it's refused, and a file of several gigabytes may run out of memory first. A limit, such as 16 MB, would stop that, but would refuse valid rows that are longer.
 
 ## Rules that must always hold
@@ -13,7 +12,7 @@
 3. If no sensor is valid, the gap stays marked. No value is made up, and no dropout, failure code or implausible reading is passed off as a value.
 4. The source labels match a plain version's exactly.
 5. An offset is learned only from the moments when both that backup and the main sensor were valid.
-6. Every moment that I supply comes out once, in its place, with its time.
+6. Every real moment that I supply comes out once, in its place, with its time. A repeated header or an empty row changes no value, label, offset, count or gap.
 7. A run never overwrites its inputs, and never leaves half of a file.
 8. A reading with commas or a Unicode minus is never silently taken as a dropout.
 
@@ -23,7 +22,7 @@
 - The message for a number in another style gives the line where its row starts. If the row has several, it names the most trusted sensor's.
 - Spaces around a number or a column's name are ignored, as are empty lines, a byte-order mark and columns that no sensor names. A line of just spaces is a row with too few cells. Tabs, form feeds and quoted line breaks count as spaces, here and in an empty row.
 - Empty rows are skipped above the header too, if they have as many cells as it does.
-- A row that isn't valid CSV, or has too few or too many cells, stops the run before anything is written.
+- A row that isn't valid CSV, or has too few or too many cells, stops the run before anything is written, even if it looks like a header or is empty. Of several mistakes, the one on the earliest line is named.
 - Rows that are added to the readings during a run are left out of it. If earlier rows are edited or cut off between the program's two readings of them, it exits with 2 and saves nothing, though it may have printed part of the series.
 - Readings are compared as 64-bit floats, so the failure code `-9999` also matches `-9999.0`.
 - A sensor can't be named `gap`, have an empty name, or share a column with the time or another sensor. An unknown field in SENSORS is refused.

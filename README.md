@@ -40,7 +40,11 @@ READINGS is CSV with a header, and a row for each moment. To read a pipe, name `
 
 A sensor's cell that isn't a number is a dropout, such as an empty one, `ERR`, `"E4,2"` or `1.2.3`. But if it would be a number with its commas removed and each Unicode minus (U+2212) made a plain one, as `"1,000.25"`, `"21,5"` and `−5` would, the run is refused, with the line, the column and the cell. That goes for every sensor at every moment, and not for times or other columns.
 
-A row whose cells are all empty or just spaces is skipped, like an empty line. It's in no output and no count, and a gap that runs across it is one gap. Any other row with no time is a moment.
+Two kinds of row are skipped, like an empty line. They're in no output and no count, and a gap that runs across one is one gap.
+- **An empty row,** whose cells are all empty or just spaces.
+- **A repeated header,** as after `cat jan.csv feb.csv`. A later row is a header if its time cell is the time column's name, even an empty name. If any of its cells differs from the first header's, the run is refused. Quoting, spaces around a name and a byte-order mark at the row's start are ignored. **A second header that moves the time column isn't noticed:** it's taken as a moment, and the rows below it are read by the first header's columns.
+
+Any other row is a moment, even if it has no time.
 
 SENSORS is JSON, like [demo/sensors.json](demo/sensors.json). It has the `time_column`, the `main` sensor, and any number of `backups`, with the most trusted first. Each sensor has these fields:
 

@@ -17,6 +17,7 @@ pub type Problem =
   | repeated_column(Text)
   | bad_row(line: Int, kind: csv.ErrorKind)
   | other_style(line: Int, column: Text, cell: Text)
+  | other_header(line: Int)
 
 Problem is Shown {
   fn text(self) -> LogLine {
@@ -26,8 +27,19 @@ Problem is Shown {
       :repeated_column(name) => "the header has more than one column {name}"
       :bad_row(line, kind) => "line {line}: {kind.message()}"
       :other_style(line, column, cell) => "line {line}: column {column} has {cell}, but a number can't have a comma or a Unicode minus"
+      :other_header(line) => "line {line}: the headers differ: this one isn't the same as the first"
     }
   }
+}
+
+pub const byte_order_mark = "\u{feff}"
+
+// A header's names, as they're compared with another's.
+fn names_in(row: [Text]) -> List<Text> {
+  List.filled_by(row.size, column => {
+    cell = if column == 0 { row[0].trim_prefix(byte_order_mark) } else { row[column][..] }
+    copy cell.trim()
+  })
 }
 
 fn find_column(header: [Text], name: Str) -> Size {
@@ -50,7 +62,7 @@ pub fn Layout.new(header: [Text], setup: Setup) -> Layout {
   }
 
   Layout {
-    names: header.map(name => copy name.trim()),
+    names: names_in(header),
     time: find_column(header, setup.time_column),
     main: find_column(header, setup.main.column),
     backups: setup.backups.map(backup => find_column(header, backup.column)),
@@ -135,7 +147,9 @@ pub fn parse(piece: Piece, layout: Layout) -> Block {
   var text = List<u8>(), starts: List<Size> = [0]
   piece.each_row((cells, line) => {
     if cells.size != layout.names.size { fail Problem.bad_row(line, :wrong_cell_count) }
-    if is_empty_row(cells) { return }
+    names = names_in(cells)
+    if is_empty_row(cells) or names == layout.names { return }
+    if names[layout.time] == layout.names[layout.time] { fail Problem.other_header(line) }
     for column in layout.sensors() {
       if is_in_other_style(cells[column]) {
         fail Problem.other_style(line, layout.names[column], cells[column])

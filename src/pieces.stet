@@ -1,6 +1,6 @@
 // Cuts the input into pieces of whole rows.
 import io
-import ./blocks { Piece, Problem }
+import ./blocks { Piece, Problem, byte_order_mark }
 import ./scanning { count_byte }
 
 pub data Input { reader: io.Reader, next_line: Int = 1 }
@@ -58,7 +58,6 @@ pub fn Input.next(edit self, size: Size) -> Piece? {
 }
 
 pub fn Input.read_header(edit self) -> List<Text> {
-  byte_order_mark = "\u{feff}"
   _ = @reader.fill(byte_order_mark.size)
   if @reader.buffered().starts_with(byte_order_mark) { @reader.skip(byte_order_mark.size) }
 

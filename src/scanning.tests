@@ -3,7 +3,7 @@ import ./drawn
 import ./plain
 import ./tidying
 
-const layout = Layout { names: ["t", "c", "a", "b"], time: 0, main: 2, backups: [3, 1] }
+const layout = Layout { names: ["time", "c", "a", "b"], time: 0, main: 2, backups: [3, 1] }
 
 const usual_cells: List<Text> = [
   "",
@@ -161,11 +161,11 @@ test "rows that are nearly headers, or nearly empty, match the plain parser's to
     `""`,
     "\"\n\"",
     `","`,
-    "t",
-    "tt",
+    "time",
+    "item",
     "\u{feff}",
-    "\u{feff} t",
-    "\"\nt\"",
+    "\u{feff} time",
+    "\"\ntime\"",
     "c",
     "−1",
   ]

@@ -1,13 +1,41 @@
 // Looks through a piece's cells for rows that aren't moments, and for numbers that mustn't be taken
 // for dropouts. `blocks.parse` has the plain version of these rules.
 import masks
-import ./blocks { Layout, unicode_minus }
+import ./blocks { Layout, byte_order_mark, unicode_minus }
 import ./cells { Cells }
 
 // A tidied cell still has its quotes if it needs them.
 inline fn unquoted(cells: Cells, cell: Size) -> [u8] {
   text = cells.get(cell)
   if text.first() == '"' { text[1..text.size - 1] } else { text }
+}
+
+// `first` is the row's first cell, here and below.
+fn is_empty_row(cells: Cells, first: Size) -> Bool {
+  for cell in first..first + cells.per_row {
+    if not unquoted(cells, cell).trim().is_empty() { return false }
+  }
+
+  true
+}
+
+fn has_name(cells: Cells, layout: Layout, first: Size, column: Size) -> Bool {
+  cell = unquoted(cells, first + column)
+  name = (if column == 0 { cell.strip_prefix(byte_order_mark) else cell } else { cell }).trim()
+  wanted = layout.names[column].bytes
+  if name.has('"') { name.replace(`""`, `"`) == wanted } else { name == wanted }
+}
+
+type Kind = moment | skipped | other_header
+
+fn kind_of_row(cells: Cells, layout: Layout, first: Size) -> Kind {
+  if is_empty_row(cells, first) { return :skipped }
+  if not has_name(cells, layout, first, layout.time) { return :moment }
+  for column in 0..cells.per_row {
+    if not has_name(cells, layout, first, column) { return :other_header }
+  }
+
+  :skipped
 }
 
 // True if the five bytes from `at` may have a Unicode minus in the middle, with no digit before it
@@ -48,7 +76,8 @@ fn has_number_in_other_style(cells: Cells, layout: Layout, places: [Size]) -> Bo
     for column in sensors {
       cell = first + column
       if starts[cell] <= place < starts[cell + 1]
-          and blocks.is_in_other_style(unquoted(cells, cell)) {
+          and blocks.is_in_other_style(unquoted(cells, cell))
+          and kind_of_row(cells, layout, first) is :moment {
         return true
       }
     }
@@ -57,20 +86,11 @@ fn has_number_in_other_style(cells: Cells, layout: Layout, places: [Size]) -> Bo
   false
 }
 
-// `first` is the row's first cell.
-fn is_empty_row(cells: Cells, first: Size) -> Bool {
-  for cell in first..first + cells.per_row {
-    if not unquoted(cells, cell).trim().is_empty() { return false }
-  }
-
-  true
-}
-
 // The bytes that the time cell of a row that's no moment can have, with its separator. Nearly every
 // real time is told from such a cell by its first byte.
-fn doubtful_bytes() -> [Bool; 256] {
+fn doubtful_bytes(time_name: Str) -> [Bool; 256] {
   var is_doubtful = [false; 256]
-  for byte in " \t\n\r\u{c}\",".bytes { is_doubtful[byte] = true }
+  for byte in concat([" \t\n\r\u{c}\",", byte_order_mark, time_name]) { is_doubtful[byte] = true }
   is_doubtful
 }
 
@@ -95,10 +115,15 @@ fn next_doubtful(cells: Cells, from: Int, is_doubtful: [Bool; 256]) -> Int? {
 // places in order, with one in each sensor's cell that may be a number in another style.
 pub fn rows_to_skip(cells: Cells, layout: Layout, suspects: [Size]) -> List<Size>? {
   if has_number_in_other_style(cells, layout, suspects) { return none }
-  is_doubtful = doubtful_bytes()
+  is_doubtful = doubtful_bytes(layout.names[layout.time])
   var skipped = List<Size>(), from: Int = layout.time
   while next_doubtful(cells, from, is_doubtful) is some(time) {
-    if is_empty_row(cells, time - layout.time) { skipped.push(time / cells.per_row) }
+    match kind_of_row(cells, layout, time - layout.time) {
+      :moment => {}
+      :skipped => skipped.push(time / cells.per_row)
+      :other_header => return none
+    }
+
     from = time + cells.per_row
   }
 
