@@ -284,13 +284,17 @@ fn read_sensors(cells: Cells, layout: Layout, wanted: Wanted) -> Readings {
 // Gives the bytes back if they can't be split that way, or have a mistake.
 type Attempt = split(Cells) | irregular(List<u8>)
 
-fn split_in_place(take bytes: List<u8>, layout: Layout, take spare: List<Size>) -> Attempt {
+fn split_in_place(
+  take bytes: List<u8>,
+  layout: Layout,
+  take spare: List<Size>,
+  known_moments: Size? = none,
+) -> Attempt {
   Separators { starts, line_feeds, unusual, .. } = take find_separators(bytes, spare)
-  var returns = 0, quotes = 0, signs = List<Size>()
+  var returns = 0, quotes = 0
   if unusual != 0 {
     if bytes.utf8() is none { return :irregular(bytes) }
     (returns, quotes) = (count_byte(bytes, '\r'), count_byte(bytes, '"'))
-    signs = sifting.find_signs(bytes)
   }
 
   per_row = layout.names.size
@@ -303,18 +307,23 @@ fn split_in_place(take bytes: List<u8>, layout: Layout, take spare: List<Size>) 
   }
 
   if not are_regular(found, line_feeds, returns, quotes) { return :irregular(take found.text) }
+  if known_moments == found.rows() { return :split(found) }
+
+  signs: List<Size> = if unusual == 0 { [] } else { sifting.find_signs(found.text) }
   skipped = sifting.rows_to_skip(found, layout, signs) else return :irregular(take found.text)
   found.remove_rows(skipped)
   :split(found)
 }
 
 // Gives the same moments as `blocks.parse`, or the same failure. The cells' starts overwrite
-// `spare`.
+// `spare`. If these bytes have been parsed before, `known_moments` is how many they had, which
+// saves sifting them again if that's all of their rows.
 pub fn parse(
   take piece: Piece,
   layout: Layout,
   wanted: Wanted = :all,
   take spare: List<Size> = [],
+  known_moments: Size? = none,
 ) -> Block {
   claim if succeeds { result.is_sound() }
 
@@ -329,10 +338,10 @@ pub fn parse(
   }
 
   Piece { bytes, first_line } = take piece
-  found = match take split_in_place(bytes, layout, spare) {
+  found = match take split_in_place(bytes, layout, spare, known_moments) {
     :split(in_place) => in_place
     :irregular(same) => {
-      tidied = tidying.tidy(same, layout)
+      tidied = tidying.tidy(same, layout, known_moments)
         else return blocks.parse(Piece { bytes: same, first_line }, layout)
       tidied
     }

@@ -42,6 +42,7 @@ pub type Series {
   // only the first has its line number.
   places: List<Place> = [],
   is_surveyed: Bool = false,
+  moments: List<Size> = [],  // how many the survey found in each piece
 }
   claim cover(@places, @body.start, @body.end)
 
@@ -176,7 +177,7 @@ fn Series.bytes(self, index: Int, take spare: List<u8>, most: Size = Size.larges
 // Returns a piece's block, and the checksum of what was read from the file.
 fn Series.load(self, index: Int, wanted: Wanted, take spare: Spare) -> (Block, u64) {
   // All of that piece is parsed, with nothing added but a last line feed.
-  claim before scanning.parse(piece, layout, _, _) {
+  claim before scanning.parse(piece, layout, _, _, _) {
     last Series.bytes(_, loaded, _, most) returned whole
       and loaded == index
       and most == Size.largest()
@@ -198,7 +199,8 @@ fn Series.load(self, index: Int, wanted: Wanted, take spare: Spare) -> (Block, u
     }
   }
 
-  (scanning.parse(Piece { bytes, first_line }, @layout, wanted, take spare.starts), checksum)
+  piece = Piece { bytes, first_line }
+  (scanning.parse(piece, @layout, wanted, take spare.starts, @moments.get(index)), checksum)
 }
 
 // Fails if the piece isn't what it was when the series was surveyed.
@@ -254,8 +256,8 @@ fn Series.stretch(self, index: Int) -> Readings? {
 // A core reads this many pieces in turn, into one buffer.
 const pieces_per_job = 16
 
-// A piece that was read, and its checksum.
-data Visit { index: Int, checksum: u64 }
+// A piece that was read, its checksum and its count of moments.
+data Visit { index: Int, checksum: u64, moments: Size }
 
 inline fn Series.visit<R: Owned + Copy>(
   self,
@@ -268,7 +270,7 @@ inline fn Series.visit<R: Owned + Copy>(
   var seen = List<(R, Visit)>(), spare = Spare {}
   for index in first..end {
     (block, checksum) = @load(index, :all, spare)
-    seen.push((look(block.readings), Visit { index, checksum }))
+    seen.push((look(block.readings), Visit { index, checksum, moments: block.readings.main.size }))
     spare = (take block.cells).into_spare()
   }
 
@@ -327,6 +329,7 @@ pub inline fn Series.survey<S: Owned + Copy, R: Owned + Copy>(
   }
 
   for index, edit place in @places { place.checksum = visits[index].checksum }
+  @moments = visits.map(visit => visit.moments)
   @is_surveyed = true
   total
 }

@@ -24,8 +24,8 @@ fn closing_quote(bytes: [u8], from: Int) -> Int? {
 // Returns none if there's a mistake in the rows, which have to end with a line feed.
 //
 // A cell keeps its quotes just if it needs them, unless it's a sensor's number with a line break
-// beside it, which is trimmed.
-pub fn tidy(bytes: [u8], layout: Layout) -> Cells? {
+// beside it, which is trimmed. `known_moments` is as for `scanning.parse`.
+pub fn tidy(bytes: [u8], layout: Layout, known_moments: Size? = none) -> Cells? {
   require bytes.last() == '\n'
   claim if result is some(tidied) { tidied.is_sound() and tidied.per_row == layout.names.size }
 
@@ -45,7 +45,7 @@ pub fn tidy(bytes: [u8], layout: Layout) -> Cells? {
       inside = bytes[start + 1..at - 1]
       if special == at - 1 {
         text.extend(inside)
-      } else if not sensors.has(column) {
+      } else if column == layout.time or not sensors.has(column) {
         text.extend(bytes[start..at])
       } else if blocks.to_reading(inside).is_nan() {
         suspects.push(text.size)
@@ -68,9 +68,11 @@ pub fn tidy(bytes: [u8], layout: Layout) -> Cells? {
     column = if is_last { 0 } else { column + 1 }
   }
 
-  suspects.append(sifting.find_signs(text))
-  suspects.sort()
   var tidied = Cells { text, starts, per_row: layout.names.size }
+  if known_moments == tidied.rows() { return tidied }
+
+  suspects.append(sifting.find_signs(tidied.text))
+  suspects.sort()
   skipped = try sifting.rows_to_skip(tidied, layout, suspects)
   tidied.remove_rows(skipped)
   tidied
