@@ -55,24 +55,30 @@ pub inline fn Cells.get(self, cell: Size) -> [u8] {
   @text[start..end]
 }
 
-// Removes these rows, which are in order, by moving the others up.
-pub fn Cells.remove_rows(edit self, rows: [Size]) {
-  claim if (old self).is_sound() { @is_sound() }
-  claim @per_row == old @per_row
+// Adds `other`'s cells from `first` up to `end`.
+fn Cells.extend(edit self, other: Cells, first: Size, end: Size) {
+  proved require other.is_sound(), @is_sound(), @starts.last() == @text.size
+  claim @is_sound() and @starts.last() == @text.size and @per_row == old @per_row
 
-  var kept = @per_row * (rows.first() else return)
-  for k, row in rows {
-    (first, end) = (@per_row * (row + 1), @per_row * (rows.get(k + 1) else @rows()))
-    (from, to) = (@starts[first], @starts[kept])
-    @text.copy_items(from, to, @starts[end] - from)
-    for cell in first..end {
-      kept += 1
-      @starts[kept] = @starts[cell + 1] - (from - to)
-    }
+  (from, to) = (other.starts[first], @text.size)
+  @text.extend(other.text[from..other.starts[end]])
+  for cell in first..end { @starts.push(to + other.starts[cell + 1] - from) }
+}
+
+// The rows have to be in order.
+pub fn Cells.remove_rows(edit self, rows: [Size]) {
+  proved require @is_sound()
+  claim @is_sound() and @per_row == old @per_row
+
+  if rows.is_empty() { return }
+  var kept = Cells { ..self, text: [], starts: [0] }, next: Size = 0
+  for row in rows {
+    kept.extend(self, next * @per_row, row * @per_row)
+    next = row + 1
   }
 
-  @text.truncate(@starts[kept])
-  @starts.truncate(kept + 1)
+  kept.extend(self, next * @per_row, @starts.size - 1)
+  self = kept
 }
 
 // The lists of cells that are done with. Overwriting them is quicker than clearing new ones.
