@@ -60,6 +60,34 @@ done
 cat in | "$PROGRAM" sensors.json /dev/stdin --decimals 1 --gaps gaps -q | cmp expected -
 cmp expected_gaps gaps
 
+# Later headers and empty rows change nothing, even where they fill several pieces inside a gap.
+awk '{ print }
+  NR % 1009 == 0 { print ",,," }
+  NR % 30011 == 0 { print "\357\273\277c, t ,\"b\",a\r" }
+  NR == 470000 { for (i = 0; i < 100000; i++) print " ,\"\",," }' in > joined
+"$PROGRAM" sensors.json joined --decimals 1 -o merged --gaps gaps 2> joined_summary
+cmp expected merged
+cmp expected_gaps gaps
+cmp summary joined_summary
+cat joined | "$PROGRAM" sensors.json /dev/stdin --decimals 1 -q | cmp expected -
+
+# Of the mistakes far down a file or a pipe, the earliest is named, and nothing is printed.
+expect_refused() {
+  awk -v first="$1" -v second="$2" '
+    NR == 1500000 { print first } NR == 1520000 { print second } { print }' joined > wrong
+  for name in wrong /dev/stdin; do
+    code=0
+    cat wrong | "$PROGRAM" sensors.json $name > printed 2> err || code=$?
+    test "$code" = 1
+    test ! -s printed
+    grep -qF "line 1500000: $3" err
+  done
+}
+
+expect_refused '"2,750",late,39,2' 'c,t,a,b' 'column c has "2,750"'
+expect_refused '2750,late,39,−2' '1,2' 'column a has "−2"'
+expect_refused 'c,t,a,b' '2750,late,39,−2' 'the headers differ'
+
 # Runs a command once output has begun, while the full pipe holds the program up.
 midway() {
   { "$PROGRAM" sensors.json in --decimals 1 -q 2> err && echo 0 > code || echo $? > code; } |
