@@ -55,30 +55,52 @@ pub inline fn Cells.get(self, cell: Size) -> [u8] {
   @text[start..end]
 }
 
-// Adds `other`'s cells from `first` up to `end`.
-fn Cells.extend(edit self, other: Cells, first: Size, end: Size) {
-  proved require other.is_sound(), @is_sound(), @starts.last() == @text.size
-  claim @is_sound() and @starts.last() == @text.size and @per_row == old @per_row
+// The cells before `kept` are in order, and end before those from `next` on, which are too.
+spec fn Cells.is_sound_around(self, kept: Int, next: Int) -> Bool {
+  0 <= kept <= next < @starts.size
+    and are_in_order(@starts[..kept + 1], @starts[next])
+    and (every k in next..@starts.size { @starts[k] <= @text.size })
+    and every k in next + 1..@starts.size { @starts[k - 1] < @starts[k] }
+}
 
-  (from, to) = (other.starts[first], @text.size)
-  @text.extend(other.text[from..other.starts[end]])
-  for cell in first..end { @starts.push(to + other.starts[cell + 1] - from) }
+// Moves the cells from `first` up to `end` so that they follow the first `kept`.
+fn Cells.move_up(edit self, kept: Size, first: Size, end: Size) {
+  require first <= end < @starts.size
+  proved require @is_sound_around(kept, first)
+  claim @is_sound_around(kept + end - first, end) and @per_row == old @per_row
+  claim @starts.size == old @starts.size
+
+  (from, to) = (@starts[first], @starts[kept])
+  @text.copy_items(from, to, @starts[end] - from)
+  for cell in first..end {
+    invariant @is_sound_around(kept + cell - first, cell)
+    invariant @starts[kept + cell - first] == @starts[cell] - (from - to)
+
+    @starts[kept + cell - first + 1] = @starts[cell + 1] - (from - to)
+  }
 }
 
 // The rows have to be in order.
 pub fn Cells.remove_rows(edit self, rows: [Size]) {
+  require every row in rows { (row + 1) * @per_row < @starts.size }
   proved require @is_sound()
   claim @is_sound() and @per_row == old @per_row
 
   if rows.is_empty() { return }
-  var kept = Cells { ..self, text: [], starts: [0] }, next: Size = 0
+  var kept: Size = 0, next: Size = 0
   for row in rows {
-    kept.extend(self, next * @per_row, row * @per_row)
-    next = row + 1
+    invariant @is_sound_around(kept, next)
+      and @per_row == old @per_row
+      and @starts.size == old @starts.size
+
+    @move_up(kept, next, row * @per_row)
+    kept += row * @per_row - next
+    next = (row + 1) * @per_row
   }
 
-  kept.extend(self, next * @per_row, @starts.size - 1)
-  self = kept
+  @move_up(kept, next, @starts.size - 1)
+  @starts.truncate(kept + @starts.size - next)
+  @text.truncate(@starts[@starts.size - 1])
 }
 
 // The lists of cells that are done with. Overwriting them is quicker than clearing new ones.
