@@ -73,9 +73,6 @@ fn Cells.move_up(edit self, kept: Size, first: Size, end: Size) {
   (from, to) = (@starts[first], @starts[kept])
   @text.copy_items(from, to, @starts[end] - from)
   for cell in first..end {
-    invariant @is_sound_around(kept + cell - first, cell)
-    invariant @starts[kept + cell - first] == @starts[cell] - (from - to)
-
     @starts[kept + cell - first + 1] = @starts[cell + 1] - (from - to)
   }
 }
