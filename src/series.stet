@@ -304,10 +304,12 @@ inline fn Series.fold<S: Owned + Copy, R: Owned + Copy>(
   // Each piece is added once, in order.
   claim if succeeds { result.pieces() == range_list(0, @piece_count()) }
 
+  var visits = List<Visit>()
+  visits.reserve_exact(@piece_count())
   cores.fold(
     @groups(pieces_per_job),
     :in_order,
-    Survey { total: initial },
+    Survey { total: initial, visits },
     ((first, end)) => @visit(first, end, look),
     (edit so_far, take seen) => so_far.add_all(seen, add),
   )
