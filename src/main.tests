@@ -499,12 +499,31 @@ test "if the time column has no name, a row with no time is a header or is empty
   })
 }
 
+test "files that start with a byte-order mark and a quoted name can be joined" with scenarios {
+  january = "\u{feff}\"time\",\"roof\",\"mast\"\r\n\"jan\",\"5\",\"42\"\r\n"
+  with_tool(() => {
+    expect run_on(january + january.replace("jan", "feb"), "-q")
+      == CommandResult { stdout: "time,value,source\njan,5,roof\nfeb,5,roof\n" }
+    expect run_on(january + "\u{feff}\"time\",\"mast\",\"roof\"\r\n")
+      == refusal(1, "in: line 3: the headers differ: this one isn't the same as the first")
+  })
+}
+
+test "a byte-order mark before a quote is only ignored in a header" with scenarios {
+  with_tool(() => {
+    expect run_on("time,roof,mast\na,5,42\n\u{feff}{each(`"b",6,44`, `"",,`)}\n")
+      == refusal(1, "in: line 3: an unquoted cell contains a quote")
+    expect run_on("time,roof,mast\n\"a\n\u{feff}\",5,42\n\u{feff}\"time\",roof,mast\n", "-q")
+      == CommandResult { stdout: "time,value,source\n\"a\n\u{feff}\",5,roof\n" }
+  })
+}
+
 test "a header that isn't valid CSV, or has too many cells, is refused like any row"
     with scenarios {
   with_tool(() => {
     expect run_on("time,roof,mast\na,5,42\ntime,roof,mast,shed\n")
       == refusal(1, "in: line 3: a row has a different number of cells than the header")
-    expect run_on("time,roof,mast\na,5,42\n{each(" ", "\u{feff}")}\"time\",roof,mast\n")
+    expect run_on("time,roof,mast\na,5,42\n{each(" ", "\u{feff} ")}\"time\",roof,mast\n")
       == refusal(1, "in: line 3: an unquoted cell contains a quote")
   })
 }
