@@ -160,7 +160,8 @@ pub fn any_export(edit rng: Rng, setup: Setup, moments: Int, padding: Size) -> T
     })
 
     is_later_header = at >= first_rows and cells[2].trim() == setup.main.column
-    can_be_marked = at == 0 or (is_later_header and not written[0].has('"'))
+    is_noticed = cells.size == header.size and cells[0].trim() == setup.time_column
+    can_be_marked = at == 0 or (is_later_header and (is_noticed or not written[0].has('"')))
     if can_be_marked and rng.chance(0.3) { file.add("\u{feff}") }
     file.add(written.join(",") + line_ending)
     if rng.chance(odd_chance / 10.0) { file.add(line_ending) }

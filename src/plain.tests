@@ -125,9 +125,10 @@ fn as_names(cells: [Text]) -> List<Text> {
   ([copy cells[0].trim_prefix("\u{feff}")] + cells[1..]).map(cell => copy cell.trim())
 }
 
-// The moments in a file that's valid CSV, and whose header has each of the setup's columns.
+// The moments in a file that's valid CSV, but for byte-order marks at the start of later headers.
+// Its header has to have each of the setup's columns.
 pub fn moments(setup: Setup, file: Str) -> List<Row> {
-  var reader = csv.reader(file, ','), rows = List<Row>()
+  var reader = csv.reader(file.replace("\n\u{feff}\"", "\n\""), ','), rows = List<Row>()
   while reader.next() and reader.row.all(cell => cell.trim() == "") {}
   header = as_names(reader.row)
   names = [setup.main.column] + setup.backups.map(backup => backup.column)
