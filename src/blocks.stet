@@ -139,17 +139,43 @@ pub fn is_in_other_style(cell: [u8]) -> Bool {
 
 pub fn is_empty_row(cells: [Text]) -> Bool { cells.all(cell => cell.trim().is_empty()) }
 
+fn is_header(cells: [Text], layout: Layout) -> Bool {
+  cells.size == layout.names.size and names_in(cells)[layout.time] == layout.names[layout.time]
+}
+
+// Any row but a header is left as it is.
+fn without_header_mark(row: [u8], layout: Layout) -> [u8] {
+  rest = row.strip_prefix(byte_order_mark)?.utf8() else return row
+  rows = csv.rows(rest, ',') catch _ { return row }
+  if rest.starts_with(`"`) and is_header(rows[0], layout) { rest.bytes } else { row }
+}
+
+// A byte-order mark before a quote is only valid CSV at the start of a file. But that's where a
+// later header was, before the files were joined.
+fn Piece.without_header_marks(self, layout: Layout) -> Piece {
+  var bytes = List<u8>(), start: Size = 0, is_quoted = false
+  for at, byte in @bytes {
+    if byte == '"' { is_quoted = not is_quoted }
+    if byte == '\n' and not is_quoted {
+      bytes.extend(without_header_mark(@bytes[start..at + 1], layout))
+      start = at + 1
+    }
+  }
+
+  bytes.extend(@bytes[start..])
+  Piece { bytes, first_line: @first_line }
+}
+
 // The plain way to parse a piece. It says what's wrong with one that `scanning.parse` can't read.
 pub fn parse(piece: Piece, layout: Layout) -> Block {
   claim if succeeds { result.is_sound() }
 
   var main = List<F64>(), backups = layout.backups.map(_ => List<F64>())
   var text = List<u8>(), starts: List<Size> = [0]
-  piece.each_row((cells, line) => {
+  piece.without_header_marks(layout).each_row((cells, line) => {
     if cells.size != layout.names.size { fail Problem.bad_row(line, :wrong_cell_count) }
-    names = names_in(cells)
-    if is_empty_row(cells) or names == layout.names { return }
-    if names[layout.time] == layout.names[layout.time] { fail Problem.other_header(line) }
+    if is_empty_row(cells) or names_in(cells) == layout.names { return }
+    if is_header(cells, layout) { fail Problem.other_header(line) }
     for column in layout.sensors() {
       if is_in_other_style(cells[column]) {
         fail Problem.other_style(line, layout.names[column], cells[column])

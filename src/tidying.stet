@@ -21,7 +21,8 @@ fn closing_quote(bytes: [u8], from: Int) -> Int? {
   }
 }
 
-// Returns none if there's a mistake in the rows, which have to end with a line feed.
+// Returns none if there's a mistake in the rows, or a byte-order mark before a quote. The rows have
+// to end with a line feed.
 //
 // A cell keeps its quotes just if it needs them, unless it's a sensor's number with a line break
 // beside it, which is trimmed. `known_moments` is as for `scanning.parse`.

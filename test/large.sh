@@ -64,6 +64,7 @@ cmp expected_gaps gaps
 awk '{ print }
   NR % 1009 == 0 { print ",,," }
   NR % 30011 == 0 { print "\357\273\277c, t ,\"b\",a\r" }
+  NR % 70001 == 0 { print "\357\273\277\"c\",\"t\",\"b\",\"a\"" }
   NR == 470000 { for (i = 0; i < 100000; i++) print " ,\"\",," }' in > joined
 "$PROGRAM" sensors.json joined --decimals 1 -o merged --gaps gaps 2> joined_summary
 cmp expected merged
