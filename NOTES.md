@@ -1,10 +1,7 @@
 # Notes
 
 ## Open questions about the spec
-- **What if a backup never worked at the same time as the main sensor?** Its offset can't be learned. Using it uncorrected could put a step in the series, and skipping it would break the order of trust. So the run is refused, unless the analyst gives that backup a `fallback_offset`. A backup with no valid reading at all needs none.
-- **Is a backup valid if its corrected value is outside the main sensor's range?** Taken as yes: each sensor is screened by its own range, before it's corrected. The main sensor may have dropped out just because the truth left its range.
-- **Which average is the offset?** Taken as the median difference, so that a few wrong readings inside the plausible range can't drag it. It's one number for the whole file, so drift isn't followed.
-- **Is there a longest row?** Taken as no. So one stray quote makes the rest of the file a single row, which is held in memory before it's refused, and a file of several gigabytes may run out of memory first. A limit, such as 16 MB, would stop that, but would refuse valid rows that are longer.
+- **Is a later header valid CSV if it has a byte-order mark right before a quote?** Taken as yes, since the same bytes are accepted as the first header, and exports that quote every cell start that way. Any other row that starts so is refused.
 
 ## Rules that must always hold
 1. A valid reading from my main sensor is never altered.
@@ -17,11 +14,15 @@
 8. A reading with commas or a Unicode minus is never silently taken as a dropout.
 
 ## Other rules
+- If a backup is never valid at the same moment as the main sensor, the run is refused, unless that backup has a `fallback_offset`. A backup with no valid reading at all needs none.
+- A replacement may lie outside the main sensor's range. Each sensor is screened by its own range, before it's corrected.
+- An offset is the median difference. It's one number for the whole file, so drift isn't followed.
+- A row has no longest size. So one stray quote makes the rest of the file a single row, and a file of several gigabytes may run out of memory before it's refused.
 - Times are copied, and never parsed or sorted. A moment that has no row isn't noticed as a gap.
 - The readings are UTF-8, with commas between cells and a point in decimals. `NaN`, `inf` and a number too large for a 64-bit float are dropouts.
 - The message for a number in another style gives the line where its row starts. If the row has several, it names the most trusted sensor's.
 - Spaces around a number or a column's name are ignored, as are empty lines, a byte-order mark and columns that no sensor names. A line of just spaces is a row with too few cells. Tabs, form feeds and quoted line breaks count as spaces, here and in an empty row.
-- Empty rows are skipped above the header too, if they have as many cells as it does.
+- Empty rows are skipped above the header too, if they have as many cells as it does. A byte-order mark isn't a space, so a later row that has nothing else is a moment.
 - A row that isn't valid CSV, or has too few or too many cells, stops the run before anything is written, even if it looks like a header or is empty. Of several mistakes, the one on the earliest line is named.
 - Rows that are added to the readings during a run are left out of it. If earlier rows are edited or cut off between the program's two readings of them, it exits with 2 and saves nothing, though it may have printed part of the series.
 - Readings are compared as 64-bit floats, so the failure code `-9999` also matches `-9999.0`.

@@ -91,8 +91,8 @@ Each stage is proved by itself, for any input and any count of backups, on every
 - **Gaps.** The rows for `--gaps` are exactly the runs of moments labelled `gap`, each whole, with its first and last time and its length. The counts of gaps and of each sensor's values match the labels. Making the summary from them is only tested.
 - **Files.** The series and the gaps go only through the standard library's saves and prints, and never to a file that's either input, even by way of standard output. The gaps don't replace the series. The files are compared before the writing starts, so that supposes that nobody swaps them meanwhile. That a kill, a power cut or a failing disk leaves each file old or new, but never partial, is only tested. So is removing the unfinished file at Ctrl-C.
 
-Also only tested: that a mistake in an input is refused and named, and that a file that's edited between its two readings is noticed.
+Also only tested: that a mistake in an input, such as a number in another style or a header that differs, is refused and named, that just the empty rows and repeated headers are skipped and change no result, and that a file that's edited between its two readings is noticed.
 
-The tests compare the fast parser with a general CSV reader. They compare the whole command's series, gaps and summary with a second plain version's, for generated setups, files and `--decimals`, including files of several pieces. The built program is checked on two million moments.
+The tests compare the fast parser with a general CSV reader. They compare the whole command's series, gaps and summary with a second plain version's, for generated setups, files and `--decimals`, including files of several pieces, and joined ones with empty rows and odd numbers. The built program is checked on two million moments.
 
 The proofs take it that work on several cores gives a plain loop's result. Indexes and integer arithmetic that the compiler couldn't prove safe are checked at run time.
