@@ -306,6 +306,8 @@ fn split_in_place(
     has_quotes: quotes > 0,
   }
 
+  // If each line was a moment, only a quote could make the cells irregular.
+  if known_moments == line_feeds and quotes == 0 { return :split(found) }
   if not are_regular(found, line_feeds, returns, quotes) { return :irregular(take found.text) }
   if known_moments == found.rows() { return :split(found) }
 
@@ -317,7 +319,7 @@ fn split_in_place(
 
 // Gives the same moments as `blocks.parse`, or the same failure. The cells' starts overwrite
 // `spare`. If these bytes have been parsed before, `known_moments` is how many they had, which
-// saves sifting them again if that's all of their rows.
+// saves checking and sifting them again if that's all of their rows.
 pub fn parse(
   take piece: Piece,
   layout: Layout,

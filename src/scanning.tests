@@ -66,6 +66,7 @@ fn expect_plain_answer(bytes: [u8]) {
 
   expect tidying.tidy(bytes, layout) is not none
   block = parse(piece, layout)
+  expect parse(piece, layout, known_moments: block.readings.main.size).cells == block.cells
   expect reading_bits(block) == reading_bits(expected)
   for moment, reading in expected.readings.main {
     expect block.time(moment) == expected.time(moment)
