@@ -2,7 +2,7 @@
 // straight from the bytes. It leaves unusual rows to `tidying`, and wrong ones to `blocks.parse`.
 import masks
 import ./blocks { Block, Layout, Piece }
-import ./cells { Cells }
+import ./cells { Cells, Work }
 import ./lanes
 import ./merging { Readings }
 import ./numbers { batch }
@@ -288,8 +288,9 @@ fn split_in_place(
   take bytes: List<u8>,
   layout: Layout,
   take spare: List<Size>,
-  known_moments: Size? = none,
+  needed: Work = :sifting,
 ) -> Attempt {
+  if needed == :tidying { return :irregular(bytes) }
   Separators { starts, line_feeds, unusual, .. } = take find_separators(bytes, spare)
   var returns = 0, quotes = 0
   if unusual != 0 {
@@ -304,12 +305,11 @@ fn split_in_place(
     per_row,
     has_returns: returns > 0,
     has_quotes: quotes > 0,
+    work: :splitting,
   }
 
-  // If each line was a moment, only a quote could make the cells irregular.
-  if known_moments == line_feeds and quotes == 0 { return :split(found) }
+  if needed == :splitting { return :split(found) }
   if not are_regular(found, line_feeds, returns, quotes) { return :irregular(take found.text) }
-  if known_moments == found.rows() { return :split(found) }
 
   signs: List<Size> = if unusual == 0 { [] } else { sifting.find_signs(found.text) }
   skipped = sifting.rows_to_skip(found, layout, signs) else return :irregular(take found.text)
@@ -318,14 +318,14 @@ fn split_in_place(
 }
 
 // Gives the same moments as `blocks.parse`, or the same failure. The cells' starts overwrite
-// `spare`. If these bytes have been parsed before, `known_moments` is how many they had, which
-// saves checking and sifting them again if that's all of their rows.
+// `spare`. If these bytes have been parsed before, `needed` is the work that their cells took
+// then, which saves checking and sifting them again.
 pub fn parse(
   take piece: Piece,
   layout: Layout,
   wanted: Wanted = :all,
   take spare: List<Size> = [],
-  known_moments: Size? = none,
+  needed: Work = :sifting,
 ) -> Block {
   claim if succeeds { result.is_sound() }
 
@@ -340,10 +340,10 @@ pub fn parse(
   }
 
   Piece { bytes, first_line } = take piece
-  found = match take split_in_place(bytes, layout, spare, known_moments) {
+  found = match take split_in_place(bytes, layout, spare, needed) {
     :split(in_place) => in_place
     :irregular(same) => {
-      tidied = tidying.tidy(same, layout, known_moments)
+      tidied = tidying.tidy(same, layout, needed)
         else return blocks.parse(Piece { bytes: same, first_line }, layout)
       tidied
     }

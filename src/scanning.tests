@@ -66,7 +66,7 @@ fn expect_plain_answer(bytes: [u8]) {
 
   expect tidying.tidy(bytes, layout) is not none
   block = parse(piece, layout)
-  expect parse(piece, layout, known_moments: block.readings.main.size).cells == block.cells
+  expect parse(piece, layout, needed: block.cells.work).cells == block.cells
   expect reading_bits(block) == reading_bits(expected)
   for moment, reading in expected.readings.main {
     expect block.time(moment) == expected.time(moment)
@@ -175,5 +175,23 @@ test "rows that are nearly headers, or nearly empty, match the plain parser's to
     for second in near {
       expect_plain_answer("0,1,2,3\n{time},{second},{others}\n4,5,6,7\n")
     }
+  }
+}
+
+test "a piece is only sifted again if it had a row to skip" {
+  cases: List<(Text, Work)> = [
+    ("\"0\",1,2,3\r\n", :splitting),
+    ("\"0,5\",1,2,3\n", :tidying),
+    ("0,1,2,3\n\n", :tidying),
+    ("0,1,2,3\n,,,\n", :sifting),
+    ("\"0,5\",1,2,3\ntime,c,a,b\n", :sifting),
+    ("0,1,2,3\n\u{feff}\"time\",c,a,b\n", :sifting),
+  ]
+
+  for (text, work) in cases {
+    piece = Piece { bytes: text.bytes, first_line: 1 }
+    block = parse(piece, layout)
+    expect block.cells.work == work and block.cells.rows() == 1
+    expect parse(piece, layout, needed: work).cells == block.cells
   }
 }

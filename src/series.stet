@@ -7,7 +7,7 @@ import cores
 import io
 import random
 import ./blocks { Block, Layout, Piece, Problem }
-import ./cells { Spare }
+import ./cells { Spare, Work }
 import ./merging { Readings }
 import ./pieces { Input }
 import ./scanning { Wanted }
@@ -42,7 +42,7 @@ pub type Series {
   // only the first has its line number.
   places: List<Place> = [],
   is_surveyed: Bool = false,
-  moments: List<Size> = [],  // how many the survey found in each piece
+  work: List<Work> = [],  // what the survey needed for each piece
 }
   claim cover(@places, @body.start, @body.end)
 
@@ -200,7 +200,8 @@ fn Series.load(self, index: Int, wanted: Wanted, take spare: Spare) -> (Block, u
   }
 
   piece = Piece { bytes, first_line }
-  (scanning.parse(piece, @layout, wanted, take spare.starts, @moments.get(index)), checksum)
+  needed: Work = if @is_surveyed { @work[index] } else { :sifting }
+  (scanning.parse(piece, @layout, wanted, take spare.starts, needed), checksum)
 }
 
 // Fails if the piece isn't what it was when the series was surveyed.
@@ -256,8 +257,8 @@ fn Series.stretch(self, index: Int) -> Readings? {
 // A core reads this many pieces in turn, into one buffer.
 const pieces_per_job = 16
 
-// A piece that was read, its checksum and its count of moments.
-data Visit { index: Int, checksum: u64, moments: Size }
+// A piece that was read, its checksum and the work that its cells took.
+data Visit { index: Int, checksum: u64, work: Work }
 
 inline fn Series.visit<R: Owned + Copy>(
   self,
@@ -270,7 +271,7 @@ inline fn Series.visit<R: Owned + Copy>(
   var seen = List<(R, Visit)>(), spare = Spare {}
   for index in first..end {
     (block, checksum) = @load(index, :all, spare)
-    seen.push((look(block.readings), Visit { index, checksum, moments: block.readings.main.size }))
+    seen.push((look(block.readings), Visit { index, checksum, work: block.cells.work }))
     spare = (take block.cells).into_spare()
   }
 
@@ -331,7 +332,7 @@ pub inline fn Series.survey<S: Owned + Copy, R: Owned + Copy>(
   }
 
   for index, edit place in @places { place.checksum = visits[index].checksum }
-  @moments = visits.map(visit => visit.moments)
+  @work = visits.map(visit => visit.work)
   @is_surveyed = true
   total
 }

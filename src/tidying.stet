@@ -1,7 +1,7 @@
 // Copies the cells of valid CSV that the vector code can't split, such as any with blank lines or
 // commas between quotes, into a form whose numbers it can read.
 import ./blocks { Layout, needs_quotes }
-import ./cells { Cells }
+import ./cells { Cells, Work }
 import ./sifting
 
 // The place of the first comma, quote or line ending from `from` on.
@@ -25,8 +25,8 @@ fn closing_quote(bytes: [u8], from: Int) -> Int? {
 // to end with a line feed.
 //
 // A cell keeps its quotes just if it needs them, unless it's a sensor's number with a line break
-// beside it, which is trimmed. `known_moments` is as for `scanning.parse`.
-pub fn tidy(bytes: [u8], layout: Layout, known_moments: Size? = none) -> Cells? {
+// beside it, which is trimmed. `needed` is as for `scanning.parse`.
+pub fn tidy(bytes: [u8], layout: Layout, needed: Work = :sifting) -> Cells? {
   require bytes.last() == '\n'
   claim if result is some(tidied) { tidied.is_sound() and tidied.per_row == layout.names.size }
 
@@ -69,8 +69,8 @@ pub fn tidy(bytes: [u8], layout: Layout, known_moments: Size? = none) -> Cells? 
     column = if is_last { 0 } else { column + 1 }
   }
 
-  var tidied = Cells { text, starts, per_row: layout.names.size }
-  if known_moments == tidied.rows() { return tidied }
+  var tidied = Cells { text, starts, per_row: layout.names.size, work: :tidying }
+  if needed != :sifting { return tidied }
 
   suspects.append(sifting.find_signs(tidied.text))
   suspects.sort()
