@@ -152,7 +152,7 @@ fn without_header_mark(row: [u8], layout: Layout) -> [u8] {
 
 // A byte-order mark before a quote is only valid CSV at the start of a file. But that's where a
 // later header was, before the files were joined.
-fn Piece.without_header_marks(self, layout: Layout) -> Piece {
+fn Piece.without_header_marks(take self, layout: Layout) -> Piece {
   var bytes = List<u8>(), start: Size = 0, is_quoted = false
   for at, byte in @bytes {
     if byte == '"' { is_quoted = not is_quoted }
@@ -167,7 +167,7 @@ fn Piece.without_header_marks(self, layout: Layout) -> Piece {
 }
 
 // The plain way to parse a piece. It says what's wrong with one that `scanning.parse` can't read.
-pub fn parse(piece: Piece, layout: Layout) -> Block {
+pub fn parse(take piece: Piece, layout: Layout) -> Block {
   claim if succeeds { result.is_sound() }
 
   var main = List<F64>(), backups = layout.backups.map(_ => List<F64>())
