@@ -93,11 +93,13 @@ pub simd fn count_byte(bytes: [u8], wanted: u8) -> Int {
 
 // True if these cells are the ones that a CSV reader would find. That's so if each line has the
 // right number, each carriage return ends a line, and each quote is one of a pair around a cell.
-fn are_regular(cells: Cells, lines: Int, returns: Int, quotes: Int) -> Bool {
+// If so, it has called `look` with each row's first cell.
+inline fn are_regular(cells: Cells, lines: Int, returns: Int, quotes: Int, look: fn(Int)) -> Bool {
   (text, starts) = (cells.text[..], cells.starts[..])
   if starts.size - 1 != lines * cells.per_row { return false }
   for next in cells.per_row..starts.size by cells.per_row {
     if text[starts[next] - 1] != '\n' { return false }
+    look(next - cells.per_row)
   }
 
   var final_returns = 0, dropped = 0
@@ -292,9 +294,10 @@ fn split_in_place(
 ) -> Attempt {
   if needed == :tidying { return :irregular(bytes) }
   Separators { starts, line_feeds, unusual, .. } = take find_separators(bytes, spare)
+  is_ascii = unusual == 0 or bytes.is_ascii()
   var returns = 0, quotes = 0
   if unusual != 0 {
-    if bytes.utf8() is none { return :irregular(bytes) }
+    if not is_ascii and bytes.utf8() is none { return :irregular(bytes) }
     (returns, quotes) = (count_byte(bytes, '\r'), count_byte(bytes, '"'))
   }
 
@@ -309,9 +312,18 @@ fn split_in_place(
   }
 
   if needed == :splitting { return :split(found) }
-  if not are_regular(found, line_feeds, returns, quotes) { return :irregular(take found.text) }
 
-  signs: List<Size> = if unusual == 0 { [] } else { sifting.find_signs(found.text) }
+  // A glance at each time, while its row is being checked, shows that most pieces need no sifting.
+  (is_doubtful, time) = (sifting.doubtful_bytes(layout.names[layout.time]), layout.time)
+  var has_doubt = not is_ascii
+  is_regular = are_regular(found, line_feeds, returns, quotes, first => {
+    has_doubt |= is_doubtful[found.text[found.starts[first + time]]]
+  })
+
+  if not is_regular { return :irregular(take found.text) }
+  if not has_doubt { return :split(found) }
+
+  signs: List<Size> = if is_ascii { [] } else { sifting.find_signs(found.text) }
   skipped = sifting.rows_to_skip(found, layout, signs) else return :irregular(take found.text)
   found.remove_rows(skipped)
   :split(found)

@@ -88,7 +88,7 @@ fn has_number_in_other_style(cells: Cells, layout: Layout, places: [Size]) -> Bo
 
 // The bytes that the time cell of a row that's no moment can have, with its separator. Nearly every
 // real time is told from such a cell by its first byte.
-fn doubtful_bytes(time_name: Str) -> [Bool; 256] {
+pub fn doubtful_bytes(time_name: Str) -> [Bool; 256] {
   var is_doubtful = [false; 256]
   for byte in concat([" \t\n\r\u{c}\",", byte_order_mark, time_name]) { is_doubtful[byte] = true }
   is_doubtful
