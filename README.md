@@ -68,10 +68,10 @@ These are for one-second readings from three sensors, with the series and the ga
 
 | Readings | Time | Peak memory |
 |-|-|-|
-| One year: 31.5 million rows, 1.2 GB | 0.65 s | 15 MB |
-| Five years: 5.9 GB | 3.3 s | 19 MB |
+| One year: 31.5 million rows, 1.2 GB | 0.74 s | 15 MB |
+| Five years: 5.9 GB | 3.7 s | 19 MB |
 
-The input was in the system's cache. Just writing and syncing a year's output takes that disk 0.4 s.
+Each is the median of 15 runs or more, with the input in the system's cache. Just writing and syncing a year's output takes that disk 0.5 s.
 
 Some things take more memory. A pipe can't be read twice, so all of it is held. The list for `--gaps` is held until the series has been saved. And the differences near each median are kept, which adds up if they have so many digits that they seldom repeat.
 
