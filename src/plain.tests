@@ -49,6 +49,30 @@ pub fn median(items: [F64]) -> F64 {
   (ordered[(items.size - 1) / 2] + ordered[items.size / 2]) / 2.0
 }
 
+// A local offset, and the medians that it came from.
+pub data Local { before: F64? = none, after: F64? = none, offset: F64? = none }
+
+// `all` has a difference for every moment, which is NaN unless the moment is shared.
+pub fn local(all: [F64], window: Int, i: Int) -> Local {
+  var earlier = List<Int>(), later = List<Int>()
+  for moment in reverse 0..i {
+    if earlier.size == window { break }
+    if not all[moment].is_nan() { earlier.push(moment) }
+  }
+
+  for moment in i + 1..all.size {
+    if later.size == window { break }
+    if not all[moment].is_nan() { later.push(moment) }
+  }
+
+  if earlier.is_empty() and later.is_empty() { return Local {} }
+  (left, right) = (earlier.map(moment => all[moment]), later.map(moment => all[moment]))
+  if later.is_empty() { return Local { before: median(left), offset: median(left) } }
+  if earlier.is_empty() { return Local { after: median(right), offset: median(right) } }
+  (before, after, p, q) = (median(left), median(right), F64(earlier[0]), F64(later[0]))
+  Local { before, after, offset: before + (after - before) * ((F64(i) - p) / (q - p)) }
+}
+
 // `main` is the main sensor's number as it was written, and `names` are in order of trust.
 pub fn row(time: Str, main: Str, value: F64, source: Int, names: [Text], decimals: Int?) -> Text {
   if source == -1 { return "{time},,gap\n" }

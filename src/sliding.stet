@@ -69,9 +69,9 @@ fn Queue.sort(edit self) {
   @near.remove_range(0, @below)
 }
 
-// Returns none if the queue is empty.
-pub fn Queue.median(edit self) -> F64? {
-  if @numbers.is_empty() { return none }
+pub fn Queue.median(edit self) -> F64 {
+  require @count() > 0
+
   (lower, upper) = ((@numbers.size - 1) / 2, @numbers.size / 2)
   if lower < @below or upper >= @below + @near.size { @sort() }
   (0.0 + @near[lower - @below] + @near[upper - @below]) / 2.0  // It's never -0.

@@ -15,7 +15,7 @@ test "it has the median of what's left, after any steps" (steps: List<Step>) {
         queue.pop()
         _ = left.remove(0)
       }
-      :look => expect queue.median() == if left.is_empty() { none } else { plain.median(left) }
+      :look => if not left.is_empty() { expect queue.median() == plain.median(left) }
     }
   }
 }
@@ -49,5 +49,5 @@ test "so it does as it fills, slides and drains, however the numbers move" {
 test "a median of zero has no minus" {
   var queue = Queue()
   queue.push(-0.0)
-  expect queue.median().map(zero => zero.bits()) == 0
+  expect queue.median().bits() == 0
 }
