@@ -27,6 +27,15 @@ pub fn any_setup(edit rng: Rng) -> Setup {
   }
 }
 
+// Most backups get a window, and each has its own.
+pub fn with_any_windows(edit rng: Rng, take setup: Setup) -> Setup {
+  for edit backup in setup.backups {
+    if rng.chance(0.7) { backup.window = [1.0, 2.0, 3.0, 8.0, 70.0][rng.below(5)] }
+  }
+
+  setup
+}
+
 // A number in the range or just outside it, which is often an end of it or a failure code.
 fn any_number(edit rng: Rng, low: F64, high: F64) -> Text {
   whole = low + (rng.float() * (high - low + 3.0)).floor() - 1.0

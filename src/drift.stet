@@ -19,8 +19,8 @@ pub fn Sides.offset_at(self, moment: Int) -> F64? {
 // Is given a backup's differences in order, and follows a little way behind with their sides.
 pub type Track {
   window: Size,
-  added: Size = 0,          // how many moments it has been given
-  latest: Queue = Queue(),  // the differences at the last `window` shared ones
+  pub readonly added: Size = 0,  // how many moments it has been given
+  latest: Queue = Queue(),       // the differences at the last `window` shared ones
 
   // The shared moments that haven't been passed, and the last that has. Each has the median of the
   // window that ends with it.

@@ -65,13 +65,15 @@ fn read_series(file: cli.File, setup: Setup) -> (Series, List<Offset>) {
 }
 
 fn make_plan(setup: Setup, learned: [Offset]) -> Plan {
-  // Each sensor gets its own range, failure codes, units and offset, and its place in the order.
+  // Each sensor gets its own range, failure codes, units, window and offset, and its place in the
+  // order.
   claim every reading: F64 { result.main.accepts(reading) == setup.main.is_valid(reading) }
   claim result.backups.size == setup.backups.size
   claim every index, backup in setup.backups {
     given = result.backups[index]
     identical(given.units.zero, backup.zero)
       and identical(given.units.scale, backup.scale)
+      and given.window.map(window => F64(window)) == backup.window
       and (every reading: F64 { given.screen.accepts(reading) == backup.is_valid(reading) })
       and match learned[index] {
         :learned(amount, _) | :fallback(amount) => identical(given.offset, amount)
@@ -81,7 +83,12 @@ fn make_plan(setup: Setup, learned: [Offset]) -> Plan {
 
   backups = List.filled_by(setup.backups.size, index => {
     backup = setup.backups[index]
-    Correction { screen: backup.screen(), units: backup.units(), offset: learned[index].amount() }
+    Correction {
+      screen: backup.screen(),
+      units: backup.units(),
+      offset: learned[index].amount(),
+      window: backup.checked_window(),
+    }
   })
 
   Plan { main: setup.main.screen(), backups }
@@ -213,7 +220,7 @@ fn run(options: Options) {
     lists_gaps: options.gaps is not none,
   })
 
-  report = summary.text(setup, learned, outcome.total)
+  report = summary.text(setup, learned, outcome.total, outcome.spreads)
   if options.gaps is some(file) {
     // Two names for a new file can only be told to be the same now that it exists.
     refuse_to_overwrite(file, options.out)

@@ -253,9 +253,10 @@ test "the whole command matches the plain version" (rows: List<(Cell, Cell, Cell
   })
 }
 
-fn expect_plain_run(seed: u64, moments: Int, padding: Size) {
+fn expect_plain_run(seed: u64, moments: Int, padding: Size, has_windows: Bool = false) {
   var rng = random.new(seed)
-  setup = drawn.any_setup(edit rng)
+  var setup = drawn.any_setup(edit rng)
+  if has_windows { setup = drawn.with_any_windows(edit rng, setup) }
   rows = drawn.any_rows(edit rng, setup, moments)
   decimals: Int? = if rng.chance(0.5) { rng.below(5) } else { none }
   is_saved = rng.chance(0.5)
@@ -403,10 +404,11 @@ test "other cells are still dropouts, and times and notes can be in any style" w
   })
 }
 
-fn expect_plain_export(seed: u64, moments: Int, padding: Size) {
+fn expect_plain_export(seed: u64, moments: Int, padding: Size, has_windows: Bool = false) {
   var rng = random.new(seed)
   usual = drawn.any_setup(edit rng)
-  setup = drawn.with_any_names(edit rng, usual)
+  var setup = drawn.with_any_names(edit rng, usual)
+  if has_windows { setup = drawn.with_any_windows(edit rng, setup) }
   file = drawn.any_export(edit rng, setup, moments, padding)
   found = run_on(file, "--gaps gaps", json.encode(setup))
   expected = plain.run(setup, plain.moments(setup, file), none) catch e {
@@ -526,4 +528,72 @@ test "a header that isn't valid CSV, or has too many cells, is refused like any 
     expect run_on("time,roof,mast\na,5,42\n{each(" ", "\u{feff} ")}\"time\",roof,mast\n")
       == refusal(1, "in: line 3: an unquoted cell contains a quote")
   })
+}
+
+// The main sensor is the roof.
+fn with_backups(backups: Str) -> Text {
+  """
+    \{"time_column": "time", "backups": [{backups}],
+     "main": \{"column": "roof", "min": -40, "max": 50, "failure_codes": [-9999]}}
+    """
+}
+
+fn shed(fields: Str) -> Text { `{"column": "shed", "min": -40, "max": 50` + fields + "}" }
+
+fn mast(window: Int) -> Text {
+  """
+    \{"column": "mast", "min": -40, "max": 122, "failure_codes": [0], "zero": 32, "scale": 0.5,
+     "window": {window}}
+    """
+}
+
+const one_outage = "time,roof,mast\na,10,34\nb,10,50\nc,10.50,50\nd,11,53\ne,,52\nf,-9999,54\n"
+  + "g,85,56\nh,15,56\ni,15,48\nj,15,57\nk,15,72\n"
+
+const one_outage_merged = "time,value,source\na,10,roof\nb,10,roof\nc,10.50,roof\nd,11,roof\n"
+  + "e,11.5,mast\nf,13,mast\ng,14.5,mast\nh,15,roof\ni,15,roof\nj,15,roof\nk,15,roof\n"
+
+test "an outage is corrected by the readings around it" with scenarios {
+  with_tool(() => {
+    expect run_on(one_outage, "", with_backups(mast(3))) == CommandResult {
+      stdout: one_outage_merged,
+      stderr: """
+        roof: 8 values kept
+        mast: 3 values supplied; offset 2, learned from 8 moments; local offsets 1.5 to 2.5
+        0 of 11 moments still missing, in 0 gaps
+
+        """,
+    }
+  })
+}
+
+test "a window of 0 is refused" with scenarios {
+  with_tool(() => {
+    expect run_on("time,roof,shed\na,10,9\nb,,12\n", "", with_backups(shed(`, "window": 0`)))
+      == refusal(1, "sensors: column shed: its window isn't a whole number from 1 to 100,000")
+  })
+}
+
+test "local offsets stay finite between the widest differences that are allowed" with scenarios {
+  range = `"min": -4.4e307, "max": 4.4e307`
+  sensors = """
+    \{"time_column": "t", "main": \{"column": "a", {range}},
+     "backups": [\{"column": "b", "window": 1, {range}}]}
+    """
+  with_tool(() => {
+    expect run_on("t,a,b\n1,4.4e307,-4.4e307\n2,,5\n3,-4.4e307,4.4e307\n", "", sensors).stdout
+      == "time,value,source\n1,4.4e307,a\n2,5,b\n3,-4.4e307,a\n"
+  })
+}
+
+test "a run with windows matches the plain version" (seed: u64, moments: u8) with scenarios {
+  with_tool(() => expect_plain_run(seed, moments, 1, has_windows: true))
+}
+
+test "so does one whose windows span several pieces" (seed: u64) with scenarios {
+  with_tool(() => expect_plain_run(seed, 200, series.usual_piece_bytes / 40, has_windows: true))
+}
+
+test "and one whose file has rows that aren't moments" (seed: u64, moments: u8) with scenarios {
+  with_tool(() => expect_plain_export(seed, moments, 1, has_windows: true))
 }

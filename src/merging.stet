@@ -1,14 +1,14 @@
 // Screens, corrects and chooses a value for every moment.
 import ./lanes { width }
-import ./sensors { Screen, Units }
+import ./sensors { Screen, Units, Window }
 
 // A value's source is its sensor's place in the order of trust: 0 for the main sensor, 1 for the
 // first backup, and so on. It's as wide as an F64, so that one vector mask chooses both.
 pub const main_source = 0
 pub const gap = -1
 
-// How to screen and correct one backup.
-pub data Correction { screen: Screen, units: Units, offset: F64 }
+// How to screen and correct one backup. If it has a window, fills.stet corrects it again.
+pub data Correction { screen: Screen, units: Units, offset: F64, window: Window? = none }
 
 pub data Plan { main: Screen, backups: List<Correction> }
 

@@ -7,7 +7,7 @@ import ./series { Series }
 
 // The main sensor's reading less the backup's converted one where both are valid, and NaN
 // elsewhere.
-simd fn differences(
+pub simd fn differences(
   main: [F64],
   main_screen: Screen,
   backup: [F64],

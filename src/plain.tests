@@ -215,6 +215,24 @@ fn calibrate(
   (Correction { ..bare, offset }, "offset {offset}, its fallback, since none could be learned")
 }
 
+// Each moment's local offset, if the backup that supplied it has a window.
+fn locals(setup: Setup, readings: Readings, plan: Plan, sources: [Int]) -> List<Local> {
+  var found = List.filled(sources.size, Local {})
+  for index, backup in setup.backups {
+    window = backup.window?.to_int() else continue
+    all = List.filled_by(sources.size, at => {
+      (main, reading) = (readings.main[at], readings.backups[index][at])
+      differences([main], plan.main, [reading], plan.backups[index]).first() else F64.nan()
+    })
+
+    for at, source in sources {
+      if source == index + 1 { found[at] = local(all, window, at) }
+    }
+  }
+
+  found
+}
+
 fn gap_rows(rows: [Row], sources: [Int]) -> List<Text> {
   var listed = List<Text>(), length = 0
   for moment, source in sources {
@@ -240,7 +258,14 @@ pub fn run(setup: Setup, rows: [Row], decimals: Int?) -> Written {
   calibrated =
     List.filled_by(backups.size, k => calibrate(main, screen, backups[k], setup.backups[k]))
   plan = Plan { main: screen, backups: calibrated.map(pair => pair.0) }
-  Merged { values, sources } = merge(Readings { main, backups }, plan)
+  readings = Readings { main, backups }
+  merged = merge(readings, plan)
+  (sources, around) = (merged.sources, locals(setup, readings, plan, merged.sources))
+  values = List.filled_by(rows.size, at => {
+    offset = around[at].offset else return merged.values[at]
+    backup = setup.backups[sources[at] - 1]
+    (readings.backups[sources[at] - 1][at] - backup.zero) * backup.scale + offset
+  })
 
   names = [setup.main.column] + setup.backups.map(backup => backup.column)
   labels = names.map(name => quoted_if_needed(name))
@@ -252,7 +277,18 @@ pub fn run(setup: Setup, rows: [Row], decimals: Int?) -> Written {
   var summary = "{names[0]}: {sources.count(source => source == 0).with_noun("value")} kept\n"
   for index, (_, note) in calibrated {
     supplied = sources.count(source => source == index + 1).with_noun("value")
-    summary.add("{names[index + 1]}: {supplied} supplied; {note}\n")
+    summary.add("{names[index + 1]}: {supplied} supplied; {note}")
+    var applied = List<F64>()
+    for at, source in sources {
+      if source == index + 1 and around[at].offset is some(offset) { applied.push(0.0 + offset) }
+    }
+
+    spelled = applied.sorted().map(offset => printf.format_double(offset, 'g', 6))
+    if not spelled.is_empty() {
+      summary.add("; local offsets {spelled[0]} to {spelled[spelled.size - 1]}")
+    }
+
+    summary.add("\n")
   }
 
   gaps = gap_rows(rows, sources)

@@ -22,6 +22,14 @@ pub data Units { zero: F64 = 0.0, scale: F64 = 1.0 }
 
 pub inline fn Units.convert(self, reading: F64) -> F64 { (reading - @zero) * @scale }
 
+// How many shared moments on each side a local offset comes from.
+pub type Window = Int where 1 <= it <= 100_000
+
+fn to_window(number: F64) -> Window? {
+  whole = try number.to_int()
+  if F64(whole) == number { Window.of(whole) } else { none }
+}
+
 pub data Main is Json { column: Text, min: F64, max: F64, failure_codes: List<F64> = [] }
 
 pub data Backup is Json {
@@ -32,6 +40,7 @@ pub data Backup is Json {
   zero: F64 = 0.0,
   scale: F64 = 1.0,
   fallback_offset: F64? = none,
+  window: F64? = none,  // It's read as a float so that 3600.0 and 1e5 count as whole numbers.
 }
 
 // The backups are in order of trust, with the most trusted first.
@@ -59,6 +68,10 @@ pub fn Backup.screen(self) -> Screen {
 
 pub fn Backup.units(self) -> Units { Units { zero: @zero, scale: @scale } }
 
+pub fn Backup.checked_window(self) -> Window? {
+  to_window(try @window) else panic("`parse` refuses any other window")
+}
+
 // The main sensor's column, and then each backup's.
 pub fn Setup.sensor_columns(self) -> List<Text> {
   [@main.column] + @backups.map(backup => backup.column)
@@ -71,6 +84,7 @@ pub table Mistake | message: LogLine {
   empty_range     | "its min is above its max"
   zero_scale      | "its scale is 0"
   too_large       | "its numbers are so large that a corrected value could overflow"
+  bad_window      | "its window isn't a whole number from 1 to 100,000"
 }
 
 pub data BadSensor { column: Text, mistake: Mistake }
@@ -111,6 +125,10 @@ pub fn parse(text: [u8]) -> Setup {
   for backup in setup.backups {
     if mistake_in(backup.screen(), backup.units(), backup.fallback_offset) is some(mistake) {
       fail BadSensor { column: backup.column, mistake }
+    }
+
+    if backup.window is some(number) and to_window(number) is none {
+      fail BadSensor { column: backup.column, mistake: :bad_window }
     }
   }
 

@@ -35,6 +35,20 @@ test mistake_in_backup {
   `"column": "b", "min": 0, "max": 1, "fallback_offset": 1e308` => :too_large
 }
 
+test "a window is any whole number from 1 to 100,000, however it's written" {
+  fields = `"column": "b", "min": 0, "max": 1, "window": `
+  (text, window) = each(("1", 1), ("100000", 100_000), ("3600.0", 3600), ("1e5", 100_000))
+  expect parse_with(plain_main, fields + text).backups[0].checked_window() == window
+  expect mistake_in_backup(fields + each("0", "-1", "0.5", "2.5", "100001", "1e30")) == :bad_window
+}
+
+test "the main sensor has no window" {
+  expect parse_with(
+    plain_main + `, "window": 2`,
+    `"column": "b", "min": 0, "max": 1`,
+  ) fails json.Error { .. }
+}
+
 test "spaces don't get a name past the checks" {
   name = each("a", "t", "gap", "")
   expect mistake_in_backup("\"column\": \" {name} \", \"min\": 0, \"max\": 1")

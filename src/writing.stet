@@ -3,6 +3,8 @@ import cores
 import file_changes
 import io
 import ./cells { Spare }
+import ./fills { Fill, Spread }
+import ./following { Lookahead, Turn }
 import ./merging { Plan }
 import ./outlet { Outlet }
 import ./output { GapRows, Recent, Style }
@@ -14,11 +16,12 @@ import ./scanning
 pub data Job { input: Series, plan: Plan, style: Style, lists_gaps: Bool }
 
 // What came of merging the piece with this number.
-data Rows { index: Int, text: List<u8>, part: Part }
+data Rows { index: Int, text: List<u8>, part: Part, filled: List<Fill> }
 
 // What's left to report once the series has been written. `gap_rows` is none if nobody wants them.
 pub type Outcome {
   pub readonly total: Tally,
+  pub readonly spreads: List<Spread?>,
   gap_rows: GapRows?,
   pieces: ProofOnly<List<Rows>> = proof_only([]),
 }
@@ -36,7 +39,8 @@ fn Outcome.append(edit self, take piece: Rows) -> List<u8> {
   claim @pieces == old @pieces + [old piece] and result == old piece.text
 
   @pieces = proof_only(@pieces + [piece])
-  Rows { text, part, .. } = take piece
+  Rows { text, part, filled, .. } = take piece
+  for fill in filled { fills.widen(edit @spreads, fill) }
   finished = @total.append(part)
   if edit @gap_rows is some(rows) {
     spec earlier = rows.text()
@@ -55,7 +59,7 @@ fn Outcome.all_gap_rows(take self) -> GapRows {
   spec runs = tally.all_gaps(old @total.finished, old @total.last_gap)
   claim (old @total.seen).have_gaps(runs) and result.text() == output.plain_gap_rows(runs)
 
-  Outcome { total, gap_rows, pieces: _ } = take self
+  Outcome { total, gap_rows, .. } = take self
   var rows = take gap_rows else panic("the job lists its gaps")
   if total.last_gap is some(run) { rows.add(run) }
   rows
@@ -63,7 +67,11 @@ fn Outcome.all_gap_rows(take self) -> GapRows {
 
 fn Job.start(self) -> Outcome {
   gap_rows: GapRows? = if @lists_gaps { GapRows {} } else { none }
-  Outcome { total: Tally(1 + @plan.backups.size), gap_rows }
+  Outcome {
+    total: Tally(1 + @plan.backups.size),
+    spreads: List.filled(@plan.backups.size, none),
+    gap_rows,
+  }
 }
 
 // What merging one piece leaves for another.
@@ -86,19 +94,22 @@ fn Shelf.take_output(edit self) -> List<u8> {
 
 fn reuse(take text: List<u8>) { Spares.put_output(text) }
 
-fn Job.merge_piece(self, index: Int) -> Rows {
+// Otherwise the merge's own values stand, and nobody asks about its runs.
+fn Job.needs_fills(self) -> Bool { @plan.backups.any(backup => backup.window is not none) }
+
+fn Job.merge_piece(self, turn: Turn) -> Rows {
   // Backups are skipped by the same screen that the merge judges the main sensor by.
   claim before merging.merge(_, plan) { identical(plan, @plan) }
   claim before scanning.read_sensors(_, _, wanted) {
     wanted is :where_main_fails(screen) and identical(screen, @plan.main)
   }
 
-  claim if succeeds { result.index == index }
+  claim if succeeds { result.index == turn.index }
 
   // The text has one row for each of the piece's own, and is made from the merge of its readings.
   claim if succeeds {
     last Series.block(_, loaded, _, _) returned block
-      and loaded == index
+      and loaded == turn.index
       and last merging.merge(readings, _) returned merged
       and identical(readings, block.readings)
       and result.part.seen == tally.Moments.of(merged.sources, block)
@@ -106,13 +117,18 @@ fn Job.merge_piece(self, index: Int) -> Rows {
   }
 
   var scratch = Spares.take_scratch()
-  block = @input.block(index, :where_main_fails(@plan.main), replace(edit scratch.spare, Spare {}))
-  merged = merging.merge(block.readings, @plan)
+  block =
+    @input.block(turn.index, :where_main_fails(@plan.main), replace(edit scratch.spare, Spare {}))
+  var merged = merging.merge(block.readings, @plan), filled = List<Fill>()
+  if @needs_fills() {
+    filled = fills.correct(edit merged, block.readings, @plan, turn.stretches)
+  }
+
   part = Part.of(merged.sources, 1 + @plan.backups.size, block)
   text = output.rows(block, merged, @style, Spares.take_output(), edit scratch.recent)
   scratch.spare = (take block.cells).into_spare()
   Spares.put_scratch(scratch)
-  Rows { index, text, part }
+  Rows { index: turn.index, text, part, filled }
 }
 
 type Progress {
@@ -127,29 +143,33 @@ fn Progress.add(edit self, take piece: Rows) {
   @outlet.add(@outcome.append(piece), reuse)
 }
 
-// Merges about as many pieces as will finish the outlet's lap, and returns the number of the next.
+// Merges about as many pieces as will finish the outlet's lap, from the lookahead's next one on.
 // One core writes each as its turn comes, while the others merge the next ones.
-fn Job.run_lap(self, first: Int, take progress: Progress) -> (Progress, Int) {
-  proved require 0 <= first <= @input.piece_count(), progress.outcome.has_pieces(first)
+fn Job.run_lap(self, take ahead: Lookahead, take progress: Progress) -> (Progress, Lookahead) {
+  proved require 0 <= ahead.next <= @input.piece_count(), progress.outcome.has_pieces(ahead.next)
   claim if succeeds {
-    first <= result.1 <= @input.piece_count() and result.0.outcome.has_pieces(result.1)
+    old ahead.next <= result.1.next <= @input.piece_count()
+      and result.0.outcome.has_pieces(result.1.next)
   }
 
+  first = ahead.next
   likely = max(progress.outlet.wanted(), 0) / max(progress.last_size, 1) + 2
   end = min(first + likely, @input.piece_count())
 
   // A fold has up to four pieces in hand for each core. More are out only if the lap is full.
   most_lent = 4 * cores.count() + 2
   cores.fold_stream(
-    first,
-    (edit next) => {
-      if next == end or (next > first and Spares.outputs_lent() > most_lent) { return none }
-      next += 1
-      next - 1
+    ahead,
+    (edit rest) => {
+      if rest.next == end or (rest.next > first and Spares.outputs_lent() > most_lent) {
+        return none
+      }
+
+      rest.take_turn(@input, @plan)
     },
     :in_order,
     progress,
-    (take index) => @merge_piece(index),
+    (take turn) => @merge_piece(turn),
     Progress.add,
   )
 }
@@ -161,11 +181,11 @@ fn Job.save(self, to: Path, lap_bytes: Size, check: fn() fails Stopped) -> Outco
   file_changes.save_by_writer(to, (edit writer) => {
     writer.add(output.header)
     var progress = Progress { outlet: Outlet(writer.take(), lap_bytes), outcome: @start() }
-    var done = 0
-    while done < @input.piece_count() {
-      invariant 0 <= done <= @input.piece_count() and progress.outcome.has_pieces(done)
+    var ahead = Lookahead(@plan)
+    while ahead.next < @input.piece_count() {
+      invariant 0 <= ahead.next <= @input.piece_count() and progress.outcome.has_pieces(ahead.next)
 
-      (progress, done) = @run_lap(done, progress)
+      (progress, ahead) = @run_lap(ahead, progress)
       progress.outlet.finish_lap(reuse)
       check()
     }
@@ -180,20 +200,25 @@ fn Job.save(self, to: Path, lap_bytes: Size, check: fn() fails Stopped) -> Outco
 // Only this many pieces' output is held at a time.
 const pieces_per_batch = 32
 
-fn Job.merge_batch(self, first: Int, count: Size) -> List<Rows> {
+fn Job.merge_batch(self, edit ahead: Lookahead, count: Size) -> List<Rows> {
   claim if succeeds {
-    result.size == count and every k, piece in result { piece.index == first + k }
+    result.size == count
+      and ahead.next == old ahead.next + count
+      and every k, piece in result { piece.index == old ahead.next + k }
   }
 
-  cores.map(List.filled_by(count, k => first + k), index => @merge_piece(index))
+  var turns = List<Turn>()
+  for _ in 0..count { turns.push(ahead.take_turn(@input, @plan)) }
+  cores.map(turns, turn => @merge_piece(turn))
 }
 
 fn Job.add_batches(self, add: fn([u8]) fails io.Error, check: fn() fails Stopped) -> Outcome {
   claim if succeeds { result.has_pieces(@input.piece_count()) }
 
-  var outcome = @start()
+  var outcome = @start(), ahead = Lookahead(@plan)
   for first in 0..@input.piece_count() by pieces_per_batch {
-    for k, piece in take @merge_batch(first, min(pieces_per_batch, @input.piece_count() - first)) {
+    count = min(pieces_per_batch, @input.piece_count() - first)
+    for k, piece in take @merge_batch(edit ahead, count) {
       invariant outcome.has_pieces(first + k)
 
       text = outcome.append(piece)

@@ -1,0 +1,79 @@
+// Reads ahead of the merge, as far as each backup's window needs.
+//
+// Each backup has its own place in the series, since its next shared moment may be months after
+// another's. Just the shared moments are kept, so looking further ahead takes no more memory.
+import ./cells { Spare }
+import ./drift { Sides, Track }
+import ./merging { Plan }
+import ./offsets
+import ./series { Series }
+
+type Follower {
+  backup: Size,  // its place among the plan's backups
+  track: Track,
+  starts: List<Size> = [0],  // the first moment of each piece that has been read, and of the next
+}
+
+fn Follower.pieces_read(self) -> Int { @starts.size - 1 }
+
+fn Follower.read_piece(edit self, input: Series, plan: Plan, edit spare: Spare) {
+  block = input.block(@pieces_read(), :all, replace(edit spare, Spare {}))
+  (readings, backup) = (block.readings, plan.backups[@backup])
+  column = readings.backups[@backup]
+  @track.add(offsets.differences(readings.main, plan.main, column, backup.screen, backup.units))
+  @starts.push(@track.added)
+  spare = (take block.cells).into_spare()
+}
+
+fn Follower.sees_past(self, piece: Int) -> Bool {
+  piece < @pieces_read() and @track.sees_past(@starts[piece + 1])
+}
+
+fn Follower.pass(
+  edit self,
+  piece: Int,
+  input: Series,
+  plan: Plan,
+  edit spare: Spare,
+) -> List<Sides> {
+  while @pieces_read() < input.piece_count() and not @sees_past(piece) {
+    @read_piece(input, plan, edit spare)
+  }
+
+  @track.pass(@starts[piece], @starts[piece + 1])
+}
+
+// A piece's number, and the sides of each backup's stretches in it. A backup with no window has one
+// stretch, with no sides.
+pub data Turn { index: Int, stretches: List<List<Sides>> }
+
+pub type Lookahead {
+  pub readonly next: Int = 0,
+  followers: List<Follower>,
+  spare: Spare = Spare {},
+}
+
+pub fn Lookahead.new(plan: Plan) -> Lookahead {
+  claim result.next == 0
+
+  var followers = List<Follower>()
+  for index, backup in plan.backups {
+    if backup.window is some(window) {
+      followers.push(Follower { backup: index, track: Track(window) })
+    }
+  }
+
+  Lookahead { followers }
+}
+
+pub fn Lookahead.take_turn(edit self, input: Series, plan: Plan) -> Turn {
+  claim if succeeds { result.index == old @next and @next == old @next + 1 }
+
+  var stretches = List<List<Sides>>.filled(plan.backups.size, [Sides {}])
+  for edit follower in @followers {
+    stretches[follower.backup] = follower.pass(@next, input, plan, edit @spare)
+  }
+
+  @next += 1
+  Turn { index: @next - 1, stretches }
+}
