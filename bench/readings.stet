@@ -1,10 +1,21 @@
 // Prints the load that the command is timed on: one-second readings from the three thermometers in
-// sensors.json, for the number of days in its argument.
+// sensors.json, for the number of days in its first argument. The second may name a `Load`.
 import io
 import math { tau }
 import random
 
 const day = 86_400
+
+// When the main sensor is down, apart from its usual outages.
+type Load = usual | every_other | month
+
+fn Load.is_down(self, second: Int) -> Bool {
+  match self {
+    :usual => false
+    :every_other => second % 2 == 1
+    :month => 100 * day <= second < 131 * day
+  }
+}
 
 type Fault = empty | code | out_of_range
 
@@ -33,6 +44,7 @@ fn Sensor.cell(edit self, celsius: F64, edit rng: random.Rng) -> Text {
 
 fn main() {
   days = Env.args().first()?.to_int() else 365
+  load = Load.from_name(Env.args().get(1) else "usual") else panic("there's no such load")
   var rng = random.new(1), weather = 0.0
   var sensors = [
     Sensor { scale: 1.0, zero: 0.0, code: "-9999" },
@@ -47,7 +59,11 @@ fn main() {
       turns = tau * F64(second) / F64(day)
       celsius = 10.0 - 12.0 * (turns / 365.0).cos() - 5.0 * turns.cos() + weather
       add("{Moment.from_seconds(1_767_225_600 + second)}".trim_suffix(".000Z"))
-      for edit sensor in sensors { add(",{sensor.cell(celsius, edit rng)}") }
+      for index, edit sensor in sensors {
+        cell = sensor.cell(celsius, edit rng)
+        add(if index == 0 and load.is_down(second) { "," } else { ",{cell}" })
+      }
+
       add("\n")
     }
   })
