@@ -8,6 +8,7 @@ import ./blocks
 import ./merging { Correction, Plan }
 import ./offsets { Offset }
 import ./output
+import ./record { Record }
 import ./sensors { Setup }
 import ./series { Series }
 import ./stopping { Stopped }
@@ -20,6 +21,7 @@ data Options {
   readings: cli.File,          // CSV with a row for each moment
   out: cli.File?,              // write the merged series here, and not to standard output
   gaps: cli.File?,             // list the gaps that remain here
+  fills: cli.File?,            // record each run of replacements here, with its offsets
   decimals: output.Decimals?,  // round each replacement to N places
   quiet: Bool,                 // print no summary
 }
@@ -107,6 +109,12 @@ fn write_merged(options: Options, job: writing.Job) -> writing.Outcome {
   }
 }
 
+fn write_list(file: cli.File, lists: writing.Lists, listing: writing.Listing) {
+  writing.write_list(file.path(), lists, listing) catch io.Error(e) {
+    fail Failure { trouble: :lost_output, message: "{listing.if_lost}: {e}" }
+  }
+}
+
 fn standard_output() -> Path { "/dev/stdout" }
 
 // Such a name is written in order, after whatever has been printed, and its file is never replaced.
@@ -173,11 +181,19 @@ fn run(options: Options) {
     }
   }
 
-  // The gaps never replace the series, wherever that went.
-  claim before writing.write_gaps(path, _) {
-    options.gaps is some(gaps) and path == gaps.path() and match options.out {
-      some(out) => io.is_same_file(path, out.path()) returned false
-      none => names_stream(gaps) or printing_was_told_from(gaps)
+  // A list never replaces the series, wherever that went, and the record never replaces the gaps.
+  claim before writing.write_list(path, _, listing) {
+    (if listing is :fills { options.fills } else { options.gaps }) is some(file)
+      and path == file.path()
+      and match options.out {
+        some(out) => io.is_same_file(path, out.path()) returned false
+        none => names_stream(file) or printing_was_told_from(file)
+      }
+  }
+
+  claim before writing.write_list(path, _, listing) {
+    if listing is :fills and options.gaps is some(gaps) {
+      io.is_same_file(path, gaps.path()) returned false
     }
   }
 
@@ -205,10 +221,15 @@ fn run(options: Options) {
   refuse_to_overwrite(options.gaps, options.sensors)
   refuse_to_overwrite(options.gaps, options.readings)
   refuse_to_overwrite(options.gaps, options.out)
+  refuse_to_overwrite(options.fills, options.sensors)
+  refuse_to_overwrite(options.fills, options.readings)
+  refuse_to_overwrite(options.fills, options.out)
+  refuse_to_overwrite(options.fills, options.gaps)
   if options.out is none {
     refuse_to_print_into(options.sensors)
     refuse_to_print_into(options.readings)
     if options.gaps is some(file) and not names_stream(file) { refuse_to_print_into(file) }
+    if options.fills is some(file) and not names_stream(file) { refuse_to_print_into(file) }
   }
 
   setup = read_setup(options.sensors)
@@ -218,15 +239,22 @@ fn run(options: Options) {
     plan: make_plan(setup, learned),
     style: output.Style(setup, options.decimals),
     lists_gaps: options.gaps is not none,
+    blank_record: options.fills.map(_ => Record(setup.backups.map(backup => backup.column))),
   })
 
   report = summary.text(setup, learned, outcome.total, outcome.spreads)
+  lists = outcome.into_lists()
+
+  // Two names for a new file can only be told to be the same now that it exists.
   if options.gaps is some(file) {
-    // Two names for a new file can only be told to be the same now that it exists.
     refuse_to_overwrite(file, options.out)
-    writing.write_gaps(file.path(), outcome) catch io.Error(e) {
-      fail Failure { trouble: :lost_output, message: "the gaps weren't written: {e}" }
-    }
+    write_list(file, lists, :gaps)
+  }
+
+  if options.fills is some(file) {
+    refuse_to_overwrite(file, options.out)
+    refuse_to_overwrite(file, options.gaps)
+    write_list(file, lists, :fills)
   }
 
   if not options.quiet { io.print_error(report) }

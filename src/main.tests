@@ -266,10 +266,12 @@ fn expect_plain_run(seed: u64, moments: Int, padding: Size, has_windows: Bool = 
   var command = "sensors in --gaps gaps"
   if is_saved { command.add(" -o out") }
   if decimals is some(places) { command.add(" --decimals {places}") }
+  has_record = rng.chance(0.5)
+  if has_record { command.add(" --fills fills") }
   found = run_command(command)
   expected = plain.run(setup, rows, decimals) catch plain.NoOffset(backup) {
     expect found == refusal(1, "{offsets.NoOverlap { column: backup.column }}")
-    expect read_file("out") is none and read_file("gaps") is none
+    expect read_file("out") is none and read_file("gaps") is none and read_file("fills") is none
     return
   }
 
@@ -277,6 +279,7 @@ fn expect_plain_run(seed: u64, moments: Int, padding: Size, has_windows: Bool = 
   expect found == CommandResult { stdout, stderr: expected.summary }
   expect read_file("out") == if is_saved { expected.series } else { none }
   expect read_file("gaps") == expected.gaps
+  expect read_file("fills") == if has_record { expected.fills } else { none }
 }
 
 test "so do the series, the gaps and the summary, for any setup" (seed: u64, moments: u8)
@@ -410,7 +413,11 @@ fn expect_plain_export(seed: u64, moments: Int, padding: Size, has_windows: Bool
   var setup = drawn.with_any_names(edit rng, usual)
   if has_windows { setup = drawn.with_any_windows(edit rng, setup) }
   file = drawn.any_export(edit rng, setup, moments, padding)
-  found = run_on(file, "--gaps gaps", json.encode(setup))
+  found = run_on(
+    file,
+    if has_windows { "--gaps gaps --fills fills" } else { "--gaps gaps" },
+    json.encode(setup),
+  )
   expected = plain.run(setup, plain.moments(setup, file), none) catch e {
     expect found == refusal(1, match e {
       plain.Refused(row) => "in: line {row.line}: {row.what}"
@@ -424,6 +431,7 @@ fn expect_plain_export(seed: u64, moments: Int, padding: Size, has_windows: Bool
 
   expect found == CommandResult { stdout: expected.series, stderr: expected.summary }
   expect read_file("gaps") == expected.gaps
+  if has_windows { expect read_file("fills") == expected.fills }
 }
 
 test "a spreadsheet's file gives the plain version's results, or its first mistake" (
@@ -547,6 +555,8 @@ fn mast(window: Int) -> Text {
     """
 }
 
+const fills_header = "first_time,last_time,moments,source,first_offset,last_offset,before,after\n"
+
 const one_outage = "time,roof,mast\na,10,34\nb,10,50\nc,10.50,50\nd,11,53\ne,,52\nf,-9999,54\n"
   + "g,85,56\nh,15,56\ni,15,48\nj,15,57\nk,15,72\n"
 
@@ -555,8 +565,8 @@ const one_outage_merged = "time,value,source\na,10,roof\nb,10,roof\nc,10.50,roof
 
 test "an outage is corrected by the readings around it" with scenarios {
   with_tool(() => {
-    expect run_on(one_outage, "", with_backups(mast(3))) == CommandResult {
-      stdout: one_outage_merged,
+    expect run_on(one_outage, "--fills /dev/stdout", with_backups(mast(3))) == CommandResult {
+      stdout: one_outage_merged + fills_header + "e,g,3,mast,1.5,2.5,1,3\n",
       stderr: """
         roof: 8 values kept
         mast: 3 values supplied; offset 2, learned from 8 moments; local offsets 1.5 to 2.5
@@ -596,4 +606,115 @@ test "so does one whose windows span several pieces" (seed: u64) with scenarios 
 
 test "and one whose file has rows that aren't moments" (seed: u64, moments: u8) with scenarios {
   with_tool(() => expect_plain_export(seed, moments, 1, has_windows: true))
+}
+
+test "a window reaches across other outages, and one side will do" with scenarios {
+  readings = "time,roof,shed\na,,10\nb,11,10\nc,,10\nd,12,10\ne,14,10\nf,,10\ng,18,10\nh,,10\n"
+  with_tool(() => {
+    expect run_on(readings, "--fills /dev/stdout -q", with_backups(shed(`, "window": 2`)))
+      == CommandResult {
+        stdout: """
+          time,value,source
+          a,11.5,shed
+          b,11,roof
+          c,12,shed
+          d,12,roof
+          e,14,roof
+          f,15.5,shed
+          g,18,roof
+          h,16,shed
+          {fills_header}a,a,1,shed,1.5,1.5,,1.5
+          c,c,1,shed,2,2,1,3
+          f,f,1,shed,5.5,5.5,3,8
+          h,h,1,shed,6,6,6,
+
+          """,
+      }
+  })
+}
+
+test "skipped rows have no position, and the record isn't rounded" with scenarios {
+  readings = "time,roof,shed\njan-29,5.25,5\njan-30,,6\n,,\ntime,roof,shed\njan-31,,7\nfeb-01,,8\n"
+    + ",,\nfeb-02,8.50,9\n"
+  with_tool(() => {
+    found =
+      run_on(readings, "--decimals 1 --fills /dev/stdout", with_backups(shed(`, "window": 100000`)))
+    expect found.exit_code == 0 and found.stderr.contains("; local offsets -0.3125 to 0.0625\n")
+    expect found.stdout == """
+      time,value,source
+      jan-29,5.25,roof
+      jan-30,6.1,shed
+      jan-31,6.9,shed
+      feb-01,7.7,shed
+      feb-02,8.50,roof
+      {fills_header}jan-30,feb-01,3,shed,0.0625,-0.3125,0.25,-0.5
+
+      """
+  })
+}
+
+test "a window with no shared moment needs a fallback, which isn't a local offset" with scenarios {
+  readings = "time,roof,shed\na,10,\nb,,12\nc,,13\n"
+  with_tool(() => {
+    expect run_on(readings, "", with_backups(shed(`, "window": 5`)))
+      == refusal(1, "{offsets.NoOverlap { column: "shed" }}")
+    sensors = with_backups(shed(`, "window": 5, "fallback_offset": -1.5`))
+    expect run_on(readings, "--fills /dev/stdout", sensors) == CommandResult {
+      stdout: "time,value,source\na,10,roof\nb,10.5,shed\nc,11.5,shed\n{fills_header}b,c,2,shed,-1.5,-1.5,,\n",
+      stderr: """
+        roof: 1 value kept
+        shed: 2 values supplied; offset -1.5, its fallback, since none could be learned
+        0 of 3 moments still missing, in 0 gaps
+
+        """,
+    }
+  })
+}
+
+test "the record quotes times and names as the series does" with scenarios {
+  readings = "time,roof,\"shed, N\"\na,10,9\n\"May 1, 6:00\",,12\n\"b\",,12\n"
+  with_tool(() => {
+    _ = run_on(readings, "--fills fills", with_backups(shed("").replace("shed", "shed, N")))
+    expect read_file("fills") == fills_header + "\"May 1, 6:00\",b,2,\"shed, N\",1,1,,\n"
+  })
+}
+
+test "the record never overwrites an input" with scenarios {
+  name = each("in", "sensors")
+  with_tool(() => {
+    expect run_command("sensors in --fills ./{name}")
+      == refusal(2, "writing ./{name} would overwrite {name}")
+    expect read_file("in") == demo_readings and read_file("sensors") == demo_sensors
+  })
+}
+
+test "nor another output, whether that's new or not" with scenarios {
+  (option, saved) =
+    each(("-o", demo_merged), ("--gaps", "first_time,last_time,moments\n06:50,07:00,2\n"))
+  with_tool(() => {
+    command = "sensors in --decimals 2 {option} other --fills ./other"
+    refused = refusal(2, "writing ./other would overwrite other")
+    expect CommandResult { ..run_command(command), stdout: "" } == refused
+    expect read_file("other") == saved
+
+    write_file("other", "old")
+    expect run_command(command) == refused and read_file("other") == "old"
+  })
+}
+
+test "the record is saved last, and its loss is reported" with scenarios {
+  with_tool(() => {
+    expect run_command("sensors in -o out --gaps no/gaps --fills fills").exit_code == 3
+    expect read_file("fills") is none
+    expect run_command("sensors in -o out --gaps gaps --fills no/fills")
+      == refusal(3, `the record of fills wasn't written: "no/fills": no such file or folder`)
+    expect read_file("out") is not none and read_file("gaps") is not none
+  })
+}
+
+test "whatever fails, the record is the old one or the new one" with scenarios {
+  with_tool(() => {
+    write_file("fills", "old")
+    check_all_or_nothing("sensors in --fills fills")
+  })
 }

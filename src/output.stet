@@ -55,7 +55,7 @@ pub fn Style.new(setup: Setup, decimals: Decimals?) -> Style {
 const zero_characters = ascii_set("-0.")
 
 // With no `decimals`, it has the fewest digits that read back as the same F64.
-fn replacement_text(value: F64, decimals: Decimals?) -> Text {
+pub fn replacement_text(value: F64, decimals: Decimals?) -> Text {
   text = if decimals is some(places) { value.to_fixed(places) } else { "{value}" }
   if text.skip(0, zero_characters) == text.size { text.trim_prefix("-") } else { text }
 }
@@ -267,8 +267,8 @@ pub simd fn rows(
 
 pub const gaps_header = "first_time,last_time,moments\n"
 
-// The rows of gaps are kept in pages, so that none has to move as more are added.
-pub data GapRows { pages: List<List<u8>> = [] }
+// A list's rows are kept in pages, so that none has to move as more are added.
+pub data Pages { pages: List<List<u8>> = [] }
 
 const page_bytes = 32 * 1024
 
@@ -283,17 +283,25 @@ pub spec fn plain_gap_rows(runs: [Gap]) -> [u8] {
   )
 }
 
-pub spec fn GapRows.text(self) -> [u8] { @pages.flat_map(page => page) }
+pub spec fn Pages.text(self) -> [u8] { @pages.flat_map(page => page) }
 
-pub fn GapRows.add(edit self, run: Gap) {
-  claim @text() == (old self).text() + plain_gap_rows([run])
-
-  longest = run.first_time.size + run.last_time.size + 24
-  if (@pages.last()?.size else page_bytes) + longest > page_bytes {
+// Starts another page unless the last has room for `size` more bytes.
+inline fn Pages.make_room(edit self, size: Int) {
+  if (@pages.last()?.size else page_bytes) + size > page_bytes {
     @pages.push([])
     @pages[@pages.size - 1].reserve_exact(page_bytes)
   }
+}
 
+pub fn Pages.add(edit self, row: [u8]) {
+  @make_room(row.size)
+  @pages[@pages.size - 1].extend(row)
+}
+
+pub fn Pages.add_gap(edit self, run: Gap) {
+  claim @text() == (old self).text() + plain_gap_rows([run])
+
+  @make_room(run.first_time.size + run.last_time.size + 24)
   edit out = @pages[@pages.size - 1]
   out.extend(run.first_time)
   out.push(',')

@@ -60,10 +60,10 @@ test "rows match the plain version's, however long their parts are" (seed: u64, 
 }
 
 test "the rows of gaps are all there, over several pages" {
-  var listed = GapRows {}, expected = ""
+  var listed = Pages {}, expected = ""
   for count in 1..100 {
     time = "t".repeat(if count == 50 { page_bytes } else { 10 * count })
-    listed.add(Gap { start: 5, end: 5 + count, first_time: time.bytes, last_time: ['u'] })
+    listed.add_gap(Gap { start: 5, end: 5 + count, first_time: time.bytes, last_time: ['u'] })
     expected.add("{time},u,{count}\n")
   }
 

@@ -185,7 +185,7 @@ pub fn moments(setup: Setup, file: Str) -> List<Row> {
 }
 
 // All that a run writes.
-pub data Written { series: Text, gaps: Text, summary: Text }
+pub data Written { series: Text, gaps: Text, fills: Text, summary: Text }
 
 pub data NoOffset { column: Text }
 
@@ -245,6 +245,25 @@ fn gap_rows(rows: [Row], sources: [Int]) -> List<Text> {
   listed
 }
 
+fn in_full(number: F64?) -> Text { "{number else return ""}" }
+
+// `labels` are in order of trust, and `around` has each moment's local offset.
+fn fill_rows(rows: [Row], sources: [Int], labels: [Text], plan: Plan, around: [Local]) -> Text {
+  var listed = "first_time,last_time,moments,source,first_offset,last_offset,before,after\n"
+  var first = 0
+  for last, source in sources {
+    if sources.get(last - 1) != source { first = last }
+    if source < 1 or sources.get(last + 1) == source { continue }
+    offsets = [first, last].map(at => around[at].offset else plan.backups[source - 1].offset)
+    listed.add("{rows[first].time},{rows[last].time},{last - first + 1},{labels[source]},")
+    listed.add(
+      "{offsets[0]},{offsets[1]},{in_full(around[last].before)},{in_full(around[last].after)}\n"
+    )
+  }
+
+  listed
+}
+
 // The whole command.
 pub fn run(setup: Setup, rows: [Row], decimals: Int?) -> Written {
   main = column_of(rows, 0)
@@ -294,5 +313,6 @@ pub fn run(setup: Setup, rows: [Row], decimals: Int?) -> Written {
   gaps = gap_rows(rows, sources)
   summary.add("{sources.count(source => source == -1).with_commas()} of ")
   summary.add("{rows.size.with_noun("moment")} still missing, in {gaps.size.with_noun("gap")}\n")
-  Written { series, gaps: "first_time,last_time,moments\n" + gaps.join(""), summary }
+  fills = fill_rows(rows, sources, labels, plan, around)
+  Written { series, gaps: "first_time,last_time,moments\n" + gaps.join(""), fills, summary }
 }

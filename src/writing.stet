@@ -7,22 +7,31 @@ import ./fills { Fill, Spread }
 import ./following { Lookahead, Turn }
 import ./merging { Plan }
 import ./outlet { Outlet }
-import ./output { GapRows, Recent, Style }
+import ./output { Pages, Recent, Style }
+import ./record { Entry, Record }
 import ./series { Series, usual_piece_bytes }
 import ./stopping { Stopped }
 import ./tally { Part, Tally }
 import ./scanning
 
-pub data Job { input: Series, plan: Plan, style: Style, lists_gaps: Bool }
+// `blank_record` is none if nobody wants a record of the fills.
+pub data Job {
+  input: Series,
+  plan: Plan,
+  style: Style,
+  lists_gaps: Bool,
+  blank_record: Record? = none,
+}
 
 // What came of merging the piece with this number.
-data Rows { index: Int, text: List<u8>, part: Part, filled: List<Fill> }
+data Rows { index: Int, text: List<u8>, part: Part, filled: List<Fill>, entries: List<Entry> }
 
-// What's left to report once the series has been written. `gap_rows` is none if nobody wants them.
+// What's left to report once the series has been written. Rows are none if nobody wants them.
 pub type Outcome {
   pub readonly total: Tally,
   pub readonly spreads: List<Spread?>,
-  gap_rows: GapRows?,
+  gap_rows: Pages?,
+  fill_rows: Record?,
   pieces: ProofOnly<List<Rows>> = proof_only([]),
 }
   claim @total.seen.sources == @pieces.flat_map(piece => piece.part.seen.sources)
@@ -39,38 +48,45 @@ fn Outcome.append(edit self, take piece: Rows) -> List<u8> {
   claim @pieces == old @pieces + [old piece] and result == old piece.text
 
   @pieces = proof_only(@pieces + [piece])
-  Rows { text, part, filled, .. } = take piece
+  Rows { text, part, filled, entries, .. } = take piece
   for fill in filled { fills.widen(edit @spreads, fill) }
+  if edit @fill_rows is some(rows) { rows.append(@total.moments, entries) }
   finished = @total.append(part)
   if edit @gap_rows is some(rows) {
     spec earlier = rows.text()
     for done, run in finished {
       invariant rows.text() == earlier + output.plain_gap_rows(finished[..done])
 
-      rows.add(run)
+      rows.add_gap(run)
     }
   }
 
   text
 }
 
-fn Outcome.all_gap_rows(take self) -> GapRows {
+// Each is none if nobody wants it.
+pub data Lists { gaps: Pages?, fills: Pages? }
+
+pub fn Outcome.into_lists(take self) -> Lists {
   // There's a row for each run of moments that are labelled `gap`, and no other.
   spec runs = tally.all_gaps(old @total.finished, old @total.last_gap)
-  claim (old @total.seen).have_gaps(runs) and result.text() == output.plain_gap_rows(runs)
+  claim (old @total.seen).have_gaps(runs)
+  claim (result.gaps is none) == (old @gap_rows is none)
+  claim if result.gaps is some(rows) { rows.text() == output.plain_gap_rows(runs) }
 
-  Outcome { total, gap_rows, .. } = take self
-  var rows = take gap_rows else panic("the job lists its gaps")
-  if total.last_gap is some(run) { rows.add(run) }
-  rows
+  var lists = Lists { gaps: take @gap_rows, fills: none }
+  if edit lists.gaps is some(rows) and @total.last_gap is some(run) { rows.add_gap(run) }
+  if take @fill_rows is some(rows) { lists.fills = rows.finish() }
+  lists
 }
 
 fn Job.start(self) -> Outcome {
-  gap_rows: GapRows? = if @lists_gaps { GapRows {} } else { none }
+  gap_rows: Pages? = if @lists_gaps { Pages {} } else { none }
   Outcome {
     total: Tally(1 + @plan.backups.size),
     spreads: List.filled(@plan.backups.size, none),
     gap_rows,
+    fill_rows: @blank_record,
   }
 }
 
@@ -95,7 +111,9 @@ fn Shelf.take_output(edit self) -> List<u8> {
 fn reuse(take text: List<u8>) { Spares.put_output(text) }
 
 // Otherwise the merge's own values stand, and nobody asks about its runs.
-fn Job.needs_fills(self) -> Bool { @plan.backups.any(backup => backup.window is not none) }
+fn Job.needs_fills(self) -> Bool {
+  @blank_record is not none or @plan.backups.any(backup => backup.window is not none)
+}
 
 fn Job.merge_piece(self, turn: Turn) -> Rows {
   // Backups are skipped by the same screen that the merge judges the main sensor by.
@@ -124,11 +142,17 @@ fn Job.merge_piece(self, turn: Turn) -> Rows {
     filled = fills.correct(edit merged, block.readings, @plan, turn.stretches)
   }
 
+  entries: List<Entry> = if @blank_record is none {
+    []
+  } else {
+    filled.map(fill => Entry.of(fill, block))
+  }
+
   part = Part.of(merged.sources, 1 + @plan.backups.size, block)
   text = output.rows(block, merged, @style, Spares.take_output(), edit scratch.recent)
   scratch.spare = (take block.cells).into_spare()
   Spares.put_scratch(scratch)
-  Rows { index: turn.index, text, part, filled }
+  Rows { index: turn.index, text, part, filled, entries }
 }
 
 type Progress {
@@ -265,15 +289,27 @@ pub fn write_merged(to: Path?, job: Job) -> Outcome {
   }
 }
 
-pub fn write_gaps(to: Path, take outcome: Outcome) {
-  rows = outcome.all_gap_rows()
+pub table Listing | if_lost: Str {
+  gaps            | "the gaps weren't written"
+  fills           | "the record of fills wasn't written"
+}
+
+pub fn write_list(to: Path, lists: Lists, listing: Listing) {
   stopping.at_signal(to, check => {
     io.save_or_print(to, add => {
-      add(output.gaps_header)
-      for page in rows.pages {
-        add(page)
-        check()
+      match listing {
+        :gaps => add_list(output.gaps_header, lists.gaps, add, check)
+        :fills => add_list(record.header, lists.fills, add, check)
       }
     })
   })
+}
+
+fn add_list(header: Str, rows: Pages?, add: fn([u8]) fails io.Error, check: fn() fails Stopped) {
+  some(listed) = rows else panic("the job made this list")
+  add(header)
+  for page in listed.pages {
+    add(page)
+    check()
+  }
 }

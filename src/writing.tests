@@ -38,7 +38,7 @@ test "the series and its gaps are the same, whatever the sizes of pieces and lap
     job.write_in_batches("out", () => {})
   }
 
-  write_gaps("gaps", outcome)
+  write_list("gaps", outcome.into_lists(), :gaps)
   expect io.read_text("out") == merged
   expect io.read_text("gaps") == output.gaps_header + "3,5,3\n".repeat(4)
 }
@@ -47,7 +47,7 @@ test "skipped rows change nothing, even if they fill whole pieces in the middle 
   skipped =
     each(",,\n", " ,\"\",\" \"\r\n", "t,a,b\n", "\u{feff}t,\"a\", b\n,,\n").repeat(each(1, 9))
   job = new_job(each(1, 7, 40, 10_000), readings.replace("\n", "\n" + skipped))
-  write_gaps("gaps", write_merged("out", job))
+  write_list("gaps", write_merged("out", job).into_lists(), :gaps)
   expect io.read_text("out") == merged
   expect io.read_text("gaps") == output.gaps_header + "3,5,3\n".repeat(4)
 }
@@ -68,4 +68,25 @@ test "nothing is saved if the readings have changed since the offsets were learn
   io.open_to_write("in").write_at(readings.size - 4, "6")
   expect write_merged("out", job) fails Unreadable { .. }
   expect io.read_text("out") == "old"
+}
+
+test "local offsets and the record are the same, whatever the sizes of pieces and laps" {
+  skipped = each("", ",,\nt,a,b\n".repeat(3))
+  file = "t,a,b\n1,,1\n2,5,4\n3,9,\n4,,3\n5,,3\n6,,3\n7,,\n8,,2\n9,9,\n10,7,2\n11,,1\n12,,1\n"
+  var job = new_job(each(1, 7, 40, 1000), file.replace("\n", "\n" + skipped))
+  (job.plan.backups[0].window, job.blank_record) = (1, Record(["b"]))
+  lap_bytes: Size? = each(none, 1, 64)
+  outcome = if lap_bytes is some(size) {
+    job.save("out", size, () => {})
+  } else {
+    job.write_in_batches("out", () => {})
+  }
+
+  expect outcome.spreads == [Spread { least: 1.0, greatest: 5.0 }]
+  write_list("fills", outcome.into_lists(), :fills)
+  expect io.read_text("out")
+    == output.header
+      + "1,2,b\n2,5,a\n3,9,a\n4,5,b\n5,5.5,b\n6,6,b\n7,,gap\n8,6,b\n9,9,a\n10,7,a\n11,6,b\n12,6,b\n"
+  expect io.read_text("fills")
+    == record.header + "1,1,1,b,1,1,,1\n4,6,3,b,2,3,1,5\n8,8,1,b,4,4,1,5\n11,12,2,b,5,5,5,\n"
 }

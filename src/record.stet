@@ -1,0 +1,61 @@
+// The record of fills: a row for each whole run of moments that one backup supplied.
+import ./blocks { Block }
+import ./fills { Fill }
+import ./output { Pages }
+
+pub const header = "first_time,last_time,moments,source,first_offset,last_offset,before,after\n"
+
+pub data Entry { fill: Fill, first_time: List<u8>, last_time: List<u8> }
+
+pub fn Entry.of(fill: Fill, block: Block) -> Entry {
+  Entry { fill, first_time: block.time(fill.start), last_time: block.time(fill.end - 1) }
+}
+
+pub type Record {
+  names: List<Text>,  // each backup's, as a CSV cell
+  rows: Pages = Pages {},
+  last: Entry? = none,  // It may yet grow.
+}
+
+pub fn Record.new(backups: [Text]) -> Record {
+  Record { names: backups.map(name => blocks.csv_cell(name)) }
+}
+
+fn in_full(number: F64?) -> Text { output.replacement_text(number else return "", none) }
+
+fn row(entry: Entry, names: [Text]) -> List<u8> {
+  fill = entry.fill
+  concat([
+    entry.first_time,
+    ",",
+    entry.last_time,
+    ",{fill.end - fill.start},{names[fill.source - 1]},{in_full(fill.first_offset)},{in_full(fill.last_offset)},{in_full(fill.before)},{in_full(fill.after)}\n",
+  ])
+}
+
+fn Record.finish_last(edit self) {
+  if @last.take() is some(entry) { @rows.add(row(entry, @names)) }
+}
+
+// Adds the next block's entries, whose moments count from `first`.
+pub fn Record.append(edit self, first: Size, take entries: List<Entry>) {
+  for entry in take entries {
+    fill = Fill { ..entry.fill, start: first + entry.fill.start, end: first + entry.fill.end }
+
+    // A run that goes on from the last block has the same sides there.
+    if edit @last is some(last)
+        and last.fill.end == fill.start
+        and last.fill.source == fill.source {
+      (last.fill.end, last.fill.last_offset) = (fill.end, fill.last_offset)
+      last.last_time = take entry.last_time
+    } else {
+      @finish_last()
+      @last = Entry { ..entry, fill }
+    }
+  }
+}
+
+pub fn Record.finish(take self) -> Pages {
+  @finish_last()
+  take @rows
+}
