@@ -109,8 +109,8 @@ fn write_merged(options: Options, job: writing.Job) -> writing.Outcome {
   }
 }
 
-fn write_list(file: cli.File, lists: writing.Lists, listing: writing.Listing) {
-  writing.write_list(file.path(), lists, listing) catch io.Error(e) {
+fn write_list(to: Path, lists: writing.Lists, listing: writing.Listing) {
+  writing.write_list(to, lists, listing) catch io.Error(e) {
     fail Failure { trouble: :lost_output, message: "{listing.if_lost}: {e}" }
   }
 }
@@ -134,6 +134,18 @@ fn refuse_to_overwrite(target: cli.File?, other: cli.File?) {
       trouble: :cannot_start,
       message: "writing {file.text()} would overwrite {kept.text()}",
     }
+  }
+}
+
+// True if both lists go to one pipe, device or open stream. That has to be opened just once, since
+// a named pipe's reader would stop after the first list, and a descriptor's file has to be empty.
+fn lists_share_stream(options: Options) -> Bool {
+  (some(gaps), some(record)) = (options.gaps, options.fills) else return false
+  {
+    io.is_same_file(record.path(), gaps.path())
+      and ((names_stream(gaps) and names_stream(record)) or io.stat(gaps.path())?.kind != :file)
+  } catch e {
+    fail Failure { trouble: :cannot_start, message: "{e}" }
   }
 }
 
@@ -224,7 +236,8 @@ fn run(options: Options) {
   refuse_to_overwrite(options.fills, options.sensors)
   refuse_to_overwrite(options.fills, options.readings)
   refuse_to_overwrite(options.fills, options.out)
-  refuse_to_overwrite(options.fills, options.gaps)
+  is_one_stream = lists_share_stream(options)
+  if not is_one_stream { refuse_to_overwrite(options.fills, options.gaps) }
   if options.out is none {
     refuse_to_print_into(options.sensors)
     refuse_to_print_into(options.readings)
@@ -248,13 +261,13 @@ fn run(options: Options) {
   // Two names for a new file can only be told to be the same now that it exists.
   if options.gaps is some(file) {
     refuse_to_overwrite(file, options.out)
-    write_list(file, lists, :gaps)
+    write_list(file.path(), lists, if is_one_stream { :both } else { :gaps })
   }
 
-  if options.fills is some(file) {
+  if options.fills is some(file) and not is_one_stream {
     refuse_to_overwrite(file, options.out)
     refuse_to_overwrite(file, options.gaps)
-    write_list(file, lists, :fills)
+    write_list(file.path(), lists, :fills)
   }
 
   if not options.quiet { io.print_error(report) }

@@ -718,3 +718,31 @@ test "whatever fails, the record is the old one or the new one" with scenarios {
     check_all_or_nothing("sensors in --fills fills")
   })
 }
+
+test "both lists can follow the series on one stream" with scenarios {
+  readings = "time,roof,mast,shed\na,10,52,11\nb,10,0,11\nc,,52,11\nd,,52,11\ne,,ERR,13\nf,,,\n"
+    + "g,,54,11\nh,,54,\ni,15,54,18\n"
+  sensors = with_backups("{mast(1)}, {shed("")}")
+  with_tool(() => {
+    expect run_on(readings, "--fills /dev/stdout --gaps /dev/stdout -q", sensors) == CommandResult {
+      stdout: """
+        time,value,source
+        a,10,roof
+        b,10,roof
+        c,11,mast
+        d,11.5,mast
+        e,12,shed
+        f,,gap
+        g,14,mast
+        h,14.5,mast
+        i,15,roof
+        first_time,last_time,moments
+        f,f,1
+        {fills_header}c,d,2,mast,1,1.5,0,4
+        e,e,1,shed,-1,-1,,
+        g,h,2,mast,3,3.5,0,4
+
+        """,
+    }
+  })
+}

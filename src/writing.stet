@@ -292,15 +292,14 @@ pub fn write_merged(to: Path?, job: Job) -> Outcome {
 pub table Listing | if_lost: Str {
   gaps            | "the gaps weren't written"
   fills           | "the record of fills wasn't written"
+  both            | "the gaps and the record of fills weren't both written"
 }
 
 pub fn write_list(to: Path, lists: Lists, listing: Listing) {
   stopping.at_signal(to, check => {
     io.save_or_print(to, add => {
-      match listing {
-        :gaps => add_list(output.gaps_header, lists.gaps, add, check)
-        :fills => add_list(record.header, lists.fills, add, check)
-      }
+      if listing is :gaps | :both { add_list(output.gaps_header, lists.gaps, add, check) }
+      if listing is :fills | :both { add_list(record.header, lists.fills, add, check) }
     })
   })
 }

@@ -68,3 +68,34 @@ done
 "$PROGRAM" sensors.json in -q --gaps /dev/null > /dev/null
 "$PROGRAM" sensors.json in -q -o merged --gaps both > both
 diff expected_gaps both
+
+# The record of fills has the same rules.
+: > both
+expect_refused in 'sensors.json in --fills link' 'would overwrite in'
+expect_refused both 'sensors.json in --fills link_to_both > both' 'standard output is link_to_both'
+expect_refused both 'sensors.json in --gaps both --fills link_to_both' 'would overwrite both'
+expect_refused both 'sensors.json in -o merged --gaps both --fills /dev/stdout >> both' 'would overwrite'
+expect_refused both 'sensors.json in -o merged --gaps /dev/stdout --fills both >> both' 'would overwrite'
+
+# Both lists can go to one stream, by any of its names, and the gaps come first.
+cp expected_gaps expected_lists
+printf 'first_time,last_time,moments,source,first_offset,last_offset,before,after\n2,2,1,b,1,1,,\n' \
+  >> expected_lists
+cat expected expected_lists > expected_all
+for gaps in /dev/stdout /dev/stderr /dev/fd/1; do
+  for fills in /dev/stdout /dev/stderr /dev/fd/1; do
+    "$PROGRAM" sensors.json in -q --gaps $gaps --fills $fills > both 2>&1
+    diff expected_all both
+    "$PROGRAM" sensors.json in -q --gaps $gaps --fills $fills 2>&1 | diff expected_all -
+  done
+done
+
+"$PROGRAM" sensors.json in -q -o merged --gaps /dev/fd/3 --fills /dev/fd/3 3> both
+diff expected_lists both
+"$PROGRAM" sensors.json in -q -o merged --gaps /dev/null --fills /dev/null
+
+mkfifo pipe
+timeout 20 "$PROGRAM" sensors.json in -q -o merged --gaps pipe --fills ./pipe &
+timeout 20 cat pipe > both
+wait $!
+diff expected_lists both
