@@ -138,13 +138,16 @@ is_saving() {
   [ -e "$1" ]
 }
 
-# Every other moment is a gap, so both files take a while to save.
-awk 'BEGIN { print "t,a,b,c"; for (i = 0; i < 4000000; i++) print i "," (i % 2 ? 1 : "") ",," }' > in
-"$PROGRAM" sensors.json in -q -o whole-o --gaps whole--gaps
+# Every other moment is a gap, and many are filled, so each file takes a while to save.
+awk 'BEGIN {
+  print "t,a,b,c"
+  for (i = 0; i < 4000000; i++) print i "," (i % 4 == 1 ? 1 : "") "," (i % 2 ? 34 : "") ","
+}' > in
+"$PROGRAM" sensors.json in -q -o whole-o --gaps whole--gaps --fills whole--fills
 
 # A stopped run ends by its signal, and leaves nothing but the old file or the whole new one.
 for signal in INT TERM HUP; do
-  for option in -o --gaps; do
+  for option in -o --gaps --fills; do
     for name in saved/file link; do
       stop_while_saving $signal env --default-signal "$PROGRAM" sensors.json in -q $option $name
       test "$(ls -A saved)" = file || { echo "$signal $option $name left:" $(ls -A saved); exit 1; }
