@@ -43,8 +43,8 @@ fn Follower.pass(
   @track.pass(@starts[piece], @starts[piece + 1])
 }
 
-// A piece's number, and the sides of each backup's stretches in it. A backup with no window has one
-// stretch, with no sides.
+// A piece's number, and the sides of each backup's stretches in it. A backup with no window has
+// none.
 pub data Turn { index: Int, stretches: List<List<Sides>> }
 
 pub type Lookahead {
@@ -69,7 +69,7 @@ pub fn Lookahead.new(plan: Plan) -> Lookahead {
 pub fn Lookahead.take_turn(edit self, input: Series, plan: Plan) -> Turn {
   claim if succeeds { result.index == old @next and @next == old @next + 1 }
 
-  var stretches = List<List<Sides>>.filled(plan.backups.size, [Sides {}])
+  var stretches = List<List<Sides>>.filled(plan.backups.size, [])
   for edit follower in @followers {
     stretches[follower.backup] = follower.pass(@next, input, plan, edit @spare)
   }

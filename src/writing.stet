@@ -5,7 +5,7 @@ import io
 import ./cells { Spare }
 import ./fills { Fill, Spread }
 import ./following { Lookahead, Turn }
-import ./merging { Plan }
+import ./merging { Merged, Plan, Readings }
 import ./outlet { Outlet }
 import ./output { Pages, Recent, Style }
 import ./record { Entry, Record }
@@ -45,7 +45,7 @@ spec fn Outcome.has_pieces(self, count: Int) -> Bool {
 
 // Counts the next piece, and returns its text.
 fn Outcome.append(edit self, take piece: Rows) -> List<u8> {
-  claim @pieces == old @pieces + [old piece] and result == old piece.text
+  claim identical(@pieces, old @pieces + [old piece]) and result == old piece.text
 
   @pieces = proof_only(@pieces + [piece])
   Rows { text, part, filled, entries, .. } = take piece
@@ -70,9 +70,10 @@ pub data Lists { gaps: Pages?, fills: Pages? }
 pub fn Outcome.into_lists(take self) -> Lists {
   // There's a row for each run of moments that are labelled `gap`, and no other.
   spec runs = tally.all_gaps(old @total.finished, old @total.last_gap)
-  claim (old @total.seen).have_gaps(runs)
   claim (result.gaps is none) == (old @gap_rows is none)
-  claim if result.gaps is some(rows) { rows.text() == output.plain_gap_rows(runs) }
+  claim if result.gaps is some(rows) {
+    (old @total.seen).have_gaps(runs) and rows.text() == output.plain_gap_rows(runs)
+  }
 
   var lists = Lists { gaps: take @gap_rows, fills: none }
   if edit lists.gaps is some(rows) and @total.last_gap is some(run) { rows.add_gap(run) }
@@ -81,6 +82,8 @@ pub fn Outcome.into_lists(take self) -> Lists {
 }
 
 fn Job.start(self) -> Outcome {
+  claim result.pieces.is_empty()
+
   gap_rows: Pages? = if @lists_gaps { Pages {} } else { none }
   Outcome {
     total: Tally(1 + @plan.backups.size),
@@ -115,6 +118,19 @@ fn Job.needs_fills(self) -> Bool {
   @blank_record is not none or @plan.backups.any(backup => backup.window is not none)
 }
 
+fn Job.merge(self, readings: Readings, turn: Turn) -> (Merged, List<Fill>) {
+  claim last merging.merge(given, _) returned merged
+    and identical(given, readings)
+    and fills.differs_only_by_windows(result.0, merged, @plan)
+
+  var merged = merging.merge(readings, @plan), filled = List<Fill>()
+  if @needs_fills() {
+    filled = fills.correct(edit merged, readings, @plan, turn.stretches)
+  }
+
+  (merged, filled)
+}
+
 fn Job.merge_piece(self, turn: Turn) -> Rows {
   // Backups are skipped by the same screen that the merge judges the main sensor by.
   claim before merging.merge(_, plan) { identical(plan, @plan) }
@@ -128,20 +144,16 @@ fn Job.merge_piece(self, turn: Turn) -> Rows {
   claim if succeeds {
     last Series.block(_, loaded, _, _) returned block
       and loaded == turn.index
-      and last merging.merge(readings, _) returned merged
+      and last Job.merge(_, readings, _) returned merged
       and identical(readings, block.readings)
-      and result.part.seen == tally.Moments.of(merged.sources, block)
-      and result.text == output.plain_rows(block, merged, @style, block.cells.rows())
+      and result.part.seen == tally.Moments.of(merged.0.sources, block)
+      and result.text == output.plain_rows(block, merged.0, @style, block.cells.rows())
   }
 
   var scratch = Spares.take_scratch()
   block =
     @input.block(turn.index, :where_main_fails(@plan.main), replace(edit scratch.spare, Spare {}))
-  var merged = merging.merge(block.readings, @plan), filled = List<Fill>()
-  if @needs_fills() {
-    filled = fills.correct(edit merged, block.readings, @plan, turn.stretches)
-  }
-
+  (merged, filled) = @merge(block.readings, turn)
   entries: List<Entry> = if @blank_record is none {
     []
   } else {
