@@ -21,12 +21,15 @@ fn expect_plain_sides(pieces: [List<F64>], window: Size) {
       given += 1
     }
 
+    if given == pieces.size { track.finish() }
     stretches = track.pass(start, start + piece.size)
     for at, difference in piece {
       if not difference.is_nan() { continue }
-      (found, expected) = (sides_of(stretches, at), plain.local(whole, window, start + at))
+      moment = start + at
+      (found, expected) =
+        (sides_of(stretches, moment, moment + 1), plain.local(whole, window, moment))
       expect found.before?.median == expected.before and found.after?.median == expected.after
-      expect found.offset_at(at) == expected.offset
+      expect found.offset_at(moment) == expected.offset
     }
 
     start += piece.size

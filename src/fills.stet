@@ -1,43 +1,52 @@
 // Corrects each run of replacements by its local offsets, and says which offsets were applied.
-import ./drift { Sides }
+import ./drift { Stretches }
 import ./merging { Correction, Merged, Plan, Readings, main_source }
 
 // A run of moments that one backup supplied, from `start` up to but not including `end`.
+pub data Run { start: Size, end: Size, source: Int }
+
+// A run, the offsets at its ends, and the medians that they came from if they're local.
 pub data Fill {
-  start: Size,
-  end: Size,
-  source: Int,
+  run: Run,
   first_offset: F64,
   last_offset: F64,
-  before: F64?,
-  after: F64?,
+  before: F64? = none,
+  after: F64? = none,
 }
 
-// Works out the values from `start` up to `end` again, if their backup has a window.
+// Works out a run's values again, if their backup has a window.
 fn correct_run(
   edit values: [F64],
   readings: [F64],
   backup: Correction,
-  stretches: [Sides],
-  start: Size,
-  end: Size,
-) -> Sides {
+  stretches: Stretches,
+  run: Run,
+) -> Fill {
   claim every moment in 0..values.size {
-    if backup.window is none or not (start <= moment < end) {
+    if backup.window is none or not (run.start <= moment < run.end) {
       identical(values[moment], (old values)[moment])
     }
   }
 
-  if backup.window is none { return Sides {} }
-
-  // The main sensor isn't valid anywhere in the run, so all of it has the same sides.
-  sides = drift.sides_of(stretches, start)
-  for moment in start..end {
-    values[moment] =
-      backup.units.convert(readings[moment]) + (sides.offset_at(moment) else backup.offset)
+  if backup.window is none {
+    return Fill { run, first_offset: backup.offset, last_offset: backup.offset }
   }
 
-  sides
+  // The main sensor isn't valid anywhere in the run, so all of it has the same sides.
+  (first, end) = (stretches.start + run.start, stretches.start + run.end)
+  sides = drift.sides_of(stretches.sides, first, end)
+  for moment in run.start..run.end {
+    offset = sides.offset_at(stretches.start + moment) else backup.offset
+    values[moment] = backup.units.convert(readings[moment]) + offset
+  }
+
+  Fill {
+    run,
+    first_offset: sides.offset_at(first) else backup.offset,
+    last_offset: sides.offset_at(end - 1) else backup.offset,
+    before: sides.before?.median,
+    after: sides.after?.median,
+  }
 }
 
 // The labels are the same, and so is each value but those from a backup with a window.
@@ -57,7 +66,7 @@ pub fn correct(
   edit merged: Merged,
   readings: Readings,
   plan: Plan,
-  stretches: [List<Sides>],
+  stretches: [Stretches],
 ) -> List<Fill> {
   claim differs_only_by_windows(merged, old merged, plan)
 
@@ -70,16 +79,8 @@ pub fn correct(
     if source <= main_source { continue }
 
     (backup, column) = (plan.backups[source - 1], readings.backups[source - 1])
-    sides = correct_run(edit merged.values, column, backup, stretches[source - 1], start, end)
-    fills.push(Fill {
-      start,
-      end,
-      source,
-      first_offset: sides.offset_at(start) else backup.offset,
-      last_offset: sides.offset_at(end - 1) else backup.offset,
-      before: sides.before?.median,
-      after: sides.after?.median,
-    })
+    run = Run { start, end, source }
+    fills.push(correct_run(edit merged.values, column, backup, stretches[source - 1], run))
   }
 
   fills
@@ -95,8 +96,8 @@ pub fn widen(edit spreads: [Spread?], fill: Fill) {
   // Along a run, the offset only rises or only falls.
   (least, greatest) =
     (min(fill.first_offset, fill.last_offset), max(fill.first_offset, fill.last_offset))
-  so_far = spreads[fill.source - 1] else Spread { least, greatest }
-  spreads[fill.source - 1] = Spread {
+  so_far = spreads[fill.run.source - 1] else Spread { least, greatest }
+  spreads[fill.run.source - 1] = Spread {
     least: min(so_far.least, least),
     greatest: max(so_far.greatest, greatest),
   }

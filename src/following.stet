@@ -3,7 +3,7 @@
 // Each backup has its own place in the series, since its next shared moment may be months after
 // another's. Just the shared moments are kept, so looking further ahead takes no more memory.
 import ./cells { Spare }
-import ./drift { Sides, Track }
+import ./drift { Stretches, Track }
 import ./merging { Plan }
 import ./offsets
 import ./series { Series }
@@ -29,23 +29,18 @@ fn Follower.sees_past(self, piece: Int) -> Bool {
   piece < @pieces_read() and @track.sees_past(@starts[piece + 1])
 }
 
-fn Follower.pass(
-  edit self,
-  piece: Int,
-  input: Series,
-  plan: Plan,
-  edit spare: Spare,
-) -> List<Sides> {
+fn Follower.pass(edit self, piece: Int, input: Series, plan: Plan, edit spare: Spare) -> Stretches {
   while @pieces_read() < input.piece_count() and not @sees_past(piece) {
     @read_piece(input, plan, edit spare)
   }
 
-  @track.pass(@starts[piece], @starts[piece + 1])
+  if @pieces_read() == input.piece_count() { @track.finish() }
+  Stretches { start: @starts[piece], sides: @track.pass(@starts[piece], @starts[piece + 1]) }
 }
 
 // A piece's number, and the sides of each backup's stretches in it. A backup with no window has
 // none.
-pub data Turn { index: Int, stretches: List<List<Sides>> }
+pub data Turn { index: Int, stretches: List<Stretches> }
 
 pub type Lookahead {
   pub readonly next: Int = 0,
@@ -69,7 +64,7 @@ pub fn Lookahead.new(plan: Plan) -> Lookahead {
 pub fn Lookahead.take_turn(edit self, input: Series, plan: Plan) -> Turn {
   claim if succeeds { result.index == old @next and @next == old @next + 1 }
 
-  var stretches = List<List<Sides>>.filled(plan.backups.size, [])
+  var stretches = List.filled(plan.backups.size, Stretches {})
   for edit follower in @followers {
     stretches[follower.backup] = follower.pass(@next, input, plan, edit @spare)
   }

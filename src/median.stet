@@ -15,8 +15,14 @@ pub data Range { low: F64 = -F64.infinity(), high: F64 = F64.infinity() } where 
 // readings, and most of the numbers may be equal.
 pub data Counts { all: Int = 0, below: Int = 0, up_to_low: Int = 0, up_to_high: Int = 0 }
 
-spec fn count_below(numbers: [F64], limit: F64) -> Int { numbers.count(number => number < limit) }
-spec fn count_up_to(numbers: [F64], limit: F64) -> Int { numbers.count(number => number <= limit) }
+pub spec fn count_below(numbers: [F64], limit: F64) -> Int {
+  numbers.count(number => number < limit)
+}
+
+pub spec fn count_up_to(numbers: [F64], limit: F64) -> Int {
+  numbers.count(number => number <= limit)
+}
+
 pub spec fn count_all(numbers: [F64]) -> Int { numbers.count(number => not number.is_nan()) }
 
 spec fn inside_of(numbers: [F64], range: Range) -> [F64] {

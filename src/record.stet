@@ -1,6 +1,6 @@
 // The record of fills: a row for each whole run of moments that one backup supplied.
 import ./blocks { Block }
-import ./fills { Fill }
+import ./fills { Fill, Run }
 import ./output { Pages }
 
 pub const header = "first_time,last_time,moments,source,first_offset,last_offset,before,after\n"
@@ -8,7 +8,7 @@ pub const header = "first_time,last_time,moments,source,first_offset,last_offset
 pub data Entry { fill: Fill, first_time: List<u8>, last_time: List<u8> }
 
 pub fn Entry.of(fill: Fill, block: Block) -> Entry {
-  Entry { fill, first_time: block.time(fill.start), last_time: block.time(fill.end - 1) }
+  Entry { fill, first_time: block.time(fill.run.start), last_time: block.time(fill.run.end - 1) }
 }
 
 pub type Record {
@@ -29,7 +29,7 @@ fn row(entry: Entry, names: [Text]) -> List<u8> {
     entry.first_time,
     ",",
     entry.last_time,
-    ",{fill.end - fill.start},{names[fill.source - 1]},{in_full(fill.first_offset)},{in_full(fill.last_offset)},{in_full(fill.before)},{in_full(fill.after)}\n",
+    ",{fill.run.end - fill.run.start},{names[fill.run.source - 1]},{in_full(fill.first_offset)},{in_full(fill.last_offset)},{in_full(fill.before)},{in_full(fill.after)}\n",
   ])
 }
 
@@ -40,17 +40,21 @@ fn Record.finish_last(edit self) {
 // Adds the next block's entries, whose moments count from `first`.
 pub fn Record.append(edit self, first: Size, take entries: List<Entry>) {
   for entry in take entries {
-    fill = Fill { ..entry.fill, start: first + entry.fill.start, end: first + entry.fill.end }
+    run = Run {
+      ..entry.fill.run,
+      start: first + entry.fill.run.start,
+      end: first + entry.fill.run.end,
+    }
 
     // A run that goes on from the last block has the same sides there.
     if edit @last is some(last)
-        and last.fill.end == fill.start
-        and last.fill.source == fill.source {
-      (last.fill.end, last.fill.last_offset) = (fill.end, fill.last_offset)
+        and last.fill.run.end == run.start
+        and last.fill.run.source == run.source {
+      (last.fill.run.end, last.fill.last_offset) = (run.end, entry.fill.last_offset)
       last.last_time = take entry.last_time
     } else {
       @finish_last()
-      @last = Entry { ..entry, fill }
+      @last = Entry { ..entry, fill: Fill { ..entry.fill, run } }
     }
   }
 }
