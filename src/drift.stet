@@ -9,6 +9,16 @@ pub data Side { moment: Int, median: F64 }
 // What's around a stretch with no shared moment. A side is none if there's no shared moment on it.
 pub data Sides { before: Side? = none, after: Side? = none }
 
+// README.md's rule. `otherwise` is the offset if neither side has a shared moment.
+pub spec fn Sides.plain_offset(self, i: Int, otherwise: F64) -> F64 {
+  match (@before, @after) {
+    (some(p), some(q)) =>
+      p.median + (q.median - p.median) * (F64(i - p.moment) / F64(q.moment - p.moment))
+    (some(only), none) | (none, some(only)) => only.median
+    (none, none) => otherwise
+  }
+}
+
 // Returns none if neither side has a shared moment.
 pub fn Sides.offset_at(self, moment: Int) -> F64? {
   before = @before else return @after?.median
@@ -180,8 +190,9 @@ pub fn Track.pass(edit self, start: Size, end: Size) -> List<Sides> {
 }
 
 // The moments from `start` up to `end` are all between the sides.
-pub fn Sides.enclose(self, start: Int, end: Int) -> Bool {
-  (@before?.moment else -1) < start and end <= (@after?.moment else end)
+pub spec fn Sides.enclose(self, start: Int, end: Int) -> Bool {
+  (if @before is some(side) { side.moment < start })
+    and if @after is some(side) { end <= side.moment }
 }
 
 // Finds the sides of the moments from `start` up to `end`, among those that `pass` returned. None
@@ -192,6 +203,9 @@ pub fn sides_of(stretches: [Sides], start: Int, end: Int) -> Sides {
   found = stretches[
     stretches.partition_point(sides => sides.after is some(after) and after.moment < start)
   ]
-  if not found.enclose(start, end) { panic("no shared moment is among these") }
+  if (found.before?.moment else -1) >= start or (found.after?.moment else end) < end {
+    panic("no shared moment is among these")
+  }
+
   found
 }

@@ -24,12 +24,14 @@ pub fn Record.new(backups: [Text]) -> Record {
 fn in_full(number: F64?) -> Text { output.replacement_text(number else return "", none) }
 
 fn row(entry: Entry, names: [Text]) -> List<u8> {
-  fill = entry.fill
+  (fill, run) = (entry.fill, entry.fill.run)
   concat([
     entry.first_time,
     ",",
     entry.last_time,
-    ",{fill.run.end - fill.run.start},{names[fill.run.source - 1]},{in_full(fill.first_offset)},{in_full(fill.last_offset)},{in_full(fill.before)},{in_full(fill.after)}\n",
+    ",{run.end - run.start},{names[run.source - 1]}",
+    ",{in_full(fill.first_offset)},{in_full(fill.last_offset)}",
+    ",{in_full(fill.before)},{in_full(fill.after)}\n",
   ])
 }
 
