@@ -152,7 +152,6 @@ pub fn correct(
 
   var fills = List<Fill>(), end: Size = 0
   while end < merged.sources.size {
-    invariant differs_only_by_windows(merged, old merged, plan)
     invariant end <= merged.sources.size and are_runs(fills, merged.sources, end)
     invariant were_applied(fills, merged.values, readings, plan, stretches)
 

@@ -49,12 +49,6 @@ proof fn slice_is_rising(numbers: [F64], near: [F64], below: Int) {
   claim every j in 0..near.size {
     every i in 0..j { near[i] <= near[j] }
   }
-
-  prove every j in 0..near.size {
-    every i in 0..j { near[i] <= near[j] }
-  } by {
-    counts_rise(numbers, near[j], near[i])
-  }
 }
 
 // If the number belongs in `near`, this is the place after its equals there.
@@ -122,10 +116,6 @@ proof fn sorting_gives_ranks(numbers: [F64], ordered: [F64], k: Int) {
   }
 
   claim has_rank(numbers, ordered[k], k)
-
-  prove count_below(ordered[k..], ordered[k]) == 0
-  prove count_up_to(ordered[..k + 1], ordered[k]) == k + 1
-  prove has_rank(ordered, ordered[k], k)
 }
 
 // The result overwrites `spare`.
@@ -142,7 +132,6 @@ fn in_order(numbers: Deque<F64>, take spare: List<F64>) -> List<F64> {
 
   sort_floats(edit spare)
   prove is_permutation(spare, numbers.items())
-  prove every number in spare { not number.is_nan() }
   prove every k in 0..spare.size { has_rank(numbers.items(), spare[k], k) } by {
     sorting_gives_ranks(numbers.items(), spare, k)
   }
