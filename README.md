@@ -34,7 +34,7 @@ A summary goes to standard error:
 
 ## Usage
 
-    fill-gaps SENSORS READINGS [-o FILE] [--gaps FILE] [--decimals N] [--quiet]
+    fill-gaps SENSORS READINGS [-o FILE] [--gaps FILE] [--fills FILE] [--decimals N] [--quiet]
 
 READINGS is CSV with a header, and a row for each moment. To read a pipe, name `/dev/stdin`.
 
@@ -55,16 +55,48 @@ SENSORS is JSON, like [demo/sensors.json](demo/sensors.json). It has the `time_c
 | `failure_codes` | Optional. Numbers that it writes when it fails. |
 | `zero`, `scale` | Optional, for a backup. `(reading - zero) * scale` is in the main sensor's units. |
 | `fallback_offset` | Optional, for a backup. The offset to use if it's never valid when the main sensor is. Without one, such a run is refused. |
+| `window` | Optional, for a backup. A whole number from 1 to 100,000, which makes its offset follow drift, as described below. |
 
 A backup's offset is the median of the main reading less its own converted one, over the moments when both were valid. A replacement is the converted reading plus that offset. It's written in full, unless `--decimals` rounds it. An exact tie goes away from zero, so 1.125 becomes 1.13. It's the 64-bit float that's rounded, and 1.005 is held as a little less, so that becomes 1.00. The main sensor's valid readings are copied digit for digit.
 
 The exit code is 0 even if gaps remain. It's 1 for a mistake in an input, 2 for a wrong option or a file that can't be read, and 3 if output couldn't be written. [NOTES.md](NOTES.md) has the finer rules.
 
+## Offsets that follow drift
+
+A backup's *shared moments* are those when both it and the main sensor are valid. If it has a `window`, each value that it supplies is corrected by the shared moments around it. At moment `i`:
+
+- `before` is the median difference over its nearest `window` shared moments before `i`, or all of those if there are fewer. `after` is the same after `i`. They reach across other outages, however far.
+- The offset is `before + (after - before) * ((i - p) / (q - p))`, where `p` and `q` are its nearest shared moments on each side. Positions count moments, and not skipped rows or times.
+- If only one side has shared moments, that side's median is the offset. If neither has, it needs a `fallback_offset`.
+
+Its line in the summary then ends with the least and the greatest that were applied, as in `; local offsets -0.5 to 1.25`.
+
+### Choosing a window
+
+A window counts shared moments, so 3,600 is an hour of one-second readings, or two hours if the main sensor drops every other one. That's a good place to start.
+
+- **Make it long enough to quiet the noise.** If the differences scatter independently by σ, a median of `window` of them scatters by about 1.25 σ / √`window`. For 0.14 °C, that's 0.02 °C at 60, and 0.003 °C at 3,600.
+- **Keep it short beside the drift.** Each side's median shows the offset about half a window away from the outage, so it misses a recalibration that's closer than that. One that happens during an outage is spread over all of it.
+- **Check it in the record.** If `before` and `after` often disagree across short outages, the window is too short for the noise, or too long for the drift.
+
+**A main sensor that's wrong but in range just before it fails misleads a small window.** Its wrong readings count as shared moments, and once they're half of a window, they set its median. The same goes for just after it recovers. So make the window well over twice the longest such spell that you expect, and keep the main sensor's range tight.
+
+## The record of fills
+
+`--fills FILE` works with or without windows. It has a row for each whole run of moments that one backup supplied, in order. With `"window": 2` on the demo's mast, it's:
+
+    first_time,last_time,moments,source,first_offset,last_offset,before,after
+    06:20,06:20,1,mast,-0.49999999999999956,-0.49999999999999956,-0.4999999999999991,-0.5000000000000018
+    06:30,06:30,1,shed,1.1500000000000004,1.1500000000000004,,
+    06:40,06:40,1,mast,-0.5000000000000004,-0.5000000000000004,-0.4999999999999991,-0.5000000000000018
+
+The offsets are those applied at the run's first and last moments. `before` and `after` are empty if that side has no shared moment, or the backup has no window. Numbers are written in full, even with `--decimals`. The record is saved after the series and the gaps, and both lists may go to one stream, such as `/dev/stdout`.
+
 ## Speed
 
-Numbers are parsed in vector lanes, 64 at a time, and screened, corrected and chosen 16 at a time, on all cores. A file is read twice: once to check it and learn the offsets, and again to write the series. A few files take another reading, such as those with line breaks inside cells.
+Numbers are parsed in vector lanes, 64 at a time, and screened, corrected and chosen 16 at a time, on all cores. A file is read twice: once to check it and learn the offsets, and again to write the series. A few files take another reading, such as those with line breaks inside cells. So does each backup that has a window, on one core at a time.
 
-These are for one-second readings from three sensors, with the series and the gaps saved to disk, on a shared four-core Xeon whose times vary by about a fifth. `--decimals 2` takes the same time. `bench/time.sh [DAYS]` makes the load and times it.
+These are for one-second readings from three sensors, with the series and the gaps saved to disk, on a shared four-core Xeon whose times vary by about a fifth. `--decimals 2` takes the same time. `bench/time.sh [DAYS [LOAD [WINDOW]]]` makes the load and times it.
 
 | Readings | Time | Peak memory |
 |-|-|-|
@@ -73,7 +105,17 @@ These are for one-second readings from three sensors, with the series and the ga
 
 Each is the median of 15 runs or more, with the input in the system's cache. Just writing and syncing a year's output takes that disk 0.5 s.
 
-Some things take more memory. A pipe can't be read twice, so all of it is held. The list for `--gaps` is held until the series has been saved. And the differences near each median are kept, which adds up if they have so many digits that they seldom repeat.
+These are for the same year with a window of 3,600 on both backups. Each is the median of 5 runs.
+
+| The main sensor | Time | Peak memory | With `--fills` |
+|-|-|-|-|
+| Has its usual outages, a tenth of the time | 3.0 s | 16 MB | 4.6 s and 44 MB |
+| Also drops every other reading | 2.6 s | 27 MB | 11 s and 1.8 GB |
+| Is also down for a month | 2.6 s | 17 MB | 4.5 s and 47 MB |
+
+Windows of 1, 60 and 100,000 took 4 to 6 s, and at most 36 MB. A median that keeps moving is slower: with differences that swing by up to 2 °C within a day, 3,600 took 8 s, and 100,000 took 19 s.
+
+Some things take more memory. A pipe can't be read twice, so all of it is held. The lists for `--gaps` and `--fills` are held until the series has been saved, and the 1.8 GB above is the record's own size. And the differences near each median are kept, which adds up if they have so many digits that they seldom repeat.
 
 A row is also held whole, so a file whose row never ends takes two or three times the size of that row before it's refused. One stray quote does that, and so do lines that end with just a carriage return, or a long run of zero bytes at the end. A quote on line 5 of a 352 MB file took about 700 MB, where the sound file takes 14 MB.
 
@@ -83,16 +125,18 @@ Each stage is proved by itself, for any input and any count of backups, on every
 
 - **Choosing.** A valid main reading is chosen, bit for bit. Otherwise the value is the most trusted valid backup's reading, converted and then corrected by its offset. If there's none, the moment is marked as a gap. The labels are exactly those of a plain version, `plain_source` in src/merging.stet. This starts from numbers: finding a row's cells, and reading the numbers in them, are only tested.
 - **Skipping.** While the series is written, backups may be parsed only where the main sensor isn't valid. None of those moments is missed, and the skipped readings can't change a value or a label. That supposes that a cell reads the same whichever cells are read with it, which is only tested.
-- **Settings.** Each sensor's column is the one with its name. The merge is given each sensor's own range, failure codes, units and offset, in the order of trust. Reading SENSORS and the header is only tested.
+- **Settings.** Each sensor's column is the one with its name. The merge is given each sensor's own range, failure codes, units, window and offset, in the order of trust. Reading SENSORS and the header is only tested.
 - **Offsets.** A piece's differences are those of just the moments when both sensors were valid. The offset is the exact median of the differences that were gathered, however they were split up and whatever the sample guessed, and the fallback is used only if there were none. Each piece is visited once, but handing its differences on to the search is only tested. That the last search's range has the median is checked on every run.
+- **Local offsets.** Each `before` and `after` is the exact median over the nearest `window` shared moments on one side of a stretch between them, or all that there are. A value from a backup with a window is its converted reading plus the formula's offset. That it lies between the two sides used is checked on every call. A window changes no label, no gap and no other sensor's value. Reading ahead, which hands each backup its own differences and each piece its sides, is only tested, as is the summary's range.
+- **The record.** In each piece, every replacement is in just one run, with the right backup and the offsets that were applied at its ends. Joining runs across pieces, and writing their rows and times, are only tested.
 - **Cutting.** A file's pieces cover the bytes after its header exactly once, however they're cut, and all of each piece goes to the parser. That a cut never splits a row is only tested. So is keeping every piece of a pipe or a small file, which are held in memory.
 - **Rows.** A piece's output has one row for each of its own, in order, with that row's time and the chosen sensor's name. The main sensor's number is its cell's bytes, less any spaces around them, and a gap has no value. Spelling and rounding a replacement, and quoting a time or a name, are only tested.
 - **Order.** Every piece is merged into the output once, in order. When it goes to a file, no text is lost or repeated while it waits its turn. The last calls, which pass the headers and the text to a file or to standard output, are only tested.
 - **Gaps.** The rows for `--gaps` are exactly the runs of moments labelled `gap`, each whole, with its first and last time and its length. The counts of gaps and of each sensor's values match the labels. Making the summary from them is only tested.
-- **Files.** The series and the gaps go only through the standard library's saves and prints, and never to a file that's either input, even by way of standard output. The gaps don't replace the series. The files are compared before the writing starts, so that supposes that nobody swaps them meanwhile. That a kill, a power cut or a failing disk leaves each file old or new, but never partial, is only tested. So is removing the unfinished file at Ctrl-C.
+- **Files.** The series and the lists go only through the standard library's saves and prints, and never to a file that's either input, even by way of standard output. Neither list replaces the series, and the record doesn't replace the gaps. The files are compared before the writing starts, so that supposes that nobody swaps them meanwhile. That a kill, a power cut or a failing disk leaves each file old or new, but never partial, is only tested. So are removing the unfinished file at Ctrl-C, and sending both lists to one stream.
 
 Also only tested: that a mistake in an input, such as a number in another style or a header that differs, is refused and named, that just the empty rows and repeated headers are skipped and change no result, and that a file that's edited between its two readings is noticed.
 
-The tests compare the fast parser with a general CSV reader. They compare the whole command's series, gaps and summary with a second plain version's, for generated setups, files and `--decimals`, including files of several pieces, and joined ones with empty rows and odd numbers. The built program is checked on two million moments.
+The tests compare the fast parser with a general CSV reader. They compare the whole command's series, gaps, record and summary with a second plain version's, for generated setups, windows, files and `--decimals`, including files of several pieces, and joined ones with empty rows and odd numbers. The built program is checked on two million moments, and with long windows on one million, from a file and a pipe, on one core and four.
 
 The proofs take it that work on several cores gives a plain loop's result. Indexes and integer arithmetic that the compiler couldn't prove safe are checked at run time.
