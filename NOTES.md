@@ -1,7 +1,7 @@
 # Notes
 
 ## Open questions about the spec
-- **What counts as one stream, which both lists may go to?** Taken as any pipe or device, or any file that both options name as `/dev/stdout`, `/dev/stderr` or `/dev/fd/N`. Any other file that they share is refused.
+- **With `--append`, is a header still exact if it ends in CR LF, or follows a byte-order mark,** as after a spreadsheet has saved the file? Taken as no, so the run exits with 2. The new rows end in LF, and the file would have both kinds of line break.
 
 ## Rules that must always hold
 1. A valid reading from my main sensor is never altered.
@@ -10,12 +10,15 @@
 4. The source labels match a plain version's exactly.
 5. An offset is learned only from the moments when both that backup and the main sensor were valid.
 6. Every real moment that I supply comes out once, in its place, with its time. A repeated header or an empty row changes no value, label, offset, count or gap.
-7. A run never overwrites its inputs, and never leaves half of a file.
+7. A run never overwrites its inputs, and never leaves half of a file. With `--append`, a file gets all of the run's rows or none.
 8. A reading with commas or a Unicode minus is never silently taken as a dropout.
 9. A local offset comes from just that backup's nearest shared moments on each side. Nothing further away changes it, and neither does a pipe or the count of cores.
 10. A window changes no label, no gap, and no other sensor's values.
 11. The record covers every replacement exactly once, with the offsets that were really applied.
 12. A run with no window and no `--fills` pays nothing for them, in time or in memory.
+13. With `--append`, the rows that a file already had stay as they were, byte for byte, and it ends up with one header.
+14. The rows added are exactly those that the same run writes without `--append`.
+15. A run without `--append` pays nothing for it.
 
 ## Other rules
 - If a backup is never valid at the same moment as the main sensor, the run is refused, unless that backup has a `fallback_offset`. A backup with no valid reading at all needs none.
@@ -37,6 +40,10 @@
 - A `scale` of 0 is refused. So is a converted range or a fallback offset beyond a quarter of the largest float, since a replacement could overflow.
 - The merged series is saved first, then the gaps, and then the record of fills. If a save fails, the earlier ones stay, and the later ones aren't made.
 - If two of `--out`, `--gaps` and `--fills` name one file, the run exits with 2. If that file is new, the earlier output has been saved there by then. But the two lists may share a stream, which is opened once, and gets the gaps first.
+- One stream, which both lists may go to, is any pipe or device, or any file that both options name as `/dev/stdout`, `/dev/stderr` or `/dev/fd/N`. Any other file that they share is refused.
+- With `--append`, a stream isn't checked or added to even if the shell has sent it to a file, or it's named through a link. A link to a file is followed, and stays a link.
+- With `--append`, the headers are checked before the inputs are read. An output that can't be read, or is a folder, exits with 2 then too.
+- With `--append`, a last line gets its missing line break even if the run has no rows for that file. Only LF counts as one.
 - Messages and the summary go wherever standard error is sent, even if that's an input.
 - Without `--out`, it exits with 2, and prints nothing, if the shell has sent standard output to an input or to the file for `--gaps` or `--fills`. But either may be `/dev/stdout`, `/dev/stderr` or `/dev/fd/N`, since its list then follows the series.
 - Ctrl-C, SIGTERM or SIGHUP during a save removes the unfinished file, and then ends the run by that signal. SIGINT does so even in a script's background job, but SIGHUP doesn't under `nohup`. `kill -9` or a power cut can leave it, as a hidden `.NAME.….saving~` beside the output. The next save to that name removes it.
