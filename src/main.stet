@@ -4,6 +4,7 @@ import file_changes
 import io
 import sockets { Signals }
 import system
+import ./appending
 import ./blocks
 import ./merging { Correction, Plan }
 import ./offsets { Offset }
@@ -22,8 +23,13 @@ data Options {
   out: cli.File?,              // write the merged series here, and not to standard output
   gaps: cli.File?,             // list the gaps that remain here
   fills: cli.File?,            // record each run of replacements here, with its offsets
+  append: Bool,                // add to the end of those files, with no second header
   decimals: output.Decimals?,  // round each replacement to N places
   quiet: Bool,                 // print no summary
+} where out is not none or not append, "--append needs -o"
+
+fn Options.mode(self) -> appending.Mode {
+  if @append { :append } else { :replace }
 }
 
 Options is cli.Cli {
@@ -96,8 +102,19 @@ fn make_plan(setup: Setup, learned: [Offset]) -> Plan {
   Plan { main: setup.main.screen(), backups }
 }
 
+fn refuse_other_header(target: cli.File?, header: Str) {
+  file = target else return
+  can_add = appending.can_add_to(file.path(), header) catch e { fail unreadable(e) }
+  if not can_add {
+    fail Failure {
+      trouble: :cannot_start,
+      message: "can't add to {file.text()}, since its first line isn't exactly {header.trim()}",
+    }
+  }
+}
+
 fn write_merged(options: Options, job: writing.Job) -> writing.Outcome {
-  writing.write_merged(options.out?.path(), job) catch e {
+  writing.write_merged(options.out?.path(), job, options.mode()) catch e {
     match e {
       io.Error(error) => fail Failure {
         trouble: :lost_output,
@@ -109,8 +126,8 @@ fn write_merged(options: Options, job: writing.Job) -> writing.Outcome {
   }
 }
 
-fn write_list(to: Path, lists: writing.Lists, listing: writing.Listing) {
-  writing.write_list(to, lists, listing) catch io.Error(e) {
+fn write_list(to: Path, lists: writing.Lists, listing: writing.Listing, mode: appending.Mode) {
+  writing.write_list(to, lists, listing, mode) catch io.Error(e) {
     fail Failure { trouble: :lost_output, message: "{listing.if_lost}: {e}" }
   }
 }
@@ -245,6 +262,12 @@ fn run(options: Options) {
     if options.fills is some(file) and not names_stream(file) { refuse_to_print_into(file) }
   }
 
+  if options.append {
+    refuse_other_header(options.out, output.header)
+    refuse_other_header(options.gaps, output.gaps_header)
+    refuse_other_header(options.fills, record.header)
+  }
+
   setup = read_setup(options.sensors)
   (input, learned) = read_series(options.readings, setup)
   outcome = write_merged(options, writing.Job {
@@ -261,13 +284,13 @@ fn run(options: Options) {
   // Two names for a new file can only be told to be the same now that it exists.
   if options.gaps is some(file) {
     refuse_to_overwrite(file, options.out)
-    write_list(file.path(), lists, if is_one_stream { :both } else { :gaps })
+    write_list(file.path(), lists, if is_one_stream { :both } else { :gaps }, options.mode())
   }
 
   if options.fills is some(file) and not is_one_stream {
     refuse_to_overwrite(file, options.out)
     refuse_to_overwrite(file, options.gaps)
-    write_list(file.path(), lists, :fills)
+    write_list(file.path(), lists, :fills, options.mode())
   }
 
   if not options.quiet { io.print_error(report) }

@@ -746,3 +746,145 @@ test "both lists can follow the series on one stream" with scenarios {
     }
   })
 }
+
+const tuesday = "time,roof,mast\ntue1,10.50,52\ntue2,,54\ntue3,,\ntue4,13.5,58\n"
+const append_all = "--append -o year.csv --gaps gaps.csv --fills fills.csv"
+
+// Each file, with its header and two nights' rows.
+data Output { file: Str, header: Str, monday: Str, tuesday: Str }
+
+const year_file = Output {
+  file: "year.csv",
+  header: "time,value,source\n",
+  monday: "mon1,9.00,roof\nmon2,8.25,mast\nmon3,,gap\n",
+  tuesday: "tue1,10.50,roof\ntue2,11.5,mast\ntue3,,gap\ntue4,13.5,roof\n",
+}
+
+const gaps_file = Output {
+  file: "gaps.csv",
+  header: "first_time,last_time,moments\n",
+  monday: "mon3,mon3,1\n",
+  tuesday: "tue3,tue3,1\n",
+}
+
+const fills_file = Output {
+  file: "fills.csv",
+  header: fills_header,
+  monday: "mon2,mon2,1,mast,-0.25,-0.25,,\n",
+  tuesday: "tue2,tue2,1,mast,0.5,0.5,,\n",
+}
+
+const all_files = [year_file, gaps_file, fills_file]
+
+fn write_monday() {
+  for saved in all_files { write_file(saved.file, saved.header + saved.monday) }
+}
+
+fn outputs() -> List<Text?> { all_files.map(saved => read_file(saved.file)) }
+
+test "a night's rows go at the end of each file, after a line break if that's missing"
+    with scenarios {
+  last_break = each("\n", "")
+  with_tool(() => {
+    for saved in all_files {
+      write_file(saved.file, saved.header + saved.monday.trim_suffix("\n") + last_break)
+    }
+
+    expect run_on(tuesday, append_all) == CommandResult {
+      stderr: """
+        roof: 2 values kept
+        mast: 1 value supplied; offset 0.5, learned from 2 moments
+        1 of 4 moments still missing, in 1 gap
+
+        """,
+    }
+
+    for saved in all_files {
+      expect read_file(saved.file) == saved.header + saved.monday + saved.tuesday
+    }
+  })
+}
+
+test "a file with no rows yet gets one header, and the same readings are added twice"
+    with scenarios {
+  had = each("no file", "nothing", "a header", "a header with no line break")
+  with_tool(() => {
+    for saved in all_files {
+      if had == "nothing" { write_file(saved.file, "") }
+      if had == "a header" { write_file(saved.file, saved.header) }
+      if had == "a header with no line break" { write_file(saved.file, saved.header.trim()) }
+    }
+
+    for runs in 1..=2 {
+      expect run_on(tuesday, "{append_all} -q") == CommandResult {}
+      for saved in all_files {
+        expect read_file(saved.file) == saved.header + saved.tuesday.repeat(runs)
+      }
+    }
+  })
+}
+
+test "any other first line is refused before any output is written" with scenarios {
+  (wrong, others_exist) = (each(all_files), each(true, false))
+  line = wrong.header.trim()
+  contents = each(
+    "\n",
+    "\n{line}\n",
+    "{line}\r\n",
+    "{line},note\n",
+    "{line} ",
+    "\u{feff}{line}\n",
+    "{line[..line.size - 1]}",
+    "{line[..line.size - 1]}\n",
+    "{if wrong == gaps_file { fills_header } else { gaps_file.header }}",
+    "{wrong.monday}",
+  )
+  with_tool(() => {
+    if others_exist { write_monday() }
+    write_file(wrong.file, contents)
+    before = outputs()
+    expect run_on(tuesday, append_all)
+      == refusal(2, "can't add to {wrong.file}, since its first line isn't exactly {line}")
+    expect outputs() == before
+  })
+}
+
+test "--append needs -o" with scenarios {
+  with_tool(() => {
+    found = run_on(tuesday, "--append --gaps gaps.csv")
+    expect found.exit_code == 2
+      and found.stdout == ""
+      and found.stderr.contains("--append needs -o")
+    expect read_file("gaps.csv") is none
+  })
+}
+
+test "a stream still gets its headers" with scenarios {
+  (series, gaps, fills) = (year_file, gaps_file, fills_file)
+  with_tool(() => {
+    expect run_on(tuesday, "--append -o new.csv --gaps /dev/stdout -q")
+      == CommandResult { stdout: gaps.header + gaps.tuesday }
+    expect read_file("new.csv") == series.header + series.tuesday
+    expect run_on(tuesday, "--append -o new.csv --gaps /dev/stdout --fills /dev/stdout -q")
+      == CommandResult { stdout: gaps.header + gaps.tuesday + fills.header + fills.tuesday }
+  })
+}
+
+test "nothing is added to an input, or for readings that are refused" with scenarios {
+  with_tool(() => {
+    write_monday()
+    before = outputs()
+    expect run_command("sensors year.csv --append -o ./year.csv")
+      == refusal(2, "writing ./year.csv would overwrite year.csv")
+    expect run_on(tuesday + "tue5,1\n", append_all).exit_code == 1
+    expect outputs() == before
+  })
+}
+
+test "whatever fails, a file gets all of the rows or none" with scenarios {
+  target = each("-o year.csv", "-o /dev/null --gaps gaps.csv", "-o /dev/null --fills fills.csv")
+  with_tool(() => {
+    write_monday()
+    check_all_or_nothing("sensors in --append {target}")
+  })
+}

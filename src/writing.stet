@@ -2,6 +2,7 @@
 import cores
 import file_changes
 import io
+import ./appending { Mode, Top }
 import ./cells { Spare }
 import ./fills { Fill, Spread }
 import ./following { Lookahead, Turn }
@@ -210,12 +211,12 @@ fn Job.run_lap(self, take ahead: Lookahead, take progress: Progress) -> (Progres
   )
 }
 
-fn Job.save(self, to: Path, lap_bytes: Size, check: fn() fails Stopped) -> Outcome {
+fn Job.save(self, to: Path, top: Top, lap_bytes: Size, check: fn() fails Stopped) -> Outcome {
   claim if succeeds { result.has_pieces(@input.piece_count()) }
 
   var outcome = @start()
   file_changes.save_by_writer(to, (edit writer) => {
-    writer.add(output.header)
+    top.write(text => writer.add(text), check)
     var progress = Progress { outlet: Outlet(writer.take(), lap_bytes), outcome: @start() }
     var ahead = Lookahead(@plan)
     while ahead.next < @input.piece_count() {
@@ -269,12 +270,12 @@ fn Job.add_batches(self, add: fn([u8]) fails io.Error, check: fn() fails Stopped
 }
 
 // This can write anywhere, but only from the main core, so merging and writing take turns.
-fn Job.write_in_batches(self, to: Path?, check: fn() fails Stopped) -> Outcome {
+fn Job.write_in_batches(self, to: Path?, top: Top, check: fn() fails Stopped) -> Outcome {
   claim if succeeds { result.has_pieces(@input.piece_count()) }
 
   var outcome = @start()
   io.save_or_print(to, add => {
-    add(output.header)
+    top.write(add, check)
     outcome = @add_batches(add, check)
   })
 
@@ -287,16 +288,18 @@ fn is_plain_file(path: Path) -> Bool {
   found.kind is :file
 }
 
-pub fn write_merged(to: Path?, job: Job) -> Outcome {
+pub fn write_merged(to: Path?, job: Job, mode: Mode = :replace) -> Outcome {
   claim if succeeds { result.has_pieces(job.input.piece_count()) }
 
   with Spares = Shelf {} {
-    stopping.at_signal(to, check => {
-      if to is some(path) and is_plain_file(path) {
-        job.save(path, outlet.usual_lap_bytes, check)
-      } else {
-        job.write_in_batches(to, check)
-      }
+    appending.with_top(to, mode, output.header, top => {
+      stopping.at_signal(to, check => {
+        if to is some(path) and is_plain_file(path) {
+          job.save(path, top, outlet.usual_lap_bytes, check)
+        } else {
+          job.write_in_batches(to, top, check)
+        }
+      })
     })
   }
 }
@@ -307,18 +310,27 @@ pub table Listing | if_lost: Str {
   both            | "the gaps and the record of fills weren't both written"
 }
 
-pub fn write_list(to: Path, lists: Lists, listing: Listing) {
-  stopping.at_signal(to, check => {
-    io.save_or_print(to, add => {
-      if listing is :gaps | :both { add_list(output.gaps_header, lists.gaps, add, check) }
-      if listing is :fills | :both { add_list(record.header, lists.fills, add, check) }
+pub fn write_list(to: Path, lists: Lists, listing: Listing, mode: Mode = :replace) {
+  header = if listing is :fills { record.header } else { output.gaps_header }
+  appending.with_top(to, mode, header, top => {
+    stopping.at_signal(to, check => {
+      io.save_or_print(to, add => {
+        match listing {
+          :gaps => add_list(top, lists.gaps, add, check)
+          :fills => add_list(top, lists.fills, add, check)
+          :both => {
+            add_list(top, lists.gaps, add, check)
+            add_list(Top(record.header), lists.fills, add, check)
+          }
+        }
+      })
     })
   })
 }
 
-fn add_list(header: Str, rows: Pages?, add: fn([u8]) fails io.Error, check: fn() fails Stopped) {
+fn add_list(top: Top, rows: Pages?, add: fn([u8]) fails io.Error, check: fn() fails Stopped) {
   some(listed) = rows else panic("the job made this list")
-  add(header)
+  top.write(add, check)
   for page in listed.pages {
     add(page)
     check()

@@ -33,9 +33,9 @@ test "the series and its gaps are the same, whatever the sizes of pieces and lap
   job = new_job(each(1, 7, 40, 1000))
   lap_bytes: Size? = each(none, 1, 19, 64, 1000)
   outcome = if lap_bytes is some(size) {
-    job.save("out", size, () => {})
+    job.save("out", Top(output.header), size, () => {})
   } else {
-    job.write_in_batches("out", () => {})
+    job.write_in_batches("out", Top(output.header), () => {})
   }
 
   write_list("gaps", outcome.into_lists(), :gaps)
@@ -56,7 +56,7 @@ test "however the cores take turns and whatever fails, the file is the old one o
   job = new_job(20)
   var is_saved = false
   simulate(() => {
-    _ = job.save("out", 64, () => {}) catch _ { return }
+    _ = job.save("out", Top(output.header), 64, () => {}) catch _ { return }
     is_saved = true
   })
 
@@ -77,9 +77,9 @@ test "local offsets and the record are the same, whatever the sizes of pieces an
   (job.plan.backups[0].window, job.blank_record) = (1, Record(["b"]))
   lap_bytes: Size? = each(none, 1, 64)
   outcome = if lap_bytes is some(size) {
-    job.save("out", size, () => {})
+    job.save("out", Top(output.header), size, () => {})
   } else {
-    job.write_in_batches("out", () => {})
+    job.write_in_batches("out", Top(output.header), () => {})
   }
 
   expect outcome.spreads == [Spread { least: 1.0, greatest: 5.0 }]
