@@ -3,8 +3,8 @@ import csv
 import json
 import random
 import server/scenarios {
-  CommandResult, check_all_or_nothing, check_concurrent, read_file, run_command, start_command,
-  write_file,
+  CommandResult, check_all_or_nothing, check_concurrent, read_file, read_file_bytes, run_command,
+  start_command, write_file,
 }
 
 import ./drawn
@@ -886,5 +886,35 @@ test "whatever fails, a file gets all of the rows or none" with scenarios {
   with_tool(() => {
     write_monday()
     check_all_or_nothing("sensors in --append {target}")
+  })
+}
+
+// The earlier rows may be any bytes, and may end at or near the end of a chunk of the copy.
+test "a file keeps its bytes, and gains just the rows of a run without --append" (
+  seed: u64,
+  moments: u8,
+  ending: List<u8>,
+) with scenarios {
+  var rng = random.new(seed)
+  usual = drawn.any_setup(edit rng)
+  setup = drawn.with_any_windows(edit rng, usual)
+  readings = drawn.any_file(edit rng, setup, drawn.any_rows(edit rng, setup, moments), 1)
+  earlier = all_files.map(saved => {
+    padding = if rng.chance(0.5) { 0 } else { 256 * 1024 - saved.header.size - rng.below(4) }
+    concat([saved.header, "x".repeat(padding), ending])
+  })
+
+  with_tool(() => {
+    alone = run_on(readings, append_all.replace("--append", ""), json.encode(setup))
+    rows = outputs().map(text => text.map(whole => copy (whole.cut('\n').1 else "")))
+    for index, saved in all_files { write_file(saved.file, earlier[index]) }
+    expect run_command("sensors in {append_all}") == alone
+    for index, saved in all_files {
+      had = earlier[index]
+      expect read_file_bytes(saved.file) == match rows[index] {
+        some(added) => concat([had, if had.last() == '\n' { "" } else { "\n" }, added])
+        none => had
+      }
+    }
   })
 }
