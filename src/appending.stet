@@ -9,8 +9,8 @@ import ./stopping { Stopped }
 
 pub type Mode = replace | append
 
-// True of a pipe or a device, and of a name such as /dev/stdout even if that leads to a file. Such
-// a name is a link that a save doesn't follow.
+// True of a pipe or a device, and of a link to a standard stream, which a save doesn't follow even
+// if the stream has been sent to a file.
 fn is_stream(path: Path) -> Bool {
   found = io.stat(path) else return false
   found.kind is not :file | :folder
@@ -30,16 +30,22 @@ pub fn can_add_to(path: Path, header: Str) -> Bool {
     or fits_header(file_details.open_regular_file(path), header)
 }
 
+// Two runs that copied a file at once would each save it without the other's rows, so they take
+// turns. The Appender is only a lock, which follows the name when a save replaces the file.
+type Turn { path: Path, lock: io.Appender, found: io.Stat }
+
 // What goes above a run's rows: all that the file had, or else the header.
-pub type Top { header: Text, earlier: io.File? = none }
+pub type Top { header: Text, turn: Turn? = none }
 
 pub fn Top.new(header: Str) -> Top { Top { header } }
 
 const chunk_bytes = 256 * 1024
 
 pub fn Top.write(self, add: fn([u8]) fails io.Error, check_signals: fn() fails Stopped) {
-  some(file) = @earlier else return add(@header)
-  size = file.size()
+  some(turn) = @turn else return add(@header)
+  file = turn.lock.file
+  size = turn.found.size
+  if not fits_header(file, @header) { fail file.error(:changed) }
   if size == 0 { return add(@header) }
 
   for at in 0..size by chunk_bytes {
@@ -50,6 +56,18 @@ pub fn Top.write(self, add: fn([u8]) fails io.Error, check_signals: fn() fails S
   }
 }
 
+// Other programs don't take turns. Call this last in a save, which would undo what they've done.
+pub fn Top.fail_if_changed(self) {
+  if @turn is some(turn) and io.stat(turn.path) != turn.found { fail io.error(turn.path, :changed) }
+}
+
+// The run has already failed, and an empty file does the next one no harm.
+fn remove_if_empty(path: Path) {
+  {
+    if io.stat(path)?.size == 0 { io.remove(path) }
+  } catch _ {}
+}
+
 // Calls `save` with what it has to write first.
 pub inline fn with_top<R: Owned, E>(
   to: Path?,
@@ -57,10 +75,16 @@ pub inline fn with_top<R: Owned, E>(
   header: Str,
   save: fn(Top) -> R fails E | io.Error,
 ) -> R {
-  if mode is :append and to is some(path) and io.stat(path) is not none and not is_stream(path) {
-    file = io.open(path)
-    if not fits_header(file, header) { fail file.error(:changed) }
-    save(Top { header, earlier: take file })
+  if mode is :append and to is some(path) and not is_stream(path) {
+    // A missing file is made, empty, so that there's something to lock.
+    is_new = not io.exists(path)
+    lock = io.open_appender(path)
+    found = lock.file.stat()
+    top = Top { header, turn: Turn { path, lock, found } }
+    save(top) catch e {
+      if is_new { remove_if_empty(path) }
+      fail e
+    }
   } else {
     save(Top(header))
   }

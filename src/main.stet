@@ -28,10 +28,6 @@ data Options {
   quiet: Bool,                 // print no summary
 } where out is not none or not append, "--append needs -o"
 
-fn Options.mode(self) -> appending.Mode {
-  if @append { :append } else { :replace }
-}
-
 Options is cli.Cli {
   sensors as "SENSORS", readings as "READINGS", out as "-o --out", quiet as "-q --quiet"
 }
@@ -102,8 +98,12 @@ fn make_plan(setup: Setup, learned: [Offset]) -> Plan {
   Plan { main: setup.main.screen(), backups }
 }
 
-fn refuse_other_header(target: cli.File?, header: Str) {
-  file = target else return
+fn Options.mode(self, target: cli.File?) -> appending.Mode {
+  if @append and target is some(file) and not names_stream(file) { :append } else { :replace }
+}
+
+fn Options.refuse_other_header(self, target: cli.File?, header: Str) {
+  (some(file), :append) = (target, @mode(target)) else return
   can_add = appending.can_add_to(file.path(), header) catch e { fail unreadable(e) }
   if not can_add {
     fail Failure {
@@ -114,7 +114,7 @@ fn refuse_other_header(target: cli.File?, header: Str) {
 }
 
 fn write_merged(options: Options, job: writing.Job) -> writing.Outcome {
-  writing.write_merged(options.out?.path(), job, options.mode()) catch e {
+  writing.write_merged(options.out?.path(), job, options.mode(options.out)) catch e {
     match e {
       io.Error(error) => fail Failure {
         trouble: :lost_output,
@@ -200,6 +200,8 @@ fn run(options: Options) {
     file_changes.save_by_writer,
     file_changes.Writer.add,
     io.save_or_print,
+    io.open_appender,
+    io.remove,
   ]
   claim never uses Stdout except [io.save_or_print]
   claim before file_changes.save_by_writer(path, _, _) { was_told_from_inputs(path, options) }
@@ -208,6 +210,16 @@ fn run(options: Options) {
       some(path) => was_told_from_inputs(path, options)
       none => printing_was_told_from(options.sensors) and printing_was_told_from(options.readings)
     }
+  }
+
+  // Only --append locks a file, or removes one that it has found empty, and neither is an input.
+  claim before io.open_appender(path) { options.append and was_told_from_inputs(path, options) }
+  claim before io.remove(path) {
+    options.append
+      and was_told_from_inputs(path, options)
+      and io.exists(path) returned false
+      and last io.stat(path) returned found
+      and found?.size == 0
   }
 
   // A list never replaces the series, wherever that went, and the record never replaces the gaps.
@@ -262,11 +274,9 @@ fn run(options: Options) {
     if options.fills is some(file) and not names_stream(file) { refuse_to_print_into(file) }
   }
 
-  if options.append {
-    refuse_other_header(options.out, output.header)
-    refuse_other_header(options.gaps, output.gaps_header)
-    refuse_other_header(options.fills, record.header)
-  }
+  options.refuse_other_header(options.out, output.header)
+  options.refuse_other_header(options.gaps, output.gaps_header)
+  options.refuse_other_header(options.fills, record.header)
 
   setup = read_setup(options.sensors)
   (input, learned) = read_series(options.readings, setup)
@@ -284,13 +294,13 @@ fn run(options: Options) {
   // Two names for a new file can only be told to be the same now that it exists.
   if options.gaps is some(file) {
     refuse_to_overwrite(file, options.out)
-    write_list(file.path(), lists, if is_one_stream { :both } else { :gaps }, options.mode())
+    write_list(file.path(), lists, if is_one_stream { :both } else { :gaps }, options.mode(file))
   }
 
   if options.fills is some(file) and not is_one_stream {
     refuse_to_overwrite(file, options.out)
     refuse_to_overwrite(file, options.gaps)
-    write_list(file.path(), lists, :fills, options.mode())
+    write_list(file.path(), lists, :fills, options.mode(file))
   }
 
   if not options.quiet { io.print_error(report) }

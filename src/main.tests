@@ -881,8 +881,14 @@ test "nothing is added to an input, or for readings that are refused" with scena
   })
 }
 
+const one_file_options = [
+  "-o year.csv",
+  "-o /dev/null --gaps gaps.csv",
+  "-o /dev/null --fills fills.csv",
+]
+
 test "whatever fails, a file gets all of the rows or none" with scenarios {
-  target = each("-o year.csv", "-o /dev/null --gaps gaps.csv", "-o /dev/null --fills fills.csv")
+  target = each(one_file_options)
   with_tool(() => {
     write_monday()
     check_all_or_nothing("sensors in --append {target}")
@@ -916,5 +922,25 @@ test "a file keeps its bytes, and gains just the rows of a run without --append"
         none => had
       }
     }
+  })
+}
+
+test "two runs that add to one file take turns, even if it's new" with scenarios {
+  (target, is_new) = (each(one_file_options), each(false, true))
+  with_tool(() => {
+    if not is_new { write_monday() }
+    write_file("later", demo_readings.replace("06:", "16:"))
+    check_concurrent("sensors in --append {target}", "sensors later --append {target}")
+  })
+}
+
+test "a new file that can't be saved isn't left empty, and an old one stays" with scenarios {
+  had: Text? = each(none, "", year_file.header + year_file.monday)
+  with_tool(() => {
+    if had is some(contents) { write_file("year.csv", contents) }
+    write_file("in", demo_readings + "07:30,14.0,58.1,\n".repeat(5000))
+    scenarios.main_host().edit_disk(disk => { disk.free_bytes = 20_000 })
+    expect run_command("sensors in --append -o year.csv").exit_code == 3
+    expect read_file("year.csv") == had
   })
 }

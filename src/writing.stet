@@ -229,6 +229,7 @@ fn Job.save(self, to: Path, top: Top, lap_bytes: Size, check: fn() fails Stopped
 
     writer = (take progress.outlet).finish()
     outcome = take progress.outcome
+    top.fail_if_changed()
   })
 
   outcome
@@ -277,6 +278,7 @@ fn Job.write_in_batches(self, to: Path?, top: Top, check: fn() fails Stopped) ->
   io.save_or_print(to, add => {
     top.write(add, check)
     outcome = @add_batches(add, check)
+    top.fail_if_changed()
   })
 
   outcome
@@ -323,6 +325,8 @@ pub fn write_list(to: Path, lists: Lists, listing: Listing, mode: Mode = :replac
             add_list(Top(record.header), lists.fills, add, check)
           }
         }
+
+        top.fail_if_changed()
       })
     })
   })

@@ -90,3 +90,26 @@ test "local offsets and the record are the same, whatever the sizes of pieces an
   expect io.read_text("fills")
     == record.header + "1,1,1,b,1,1,,1\n4,6,3,b,2,3,1,5\n8,8,1,b,4,4,1,5\n11,12,2,b,5,5,5,\n"
 }
+
+test "a save doesn't undo what another program has done to the file during its turn" {
+  job = new_job(20)
+  io.save("out", merged)
+  (is_by_writer, is_replaced) = (each(true, false), each(true, false))
+  theirs = merged + "6,7,a\n"
+  expect appending.with_top("out", :append, output.header, top => {
+    if is_replaced { io.save("out", theirs) } else { io.open_to_write("out").add("6,7,a\n") }
+    if is_by_writer {
+      job.save("out", top, 64, () => {})
+    } else {
+      job.write_in_batches("out", top, () => {})
+    }
+  }) fails io.Error { reason: :changed, .. }
+
+  expect io.read_text("out") == theirs
+}
+
+test "nor does it add to a file whose header has changed since it was checked" {
+  job = new_job(20)
+  expect write_merged("out", job, :append) fails io.Error { reason: :changed, .. }
+  expect io.read_text("out") == "old"
+}

@@ -72,3 +72,15 @@ test ! -e new
 # Two names for one new file are still noticed.
 expect_exit 2 append -o new --gaps ./new
 cmp night new
+
+# Runs that start together each add their rows, though none of the files is there yet.
+runs=
+for _ in $(seq 20); do
+  append -o all --gaps all_gaps --fills all_fills &
+  runs="$runs $!"
+done
+
+for run in $runs; do wait "$run"; done
+repeated night 20 | cmp - all
+repeated night_gaps 20 | cmp - all_gaps
+repeated night_fills 20 | cmp - all_fills

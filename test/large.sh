@@ -106,19 +106,19 @@ test "$(cat code)" = 2
 grep -q '^fill-gaps: "in": .*changed' err
 
 # Sends a signal once a save has begun. The program is paused first, to be sure that it's still
-# saving. If it had finished, this tries again.
+# saving. If it had finished, this tries again. The file has the one line $old, or is missing if
+# that's empty.
+old=old
 stop_while_saving() {
   signal=$1
   shift
   for _ in $(seq 20); do
     rm -rf saved
     mkdir saved
-    echo old > saved/file
+    if [ -n "$old" ]; then echo "$old" > saved/file; fi
     ln -sf saved/file link
     "$@" 2> err > /dev/null &
-    while ! is_saving && kill -0 $! 2> /dev/null && read -r line < saved/file && [ "$line" = old ]; do
-      :
-    done
+    while ! is_saving && kill -0 $! 2> /dev/null && is_unsaved; do :; done
 
     kill -STOP $! 2> /dev/null || true
     was_saving=false
@@ -131,6 +131,10 @@ stop_while_saving() {
 
   echo "no save was caught under way: $*"
   exit 1
+}
+
+is_unsaved() {
+  [ ! -s saved/file ] || { read -r line && [ "$line" = "$old" ] && ! read -r line; } < saved/file
 }
 
 is_saving() {
@@ -160,6 +164,28 @@ done
 stop_while_saving HUP nohup "$PROGRAM" sensors.json in -q -o saved/file
 test "$code" = 0
 cmp whole-o saved/file
+
+# So does one with --append, whether its file is new or has a header.
+for option in -o --gaps --fills; do
+  out=$([ $option = -o ] || echo -o /dev/null)
+  for old in "" "$(head -n 1 "whole$option")"; do
+    stop_while_saving TERM "$PROGRAM" sensors.json in -q --append $out $option saved/file
+    test "$(kill -l "$code")" = TERM
+    if [ -z "$old$(ls -A saved)" ]; then continue; fi
+    test "$(ls -A saved)" = file
+    echo "$old" | cmp -s - saved/file || cmp "whole$option" saved/file
+  done
+done
+
+# A large file is kept whole, and a run's rows follow it, on one core and several.
+for cores in 1 4; do
+  for option in -o --gaps --fills; do cp "whole$option" "twice$option"; done
+  STET_CORES=$cores "$PROGRAM" sensors.json in -q --append \
+    -o twice-o --gaps twice--gaps --fills twice--fills
+  for option in -o --gaps --fills; do
+    tail -n +2 "whole$option" | cat "whole$option" - | cmp - "twice$option"
+  done
+done
 
 # A signal still ends a run at once if it's stuck on a pipe that nobody reads.
 mkfifo stuck
