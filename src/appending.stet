@@ -19,6 +19,16 @@ fn is_stream(path: Path) -> Bool {
 
 // True if the file is empty, or its first line is the header. A header ends with its line break.
 fn fits_header(file: io.File, header: Str) -> Bool {
+  claim never uses files except [files.read]
+  claim every contents: List<u8> {
+    if succeeds and io.holds(file.name, contents) {
+      result
+        == (contents.is_empty()
+          or contents.starts_with(header)
+          or contents == header.trim_suffix("\n").bytes)
+    }
+  }
+
   start = file.read_exact(0, min(file.size(), header.size)) else fail file.error(:changed)
   start.is_empty() or start == header.bytes or start == header.trim_suffix("\n").bytes
 }

@@ -193,6 +193,22 @@ spec fn printing_was_told_from(file: cli.File) -> Bool {
     or any io.stat(path) returned found { path == standard_output() and found?.kind != :file }
 }
 
+spec fn header_was_checked(target: cli.File?, header: Str) -> Bool {
+  if target is some(file) and not names_stream(file) {
+    appending.can_add_to(file.path(), header) returned true
+  }
+}
+
+// These headers are spelled out, so that they don't come from the code that writes them.
+spec fn headers_were_checked(options: Options) -> Bool {
+  header_was_checked(options.out, "time,value,source\n")
+    and header_was_checked(options.gaps, "first_time,last_time,moments\n")
+    and header_was_checked(
+      options.fills,
+      "first_time,last_time,moments,source,first_offset,last_offset,before,after\n",
+    )
+}
+
 fn run(options: Options) {
   // Output is only printed or saved whole, and once it's known not to be going to an input.
   claim never uses files except [
@@ -220,6 +236,16 @@ fn run(options: Options) {
       and io.exists(path) returned false
       and last io.stat(path) returned found
       and found?.size == 0
+  }
+
+  // With --append, no output is made or written until each has passed the check of its header.
+  claim before io.open_appender(_) { headers_were_checked(options) }
+  claim before file_changes.save_by_writer(_, _, _) {
+    if options.append { headers_were_checked(options) }
+  }
+
+  claim before io.save_or_print(_, _) {
+    if options.append { headers_were_checked(options) }
   }
 
   // A list never replaces the series, wherever that went, and the record never replaces the gaps.
