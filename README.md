@@ -34,7 +34,7 @@ A summary goes to standard error:
 
 ## Usage
 
-    fill-gaps SENSORS READINGS [-o FILE] [--gaps FILE] [--fills FILE] [--decimals N] [--quiet]
+    fill-gaps SENSORS READINGS [-o FILE] [--gaps FILE] [--fills FILE] [--append] [--decimals N] [--quiet]
 
 READINGS is CSV with a header, and a row for each moment. To read a pipe, name `/dev/stdin`.
 
@@ -59,7 +59,7 @@ SENSORS is JSON, like [demo/sensors.json](demo/sensors.json). It has the `time_c
 
 A backup's offset is the median of the main reading less its own converted one, over the moments when both were valid. A replacement is the converted reading plus that offset. It's written in full, unless `--decimals` rounds it. An exact tie goes away from zero, so 1.125 becomes 1.13. It's the 64-bit float that's rounded, and 1.005 is held as a little less, so that becomes 1.00. The main sensor's valid readings are copied digit for digit.
 
-The exit code is 0 even if gaps remain. It's 1 for a mistake in an input, 2 for a wrong option or a file that can't be read, and 3 if output couldn't be written. [NOTES.md](NOTES.md) has the finer rules.
+The exit code is 0 even if gaps remain. It's 1 for a mistake in an input, 2 for a wrong option or a file that can't be read or added to, and 3 if output couldn't be written. [NOTES.md](NOTES.md) has the finer rules.
 
 ## Offsets that follow drift
 
@@ -92,6 +92,22 @@ A window counts shared moments, so 3,600 is an hour of one-second readings, or t
 
 The offsets are those applied at the run's first and last moments. `before` and `after` are empty if that side has no shared moment, or the backup has no window. Numbers are written in full, even with `--decimals`. The record is saved after the series and the gaps, and both lists may go to one stream, such as `/dev/stdout`.
 
+## Adding each night's rows
+
+    fill-gaps sensors.json tue.csv --append -o year.csv --gaps gaps.csv --fills fills.csv
+
+With `--append`, which needs `-o`, the run's rows go at the end of each of those files, with no second header.
+
+- A file that's missing or empty gets its header and rows. If a file's last line has no line break, it gets one first.
+- Any other file's first line must be exactly that output's header, with no byte-order mark or carriage return. If it isn't, the run exits with 2 and names the file, before it writes any output. The rest of the file isn't checked.
+- A pipe, a device or a stream such as `/dev/stdout` gets just what it gets without `--append`, header included.
+
+**Each run stands alone.** Its offsets and its summary come from its own readings, and a gap that runs past midnight is two rows. Times aren't compared, so **the same readings run twice are added twice.**
+
+Each file gets all of a run's rows or none, since it's copied with the new rows, and then replaced by the copy. So the disk needs room for that copy, and another hard link to the file keeps the old contents. Runs that add to one file at the same time take turns.
+
+The files are still saved one after another. If a run is stopped, or says that a list wasn't written, the earlier files may have their rows already. So look at their ends before you run those readings again, and name `/dev/null` in place of any that has them.
+
 ## Speed
 
 Numbers are parsed in vector lanes, 64 at a time, and screened, corrected and chosen 16 at a time, on all cores. A file is read twice: once to check it and learn the offsets, and again to write the series. A few files take another reading, such as those with line breaks inside cells. So does each backup that has a window, on one core at a time.
@@ -115,6 +131,8 @@ These are for the same year with a window of 3,600 on both backups. Each is the 
 
 Windows of 1, 60 and 100,000 took 4 to 6 s, and at most 36 MB. A median that keeps moving is slower: with differences that swing by up to 2 °C within a day, 3,600 took 8 s, and 100,000 took 19 s.
 
+With `--append`, the time also grows with the files that are there. Adding a day to a year's series, which is 1 GB, took 0.7 s and 7 MB. Adding a second year took 1.4 s and 16 MB.
+
 Some things take more memory. A pipe can't be read twice, so all of it is held. The lists for `--gaps` and `--fills` are held until the series has been saved, and the 1.8 GB above is the record's own size. And the differences near each median are kept, which adds up if they have so many digits that they seldom repeat.
 
 A row is also held whole, so a file whose row never ends takes two or three times the size of that row before it's refused. One stray quote does that, and so do lines that end with just a carriage return, or a long run of zero bytes at the end. A quote on line 5 of a 352 MB file took about 700 MB, where the sound file takes 14 MB.
@@ -134,6 +152,7 @@ Each stage is proved by itself, for any input and any count of backups, on every
 - **Order.** Every piece is merged into the output once, in order. When it goes to a file, no text is lost or repeated while it waits its turn. The last calls, which pass the headers and the text to a file or to standard output, are only tested.
 - **Gaps.** The rows for `--gaps` are exactly the runs of moments labelled `gap`, each whole, with its first and last time and its length. The counts of gaps and of each sensor's values match the labels. Making the summary from them is only tested.
 - **Files.** The series and the lists go only through the standard library's saves and prints, and never to a file that's either input, even by way of standard output. Neither list replaces the series, and the record doesn't replace the gaps. The files are compared before the writing starts, so that supposes that nobody swaps them meanwhile. That a kill, a power cut or a failing disk leaves each file old or new, but never partial, is only tested. So are removing the unfinished file at Ctrl-C, and sending both lists to one stream.
+- **Appending.** No output is made or written until each of them has passed the check of its header, unless it's named as a stream. A file that's read for that check passes just if it's empty or its first line is that output's header. Only a run with `--append` locks a file, or removes one. Neither is ever an input, and one that's removed was missing before, and has just been found empty. Telling a file from a stream, keeping the earlier rows byte for byte, adding just the run's rows, and taking turns are only tested.
 
 Also only tested: that a mistake in an input, such as a number in another style or a header that differs, is refused and named, that just the empty rows and repeated headers are skipped and change no result, and that a file that's edited between its two readings is noticed.
 
