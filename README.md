@@ -104,7 +104,7 @@ With `--append`, which needs `-o`, the run's rows go at the end of each of those
 
 **Each run stands alone.** Its offsets and its summary come from its own readings, and a gap that runs past midnight is two rows. Times aren't compared, so **the same readings run twice are added twice.**
 
-Each file gets all of a run's rows or none, since it's copied with the new rows, and then replaced by the copy. So the disk needs room for that copy, and another hard link to the file keeps the old contents. Runs that add to one file at the same time take turns.
+Each file gets all of a run's rows or none, since it's copied with the new rows, and then replaced by the copy. So the disk needs room for that copy, and another hard link to the file keeps the old contents. Runs that add to one file at the same time take turns. `kill -9` or a power cut can leave a new file empty, which does the next run no harm.
 
 The files are still saved one after another. If a run is stopped, or says that a list wasn't written, the earlier files may have their rows already. So look at their ends before you run those readings again, and name `/dev/null` in place of any that has them.
 
@@ -152,7 +152,7 @@ Each stage is proved by itself, for any input and any count of backups, on every
 - **Order.** Every piece is merged into the output once, in order. When it goes to a file, no text is lost or repeated while it waits its turn. The last calls, which pass the headers and the text to a file or to standard output, are only tested.
 - **Gaps.** The rows for `--gaps` are exactly the runs of moments labelled `gap`, each whole, with its first and last time and its length. The counts of gaps and of each sensor's values match the labels. Making the summary from them is only tested.
 - **Files.** The series and the lists go only through the standard library's saves and prints, and never to a file that's either input, even by way of standard output. Neither list replaces the series, and the record doesn't replace the gaps. The files are compared before the writing starts, so that supposes that nobody swaps them meanwhile. That a kill, a power cut or a failing disk leaves each file old or new, but never partial, is only tested. So are removing the unfinished file at Ctrl-C, and sending both lists to one stream.
-- **Appending.** No output is made or written until each of them has passed the check of its header, unless it's named as a stream. A file that's read for that check passes just if it's empty or its first line is that output's header. Only a run with `--append` locks a file, or removes one. Neither is ever an input, and one that's removed was missing before, and has just been found empty. Telling a file from a stream, keeping the earlier rows byte for byte, adding just the run's rows, and taking turns are only tested.
+- **Appending.** No output is made or written until each of them has passed the check of its header, unless it's named as a stream. A missing file or a stream passes, and any other file does just if it's empty or its first line is that output's header. Only a run with `--append` locks a file, or removes one. Neither is ever an input, and one that's removed was missing before, and has just been found empty. Telling a file from a stream, keeping the earlier rows byte for byte, adding just the run's rows, and taking turns are only tested.
 
 Also only tested: that a mistake in an input, such as a number in another style or a header that differs, is refused and named, that just the empty rows and repeated headers are skipped and change no result, and that a file that's edited between its two readings is noticed.
 

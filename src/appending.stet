@@ -2,7 +2,6 @@
 //
 // The file is copied into the save, and isn't added to in place, where a kill or a power cut could
 // leave half of a run's rows in it.
-import file_details
 import io
 import system { Disk }
 import ./stopping { Stopped }
@@ -35,9 +34,15 @@ fn fits_header(file: io.File, header: Str) -> Bool {
 
 // True if rows that go under this header can be added there.
 pub fn can_add_to(path: Path, header: Str) -> Bool {
-  io.stat(path) is none
-    or is_stream(path)
-    or fits_header(file_details.open_regular_file(path), header)
+  claim if succeeds {
+    (result and (io.stat(path) returned none or is_stream(path) returned true))
+      or any fits_header(file, given) returned fits {
+        file.name == path.display() and given == header and result == fits
+      }
+  }
+
+  if io.stat(path) is none or is_stream(path) { return true }
+  fits_header(io.open(path), header)
 }
 
 // Two runs that copied a file at once would each save it without the other's rows, so they take
