@@ -888,6 +888,7 @@ const one_file_options = [
 ]
 
 test "whatever fails, a file gets all of the rows or none" with scenarios {
+  set_time_limit(120s)
   target = each(one_file_options)
   with_tool(() => {
     write_monday()
