@@ -139,22 +139,32 @@ A row is also held whole, so a file whose row never ends takes two or three time
 
 ## What's proved, and what's tested
 
-Each stage is proved by itself, for any input and any count of backups, on every call that returns. No one claim runs from the input's bytes to the output's, so each item says where its proof stops. A *piece* is a stretch of rows that one core works on.
+Each stage is proved by itself, for any input and any count of backups. No one proof runs from the input's bytes to the output's. These steps at its two ends are only tested, so every item below relies on tests for them:
 
-- **Choosing.** A valid main reading is chosen, bit for bit. Otherwise the value is the most trusted valid backup's reading, converted and then corrected by its offset. If there's none, the moment is marked as a gap. The labels are exactly those of a plain version, `plain_source` in src/merging.stet. This starts from numbers: finding a row's cells, and reading the numbers in them, are only tested.
-- **Skipping.** While the series is written, backups may be parsed only where the main sensor isn't valid. None of those moments is missed, and the skipped readings can't change a value or a label. That supposes that a cell reads the same whichever cells are read with it, which is only tested.
-- **Settings.** Each sensor's column is the one with its name. The merge is given each sensor's own range, failure codes, units, window and offset, in the order of trust. Reading SENSORS and the header is only tested.
-- **Offsets.** A piece's differences are those of just the moments when both sensors were valid. The offset is the exact median of the differences that were gathered, however they were split up and whatever the sample guessed, and the fallback is used only if there were none. Each piece is visited once, but handing its differences on to the search is only tested. That the last search's range has the median is checked on every run.
-- **Local offsets.** Each `before` and `after` is the exact median over the nearest `window` shared moments on one side of a stretch between them, or all that there are. A value from a backup with a window is its converted reading plus the formula's offset. That it lies between the two sides used is checked on every call. A window changes no label, no gap and no other sensor's value. Reading ahead, which hands each backup its own differences and each piece its sides, is only tested, as is the summary's range.
-- **The record.** In each piece, every replacement is in just one run, with the right backup and the offsets that were applied at its ends. Joining runs across pieces, and writing their rows and times, are only tested.
-- **Cutting.** A file's pieces cover the bytes after its header exactly once, however they're cut, and all of each piece goes to the parser. That a cut never splits a row is only tested. So is keeping every piece of a pipe or a small file, which are held in memory.
-- **Rows.** A piece's output has one row for each of its own, in order, with that row's time and the chosen sensor's name. The main sensor's number is its cell's bytes, less any spaces around them, and a gap has no value. Spelling and rounding a replacement, and quoting a time or a name, are only tested.
-- **Order.** Every piece is merged into the output once, in order. When it goes to a file, no text is lost or repeated while it waits its turn. The last calls, which pass the headers and the text to a file or to standard output, are only tested.
-- **Gaps.** The rows for `--gaps` are exactly the runs of moments labelled `gap`, each whole, with its first and last time and its length. The counts of gaps and of each sensor's values match the labels. Making the summary from them is only tested.
-- **Files.** The series and the lists go only through the standard library's saves and prints, and never to a file that's either input, even by way of standard output. Neither list replaces the series, and the record doesn't replace the gaps. The files are compared before the writing starts, so that supposes that nobody swaps them meanwhile. That a kill, a power cut or a failing disk leaves each file old or new, but never partial, is only tested. So are removing the unfinished file at Ctrl-C, and sending both lists to one stream.
-- **Appending.** No output is made or written until each of them has passed the check of its header, unless it's named as a stream. A missing file or a stream passes, and any other file does just if it's empty or its first line is that output's header. Only a run with `--append` locks a file, or removes one. Neither is ever an input, and one that's removed was missing before, and has just been found empty. Telling a file from a stream, keeping the earlier rows byte for byte, adding just the run's rows, and taking turns are only tested.
+- Reading SENSORS and the header, finding each row's cells, and reading the numbers in them.
+- Passing the finished headers, series and lists to their files or streams, and making the summary.
+- Finishing at all. The proofs say what's true of a result, and not that a sound input always gets one.
 
-Also only tested: that a mistake in an input, such as a number in another style or a header that differs, is refused and named, that just the empty rows and repeated headers are skipped and change no result, and that a file that's edited between its two readings is noticed.
+Each item says what's proved, and then where else its proof stops. A *piece* is a stretch of rows that one core works on.
+
+- **Choosing.** A valid main reading is chosen, bit for bit. Otherwise the value is the most trusted valid backup's reading, converted and then corrected by its offset. If there's none, the moment is marked as a gap. The labels are exactly those of a plain version, `plain_source` in src/merging.stet.
+- **Unread backups.** To save time while the series is written, a backup's cells may be left unread where the main sensor is valid. No other cell of a backup is left unread, and this can't change a value or a label. That supposes that a cell gives the same number whichever cells are read with it, which is only tested.
+- **Settings.** Each sensor's column is the one with its name. The merge is given each sensor's own range, failure codes, units, window and offset, in the order of trust.
+- **Offsets.** Differences are taken at just the moments when both sensors were valid, and each piece is visited once. The offset is the exact median of the differences that were gathered, and the fallback is used only if there were none. Gathering every piece's differences into one set is only tested. The median is looked for in a narrow range, and every run checks that it's in there.
+- **Local offsets.** A window changes no label, no gap and no other sensor's value. Each `before` and `after` is the exact median over the nearest `window` shared moments on its side, or all that there are. When a piece is corrected by local offsets, each value from a backup with a window is its converted reading plus the formula's offset. Every run checks that the moment lies between the two sides that were used. It's only tested that this correction is made whenever there's a window, and that it's given that backup's own window, differences and sides.
+- **The record.** When a piece's replacements are listed, each is in just one run, with the right backup and the offsets that were applied at its ends. Listing them whenever `--fills` is given, joining runs across pieces, and making their rows and times are only tested.
+- **Cutting.** However a file's rows are cut into pieces, each byte is in just one, and all of each piece is parsed. Finding where the rows start and end in the file is only tested, as is never cutting inside a row. So is keeping every piece of a pipe or a small file, which are held in memory.
+- **Rows.** A piece's output has one row for each of its moments, in order, with that moment's time and the chosen sensor's name. The main sensor's number is its cell's bytes, less any spaces around them, and a gap has no value. Spelling and rounding a replacement, and quoting a time or a name, are only tested.
+- **Order.** Every piece is merged into the output once, in order. No text is lost or repeated while it waits to be written to a file.
+- **Gaps.** The rows for `--gaps` are exactly the runs of moments labelled `gap`, each whole, with its first and last time and its length. The counts of gaps and of each sensor's values match the labels.
+- **Files.** The series and the lists never go to a file that's either input, even by way of standard output. Neither list replaces the series, and the record doesn't replace the gaps. That's proved for files that are there when the run starts, if nobody swaps them meanwhile. Noticing that two outputs name one new file is only tested. So are leaving each file old or new, but never partial, after a kill, a power cut or a failing disk; removing the unfinished file at Ctrl-C; and sending both lists to one stream.
+- **Appending.** With `--append`, nothing is made or written until every output file that's already there has been found to be empty, or to have the right header as its first line. Only `--append` locks an output or removes one, and never an input. It removes only a file that was missing before, and has just been found empty. The rest is only tested: telling a file from a stream, which isn't checked; accepting a missing file; keeping the earlier rows byte for byte; adding just the run's rows, with no second header; and taking turns. [REVIEWS.md](REVIEWS.md) has a case where a file is taken for a stream.
+
+Also only tested:
+
+- A mistake in an input, such as a number in another style or a header that differs, is refused and named.
+- Just the empty rows and repeated headers are skipped, and they change no result.
+- A file that's edited between its two readings is noticed.
 
 The tests compare the fast parser with a general CSV reader. They compare the whole command's series, gaps, record and summary with a second plain version's, for generated setups, windows, files and `--decimals`, including files of several pieces, and joined ones with empty rows and odd numbers. The built program is checked on two million moments, and with long windows on one million, from a file and a pipe, on one core and four.
 
