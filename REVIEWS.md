@@ -44,3 +44,44 @@ README.md or NOTES.md allows each of these, but they could hurt. All were seen.
 - **Another program's rows can be lost, with exit 0.** That happens to one that's added during the save's last sync. It also happens to all that a program adds later, if it had the file open before the run, since the file has been replaced.
 - **`flock year.csv fill-gaps … --append -o year.csv` waits forever, and says nothing,** since the run waits for the lock that its caller holds. Should it say that it's waiting?
 - **One stray quote takes twice the file's size in memory** before it's refused: 715 MB for 362 MB, where the sound file takes 15 MB.
+
+## 2027-01-07, a second review, of 5111a60
+
+Two more bugs: a series that's lost after an unusual redirection, and a kind of joined file that's slow. No wrong value, label, offset or gap was found. The code hasn't changed since the review above, so its four bugs are still open.
+
+### What was tried
+- About 6,000 generated runs against another independent version, with odd column names, quoted cells that look like rows, cells larger than a piece, and `--decimals` up to 100. Three fifths had mistakes planted, and each named the earliest line and saved no series. The rest matched in the series, gaps, record and summary. About 270 ran under valgrind, which has no AVX-512.
+- Twenty million numbers, including every value that seven plain characters can spell, and random ones of up to 22 digits. All were read exactly.
+- Odd SENSORS (repeated fields, nulls, wrong types, extreme numbers) and mistyped options.
+- An output's owner, mode and attributes; long and non-UTF-8 names; `..` through links; closed descriptors, sockets, terminals, and slow or non-blocking pipes; and twelve saves to one name at once, without `--append`. All of it ran as root, so no refusal for lack of permission was tried.
+- Time and memory on up to 31 million rows with 17 digits, exponents, spaces, blank lines or repeated headers, and on up to 500 backups.
+
+### Bugs, worst first
+The first uses the files and the `run` of the review above.
+
+1. **A list sent to `/dev/stderr` overwrites the series, if the shell has opened one file for both streams separately.**
+   - Input: `run --fills /dev/stderr > out.csv 2> out.csv`. It's the same with `--gaps`.
+   - Right: the series and then the record, as with `2>&1`, or else exit 2. NOTES.md allows `/dev/stderr` to be standard output's file only "since its list then follows the series", and README.md says that neither list replaces the series. `--gaps /dev/fd/3 > out.csv 3> out.csv` does give both.
+   - Seen: exit 0 with no message, and out.csv has just the record. A series that's longer than its list loses its header and first rows.
+2. **Hourly files that are joined take a minute for each year, if each starts with a byte-order mark and a quote.**
+   - Input: a year (1.4 GB) from the script below, and the main sensor `a` and backups `b` and `c`, each from 0 to 50, with a window of 3,600 on both backups.
+
+         import random
+         cell = lambda: '"%.2f"' % random.uniform(10, 11) if random.random() < .9 else '""'
+         hour = "".join(f'"@:{s // 60:02}:{s % 60:02}Z",{cell()},{cell()},{cell()}\r\n' for s in range(3600))
+         for h in range(8760):
+             print('\ufeff"t","a","b","c"\r\n' + hour.replace("@", f"2026-{1 + h // 24:03}T{h % 24:02}"), end="")
+
+   - Right: about as long as without the marks, which is 7 to 10 s. NOTES.md allows such headers, and the ticket for windows asked that a year take "seconds and not minutes".
+   - Seen: 53 to 60 s, for the same series. With no windows, it's 13 s against 1.6 s. Daily files aren't noticeably slower.
+
+### For the owner to decide
+All of these were seen, and none is in the list above.
+- **Two stray quotes in one column swallow the rows between them, with exit 0.** With ditto marks in a notes column, as in `1,5,8,"`, `2,6,8,"`, `3,7,8,`, moment 2 is in no output and no gap. That's valid CSV. It happens in a sensor's column too, where the whole stretch becomes one dropout. Should a line break inside a sensor's cell, or a quoted line that looks like a row, get a warning?
+- **`"1 013,25"` and `"1.013.250,5"` are silent dropouts,** and a backup's value replaces them. That follows README.md's test, but rule 8 says that a reading with commas is never silently taken as one.
+- **A night when the main sensor is down throughout adds nothing to the year,** unless every working backup has a `fallback_offset`. It exits with 1. If that's missed, the night is in neither the series nor the gaps. Should README.md advise fallbacks for nightly runs?
+- **`--append -o year.csv --gaps /dev/fd/3 3>> log` works only on the first night.** Once the log has anything in it, the run exits with 3 and "access is denied", after the series has its rows. `/dev/stdout` can be sent there every night. And after `-o /dev/fd/3` with `3> out.csv`, whatever the script next writes to that descriptor overwrites the series' start. Neither README.md nor NOTES.md gives these limits.
+- **Joining sound files can make up a gap.** A later file that starts with a byte-order mark and an empty row gives a moment with no value, though by itself it gives none. So does a header with two marks, as when an empty export that has just a mark is joined in. That header isn't compared either, so if its sensors have changed places, a backup's readings come out as the main sensor's.
+- **With `--append`, a file whose last row was cut inside quotes takes the new rows into that cell,** for any program that reads it as CSV. The run exits with 0, since only the first line is checked.
+- **Time grows with the square of the count of backups with windows.** A million rows took 4.5 s with 20, and 73 s with 100, against 0.6 s with no windows.
+- **`/dev/stdin` can't be read if it's a socket,** which some programs give a command in place of a pipe. The run exits with 2.
