@@ -945,3 +945,23 @@ test "a new file that can't be saved isn't left empty, and an old one stays" wit
     expect read_file("year.csv") == had
   })
 }
+
+const a_and_b = """
+  \{"time_column": "t", "main": \{"column": "a", "min": 0, "max": 9},
+   "backups": [\{"column": "b", "min": 0, "max": 99, "scale": 0.5}]}
+  """
+
+const night = "t,a,b\n1,5.0,8\n2,,10\n3,10,100\n"
+
+test "a slip in a list's name is refused before the night is added" with scenarios {
+  (lists, message) = each(
+    ("--gaps nodir/gaps.csv", "can't add to nodir/gaps.csv, since there's no folder nodir/"),
+    ("--gaps new.csv --fills ./new.csv", "writing ./new.csv would overwrite new.csv"),
+  )
+  with_tool(() => {
+    write_file("year.csv", "time,value,source\nold,1,a\n")
+    found = run_on(night, "-q --append -o year.csv {lists}", a_and_b)
+    expect read_file("year.csv") == "time,value,source\nold,1,a\n" and read_file("new.csv") is none
+    expect found == refusal(2, message)
+  })
+}
