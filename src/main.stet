@@ -248,6 +248,11 @@ fn run(options: Options) {
     if options.append { headers_were_checked(options) }
   }
 
+  // With --append, a run that has added to a file can only fail by losing output, or be stopped.
+  claim if options.append and fails Failure { trouble: :bad_input | :cannot_start, .. } {
+    not writing.write_merged returned _ and writing.write_list never called
+  }
+
   // A list never replaces the series, wherever that went, and the record never replaces the gaps.
   claim before writing.write_list(path, _, listing) {
     (if listing is :fills { options.fills } else { options.gaps }) is some(file)

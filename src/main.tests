@@ -1,5 +1,6 @@
 // These tests run the real main on a simulated machine.
 import csv
+import file_details
 import json
 import random
 import server/scenarios {
@@ -7,6 +8,8 @@ import server/scenarios {
   start_command, write_file,
 }
 
+import system { Disk, Fs }
+import unix { FileControl, FileInfo }
 import ./drawn
 import ./merging { Readings }
 import ./plain
@@ -963,5 +966,73 @@ test "a slip in a list's name is refused before the night is added" with scenari
     found = run_on(night, "-q --append -o year.csv {lists}", a_and_b)
     expect read_file("year.csv") == "time,value,source\nold,1,a\n" and read_file("new.csv") is none
     expect found == refusal(2, message)
+  })
+}
+
+// Ways to name an output, each with the file that it leads to, or none if that has no folder.
+table Spelling    | text: Str      | file: Str? {
+  bare            | "new"          | "new"
+  dotted          | "./new"        | "new"
+  absolute        | "/here/new"    | "new"
+  down_and_up     | "sub/../new"   | "new"
+  link            | "link"         | "new"
+  two_links       | "sub/link"     | "new"
+  below           | "sub/new"      | "sub/new"
+  linked_folder   | "shortcut/new" | "sub/new"
+  second          | "second"       | "second"
+  third           | "sub//third"   | "sub/third"
+  no_folder       | "nodir/new"    | none
+  past_no_folder  | "nodir/../new" | none
+  file_for_folder | "in/new"       | none
+  just_a_folder   | "nodir/"       | none
+  link_to_nowhere | "lost"         | none
+}
+
+fn make_links() {
+  scenarios.main_host().edit_disk(disk => {
+    disk.write_file("sub/other", "")
+    with Fs, Disk, FileInfo, FileControl = edit disk {
+      file_details.make_symlink("new", "link")
+      file_details.make_symlink("../link", "sub/link")
+      file_details.make_symlink("sub", "shortcut")
+      file_details.make_symlink("nodir/new", "lost")
+    }
+  })
+}
+
+fn all_on_disk() -> Map<Text, List<u8>> { scenarios.main_host().edit_disk(disk => copy disk.files) }
+
+test "however the outputs are named, each gets its rows, or a slip is named and nothing changes" (
+  names: [Spelling; 3],
+  are_there: [Bool; 3],
+) with scenarios {
+  files = names.filter_map(spelling => spelling.file)
+  slips = names.filter(
+    spelling => spelling.file is none or files.count(file => file == spelling.file) > 1
+  )
+  with_tool(() => {
+    make_links()
+    write_file("sensors", roof_and_mast)
+    write_file("in", tuesday)
+    for index, saved in all_files {
+      if are_there[index] and names[index].file is some(file) {
+        write_file(file, saved.header + saved.monday)
+      }
+    }
+
+    before = all_on_disk()
+    found = run_command(
+      "sensors in -q --append -o {names[0].text} --gaps {names[1].text} --fills {names[2].text}"
+    )
+    if slips.is_empty() {
+      expect found == CommandResult {}
+      for index, saved in all_files {
+        expect read_file(files[index])
+          == saved.header + (if are_there[index] { saved.monday } else { "" }) + saved.tuesday
+      }
+    } else {
+      expect all_on_disk() == before
+      expect found.exit_code == 2 and slips.any(slip => found.stderr.contains(slip.text))
+    }
   })
 }
