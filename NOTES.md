@@ -19,6 +19,7 @@
 13. With `--append`, the rows that a file already had stay as they were, byte for byte, and it ends up with one header.
 14. The rows added are exactly those that the same run writes without `--append`.
 15. A run without `--append` pays nothing for it.
+16. With `--append`, a run that exits with 1 or 2 has made and changed no file.
 
 ## Other rules
 - If a backup is never valid at the same moment as the main sensor, the run is refused, unless that backup has a `fallback_offset`. A backup with no valid reading at all needs none.
@@ -39,10 +40,10 @@
 - A sensor can't be named `gap`, have an empty name, or share a column with the time or another sensor. An unknown field in SENSORS is refused.
 - A `scale` of 0 is refused. So is a converted range or a fallback offset beyond a quarter of the largest float, since a replacement could overflow.
 - The merged series is saved first, then the gaps, and then the record of fills. If a save fails, the earlier ones stay, and the later ones aren't made.
-- If two of `--out`, `--gaps` and `--fills` name one file, the run exits with 2. If that file is new, the earlier output has been saved there by then. But the two lists may share a stream, which is opened once, and gets the gaps first.
+- If two of `--out`, `--gaps` and `--fills` name one file, the run exits with 2. If that file is new, and there's no `--append`, the earlier output has been saved there by then. But the two lists may share a stream, which is opened once, and gets the gaps first.
 - One stream, which both lists may go to, is any pipe or device, or any file that both options name as `/dev/stdout`, `/dev/stderr` or `/dev/fd/N`. Any other file that they share is refused.
 - With `--append`, a stream isn't checked or added to even if the shell has sent it to a file, or it's named through a link. A link to a file is followed, and stays a link.
-- With `--append`, the headers are checked before the inputs are read. An output that can't be read, or is a folder, exits with 2 then too.
+- With `--append`, the names and the headers are checked before the inputs are read. An output that can't be read, or is a folder, exits with 2 then too.
 - With `--append`, runs that add to one file take turns at it, by an `flock` on the file, and wait for as long as that takes. Each file has its own turns, so two runs' rows may be in a different order in each.
 - With `--append`, if another program changes a file while it's being copied, the run exits with 3, and leaves that file as the other program did. A change during the save's last sync isn't noticed, and is lost.
 - With `--append`, a missing file is there, empty, while it's being saved. If the save fails or is stopped, it's removed, unless it was named through a link. `kill -9` or a power cut can leave it, and the next run gives it a header.

@@ -100,6 +100,7 @@ With `--append`, which needs `-o`, the run's rows go at the end of each of those
 
 - A file that's missing or empty gets its header and rows. If a file's last line has no line break, it gets one first.
 - Any other file's first line must be exactly that output's header, with no byte-order mark or carriage return. If it isn't, the run exits with 2 and names the file, before it writes any output. The rest of the file isn't checked.
+- If an output's folder is missing, or two outputs name one new file by any spelling, the run exits with 2 and names it. No file is made or changed. On a disk that ignores case, `new.csv` and `NEW.csv` are only found to be one file once the first has been saved, and the run exits with 3.
 - A pipe, a device or a stream such as `/dev/stdout` gets just what it gets without `--append`, header included.
 
 **Each run stands alone.** Its offsets and its summary come from its own readings, and a gap that runs past midnight is two rows. Times aren't compared, so **the same readings run twice are added twice.**

@@ -1,6 +1,10 @@
 stet 55 sha384:26ddffcae810c9e652173bd82c143449b901fbec22662ef3d37be99e9c436ea6b13803723d2f2c6d0cbd96cded67af8a
 
 // All that this program may access. If its code needs more, stet check says what to add.
+//
+// An output's name may lead through links and folders that are anywhere, and no shorter list would
+// let the program look at those. Only src/places makes such paths, and it opens none of them.
 limits src/main.stet
-  may read $1, $2, /dev/stdout
+  may read anything
   may edit $--out, $--gaps, $--fills
+  only src/places may use system.any_path

@@ -9,6 +9,7 @@ import ./blocks
 import ./merging { Correction, Plan }
 import ./offsets { Offset }
 import ./output
+import ./places { Place }
 import ./record { Record }
 import ./sensors { Setup }
 import ./series { Series }
@@ -113,6 +114,32 @@ fn Options.refuse_other_header(self, target: cli.File?, header: Str) {
   }
 }
 
+// With --append, a slip in a later name would otherwise be found once rows had been added.
+fn Options.refuse_slips_in_new_names(self) {
+  var earlier = List<(cli.File, Place)>()
+  for target in [@out, @gaps, @fills] {
+    (some(file), :append) = (target, @mode(target)) else continue
+    {
+      if io.stat(file.path()) is not none { continue }
+      place = places.follow(file.path())
+      if not place.has_folder() {
+        fail Failure {
+          trouble: :cannot_start,
+          message: "can't add to {file.text()}, since there's no folder {place.folder}",
+        }
+      }
+
+      for (kept, taken) in earlier {
+        if place.is_same(taken) { fail overwriting(file, kept) }
+      }
+
+      earlier.push((file, place))
+    } catch io.Error(e) {
+      fail unreadable(e)
+    }
+  }
+}
+
 fn write_merged(options: Options, job: writing.Job) -> writing.Outcome {
   writing.write_merged(options.out?.path(), job, options.mode(options.out)) catch e {
     match e {
@@ -146,11 +173,18 @@ fn refuse_to_overwrite(target: cli.File?, other: cli.File?) {
     fail Failure { trouble: :cannot_start, message: "{e}" }
   }
 
-  if is_same {
-    fail Failure {
-      trouble: :cannot_start,
-      message: "writing {file.text()} would overwrite {kept.text()}",
-    }
+  if is_same { fail overwriting(file, kept) }
+}
+
+fn overwriting(file: cli.File, kept: cli.File) -> Failure {
+  Failure { trouble: :cannot_start, message: "writing {file.text()} would overwrite {kept.text()}" }
+}
+
+// Two names for a new file may only be told to be the same once it exists, as on a disk that
+// ignores case. With --append, it's too late by then for an exit code that says nothing was added.
+fn Options.refuse_to_overwrite_saved(self, file: cli.File, saved: cli.File?) {
+  refuse_to_overwrite(file, saved) catch e {
+    fail if @append { Failure { ..e, trouble: :lost_output } } else { e }
   }
 }
 
@@ -305,6 +339,7 @@ fn run(options: Options) {
     if options.fills is some(file) and not names_stream(file) { refuse_to_print_into(file) }
   }
 
+  options.refuse_slips_in_new_names()
   options.refuse_other_header(options.out, output.header)
   options.refuse_other_header(options.gaps, output.gaps_header)
   options.refuse_other_header(options.fills, record.header)
@@ -322,15 +357,14 @@ fn run(options: Options) {
   report = summary.text(setup, learned, outcome.total, outcome.spreads)
   lists = outcome.into_lists()
 
-  // Two names for a new file can only be told to be the same now that it exists.
   if options.gaps is some(file) {
-    refuse_to_overwrite(file, options.out)
+    options.refuse_to_overwrite_saved(file, options.out)
     write_list(file.path(), lists, if is_one_stream { :both } else { :gaps }, options.mode(file))
   }
 
   if options.fills is some(file) and not is_one_stream {
-    refuse_to_overwrite(file, options.out)
-    refuse_to_overwrite(file, options.gaps)
+    options.refuse_to_overwrite_saved(file, options.out)
+    options.refuse_to_overwrite_saved(file, options.gaps)
     write_list(file.path(), lists, :fills, options.mode(file))
   }
 

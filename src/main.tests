@@ -1036,3 +1036,13 @@ test "however the outputs are named, each gets its rows, or a slip is named and 
     }
   })
 }
+
+test "two names that only the disk can tell to be one are noticed, and aren't called a refusal"
+    with scenarios {
+  with_tool(() => {
+    scenarios.main_host().edit_disk(disk => { disk.ignores_case = true })
+    expect run_on(tuesday, "--append -o new --gaps NEW")
+      == refusal(3, "writing NEW would overwrite new")
+    expect read_file("new") == year_file.header + year_file.tuesday
+  })
+}

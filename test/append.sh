@@ -69,9 +69,19 @@ expect_exit 2 append -o new --fills folder
 grep -q folder err
 test ! -e new
 
-# Two names for one new file are still noticed.
-expect_exit 2 append -o new --gaps ./new
-cmp night new
+# Two names for one new file are refused before it's made, and so is a folder that's missing.
+ln -s new link_to_new
+ln -s ../link_to_new folder/link
+ln -s nodir/new link_to_nowhere
+for name in ./new "$PWD/new" folder/link nodir/new link_to_nowhere /dev/nodir/new; do
+  expect_exit 2 append -o new --gaps "$name"
+  grep -qF "$name" err
+  test ! -e new
+done
+
+# A failure while writing isn't a refusal, since the series has its rows by then.
+expect_exit 3 append -o saved --gaps /dev/full
+cmp night saved
 
 # Runs that start together each add their rows, though none of the files is there yet.
 runs=
