@@ -1046,3 +1046,25 @@ test "two names that only the disk can tell to be one are noticed, and aren't ca
     expect read_file("new") == year_file.header + year_file.tuesday
   })
 }
+
+const stray_advice =
+  "a quote may be stray, since this row runs over several lines that each look like a row"
+
+test "two stray quotes are refused, and don't swallow the moments between them" with scenarios {
+  (readings, line) = each(
+    ("t,a,b,note\n1,5,8,\"\n2,6,8,\"\n3,7,8,\n", 2),
+    ("t,a,b\r\n0,5,8\r\n1,\",8\r\n\r\n2,6,8\r\n3,\",8\r\n4,\"7,5\",8\r\n", 3),
+  )
+  with_tool(() => {
+    expect run_on(readings, "-q", a_and_b) == refusal(1, "in: line {line}: {stray_advice}")
+  })
+}
+
+test "other rows with quoted line breaks are still moments" with scenarios {
+  readings = "t,a,b,note\n1,5.0,8,\"cleaned\nthe screen\"\n"
+    + "2,,10,\"checked:\nfan, mast, cable, box\nall sound\"\n3,\"7\n\",12,\n"
+  with_tool(() => {
+    expect run_on(readings, "-q", a_and_b)
+      == CommandResult { stdout: "time,value,source\n1,5.0,a\n2,6,b\n3,7,a\n" }
+  })
+}
