@@ -101,6 +101,19 @@ fn any_odd_cell(edit rng: Rng) -> Text {
   if rng.chance(0.3) { cell.replace("-", "−") } else { cell.replace(".", [".", ","][rng.below(2)]) }
 }
 
+// Quoted, it makes each of its row's lines look like a row, unless it's a comma out or has a line
+// of spaces. `before` and `after` count the row's other cells.
+fn any_cell_of_lines(edit rng: Rng, before: Size, after: Size) -> Text {
+  var lines: List<Text> = [",".repeat(after)]
+  for _ in 0..rng.below(3) {
+    lines.push(["", "\r", " ", "7,".repeat(before + after)][rng.below(4)])
+  }
+
+  lines.push("7,".repeat(before))
+  if rng.chance(0.3) { lines[rng.below(lines.size)].add(",") }
+  lines.join("\n")
+}
+
 fn any_spaces(edit rng: Rng) -> Text { ["", "", "", "", " ", "  \t"][rng.below(6)] }
 
 fn any_empty_row(edit rng: Rng, size: Size) -> List<Text> {
@@ -128,7 +141,8 @@ pub fn any_export(edit rng: Rng, setup: Setup, moments: Int, padding: Size) -> T
   header = [setup.time_column, ["note", `a "b", c`][rng.below(2)]] + setup.sensor_columns()
   (odd_chance, mistake_chance) = ([0.0, 0.1][rng.below(2)], F64(rng.below(4)) / F64(moments + 1))
   extra_chance = [0.0, 0.01, 0.3][rng.below(3)]
-  var rows = List<List<Text>>()
+  var order = List.filled_by(header.size, column => column), rows = List<List<Text>>()
+  rng.shuffle(edit order)
   while rng.chance(extra_chance) { rows.push(any_empty_row(edit rng, header.size)) }
   rows.push(header)
   first_rows = rows.size
@@ -139,6 +153,11 @@ pub fn any_export(edit rng: Rng, setup: Setup, moments: Int, padding: Size) -> T
     var cells = ["{moment}", "x".repeat(padding)] + row.cells
     if rng.chance(odd_chance) { cells[rng.below(2)] = any_odd_cell(edit rng) }
     if rng.chance(mistake_chance) { cells[rng.below(cells.size)] = any_odd_cell(edit rng) }
+    if rng.chance(mistake_chance / 2.0) {
+      place = rng.below(cells.size)
+      cells[order[place]] = any_cell_of_lines(edit rng, place, cells.size - 1 - place)
+    }
+
     if rng.chance(timeless_chance) { cells[0] = any_spaces(edit rng) }
     rows.push(cells)
 
@@ -158,8 +177,6 @@ pub fn any_export(edit rng: Rng, setup: Setup, moments: Int, padding: Size) -> T
     if rng.chance(mistake_chance / 10.0) { latest.push("") }
   }
 
-  var order = List.filled_by(header.size, column => column)
-  rng.shuffle(edit order)
   (line_ending, quote_chance) = (["\n", "\r\n"][rng.below(2)], [0.0, 0.3][rng.below(2)])
   var file = ""
   for at, cells in rows {

@@ -1068,3 +1068,28 @@ test "other rows with quoted line breaks are still moments" with scenarios {
       == CommandResult { stdout: "time,value,source\n1,5.0,a\n2,6,b\n3,7,a\n" }
   })
 }
+
+// Each line is a moment as it's drawn, so what's right doesn't depend on any reading of CSV.
+test "stray quotes in any column never lose a moment, and the first is named" (seed: u64)
+    with scenarios {
+  var rng = random.new(seed)
+  (column, line_ending) = (rng.below(4), ["\n", "\r\n"][rng.below(2)])
+  note = "x".repeat([0, series.usual_piece_bytes / 20][rng.below(2)])
+  (first, last) = (rng.below(30), 30 + rng.below(30))
+  var file = "t,a,note,b{line_ending}", first_line = 0
+  for moment in 0..60 {
+    var cells: List<Text> = ["{moment}", "5", note, "8"]
+    if moment == first { first_line = file.count("\n") + 1 }
+    if moment == first or moment == last or (first < moment < last and rng.chance(0.02)) {
+      cells[column] = `"`
+    }
+
+    file.add(cells.join(",") + line_ending.repeat(1 + Int(rng.chance(0.1))))
+  }
+
+  with_tool(() => {
+    expect run_on(file, "-o out --gaps gaps", a_and_b)
+      == refusal(1, "in: line {first_line}: {stray_advice}")
+    expect read_file("out") is none and read_file("gaps") is none
+  })
+}

@@ -149,6 +149,11 @@ fn as_names(cells: [Text]) -> List<Text> {
   ([copy cells[0].trim_prefix("\u{feff}")] + cells[1..]).map(cell => copy cell.trim())
 }
 
+// `lines` are the file's own, from the row's first to its last.
+fn may_have_stray_quote(lines: [Str], header: [Text]) -> Bool {
+  lines.size > 1 and lines.all(line => line == "" or line.count(",") == header.size - 1)
+}
+
 // The moments in a file that's valid CSV, but for byte-order marks at the start of later headers.
 // Its header has to have each of the setup's columns.
 pub fn moments(setup: Setup, file: Str) -> List<Row> {
@@ -158,6 +163,7 @@ pub fn moments(setup: Setup, file: Str) -> List<Row> {
   names = [setup.main.column] + setup.backups.map(backup => backup.column)
   time = header.find(setup.time_column) else panic("there's no time column")
   columns = names.map(name => header.find(name) else panic("a sensor has no column"))
+  lines = file.lines()
   while reader.next() {
     (cells, line) = (reader.row, reader.line)
     if cells.size != header.size {
@@ -167,6 +173,13 @@ pub fn moments(setup: Setup, file: Str) -> List<Row> {
     if cells.all(cell => cell.trim() == "") or as_names(cells) == header { continue }
     if as_names(cells)[time] == setup.time_column {
       fail Refused { line, what: "the headers differ: this one isn't the same as the first" }
+    }
+
+    if may_have_stray_quote(lines[line - 1..line + cells.sum(cell => cell.count("\n"))], header) {
+      fail Refused {
+        line,
+        what: "a quote may be stray, since this row runs over several lines that each look like a row",
+      }
     }
 
     for column in columns {
