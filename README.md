@@ -46,6 +46,10 @@ Two kinds of row are skipped, like an empty line. They're in no output and no co
 
 Any other row is a moment, even if it has no time.
 
+Two stray quotes in one column, such as ditto marks, make one quoted cell of the rows between them. So a moment's row that runs over several lines is refused, with the line where it starts, if each of those lines has exactly one comma fewer than the header has cells. Commas inside quotes count too, and empty lines are passed over. Any other row with quoted line breaks is read as CSV.
+
+That rule only counts commas. **Stray quotes still swallow moments, with exit 0, if any of those lines has more or fewer commas, or if the first quote is in the header.** And a real note is refused if its lines happen to have just that many, until you add a comma to it or take one out.
+
 SENSORS is JSON, like [demo/sensors.json](demo/sensors.json). It has the `time_column`, the `main` sensor, and any number of `backups`, with the most trusted first. Each sensor has these fields:
 
 | Field | Meaning |
@@ -136,7 +140,7 @@ With `--append`, the time also grows with the files that are there. Adding a day
 
 Some things take more memory. A pipe can't be read twice, so all of it is held. The lists for `--gaps` and `--fills` are held until the series has been saved, and the 1.8 GB above is the record's own size. And the differences near each median are kept, which adds up if they have so many digits that they seldom repeat.
 
-A row is also held whole, so a file whose row never ends takes two or three times the size of that row before it's refused. One stray quote does that, and so do lines that end with just a carriage return, or a long run of zero bytes at the end. A quote on line 5 of a 352 MB file took about 700 MB, where the sound file takes 14 MB.
+A row is also held whole, so a file whose row never ends takes two or three times the size of that row before it's refused. One stray quote does that, and so do lines that end with just a carriage return, or a long run of zero bytes at the end. A quote on line 5 of a 352 MB file took about 700 MB, where the sound file takes 14 MB. Two stray quotes take four times the size of the rows between them.
 
 ## What's proved, and what's tested
 

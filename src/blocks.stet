@@ -18,6 +18,7 @@ pub type Problem =
   | bad_row(line: Int, kind: csv.ErrorKind)
   | other_style(line: Int, column: Text, cell: Text)
   | other_header(line: Int)
+  | stray_quote(line: Int)
 
 Problem is Shown {
   fn text(self) -> LogLine {
@@ -28,6 +29,7 @@ Problem is Shown {
       :bad_row(line, kind) => "line {line}: {kind.message()}"
       :other_style(line, column, cell) => "line {line}: column {column} has {cell}, but a number can't have a comma or a Unicode minus"
       :other_header(line) => "line {line}: the headers differ: this one isn't the same as the first"
+      :stray_quote(line) => "line {line}: a quote may be stray, since this row runs over several lines that each look like a row"
     }
   }
 }
@@ -74,28 +76,28 @@ pub data Piece { bytes: List<u8>, first_line: Int } where bytes.last() == '\n'
 
 // Calls `handle` with each row's cells and line number. Blank lines aren't rows.
 pub fn Piece.each_row<E>(self, handle: fn([Text], Int) fails E) {
-  // The rows before a bad byte are read first, so that the earliest mistake is the one reported.
-  good = @bytes[..@bytes.find_invalid_utf8() else @bytes.size]
-  whole_lines = good[..(good.find_last('\n') else -1) + 1]
-  is_cut = good.size < @bytes.size
+  // The rows that start above a bad byte's line are read first, and whole, so that the earliest
+  // mistake is the one reported.
+  bad_line =
+    @bytes.find_invalid_utf8().map(at => @first_line + @bytes[..at].count(byte => byte == '\n'))
 
   // The reader drops a byte-order mark at the start of its text. A blank line in front stops that,
   // so a cell reads the same wherever the input was cut into pieces.
-  text = "\n" + (whole_lines.utf8() else panic("these lines were checked"))
+  text = if @bytes.utf8() is some(good) { "\n" + good } else { "\n" + @bytes.utf8_lossy() }
   var reader = csv.reader(text, ',')
   loop {
     has_row = reader.next() catch e {
-      if is_cut and e.kind is :unclosed_quote { break }
-      fail Problem.bad_row(@first_line + e.line - 2, e.kind)
+      line = @first_line + e.line - 2
+      if bad_line is some(bad) and bad <= line { break }
+      fail Problem.bad_row(line, e.kind)
     }
 
-    if not has_row { break }
-    handle(reader.row, @first_line + reader.line - 2)
+    line = @first_line + reader.line - 2
+    if not has_row or (bad_line is some(bad) and bad <= line) { break }
+    handle(reader.row, line)
   }
 
-  if is_cut {
-    fail Problem.bad_row(@first_line + good.count(byte => byte == '\n'), :invalid_utf8)
-  }
+  if bad_line is some(bad) { fail Problem.bad_row(bad, :invalid_utf8) }
 }
 
 // The readings at some moments, and a row of cells for each moment.
@@ -143,6 +145,21 @@ fn is_header(cells: [Text], layout: Layout) -> Bool {
   cells.size == layout.names.size and names_in(cells)[layout.time] == layout.names[layout.time]
 }
 
+// True if the row runs over several lines, and each that isn't empty has a whole row's commas. Two
+// stray quotes make such a row of all the moments between them.
+fn looks_like_several_rows(cells: [Text]) -> Bool {
+  if not cells.any(cell => cell.has('\n')) { return false }
+
+  // The first and the last line each had a quote, so neither is empty.
+  var row = `"`
+  for column, cell in cells {
+    row.add(cell)
+    row.push(if column == cells.size - 1 { '"' } else { ',' })
+  }
+
+  row.split('\n').all(line => line == "" or line == "\r" or line.count(",") == cells.size - 1)
+}
+
 // Any row but a header is left as it is.
 fn without_header_mark(row: [u8], layout: Layout) -> [u8] {
   rest = row.strip_prefix(byte_order_mark)?.utf8() else return row
@@ -176,6 +193,7 @@ pub fn parse(take piece: Piece, layout: Layout) -> Block {
     if cells.size != layout.names.size { fail Problem.bad_row(line, :wrong_cell_count) }
     if is_empty_row(cells) or names_in(cells) == layout.names { return }
     if is_header(cells, layout) { fail Problem.other_header(line) }
+    if looks_like_several_rows(cells) { fail Problem.stray_quote(line) }
     for column in layout.sensors() {
       if is_in_other_style(cells[column]) {
         fail Problem.other_style(line, layout.names[column], cells[column])

@@ -48,3 +48,16 @@ test "the first bad row is refused, by its line" {
     :wrong_cell_count,
   )
 }
+
+test "a stray quote is named if it's on an earlier line than a bad byte" {
+  bad = [u8(0xff)]
+  expect parse_at_line_10(concat([
+    "1,2,\",4\n1,2",
+    bad,
+    ",3,4\n1,2,\",4\n",
+  ])) fails Problem.stray_quote(10)
+  expect parse_at_line_10(concat(["1,2", bad, ",3,4\n1,2,\",4\n1,2,\",4\n"])) fails Problem.bad_row(
+    10,
+    :invalid_utf8,
+  )
+}

@@ -1093,3 +1093,11 @@ test "stray quotes in any column never lose a moment, and the first is named" (s
     expect read_file("out") is none and read_file("gaps") is none
   })
 }
+
+test "a header isn't a moment, so its lines may look like rows" with scenarios {
+  header = "t,a,b,\"note\nwho,what,when,why\"\n"
+  with_tool(() => {
+    expect run_on(header + "1,5,8,\n" + header + "2,6,8,\n", "-q", a_and_b)
+      == CommandResult { stdout: "time,value,source\n1,5,a\n2,6,a\n" }
+  })
+}

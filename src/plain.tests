@@ -150,7 +150,7 @@ fn as_names(cells: [Text]) -> List<Text> {
 }
 
 // `lines` are the file's own, from the row's first to its last.
-fn may_have_stray_quote(lines: [Str], header: [Text]) -> Bool {
+pub fn may_have_stray_quote(lines: [Str], header: [Text]) -> Bool {
   lines.size > 1 and lines.all(line => line == "" or line.count(",") == header.size - 1)
 }
 

@@ -130,7 +130,7 @@ test "a backup is read wherever the main sensor isn't valid" (seed: u64, rows: u
   }
 }
 
-test "a short cell is refused just if it's a sensor's, and is a number in another style" {
+test "a short cell is refused just if it's a sensor's, and is a number in another style, or has lines like rows" {
   column = each(0..4)
   var cells: List<Text> = [""]
   for _ in 0..4 {
@@ -140,7 +140,9 @@ test "a short cell is refused just if it's a sensor's, and is a number in anothe
       row[column] = plain.quoted_if_needed(cell)
       piece = Piece { bytes: "{row.join(",")}\n".bytes, first_line: 1 }
       is_refused = (parse(piece, layout).cells.rows() == 0) catch _ { true }
-      expect is_refused == (column != layout.time and plain.is_number_in_other_style(cell))
+      is_stray = plain.may_have_stray_quote(row.join(",").lines(), layout.names)
+      expect is_refused
+        == (is_stray or (column != layout.time and plain.is_number_in_other_style(cell)))
     }
   }
 }
@@ -193,5 +195,14 @@ test "a piece is only sifted again if it had a row to skip" {
     block = parse(piece, layout)
     expect block.cells.work == work and block.cells.rows() == 1
     expect parse(piece, layout, needed: work).cells == block.cells
+  }
+}
+
+test "a row's lines are judged as the plain parser does, wherever they fall in a piece" {
+  first = each("0,1,2,\"", "0,1,2,\",", "0,\"1,2,3", "\"")
+  between = each("", "\n", "\r\n", " \n", "\r\r\n", "0,\"\",2,3\n", "0,1,2\n")
+  last = each("0,1,2,\"", "0,1,\"", "0,1\",2,3", "\",1,2,3", ",,,\",1,2,3")
+  for size in 0..70 {
+    expect_plain_answer("\"{"x".repeat(size)},\n\",1,2,3\n{first}\n{between}{last}\n4,5,6,7\n")
   }
 }

@@ -1,5 +1,5 @@
-// Looks through a piece's cells for rows that aren't moments, and for numbers that mustn't be taken
-// for dropouts. `blocks.parse` has the plain version of these rules.
+// Looks through a piece for rows that aren't moments, for numbers that mustn't be taken for
+// dropouts, and for stray quotes. `blocks.parse` has the plain version of these rules.
 import masks
 import ./blocks { Layout, byte_order_mark, unicode_minus }
 import ./cells { Cells }
@@ -128,4 +128,39 @@ pub fn rows_to_skip(cells: Cells, layout: Layout, suspects: [Size]) -> List<Size
   }
 
   skipped
+}
+
+// True if a row of this valid CSV runs over several lines, and each that isn't empty has a whole
+// row's commas.
+pub simd fn may_have_stray_quote(bytes: [u8], per_row: Size) -> Bool {
+  var commas = 0, quotes = 0, line_start = 0  // Commas are counted from the start of the line.
+  var is_long = false, all_fit = true         // These are about the row's earlier lines.
+  var window = [u8(0); 64]
+  for at in 0..bytes.size by 64 {
+    if at + 64 <= bytes.size {
+      window.copy_from(bytes[at..at + 64])
+    } else {
+      window = [u8(0); 64]
+      window[..bytes.size - at].copy_from(bytes[at..])
+    }
+
+    var line_feeds = masks.bitmask_x64(k => window[k] == '\n')
+    var comma_bits = masks.bitmask_x64(k => window[k] == ',')
+    quote_bits = masks.bitmask_x64(k => window[k] == '"')
+    while line_feeds != 0 {
+      (end, so_far) = (at + masks.first_set_bit(line_feeds), line_feeds ^ (line_feeds -% 1))
+      is_empty = end == line_start or (end == line_start + 1 and bytes[line_start] == '\r')
+      all_fit &= is_empty or commas + (comma_bits & so_far).count_ones() == per_row - 1
+      is_quoted = (quotes + (quote_bits & so_far).count_ones()) % 2 == 1
+      if is_long and all_fit and not is_quoted { return true }
+      (is_long, all_fit) = (is_quoted, all_fit or not is_quoted)
+      (commas, comma_bits, line_start) = (0, comma_bits & ~so_far, end + 1)
+      line_feeds = masks.clear_first_set_bit(line_feeds)
+    }
+
+    commas += comma_bits.count_ones()
+    quotes += quote_bits.count_ones()
+  }
+
+  false
 }

@@ -2,6 +2,7 @@
 // commas between quotes, into a form whose numbers it can read.
 import ./blocks { Layout, needs_quotes }
 import ./cells { Cells, Work }
+import ./scanning
 import ./sifting
 
 // The place of the first comma, quote or line ending from `from` on.
@@ -21,8 +22,8 @@ fn closing_quote(bytes: [u8], from: Int) -> Int? {
   }
 }
 
-// Returns none if there's a mistake in the rows, or a byte-order mark before a quote. The rows have
-// to end with a line feed.
+// Returns none if there's a mistake in the rows, a byte-order mark before a quote, or a header that
+// looks like several rows. The rows have to end with a line feed.
 //
 // A cell keeps its quotes just if it needs them, unless it's a sensor's number with a line break
 // beside it, which is trimmed. `needed` is as for `scanning.parse`.
@@ -71,6 +72,14 @@ pub fn tidy(bytes: [u8], layout: Layout, needed: Work = :sifting) -> Cells? {
 
   var tidied = Cells { text, starts, per_row: layout.names.size, work: :tidying }
   if needed != :sifting { return tidied }
+
+  // Stray quotes have both commas and line breaks between them.
+  rows = tidied.rows()
+  if scanning.count_byte(bytes, ',') > rows * (tidied.per_row - 1)
+      and scanning.count_byte(bytes, '\n') > rows
+      and sifting.may_have_stray_quote(bytes, tidied.per_row) {
+    return none
+  }
 
   suspects.append(sifting.find_signs(tidied.text))
   suspects.sort()

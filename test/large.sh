@@ -89,6 +89,16 @@ expect_refused '"2,750",late,39,2' 'c,t,a,b' 'column c has "2,750"'
 expect_refused '2750,late,39,−2' '1,2' 'column a has "−2"'
 expect_refused 'c,t,a,b' '2750,late,39,−2' 'the headers differ'
 
+# Two stray quotes are refused however many pieces lie between them.
+awk 'BEGIN { FS = OFS = "," } NR == 1500100 || NR == 1590000 { $3 = "\"" } { print }' in > wrong
+for name in wrong /dev/stdin; do
+  code=0
+  cat wrong | "$PROGRAM" sensors.json $name > printed 2> err || code=$?
+  test "$code" = 1
+  test ! -s printed
+  grep -qF 'line 1500100: a quote may be stray' err
+done
+
 # Runs a command once output has begun, while the full pipe holds the program up.
 midway() {
   { "$PROGRAM" sensors.json in --decimals 1 -q 2> err && echo 0 > code || echo $? > code; } |
