@@ -99,3 +99,7 @@ timeout 20 "$PROGRAM" sensors.json in -q -o merged --gaps pipe --fills ./pipe &
 timeout 20 cat pipe > both
 wait $!
 diff expected_lists both
+
+# A list follows the series, even if the shell has opened their file twice.
+"$PROGRAM" sensors.json in -q --gaps /dev/stderr > both 2> both
+cat expected expected_gaps | diff - both
