@@ -20,6 +20,7 @@
 14. The rows added are exactly those that the same run writes without `--append`.
 15. A run without `--append` pays nothing for it.
 16. With `--append`, a run that exits with 1 or 2 has made and changed no file.
+17. No output overwrites another, or the rows that `--append` should keep, however it's named or redirected.
 
 ## Other rules
 - If a backup is never valid at the same moment as the main sensor, the run is refused, unless that backup has a `fallback_offset`. A backup with no valid reading at all needs none.
@@ -49,6 +50,7 @@
 - With `--append`, if another program changes a file while it's being copied, the run exits with 3, and leaves that file as the other program did. A change during the save's last sync isn't noticed, and is lost.
 - With `--append`, a missing file is there, empty, while it's being saved. If the save fails or is stopped, it's removed, unless it was named through a link. `kill -9` or a power cut can leave it, and the next run gives it a header.
 - With `--append`, a last line gets its missing line break even if the run has no rows for that file. Only LF counts as one.
-- Messages and the summary go wherever standard error is sent, even if that's an input.
+- Messages and the summary go wherever standard error is sent, even if that's an input, or a file that a refused run would have added to.
+- If the shell has sent standard error to an output's file, or standard output with `--append`, the streams write at that file's end, as after `>>`. They stay so after the run.
 - Without `--out`, it exits with 2, and prints nothing, if the shell has sent standard output to an input or to the file for `--gaps` or `--fills`. But either may be `/dev/stdout`, `/dev/stderr` or `/dev/fd/N`, since its list then follows the series.
 - Ctrl-C, SIGTERM or SIGHUP during a save removes the unfinished file, and then ends the run by that signal. SIGINT does so even in a script's background job, but SIGHUP doesn't under `nohup`. `kill -9` or a power cut can leave it, as a hidden `.NAME.….saving~` beside the output. The next save to that name removes it.

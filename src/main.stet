@@ -1,6 +1,7 @@
 // The command: its options, its files and its exit codes.
 import cli
 import file_changes
+import file_details
 import io
 import sockets { Signals }
 import system
@@ -167,6 +168,16 @@ fn names_stream(file: cli.File) -> Bool {
   name == "/dev/stdout" or name == "/dev/stderr" or name.starts_with("/dev/fd/")
 }
 
+// A standard stream has its own place in its file, and overwrites what's there. Opening that file
+// to append makes both streams write at its end.
+fn Options.keep_streams_at_end(self, output: Path) {
+  {
+    is_shared = io.is_same_file(output, "/dev/stderr")
+      or (@append and io.is_same_file(output, standard_output()))
+    if is_shared and io.stat(output)?.kind == :file { file_details.append(output, [], 0o666) }
+  } catch _ {}  // Another user's file can't be opened, but is still fine to print to after 2>&1.
+}
+
 fn refuse_to_overwrite(target: cli.File?, other: cli.File?) {
   (some(file), some(kept)) = (target, other) else return
   is_same = io.is_same_file(file.path(), kept.path()) catch e {
@@ -249,6 +260,7 @@ fn run(options: Options) {
     files.read,
     file_changes.save_by_writer,
     file_changes.Writer.add,
+    file_details.append,
     io.save_or_print,
     io.open_appender,
     io.remove,
@@ -260,6 +272,11 @@ fn run(options: Options) {
       some(path) => was_told_from_inputs(path, options)
       none => printing_was_told_from(options.sensors) and printing_was_told_from(options.readings)
     }
+  }
+
+  // Moving the streams to a file's end adds nothing to it, and makes no file.
+  claim before file_details.append(path, added, _) {
+    added.is_empty() and last io.stat(path) returned found and found?.kind == :file
   }
 
   // Only --append locks a file, or removes one that it has found empty, and neither is an input.
@@ -321,6 +338,11 @@ fn run(options: Options) {
       and decimals == options.decimals
       and job.style == style
   }
+
+  // This comes first, since a refusal's message could overwrite rows too.
+  options.keep_streams_at_end(options.out?.path() else standard_output())
+  if options.gaps is some(file) { options.keep_streams_at_end(file.path()) }
+  if options.fills is some(file) { options.keep_streams_at_end(file.path()) }
 
   refuse_to_overwrite(options.out, options.sensors)
   refuse_to_overwrite(options.out, options.readings)
