@@ -38,6 +38,10 @@ test "$(stat -c %a year)" = 640
 test ! -s printed
 repeated night 4 | cmp - year
 
+# It's still a link to a file if standard output goes there too.
+append -o link >> year
+repeated night 5 | cmp - year
+
 # A stream gets its header by any of its names, whatever its file already has.
 ln -s /dev/stdout link_to_stream
 for stream in /dev/stdout /dev/stderr /dev/fd/1 /proc/self/fd/1 link_to_stream; do
