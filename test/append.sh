@@ -42,9 +42,37 @@ repeated night 4 | cmp - year
 append -o link >> year
 repeated night 5 | cmp - year
 
+# By any name, and whatever is redirected to it, a file is checked, and gets just the run's rows.
+mkdir below
+odd=$(printf 'not\377utf8')
+ln -s file to_file
+ln -s "$PWD/file" absolute
+ln -s ../to_file below/up
+ln -s below to_folder
+ln -s to_folder/up "$odd"
+ln -s "$odd" four_links
+for output in 'night -o' 'night_gaps -o /dev/null --gaps' 'night_fills -o /dev/null --fills'; do
+  alone=${output%% *}
+  for name in file to_file absolute to_folder/up "$odd" four_links /proc/self/cwd/to_file; do
+    for redirection in '' '>> file' '2>> file' '1<> file' '2<> file' '>> file 2>&1' '3>> file' '< file'; do
+      add() { eval "append ${output#* } \"\$name\" $redirection"; }
+      cp "$alone" file
+      add
+      repeated "$alone" 2 | cmp - file || { echo "$output $name $redirection"; exit 1; }
+
+      echo other > file
+      expect_exit 2 add
+      test "$(grep -av '^fill-gaps: ' file)" = other
+    done
+  done
+done
+
 # A stream gets its header by any of its names, whatever its file already has.
 ln -s /dev/stdout link_to_stream
-for stream in /dev/stdout /dev/stderr /dev/fd/1 /proc/self/fd/1 link_to_stream; do
+ln -s ../link_to_stream below/stream
+ln -s /dev/fd descriptors
+for stream in /dev/stdout /dev/stderr /dev/fd/1 /proc/self/fd/1 link_to_stream below/stream \
+  descriptors/2; do
   append -o $stream 2>&1 | cmp night -
   for had in night night_gaps in; do
     cp $had log
