@@ -44,11 +44,11 @@
 - The merged series is saved first, then the gaps, and then the record of fills. If a save fails, the earlier ones stay, and the later ones aren't made.
 - If two of `--out`, `--gaps` and `--fills` name one file, the run exits with 2. If that file is new, and there's no `--append`, the earlier output has been saved there by then. But the two lists may share a stream, which is opened once, and gets the gaps first.
 - One stream, which both lists may go to, is any pipe or device, or any file that both options name as `/dev/stdout`, `/dev/stderr` or `/dev/fd/N`. Any other file that they share is refused.
-- With `--append`, a stream isn't checked or added to even if the shell has sent it to a file, or it's named through a link. A link to a file is followed, and stays a link.
+- With `--append`, a stream isn't checked or added to even if the shell has sent it to a file, or it's named through a link. A link to a file is followed, and stays a link, even if a stream has been sent to that file. Without `--append`, such a link counts as that stream.
 - With `--append`, the names and the headers are checked before the inputs are read. An output that can't be read, or is a folder, exits with 2 then too.
 - With `--append`, runs that add to one file take turns at it, by an `flock` on the file, and wait for as long as that takes. Each file has its own turns, so two runs' rows may be in a different order in each.
 - With `--append`, if another program changes a file while it's being copied, the run exits with 3, and leaves that file as the other program did. A change during the save's last sync isn't noticed, and is lost.
-- With `--append`, a missing file is there, empty, while it's being saved. If the save fails or is stopped, it's removed, unless it was named through a link. `kill -9` or a power cut can leave it, and the next run gives it a header.
+- With `--append`, a missing file is there, empty, while it's being saved. If the save fails or is stopped, it's removed. `kill -9` or a power cut can leave it, and the next run gives it a header.
 - With `--append`, a last line gets its missing line break even if the run has no rows for that file. Only LF counts as one.
 - Messages and the summary go wherever standard error is sent, even if that's an input, or a file that a refused run would have added to.
 - If the shell has sent standard error to an output's file, or standard output with `--append`, the streams write at that file's end, as after `>>`. They stay so after the run.

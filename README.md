@@ -163,7 +163,7 @@ Each item says what's proved, and then where else its proof stops. A *piece* is 
 - **Order.** Every piece is merged into the output once, in order. No text is lost or repeated while it waits to be written to a file.
 - **Gaps.** The rows for `--gaps` are exactly the runs of moments labelled `gap`, each whole, with its first and last time and its length. The counts of gaps and of each sensor's values match the labels.
 - **Files.** The series and the lists never go to a file that's either input, even by way of standard output. Neither list replaces the series, and the record doesn't replace the gaps. That's proved for files that are there when the run starts, if nobody swaps them meanwhile. Noticing that two outputs name one new file is only tested. So are leaving each file old or new, but never partial, after a kill, a power cut or a failing disk; removing the unfinished file at Ctrl-C; and sending both lists to one stream.
-- **Appending.** With `--append`, nothing is made or written until every output file that's already there has been found to be empty, or to have the right header as its first line. Only `--append` locks an output or removes one, and never an input. It removes only a file that was missing before, and has just been found empty. The rest is only tested: telling a file from a stream, which isn't checked; accepting a missing file; keeping the earlier rows byte for byte; adding just the run's rows, with no second header; and taking turns. [REVIEWS.md](REVIEWS.md) has a case where a file is taken for a stream.
+- **Appending.** With `--append`, nothing is made or written until every output file that's already there has been found to be empty, or to have the right header as its first line. Only `--append` locks an output or removes one, and never an input. It removes only a file that was missing before, and has just been found empty. The rest is only tested: telling a file from a stream, which isn't checked; accepting a missing file; keeping the earlier rows byte for byte; adding just the run's rows, with no second header; and taking turns.
 
 Also only tested:
 

@@ -100,33 +100,49 @@ fn make_plan(setup: Setup, learned: [Offset]) -> Plan {
   Plan { main: setup.main.screen(), backups }
 }
 
-fn Options.mode(self, target: cli.File?) -> appending.Mode {
+// A file as the command line names it, and the path that it's checked and written by.
+data Target { name: Text, path: Path }
+
+data Targets { out: Target?, gaps: Target?, fills: Target? }
+
+fn Target.of(file: cli.File) -> Target { Target { name: file.text(), path: file.path() } }
+
+fn Options.target(self, file: cli.File?) -> Target? {
+  var target = Target.of(try file)
+  if @append {
+    target.path = places.file_behind(target.path) catch e { fail unreadable(e) }
+  }
+
+  target
+}
+
+fn Options.mode(self, target: Target?) -> appending.Mode {
   if @append and target is some(file) and not names_stream(file) { :append } else { :replace }
 }
 
-fn Options.refuse_other_header(self, target: cli.File?, header: Str) {
+fn Options.refuse_other_header(self, target: Target?, header: Str) {
   (some(file), :append) = (target, @mode(target)) else return
-  can_add = appending.can_add_to(file.path(), header) catch e { fail unreadable(e) }
+  can_add = appending.can_add_to(file.path, header) catch e { fail unreadable(e) }
   if not can_add {
     fail Failure {
       trouble: :cannot_start,
-      message: "can't add to {file.text()}, since its first line isn't exactly {header.trim()}",
+      message: "can't add to {file.name}, since its first line isn't exactly {header.trim()}",
     }
   }
 }
 
 // With --append, a slip in a later name would otherwise be found once rows had been added.
-fn Options.refuse_slips_in_new_names(self) {
-  var earlier = List<(cli.File, Place)>()
-  for target in [@out, @gaps, @fills] {
+fn Options.refuse_slips_in_new_names(self, targets: Targets) {
+  var earlier = List<(Target, Place)>()
+  for target in [targets.out, targets.gaps, targets.fills] {
     (some(file), :append) = (target, @mode(target)) else continue
     {
-      if io.stat(file.path()) is not none { continue }
-      place = places.follow(file.path())
+      if io.stat(file.path) is not none { continue }
+      place = places.follow(file.path)
       if not place.has_folder() {
         fail Failure {
           trouble: :cannot_start,
-          message: "can't add to {file.text()}, since there's no folder {place.folder}",
+          message: "can't add to {file.name}, since there's no folder {place.folder}",
         }
       }
 
@@ -141,8 +157,8 @@ fn Options.refuse_slips_in_new_names(self) {
   }
 }
 
-fn write_merged(options: Options, job: writing.Job) -> writing.Outcome {
-  writing.write_merged(options.out?.path(), job, options.mode(options.out)) catch e {
+fn write_merged(options: Options, out: Target?, job: writing.Job) -> writing.Outcome {
+  writing.write_merged(out?.path, job, options.mode(out)) catch e {
     match e {
       io.Error(error) => fail Failure {
         trouble: :lost_output,
@@ -163,9 +179,8 @@ fn write_list(to: Path, lists: writing.Lists, listing: writing.Listing, mode: ap
 fn standard_output() -> Path { "/dev/stdout" }
 
 // Such a name is written in order, after whatever has been printed, and its file is never replaced.
-fn names_stream(file: cli.File) -> Bool {
-  name = file.text()
-  name == "/dev/stdout" or name == "/dev/stderr" or name.starts_with("/dev/fd/")
+fn names_stream(file: Target) -> Bool {
+  file.name == "/dev/stdout" or file.name == "/dev/stderr" or file.name.starts_with("/dev/fd/")
 }
 
 // A standard stream has its own place in its file, and overwrites what's there. Opening that file
@@ -178,22 +193,22 @@ fn Options.keep_streams_at_end(self, output: Path) {
   } catch _ {}  // Another user's file can't be opened, but is still fine to print to after 2>&1.
 }
 
-fn refuse_to_overwrite(target: cli.File?, other: cli.File?) {
+fn refuse_to_overwrite(target: Target?, other: Target?) {
   (some(file), some(kept)) = (target, other) else return
-  is_same = io.is_same_file(file.path(), kept.path()) catch e {
+  is_same = io.is_same_file(file.path, kept.path) catch e {
     fail Failure { trouble: :cannot_start, message: "{e}" }
   }
 
   if is_same { fail overwriting(file, kept) }
 }
 
-fn overwriting(file: cli.File, kept: cli.File) -> Failure {
-  Failure { trouble: :cannot_start, message: "writing {file.text()} would overwrite {kept.text()}" }
+fn overwriting(file: Target, kept: Target) -> Failure {
+  Failure { trouble: :cannot_start, message: "writing {file.name} would overwrite {kept.name}" }
 }
 
 // Two names for a new file may only be told to be the same once it exists, as on a disk that
 // ignores case. With --append, it's too late by then for an exit code that says nothing was added.
-fn Options.refuse_to_overwrite_saved(self, file: cli.File, saved: cli.File?) {
+fn Options.refuse_to_overwrite_saved(self, file: Target, saved: Target?) {
   refuse_to_overwrite(file, saved) catch e {
     fail if @append { Failure { ..e, trouble: :lost_output } } else { e }
   }
@@ -201,20 +216,20 @@ fn Options.refuse_to_overwrite_saved(self, file: cli.File, saved: cli.File?) {
 
 // True if both lists go to one pipe, device or open stream. That has to be opened just once, since
 // a named pipe's reader would stop after the first list, and a descriptor's file has to be empty.
-fn lists_share_stream(options: Options) -> Bool {
-  (some(gaps), some(record)) = (options.gaps, options.fills) else return false
+fn lists_share_stream(targets: Targets) -> Bool {
+  (some(gaps), some(record)) = (targets.gaps, targets.fills) else return false
   {
-    io.is_same_file(record.path(), gaps.path())
-      and ((names_stream(gaps) and names_stream(record)) or io.stat(gaps.path())?.kind != :file)
+    io.is_same_file(record.path, gaps.path)
+      and ((names_stream(gaps) and names_stream(record)) or io.stat(gaps.path)?.kind != :file)
   } catch e {
     fail Failure { trouble: :cannot_start, message: "{e}" }
   }
 }
 
 // The shell may have pointed standard output at one of the run's other files.
-fn refuse_to_print_into(file: cli.File) {
+fn refuse_to_print_into(file: Target) {
   is_same = {
-    io.stat(standard_output())?.kind == :file and io.is_same_file(standard_output(), file.path())
+    io.stat(standard_output())?.kind == :file and io.is_same_file(standard_output(), file.path)
   } catch e {
     fail Failure { trouble: :cannot_start, message: "{e}" }
   }
@@ -222,7 +237,7 @@ fn refuse_to_print_into(file: cli.File) {
   if is_same {
     fail Failure {
       trouble: :cannot_start,
-      message: "standard output is {file.text()}, so the merged series can't be printed",
+      message: "standard output is {file.name}, so the merged series can't be printed",
     }
   }
 }
@@ -233,34 +248,33 @@ spec fn was_told_from_inputs(path: Path, options: Options) -> Bool {
 }
 
 // Only a regular file keeps what's printed. One terminal can be both an input and the output.
-spec fn printing_was_told_from(file: cli.File) -> Bool {
-  io.is_same_file(standard_output(), file.path()) returned false
+spec fn printing_was_told_from(kept: Path) -> Bool {
+  io.is_same_file(standard_output(), kept) returned false
     or any io.stat(path) returned found { path == standard_output() and found?.kind != :file }
 }
 
-spec fn header_was_checked(target: cli.File?, header: Str) -> Bool {
+spec fn header_was_checked(target: Target?, header: Str) -> Bool {
   if target is some(file) and not names_stream(file) {
-    appending.can_add_to(file.path(), header) returned true
+    appending.can_add_to(file.path, header) returned true
   }
 }
 
 // These headers are spelled out, so that they don't come from the code that writes them.
-spec fn headers_were_checked(options: Options) -> Bool {
-  header_was_checked(options.out, "time,value,source\n")
-    and header_was_checked(options.gaps, "first_time,last_time,moments\n")
+spec fn headers_were_checked(targets: Targets) -> Bool {
+  header_was_checked(targets.out, "time,value,source\n")
+    and header_was_checked(targets.gaps, "first_time,last_time,moments\n")
     and header_was_checked(
-      options.fills,
+      targets.fills,
       "first_time,last_time,moments,source,first_offset,last_offset,before,after\n",
     )
 }
 
-fn run(options: Options) {
+fn run(options: Options, targets: Targets) {
   // Output is only printed or saved whole, and once it's known not to be going to an input.
   claim never uses files except [
     files.read,
     file_changes.save_by_writer,
     file_changes.Writer.add,
-    file_details.append,
     io.save_or_print,
     io.open_appender,
     io.remove,
@@ -270,13 +284,9 @@ fn run(options: Options) {
   claim before io.save_or_print(to, _) {
     match to {
       some(path) => was_told_from_inputs(path, options)
-      none => printing_was_told_from(options.sensors) and printing_was_told_from(options.readings)
+      none => printing_was_told_from(options.sensors.path())
+        and printing_was_told_from(options.readings.path())
     }
-  }
-
-  // Moving the streams to a file's end adds nothing to it, and makes no file.
-  claim before file_details.append(path, added, _) {
-    added.is_empty() and last io.stat(path) returned found and found?.kind == :file
   }
 
   // Only --append locks a file, or removes one that it has found empty, and neither is an input.
@@ -290,13 +300,13 @@ fn run(options: Options) {
   }
 
   // With --append, no output is made or written until each has passed the check of its header.
-  claim before io.open_appender(_) { headers_were_checked(options) }
+  claim before io.open_appender(_) { headers_were_checked(targets) }
   claim before file_changes.save_by_writer(_, _, _) {
-    if options.append { headers_were_checked(options) }
+    if options.append { headers_were_checked(targets) }
   }
 
   claim before io.save_or_print(_, _) {
-    if options.append { headers_were_checked(options) }
+    if options.append { headers_were_checked(targets) }
   }
 
   // With --append, a run that has added to a file can only fail by losing output, or be stopped.
@@ -306,17 +316,17 @@ fn run(options: Options) {
 
   // A list never replaces the series, wherever that went, and the record never replaces the gaps.
   claim before writing.write_list(path, _, listing) {
-    (if listing is :fills { options.fills } else { options.gaps }) is some(file)
-      and path == file.path()
-      and match options.out {
-        some(out) => io.is_same_file(path, out.path()) returned false
-        none => names_stream(file) or printing_was_told_from(file)
+    (if listing is :fills { targets.fills } else { targets.gaps }) is some(file)
+      and path == file.path
+      and match targets.out {
+        some(out) => io.is_same_file(path, out.path) returned false
+        none => names_stream(file) or printing_was_told_from(file.path)
       }
   }
 
   claim before writing.write_list(path, _, listing) {
-    if listing is :fills and options.gaps is some(gaps) {
-      io.is_same_file(path, gaps.path()) returned false
+    if listing is :fills and targets.gaps is some(gaps) {
+      io.is_same_file(path, gaps.path) returned false
     }
   }
 
@@ -339,58 +349,74 @@ fn run(options: Options) {
       and job.style == style
   }
 
-  // This comes first, since a refusal's message could overwrite rows too.
-  options.keep_streams_at_end(options.out?.path() else standard_output())
-  if options.gaps is some(file) { options.keep_streams_at_end(file.path()) }
-  if options.fills is some(file) { options.keep_streams_at_end(file.path()) }
-
-  refuse_to_overwrite(options.out, options.sensors)
-  refuse_to_overwrite(options.out, options.readings)
-  refuse_to_overwrite(options.gaps, options.sensors)
-  refuse_to_overwrite(options.gaps, options.readings)
-  refuse_to_overwrite(options.gaps, options.out)
-  refuse_to_overwrite(options.fills, options.sensors)
-  refuse_to_overwrite(options.fills, options.readings)
-  refuse_to_overwrite(options.fills, options.out)
-  is_one_stream = lists_share_stream(options)
-  if not is_one_stream { refuse_to_overwrite(options.fills, options.gaps) }
-  if options.out is none {
-    refuse_to_print_into(options.sensors)
-    refuse_to_print_into(options.readings)
-    if options.gaps is some(file) and not names_stream(file) { refuse_to_print_into(file) }
-    if options.fills is some(file) and not names_stream(file) { refuse_to_print_into(file) }
+  (sensors_file, readings_file) = (Target.of(options.sensors), Target.of(options.readings))
+  refuse_to_overwrite(targets.out, sensors_file)
+  refuse_to_overwrite(targets.out, readings_file)
+  refuse_to_overwrite(targets.gaps, sensors_file)
+  refuse_to_overwrite(targets.gaps, readings_file)
+  refuse_to_overwrite(targets.gaps, targets.out)
+  refuse_to_overwrite(targets.fills, sensors_file)
+  refuse_to_overwrite(targets.fills, readings_file)
+  refuse_to_overwrite(targets.fills, targets.out)
+  is_one_stream = lists_share_stream(targets)
+  if not is_one_stream { refuse_to_overwrite(targets.fills, targets.gaps) }
+  if targets.out is none {
+    refuse_to_print_into(sensors_file)
+    refuse_to_print_into(readings_file)
+    if targets.gaps is some(file) and not names_stream(file) { refuse_to_print_into(file) }
+    if targets.fills is some(file) and not names_stream(file) { refuse_to_print_into(file) }
   }
 
-  options.refuse_slips_in_new_names()
-  options.refuse_other_header(options.out, output.header)
-  options.refuse_other_header(options.gaps, output.gaps_header)
-  options.refuse_other_header(options.fills, record.header)
+  options.refuse_slips_in_new_names(targets)
+  options.refuse_other_header(targets.out, output.header)
+  options.refuse_other_header(targets.gaps, output.gaps_header)
+  options.refuse_other_header(targets.fills, record.header)
 
   setup = read_setup(options.sensors)
   (input, learned) = read_series(options.readings, setup)
-  outcome = write_merged(options, writing.Job {
+  outcome = write_merged(options, targets.out, writing.Job {
     input: take input,
     plan: make_plan(setup, learned),
     style: output.Style(setup, options.decimals),
-    lists_gaps: options.gaps is not none,
-    blank_record: options.fills.map(_ => Record(setup.backups.map(backup => backup.column))),
+    lists_gaps: targets.gaps is not none,
+    blank_record: targets.fills.map(_ => Record(setup.backups.map(backup => backup.column))),
   })
 
   report = summary.text(setup, learned, outcome.total, outcome.spreads)
   lists = outcome.into_lists()
 
-  if options.gaps is some(file) {
-    options.refuse_to_overwrite_saved(file, options.out)
-    write_list(file.path(), lists, if is_one_stream { :both } else { :gaps }, options.mode(file))
+  if targets.gaps is some(file) {
+    options.refuse_to_overwrite_saved(file, targets.out)
+    write_list(file.path, lists, if is_one_stream { :both } else { :gaps }, options.mode(file))
   }
 
-  if options.fills is some(file) and not is_one_stream {
-    options.refuse_to_overwrite_saved(file, options.out)
-    options.refuse_to_overwrite_saved(file, options.gaps)
-    write_list(file.path(), lists, :fills, options.mode(file))
+  if targets.fills is some(file) and not is_one_stream {
+    options.refuse_to_overwrite_saved(file, targets.out)
+    options.refuse_to_overwrite_saved(file, targets.gaps)
+    write_list(file.path, lists, :fills, options.mode(file))
   }
 
   if not options.quiet { io.print_error(report) }
+}
+
+fn start(options: Options) {
+  // Nothing else is done to a file. Moving the streams to one's end adds nothing, and makes none.
+  claim never uses files except [files.read, file_details.append, run]
+  claim never uses Stdout except [run]
+  claim before file_details.append(path, added, _) {
+    added.is_empty() and last io.stat(path) returned found and found?.kind == :file
+  }
+
+  // This comes first, since a refusal's message could overwrite rows too.
+  options.keep_streams_at_end(options.out?.path() else standard_output())
+  if options.gaps is some(file) { options.keep_streams_at_end(file.path()) }
+  if options.fills is some(file) { options.keep_streams_at_end(file.path()) }
+
+  run(options, Targets {
+    out: options.target(options.out),
+    gaps: options.target(options.gaps),
+    fills: options.target(options.fills),
+  })
 }
 
 // A save writes to a hidden file first, so it only runs where a signal lets it remove that.
@@ -399,7 +425,7 @@ claim before io.save_with(_, _, _) inside stopping.at_signal { true }
 
 fn main() -> u8 {
   options = cli.read<Options>("fill-gaps") catch e { return cli.report(e) }
-  run(options) catch e {
+  start(options) catch e {
     return match e {
       Failure(failure) =>
         io.report(failure.trouble.exit_code, "fill-gaps: {system.unquoted_line(failure.message)}")

@@ -940,12 +940,14 @@ test "two runs that add to one file take turns, even if it's new" with scenarios
 
 test "a new file that can't be saved isn't left empty, and an old one stays" with scenarios {
   had: Text? = each(none, "", year_file.header + year_file.monday)
+  name = each("new", "sub/link")
   with_tool(() => {
-    if had is some(contents) { write_file("year.csv", contents) }
+    make_links()
+    if had is some(contents) { write_file("new", contents) }
     write_file("in", demo_readings + "07:30,14.0,58.1,\n".repeat(5000))
     scenarios.main_host().edit_disk(disk => { disk.free_bytes = 20_000 })
-    expect run_command("sensors in --append -o year.csv").exit_code == 3
-    expect read_file("year.csv") == had
+    expect run_command("sensors in --append -o {name}").exit_code == 3
+    expect read_file("new") == had
   })
 }
 

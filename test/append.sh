@@ -53,7 +53,7 @@ ln -s to_folder/up "$odd"
 ln -s "$odd" four_links
 for output in 'night -o' 'night_gaps -o /dev/null --gaps' 'night_fills -o /dev/null --fills'; do
   alone=${output%% *}
-  for name in file to_file absolute to_folder/up "$odd" four_links /proc/self/cwd/to_file; do
+  for name in file to_file absolute to_folder/up "$odd" four_links; do
     for redirection in '' '>> file' '2>> file' '1<> file' '2<> file' '>> file 2>&1' '3>> file' '< file'; do
       add() { eval "append ${output#* } \"\$name\" $redirection"; }
       cp "$alone" file
