@@ -1103,3 +1103,14 @@ test "a header isn't a moment, so its lines may look like rows" with scenarios {
       == CommandResult { stdout: "time,value,source\n1,5,a\n2,6,a\n" }
   })
 }
+
+test "README.md's way to finish a night adds just the record" with scenarios {
+  with_tool(() => {
+    write_monday()
+    expect run_on(tuesday, "-q --append -o /dev/null --gaps /dev/null --fills fills.csv")
+      == CommandResult {}
+    expect read_file("fills.csv") == fills_header + fills_file.monday + fills_file.tuesday
+    expect run_on(night, "-q --append -o /dev/null --gaps /dev/null --fills /dev/stdout", a_and_b)
+      == CommandResult { stdout: fills_header + "2,2,1,b,1,1,,\n" }
+  })
+}
