@@ -998,6 +998,7 @@ fn make_links() {
       file_details.make_symlink("../link", "sub/link")
       file_details.make_symlink("sub", "shortcut")
       file_details.make_symlink("nodir/new", "lost")
+      file_details.make_symlink("/dev/null", "none")
     }
   })
 }
@@ -1112,5 +1113,27 @@ test "README.md's way to finish a night adds just the record" with scenarios {
     expect read_file("fills.csv") == fills_header + fills_file.monday + fills_file.tuesday
     expect run_on(night, "-q --append -o /dev/null --gaps /dev/null --fills /dev/stdout", a_and_b)
       == CommandResult { stdout: fills_header + "2,2,1,b,1,1,,\n" }
+  })
+}
+
+test "any outputs may go to /dev/null, and the rest of the run is the same" with scenarios {
+  (mode, null) = (each("", "--append"), each("/dev/null", "/dev/../dev/null", "none"))
+  are_dropped = [each(true, false), each(true, false), each(true, false)]
+  names =
+    List.filled_by(3, index => copy if are_dropped[index] { null } else { all_files[index].file })
+  with_tool(() => {
+    make_links()
+    write_monday()
+    before = outputs()
+    usual = run_on(tuesday, "{mode} -o year.csv --gaps gaps.csv --fills fills.csv")
+    after = outputs()
+
+    write_monday()
+    expect run_command("sensors in {mode} -o {names[0]} --gaps {names[1]} --fills {names[2]}")
+      == usual
+    expect usual.exit_code == 0 and usual.stderr.contains("1 of 4 moments still missing, in 1 gap")
+    for index, found in outputs() {
+      expect found == if are_dropped[index] { before[index] } else { after[index] }
+    }
   })
 }

@@ -103,3 +103,14 @@ diff expected_lists both
 # A list follows the series, even if the shell has opened their file twice.
 "$PROGRAM" sensors.json in -q --gaps /dev/stderr > both 2> both
 cat expected expected_gaps | diff - both
+
+# Any outputs may go to /dev/null, by any name that leads there.
+ln -s /dev/null none
+for null in /dev/null none /dev/stdout /dev/fd/3; do
+  for mode in '' --append; do
+    "$PROGRAM" sensors.json in -q $mode -o /dev/null --gaps $null --fills $null > /dev/null 3>&1
+    rm -f kept
+    "$PROGRAM" sensors.json in -q $mode -o $null --gaps kept --fills $null > /dev/null 3>&1
+    diff expected_gaps kept
+  done
+done
