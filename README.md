@@ -63,6 +63,8 @@ SENSORS is JSON, like [demo/sensors.json](demo/sensors.json). It has the `time_c
 
 A backup's offset is the median of the main reading less its own converted one, over the moments when both were valid. A replacement is the converted reading plus that offset. It's written in full, unless `--decimals` rounds it. An exact tie goes away from zero, so 1.125 becomes 1.13. It's the 64-bit float that's rounded, and 1.005 is held as a little less, so that becomes 1.00. The main sensor's valid readings are copied digit for digit.
 
+Any of the outputs, or all three, may go to `/dev/null`.
+
 The exit code is 0 even if gaps remain. It's 1 for a mistake in an input, 2 for a wrong option or a file that can't be read or added to, and 3 if output couldn't be written. [NOTES.md](NOTES.md) has the finer rules.
 
 ## Offsets that follow drift

@@ -6,5 +6,5 @@ stet 55 sha384:26ddffcae810c9e652173bd82c143449b901fbec22662ef3d37be99e9c436ea6b
 // let the program look at those. Only src/places makes such paths, and it opens none of them.
 limits src/main.stet
   may read anything
-  may edit $--out, $--gaps, $--fills, /dev/stdout
+  may edit $--out, $--gaps, $--fills, /dev/stdout, /dev/null
   only src/places may use system.any_path

@@ -107,10 +107,18 @@ data Targets { out: Target?, gaps: Target?, fills: Target? }
 
 fn Target.of(file: cli.File) -> Target { Target { name: file.text(), path: file.path() } }
 
+fn Target.is_discarded(self) -> Bool { @path.display() == "/dev/null" }
+
 fn Options.target(self, file: cli.File?) -> Target? {
   var target = Target.of(try file)
-  if @append {
-    target.path = places.file_behind(target.path) catch e { fail unreadable(e) }
+  {
+    if io.is_same_file(target.path, "/dev/null") {
+      target.path = "/dev/null"
+    } else if @append {
+      target.path = places.file_behind(target.path)
+    }
+  } catch e {
+    fail unreadable(e)
   }
 
   target
@@ -319,7 +327,8 @@ fn run(options: Options, targets: Targets) {
     (if listing is :fills { targets.fills } else { targets.gaps }) is some(file)
       and path == file.path
       and match targets.out {
-        some(out) => io.is_same_file(path, out.path) returned false
+        some(out) =>
+          out.path.display() == "/dev/null" or io.is_same_file(path, out.path) returned false
         none => names_stream(file) or printing_was_told_from(file.path)
       }
   }
@@ -350,14 +359,15 @@ fn run(options: Options, targets: Targets) {
   }
 
   (sensors_file, readings_file) = (Target.of(options.sensors), Target.of(options.readings))
+  series_file = if targets.out?.is_discarded() == true { none } else { targets.out }
   refuse_to_overwrite(targets.out, sensors_file)
   refuse_to_overwrite(targets.out, readings_file)
   refuse_to_overwrite(targets.gaps, sensors_file)
   refuse_to_overwrite(targets.gaps, readings_file)
-  refuse_to_overwrite(targets.gaps, targets.out)
+  refuse_to_overwrite(targets.gaps, series_file)
   refuse_to_overwrite(targets.fills, sensors_file)
   refuse_to_overwrite(targets.fills, readings_file)
-  refuse_to_overwrite(targets.fills, targets.out)
+  refuse_to_overwrite(targets.fills, series_file)
   is_one_stream = lists_share_stream(targets)
   if not is_one_stream { refuse_to_overwrite(targets.fills, targets.gaps) }
   if targets.out is none {
@@ -386,12 +396,12 @@ fn run(options: Options, targets: Targets) {
   lists = outcome.into_lists()
 
   if targets.gaps is some(file) {
-    options.refuse_to_overwrite_saved(file, targets.out)
+    options.refuse_to_overwrite_saved(file, series_file)
     write_list(file.path, lists, if is_one_stream { :both } else { :gaps }, options.mode(file))
   }
 
   if targets.fills is some(file) and not is_one_stream {
-    options.refuse_to_overwrite_saved(file, targets.out)
+    options.refuse_to_overwrite_saved(file, series_file)
     options.refuse_to_overwrite_saved(file, targets.gaps)
     write_list(file.path, lists, :fills, options.mode(file))
   }
