@@ -100,8 +100,9 @@ for name in wrong /dev/stdin; do
 done
 
 # Runs a command once output has begun, while the full pipe holds the program up.
+options=
 midway() {
-  { "$PROGRAM" sensors.json in --decimals 1 -q 2> err && echo 0 > code || echo $? > code; } |
+  { "$PROGRAM" sensors.json in --decimals 1 -q $options 2> err && echo 0 > code || echo $? > code; } |
     { dd bs=1 count=1 2> /dev/null; "$@"; cat; } > merged
 }
 
@@ -110,10 +111,16 @@ midway add_row
 test "$(cat code)" = 0
 cmp expected merged
 
-edit_row() { printf x | dd of=in bs=1 seek=30000000 conv=notrunc 2> /dev/null; }
-midway edit_row
+edit_row() { printf "$1" | dd of=in bs=1 seek=30000000 conv=notrunc 2> /dev/null; }
+midway edit_row x
 test "$(cat code)" = 2
 grep -q '^fill-gaps: "in": .*changed' err
+
+# With --append, 2 would say that nothing was written, and part of the series has been printed.
+options='--append -o /dev/stdout'
+midway edit_row y
+test "$(cat code)" = 3
+grep -q '^fill-gaps: the merged series wasn.t written: "in": .*changed' err
 
 # Sends a signal once a save has begun. The program is paused first, to be sure that it's still
 # saving. If it had finished, this tries again. The file has the one line $old, or is missing if
