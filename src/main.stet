@@ -322,6 +322,15 @@ fn run(options: Options, targets: Targets) {
     not writing.write_merged returned _ and writing.write_list never called
   }
 
+  // Nor can one that may have begun to write to a stream, which can't be taken back.
+  claim if options.append and fails Failure { trouble: :bad_input | :cannot_start, .. } {
+    if targets.out is some(out) {
+      not writing.write_merged called
+        or out.path.display() == "/dev/null"
+        or (not names_stream(out) and appending.is_stream(out.path) returned false)
+    }
+  }
+
   // A list never replaces the series, wherever that went, and the record never replaces the gaps.
   claim before writing.write_list(path, _, listing) {
     (if listing is :fills { targets.fills } else { targets.gaps }) is some(file)
