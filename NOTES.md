@@ -37,7 +37,7 @@
 - A later header may have a byte-order mark right before a quote. Any other row that starts so is refused.
 - A row that isn't valid CSV, or has too few or too many cells, stops the run before anything is written, even if it looks like a header or is empty. Of several mistakes, the one on the earliest line is named.
 - A row that may have a stray quote is named for that, and not for a number in another style. If it has too few or too many cells, it's named for those. A line of just spaces isn't empty there either.
-- Rows that are added to the readings during a run are left out of it. If earlier rows are edited or cut off between the program's two readings of them, it exits with 2 and saves nothing, though it may have printed part of the series.
+- Rows that are added to the readings during a run are left out of it. If earlier rows are edited or cut off between the program's two readings of them, it exits with 2 and saves nothing, though it may have printed part of the series. With `--append`, it exits with 3 if the series was going to a stream.
 - Readings are compared as 64-bit floats, so the failure code `-9999` also matches `-9999.0`.
 - A sensor can't be named `gap`, have an empty name, or share a column with the time or another sensor. An unknown field in SENSORS is refused.
 - A `scale` of 0 is refused. So is a converted range or a fallback offset beyond a quarter of the largest float, since a replacement could overflow.

@@ -10,7 +10,7 @@ pub type Mode = replace | append
 
 // True of a pipe or a device, and of a link to a standard stream, which a save doesn't follow even
 // if the stream has been sent to a file.
-fn is_stream(path: Path) -> Bool {
+pub fn is_stream(path: Path) -> Bool {
   found = io.stat(path) else return false
   found.kind is not :file | :folder
     or (io.stat_no_follow(path)?.kind == :link and Disk.save_target(path) is :same)

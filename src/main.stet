@@ -165,14 +165,24 @@ fn Options.refuse_slips_in_new_names(self, targets: Targets) {
   }
 }
 
+// True unless a failed write is known to leave nothing there.
+fn Target.keeps_part(self) -> Bool {
+  not @is_discarded() and (names_stream(self) or (appending.is_stream(@path) catch _ { true }))
+}
+
+fn series_lost(error: io.Error) -> Failure {
+  Failure { trouble: :lost_output, message: "the merged series wasn't written: {error}" }
+}
+
 fn write_merged(options: Options, out: Target?, job: writing.Job) -> writing.Outcome {
   writing.write_merged(out?.path, job, options.mode(out)) catch e {
     match e {
-      io.Error(error) => fail Failure {
-        trouble: :lost_output,
-        message: "the merged series wasn't written: {error}",
+      io.Error(error) => fail series_lost(error)
+      series.Unreadable(error) => {
+        // With --append, 2 says that nothing was written, and a stream may have some of the rows.
+        is_cut = options.append and out is some(file) and file.keeps_part()
+        fail if is_cut { series_lost(error.cause) } else { unreadable(error.cause) }
       }
-      series.Unreadable(error) => fail unreadable(error.cause)
       Stopped(stopped) => fail stopped
     }
   }
