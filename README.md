@@ -38,11 +38,11 @@ A summary goes to standard error:
 
 READINGS is CSV with a header, and a row for each moment. To read a pipe, name `/dev/stdin`.
 
-A sensor's cell that isn't a number is a dropout, such as an empty one, `ERR`, `"E4,2"` or `1.2.3`. But if it would be a number with its commas removed and each Unicode minus (U+2212) made a plain one, as `"1,000.25"`, `"21,5"` and `−5` would, the run is refused, with the line, the column and the cell. That goes for every sensor at every moment, and not for times or other columns.
+A sensor's cell that isn't a number is a dropout, such as an empty one, `ERR`, `"E4,2"`, `1.2.3` or `"1 013,25"`. But if it would be a number with its commas removed and each Unicode minus (U+2212) made a plain one, as `"1,000.25"`, `"21,5"` and `−5` would, the run is refused, with the line, the column and the cell. That goes for every sensor at every moment, and not for times or other columns.
 
 Two kinds of row are skipped, like an empty line. They're in no output and no count, and a gap that runs across one is one gap.
 - **An empty row,** whose cells are all empty or just spaces.
-- **A repeated header,** as after `cat jan.csv feb.csv`. A later row is a header if its time cell is the time column's name, even an empty name. If any of its cells differs from the first header's, the run is refused. Quoting, spaces around a name and a byte-order mark at the row's start are ignored. **A second header that moves the time column isn't noticed:** it's taken as a moment, and the rows below it are read by the first header's columns.
+- **A repeated header,** as after `cat jan.csv feb.csv`. A later row is a header if its time cell is the time column's name, even an empty name. If any of its cells differs from the first header's, the run is refused. Quoting, spaces around a name and a byte-order mark at the row's start are ignored. **A second header that moves or renames the time column isn't noticed:** it's taken as a moment, and the rows below it are read by the first header's columns.
 
 Any other row is a moment, even if it has no time.
 
@@ -111,9 +111,29 @@ With `--append`, which needs `-o`, the run's rows go at the end of each of those
 
 **Each run stands alone.** Its offsets and its summary come from its own readings, and a gap that runs past midnight is two rows. Times aren't compared, so **the same readings run twice are added twice.**
 
+**Give each backup a `fallback_offset` for nightly runs.** If the main sensor is down all night, no offset can be learned, and a run without one is refused. That night is then in neither the series nor the gaps. The summary of a usual night gives a good value.
+
 Each file gets all of a run's rows or none, since it's copied with the new rows, and then replaced by the copy. So the disk needs room for that copy, and another hard link to the file keeps the old contents. Runs that add to one file at the same time take turns. `kill -9` or a power cut can leave a new file empty, which does the next run no harm.
 
-The files are still saved one after another. If a run is stopped, or says that a list wasn't written, the earlier files may have their rows already. So look at their ends before you run those readings again, and name `/dev/null` in place of any that has them.
+A run that exits with 1 or 2 has made and changed no file, so mend the mistake and run it again. But the files are saved one after another. If a run is stopped, or exits with 3, any of them may have its rows already. So look at their ends before you run those readings again, and name `/dev/null` in place of any that has them.
+
+## Limits that could cost you data
+
+Besides those on second headers and stray quotes above, these give a wrong result or lose something, with exit 0.
+
+- **A last row that's cut inside its last number is taken as whole.** If a logger is still writing it, `5.25` may be kept as `5`, and `--append` makes that permanent.
+- **Some numbers in another style are dropouts,** and a backup's value replaces them. Examples are `"1 013,25"`, `"1.013.250,5"`, `5 C`, `–5` with an en dash, and `5` with a no-break space after it.
+- **Joining files can make up a gap.** A later file that starts with a byte-order mark and an empty row gives a moment with no value. So does a header with two marks, as when an empty export is joined in. That header isn't compared, so its sensors may have changed places.
+- **Another program's rows can be lost from a file that `--append` adds to.** That happens to any that it adds during the save's last sync, or afterwards through a descriptor that it opened before the run. So it is with the run's own summary, if standard error is sent to that file.
+- **With `--append`, a file whose last row was cut inside quotes takes the new rows into that cell,** for any program that reads it as CSV.
+- **After `-o /dev/fd/3 3> out.csv`, whatever your script next writes to that descriptor overwrites the series' start.**
+- **After `> out.csv 2> out.csv`, the streams still overwrite each other if the run isn't allowed to open that file itself,** as may happen under `sudo -u`. `2>&1` is always safe.
+
+These can leave a night out, or tempt you to add it twice.
+
+- **On a failing disk, a run can say that an output wasn't written when it has its rows.** It exits with 3.
+- **A list that can't be written is only found after the series has its rows,** unless its folder is missing. That goes for a read-only folder, and for `--gaps /dev/fd/3 3>> log` once the log has anything in it. The run exits with 3.
+- **`flock year.csv fill-gaps … --append -o year.csv` waits forever,** and says nothing, since the run needs the lock that its caller holds.
 
 ## Speed
 
@@ -164,15 +184,15 @@ Each item says what's proved, and then where else its proof stops. A *piece* is 
 - **Rows.** A piece's output has one row for each of its moments, in order, with that moment's time and the chosen sensor's name. The main sensor's number is its cell's bytes, less any spaces around them, and a gap has no value. Spelling and rounding a replacement, and quoting a time or a name, are only tested.
 - **Order.** Every piece is merged into the output once, in order. No text is lost or repeated while it waits to be written to a file.
 - **Gaps.** The rows for `--gaps` are exactly the runs of moments labelled `gap`, each whole, with its first and last time and its length. The counts of gaps and of each sensor's values match the labels.
-- **Files.** The series and the lists never go to a file that's either input, even by way of standard output. Neither list replaces the series, and the record doesn't replace the gaps. That's proved for files that are there when the run starts, if nobody swaps them meanwhile. Noticing that two outputs name one new file is only tested. So are leaving each file old or new, but never partial, after a kill, a power cut or a failing disk; removing the unfinished file at Ctrl-C; and sending both lists to one stream.
-- **Appending.** With `--append`, nothing is made or written until every output file that's already there has been found to be empty, or to have the right header as its first line. Only `--append` locks an output or removes one, and never an input. It removes only a file that was missing before, and has just been found empty. The rest is only tested: telling a file from a stream, which isn't checked; accepting a missing file; keeping the earlier rows byte for byte; adding just the run's rows, with no second header; and taking turns.
+- **Files.** The series and the lists never go to a file that's either input, even by way of standard output. Neither list is saved over the series, and the record isn't saved over the gaps. That's proved for files that are there when the run starts, if nobody swaps them meanwhile. It's only tested that outputs, messages and the summary follow one another in a file that the streams share. So are finding the file behind a link; noticing that two outputs name one new file; leaving each file old or new, but never partial, after a kill, a power cut or a failing disk; removing the unfinished file at Ctrl-C; and sending both lists to one stream.
+- **Appending.** With `--append`, nothing is made or written until every output file that's already there has been found to be empty, or to have the right header as its first line. Only `--append` locks an output or removes one, and never an input. It removes only a file that was missing before, and has just been found empty. A run that refuses an input or an option, which is exit 1 or 2, has finished no save, begun no list and written to no stream. The rest is only tested: that a save which it had begun leaves nothing; telling a file from a stream, which isn't checked; accepting a missing file, and refusing a missing folder; keeping the earlier rows byte for byte; adding just the run's rows, with no second header; and taking turns.
 
 Also only tested:
 
-- A mistake in an input, such as a number in another style or a header that differs, is refused and named.
+- A mistake in an input, such as a number in another style, a header that differs or a stray quote, is refused and named.
 - Just the empty rows and repeated headers are skipped, and they change no result.
 - A file that's edited between its two readings is noticed.
 
-The tests compare the fast parser with a general CSV reader. They compare the whole command's series, gaps, record and summary with a second plain version's, for generated setups, windows, files and `--decimals`, including files of several pieces, and joined ones with empty rows and odd numbers. The built program is checked on two million moments, and with long windows on one million, from a file and a pipe, on one core and four.
+The tests compare the fast parser with a general CSV reader. They compare the whole command's series, gaps, record and summary with a second plain version's, for generated setups, windows, files and `--decimals`, including files of several pieces, and joined ones with empty rows, odd numbers and stray quotes. The built program is checked on two million moments, and with long windows on one million, from a file and a pipe, on one core and four.
 
 The proofs take it that work on several cores gives a plain loop's result. Indexes and integer arithmetic that the compiler couldn't prove safe are checked at run time.

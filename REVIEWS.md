@@ -1,5 +1,7 @@
 # Reviews
 
+Each review is of the commit that it names. README.md gives the findings that remain, and could cost data, as limits.
+
 ## 2027-01-07, of 162aa24
 
 Four bugs, all in odd cases of where the output goes. No wrong value, label, offset or gap was found.
