@@ -185,7 +185,7 @@ Each item says what's proved, and then where else its proof stops. A *piece* is 
 - **Order.** Every piece is merged into the output once, in order. No text is lost or repeated while it waits to be written to a file.
 - **Gaps.** The rows for `--gaps` are exactly the runs of moments labelled `gap`, each whole, with its first and last time and its length. The counts of gaps and of each sensor's values match the labels.
 - **Files.** The series and the lists never go to a file that's either input, even by way of standard output. Neither list is saved over the series, and the record isn't saved over the gaps. That's proved for files that are there when the run starts, if nobody swaps them meanwhile. It's only tested that outputs, messages and the summary follow one another in a file that the streams share. So are finding the file behind a link; noticing that two outputs name one new file; leaving each file old or new, but never partial, after a kill, a power cut or a failing disk; removing the unfinished file at Ctrl-C; and sending both lists to one stream.
-- **Appending.** With `--append`, nothing is made or written until every output file that's already there has been found to be empty, or to have the right header as its first line. Only `--append` locks an output or removes one, and never an input. It removes only a file that was missing before, and has just been found empty. A run that refuses an input or an option, which is exit 1 or 2, has finished no save, begun no list and written to no stream. The rest is only tested: that a save which it had begun leaves nothing; telling a file from a stream, which isn't checked; accepting a missing file, and refusing a missing folder; keeping the earlier rows byte for byte; adding just the run's rows, with no second header; and taking turns.
+- **Appending.** With `--append`, nothing is made or written until every output file that's already there has been found to be empty, or to have the right header as its first line. Only `--append` locks an output or removes one, and never an input. It removes only a file that was missing before, and has just been found empty. A run with `--append` that exits with 1 or 2 hasn't finished the series or begun a list, and hasn't begun the series either if that goes to a stream. The rest is only tested: that an unfinished save leaves nothing; telling a file from a stream, which isn't checked; accepting a missing file, and refusing a missing folder; keeping the earlier rows byte for byte; adding just the run's rows, with no second header; and taking turns.
 
 Also only tested:
 

@@ -107,13 +107,15 @@ data Targets { out: Target?, gaps: Target?, fills: Target? }
 
 fn Target.of(file: cli.File) -> Target { Target { name: file.text(), path: file.path() } }
 
+fn null_device() -> Path { "/dev/null" }
+
 fn Target.is_discarded(self) -> Bool { @path.display() == "/dev/null" }
 
 fn Options.target(self, file: cli.File?) -> Target? {
   var target = Target.of(try file)
   {
-    if io.is_same_file(target.path, "/dev/null") {
-      target.path = "/dev/null"
+    if io.is_same_file(target.path, null_device()) {
+      target.path = null_device()
     } else if @append {
       target.path = places.file_behind(target.path)
     }
@@ -428,7 +430,29 @@ fn run(options: Options, targets: Targets) {
   if not options.quiet { io.print_error(report) }
 }
 
+spec fn stands_for(target: Target?, option: cli.File?) -> Bool {
+  match (target, option) {
+    (none, none) => true
+    (some(found), some(file)) => found.name == file.text()
+      and (found.path == file.path()
+        or (found.path == null_device()
+          and io.is_same_file(file.path(), null_device()) returned true)
+        or any places.file_behind(link) returned behind {
+          link == file.path() and behind == found.path
+        })
+    else => false
+  }
+}
+
 fn start(options: Options) {
+  // Each output goes where its own option leads.
+  claim before run(given, targets) {
+    identical(given, options)
+      and stands_for(targets.out, options.out)
+      and stands_for(targets.gaps, options.gaps)
+      and stands_for(targets.fills, options.fills)
+  }
+
   // Nothing else is done to a file. Moving the streams to one's end adds nothing, and makes none.
   claim never uses files except [files.read, file_details.append, run]
   claim never uses Stdout except [run]
