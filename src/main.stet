@@ -6,14 +6,15 @@ import io
 import sockets { Signals }
 import system
 import ./appending
-import ./blocks
-import ./merging { Correction, Plan }
-import ./offsets { Offset }
+import ./failures { Failure, cannot_access, cannot_start, lost_output }
+import ./inputs
+import ./merging
+import ./offsets
 import ./output
 import ./places { Place }
+import ./planning
 import ./record { Record }
-import ./sensors { Setup }
-import ./series { Series }
+import ./series
 import ./stopping { Stopped }
 import ./summary
 import ./writing
@@ -32,72 +33,6 @@ data Options {
 
 Options is cli.Cli {
   sensors as "SENSORS", readings as "READINGS", out as "-o --out", quiet as "-q --quiet"
-}
-
-table Trouble  | exit_code: u8 {
-  bad_input    | 1
-  cannot_start | 2
-  lost_output  | 3
-}
-
-type Failure { trouble: Trouble, message: Text }
-
-fn read_setup(file: cli.File) -> Setup {
-  text = io.read(file.path()) catch e { fail unreadable(e) }
-  sensors.parse(text) catch e {
-    fail Failure { trouble: :bad_input, message: "{file.text()}: {e}" }
-  }
-}
-
-fn unreadable(error: io.Error) -> Failure { Failure { trouble: :cannot_start, message: "{error}" } }
-
-// Checks every row of the readings, and learns the offsets from them.
-fn read_series(file: cli.File, setup: Setup) -> (Series, List<Offset>) {
-  {
-    var input = series.open(file.path(), setup)
-    learned = offsets.learn(setup, edit input)
-    (input, learned)
-  } catch e {
-    fail match e {
-      io.Error(error) => unreadable(error)
-      series.Unreadable(error) => unreadable(error.cause)
-      blocks.Problem(problem) => Failure {
-        trouble: :bad_input,
-        message: "{file.text()}: {problem}",
-      }
-      offsets.NoOverlap(backup) => Failure { trouble: :bad_input, message: "{backup}" }
-    }
-  }
-}
-
-fn make_plan(setup: Setup, learned: [Offset]) -> Plan {
-  // Each sensor gets its own range, failure codes, units, window and offset, and its place in the
-  // order.
-  claim every reading: F64 { result.main.accepts(reading) == setup.main.is_valid(reading) }
-  claim result.backups.size == setup.backups.size
-  claim every index, backup in setup.backups {
-    given = result.backups[index]
-    identical(given.units.zero, backup.zero)
-      and identical(given.units.scale, backup.scale)
-      and given.window.map(window => F64(window)) == backup.window
-      and (every reading: F64 { given.screen.accepts(reading) == backup.is_valid(reading) })
-      and match learned[index] {
-        :learned(amount, _) | :fallback(amount) => identical(given.offset, amount)
-        :unneeded => true
-      }
-  }
-
-  backups = List.filled_by(setup.backups.size, index => {
-    backup = setup.backups[index]
-    Correction {
-      screen: backup.screen(),
-      units: backup.units(),
-      offset: learned[index].amount(),
-      window: backup.checked_window(),
-    }
-  })
-
-  Plan { main: setup.main.screen(), backups }
 }
 
 // A file as the command line names it, and the path that it's checked and written by.
@@ -120,7 +55,7 @@ fn Options.target(self, file: cli.File?) -> Target? {
       target.path = places.file_behind(target.path)
     }
   } catch e {
-    fail unreadable(e)
+    fail cannot_access(e)
   }
 
   target
@@ -132,12 +67,11 @@ fn Options.mode(self, target: Target?) -> appending.Mode {
 
 fn Options.refuse_other_header(self, target: Target?, header: Str) {
   (some(file), :append) = (target, @mode(target)) else return
-  can_add = appending.can_add_to(file.path, header) catch e { fail unreadable(e) }
+  can_add = appending.can_add_to(file.path, header) catch e { fail cannot_access(e) }
   if not can_add {
-    fail Failure {
-      trouble: :cannot_start,
-      message: "can't add to {file.name}, since its first line isn't exactly {header.trim()}",
-    }
+    fail cannot_start(
+      "can't add to {file.name}, since its first line isn't exactly {header.trim()}"
+    )
   }
 }
 
@@ -150,10 +84,7 @@ fn Options.refuse_slips_in_new_names(self, targets: Targets) {
       if io.stat(file.path) is not none { continue }
       place = places.follow(file.path)
       if not place.has_folder() {
-        fail Failure {
-          trouble: :cannot_start,
-          message: "can't add to {file.name}, since there's no folder {place.folder}",
-        }
+        fail cannot_start("can't add to {file.name}, since there's no folder {place.folder}")
       }
 
       for (kept, taken) in earlier {
@@ -162,7 +93,7 @@ fn Options.refuse_slips_in_new_names(self, targets: Targets) {
 
       earlier.push((file, place))
     } catch io.Error(e) {
-      fail unreadable(e)
+      fail cannot_access(e)
     }
   }
 }
@@ -173,7 +104,7 @@ fn Target.keeps_part(self) -> Bool {
 }
 
 fn series_lost(error: io.Error) -> Failure {
-  Failure { trouble: :lost_output, message: "the merged series wasn't written: {error}" }
+  lost_output("the merged series wasn't written: {error}")
 }
 
 fn write_merged(options: Options, out: Target?, job: writing.Job) -> writing.Outcome {
@@ -183,7 +114,7 @@ fn write_merged(options: Options, out: Target?, job: writing.Job) -> writing.Out
       series.Unreadable(error) => {
         // With --append, 2 says that nothing was written, and a stream may have some of the rows.
         is_cut = options.append and out is some(file) and file.keeps_part()
-        fail if is_cut { series_lost(error.cause) } else { unreadable(error.cause) }
+        fail if is_cut { series_lost(error.cause) } else { cannot_access(error.cause) }
       }
       Stopped(stopped) => fail stopped
     }
@@ -192,7 +123,7 @@ fn write_merged(options: Options, out: Target?, job: writing.Job) -> writing.Out
 
 fn write_list(to: Path, lists: writing.Lists, listing: writing.Listing, mode: appending.Mode) {
   writing.write_list(to, lists, listing, mode) catch io.Error(e) {
-    fail Failure { trouble: :lost_output, message: "{listing.if_lost}: {e}" }
+    fail lost_output("{listing.if_lost}: {e}")
   }
 }
 
@@ -215,22 +146,20 @@ fn Options.keep_streams_at_end(self, output: Path) {
 
 fn refuse_to_overwrite(target: Target?, other: Target?) {
   (some(file), some(kept)) = (target, other) else return
-  is_same = io.is_same_file(file.path, kept.path) catch e {
-    fail Failure { trouble: :cannot_start, message: "{e}" }
-  }
+  is_same = io.is_same_file(file.path, kept.path) catch e { fail cannot_access(e) }
 
   if is_same { fail overwriting(file, kept) }
 }
 
 fn overwriting(file: Target, kept: Target) -> Failure {
-  Failure { trouble: :cannot_start, message: "writing {file.name} would overwrite {kept.name}" }
+  cannot_start("writing {file.name} would overwrite {kept.name}")
 }
 
 // Two names for a new file may only be told to be the same once it exists, as on a disk that
 // ignores case. With --append, it's too late by then for an exit code that says nothing was added.
 fn Options.refuse_to_overwrite_saved(self, file: Target, saved: Target?) {
   refuse_to_overwrite(file, saved) catch e {
-    fail if @append { Failure { ..e, trouble: :lost_output } } else { e }
+    fail if @append { lost_output(e.message) } else { e }
   }
 }
 
@@ -242,7 +171,7 @@ fn lists_share_stream(targets: Targets) -> Bool {
     io.is_same_file(record.path, gaps.path)
       and ((names_stream(gaps) and names_stream(record)) or io.stat(gaps.path)?.kind != :file)
   } catch e {
-    fail Failure { trouble: :cannot_start, message: "{e}" }
+    fail cannot_access(e)
   }
 }
 
@@ -251,14 +180,11 @@ fn refuse_to_print_into(file: Target) {
   is_same = {
     io.stat(standard_output())?.kind == :file and io.is_same_file(standard_output(), file.path)
   } catch e {
-    fail Failure { trouble: :cannot_start, message: "{e}" }
+    fail cannot_access(e)
   }
 
   if is_same {
-    fail Failure {
-      trouble: :cannot_start,
-      message: "standard output is {file.name}, so the merged series can't be printed",
-    }
+    fail cannot_start("standard output is {file.name}, so the merged series can't be printed")
   }
 }
 
@@ -361,9 +287,12 @@ fn run(options: Options, targets: Targets) {
   }
 
   // The merge follows the plan for this setup and these offsets.
-  claim before merging.merge(_, plan) { last make_plan returned made and identical(plan, made) }
-  claim before make_plan(setup, learned) {
-    last read_setup returned parsed
+  claim before merging.merge(_, plan) {
+    last planning.make_plan returned made and identical(plan, made)
+  }
+
+  claim before planning.make_plan(setup, learned) {
+    last inputs.read_setup returned parsed
       and identical(setup, parsed)
       and any offsets.learn(given, _) returned found {
         identical(given, setup) and identical(found, learned)
@@ -372,7 +301,7 @@ fn run(options: Options, targets: Targets) {
 
   // The rows are labelled with this setup's names, and rounded as the options say.
   claim before writing.write_merged(_, job) {
-    last read_setup returned parsed
+    last inputs.read_setup returned parsed
       and last output.Style.new(named, decimals) returned style
       and identical(named, parsed)
       and decimals == options.decimals
@@ -403,11 +332,11 @@ fn run(options: Options, targets: Targets) {
   options.refuse_other_header(targets.gaps, output.gaps_header)
   options.refuse_other_header(targets.fills, record.header)
 
-  setup = read_setup(options.sensors)
-  (input, learned) = read_series(options.readings, setup)
+  setup = inputs.read_setup(options.sensors)
+  (input, learned) = inputs.read_series(options.readings, setup)
   outcome = write_merged(options, targets.out, writing.Job {
     input: take input,
-    plan: make_plan(setup, learned),
+    plan: planning.make_plan(setup, learned),
     style: output.Style(setup, options.decimals),
     lists_gaps: targets.gaps is not none,
     blank_record: targets.fills.map(_ => Record(setup.backups.map(backup => backup.column))),

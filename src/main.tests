@@ -11,7 +11,7 @@ import server/scenarios {
 import system { Disk, Fs }
 import unix { FileControl, FileInfo }
 import ./drawn
-import ./merging { Readings }
+import ./merging { Correction, Plan, Readings }
 import ./plain
 import ./sensors { Screen, Units }
 
