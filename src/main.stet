@@ -6,6 +6,7 @@ import io
 import sockets { Signals }
 import system
 import ./appending
+import ./command_line { Options }
 import ./failures { Failure, cannot_access, cannot_start, lost_output }
 import ./inputs
 import ./merging
@@ -16,57 +17,21 @@ import ./planning
 import ./record { Record }
 import ./series
 import ./stopping { Stopped }
+import ./streams { standard_output }
 import ./summary
+import ./targets { Target, Targets, null_device }
 import ./writing
 
-// Builds one clean series from a main sensor and its backups, and labels each value's source.
-data Options {
-  sensors: cli.File,           // JSON with each sensor's range and units, in order of trust
-  readings: cli.File,          // CSV with a row for each moment
-  out: cli.File?,              // write the merged series here, and not to standard output
-  gaps: cli.File?,             // list the gaps that remain here
-  fills: cli.File?,            // record each run of replacements here, with its offsets
-  append: Bool,                // add to the end of those files, with no second header
-  decimals: output.Decimals?,  // round each replacement to N places
-  quiet: Bool,                 // print no summary
-} where out is not none or not append, "--append needs -o"
-
-Options is cli.Cli {
-  sensors as "SENSORS", readings as "READINGS", out as "-o --out", quiet as "-q --quiet"
-}
-
-// A file as the command line names it, and the path that it's checked and written by.
-data Target { name: Text, path: Path }
-
-data Targets { out: Target?, gaps: Target?, fills: Target? }
-
-fn Target.of(file: cli.File) -> Target { Target { name: file.text(), path: file.path() } }
-
-fn null_device() -> Path { "/dev/null" }
-
-fn Target.is_discarded(self) -> Bool { @path.display() == "/dev/null" }
-
-fn Options.target(self, file: cli.File?) -> Target? {
-  var target = Target.of(try file)
-  {
-    if io.is_same_file(target.path, null_device()) {
-      target.path = null_device()
-    } else if @append {
-      target.path = places.file_behind(target.path)
-    }
-  } catch e {
-    fail cannot_access(e)
+fn mode(options: Options, target: Target?) -> appending.Mode {
+  if options.append and target is some(file) and not names_stream(file) {
+    :append
+  } else {
+    :replace
   }
-
-  target
 }
 
-fn Options.mode(self, target: Target?) -> appending.Mode {
-  if @append and target is some(file) and not names_stream(file) { :append } else { :replace }
-}
-
-fn Options.refuse_other_header(self, target: Target?, header: Str) {
-  (some(file), :append) = (target, @mode(target)) else return
+fn refuse_other_header(options: Options, target: Target?, header: Str) {
+  (some(file), :append) = (target, mode(options, target)) else return
   can_add = appending.can_add_to(file.path, header) catch e { fail cannot_access(e) }
   if not can_add {
     fail cannot_start(
@@ -76,10 +41,10 @@ fn Options.refuse_other_header(self, target: Target?, header: Str) {
 }
 
 // With --append, a slip in a later name would otherwise be found once rows had been added.
-fn Options.refuse_slips_in_new_names(self, targets: Targets) {
+fn refuse_slips_in_new_names(options: Options, targets: Targets) {
   var earlier = List<(Target, Place)>()
   for target in [targets.out, targets.gaps, targets.fills] {
-    (some(file), :append) = (target, @mode(target)) else continue
+    (some(file), :append) = (target, mode(options, target)) else continue
     {
       if io.stat(file.path) is not none { continue }
       place = places.follow(file.path)
@@ -99,8 +64,9 @@ fn Options.refuse_slips_in_new_names(self, targets: Targets) {
 }
 
 // True unless a failed write is known to leave nothing there.
-fn Target.keeps_part(self) -> Bool {
-  not @is_discarded() and (names_stream(self) or (appending.is_stream(@path) catch _ { true }))
+fn keeps_part(file: Target) -> Bool {
+  not file.is_discarded()
+    and (names_stream(file) or (appending.is_stream(file.path) catch _ { true }))
 }
 
 fn series_lost(error: io.Error) -> Failure {
@@ -108,12 +74,12 @@ fn series_lost(error: io.Error) -> Failure {
 }
 
 fn write_merged(options: Options, out: Target?, job: writing.Job) -> writing.Outcome {
-  writing.write_merged(out?.path, job, options.mode(out)) catch e {
+  writing.write_merged(out?.path, job, mode(options, out)) catch e {
     match e {
       io.Error(error) => fail series_lost(error)
       series.Unreadable(error) => {
         // With --append, 2 says that nothing was written, and a stream may have some of the rows.
-        is_cut = options.append and out is some(file) and file.keeps_part()
+        is_cut = options.append and out is some(file) and keeps_part(file)
         fail if is_cut { series_lost(error.cause) } else { cannot_access(error.cause) }
       }
       Stopped(stopped) => fail stopped
@@ -121,27 +87,15 @@ fn write_merged(options: Options, out: Target?, job: writing.Job) -> writing.Out
   }
 }
 
-fn write_list(to: Path, lists: writing.Lists, listing: writing.Listing, mode: appending.Mode) {
-  writing.write_list(to, lists, listing, mode) catch io.Error(e) {
+fn write_list(to: Path, lists: writing.Lists, listing: writing.Listing, how: appending.Mode) {
+  writing.write_list(to, lists, listing, how) catch io.Error(e) {
     fail lost_output("{listing.if_lost}: {e}")
   }
 }
 
-fn standard_output() -> Path { "/dev/stdout" }
-
 // Such a name is written in order, after whatever has been printed, and its file is never replaced.
 fn names_stream(file: Target) -> Bool {
   file.name == "/dev/stdout" or file.name == "/dev/stderr" or file.name.starts_with("/dev/fd/")
-}
-
-// A standard stream has its own place in its file, and overwrites what's there. Opening that file
-// to append makes both streams write at its end.
-fn Options.keep_streams_at_end(self, output: Path) {
-  {
-    is_shared = io.is_same_file(output, "/dev/stderr")
-      or (@append and io.is_same_file(output, standard_output()))
-    if is_shared and io.stat(output)?.kind == :file { file_details.append(output, [], 0o666) }
-  } catch _ {}  // Another user's file can't be opened, but is still fine to print to after 2>&1.
 }
 
 fn refuse_to_overwrite(target: Target?, other: Target?) {
@@ -157,9 +111,9 @@ fn overwriting(file: Target, kept: Target) -> Failure {
 
 // Two names for a new file may only be told to be the same once it exists, as on a disk that
 // ignores case. With --append, it's too late by then for an exit code that says nothing was added.
-fn Options.refuse_to_overwrite_saved(self, file: Target, saved: Target?) {
+fn refuse_to_overwrite_saved(options: Options, file: Target, saved: Target?) {
   refuse_to_overwrite(file, saved) catch e {
-    fail if @append { lost_output(e.message) } else { e }
+    fail if options.append { lost_output(e.message) } else { e }
   }
 }
 
@@ -308,7 +262,8 @@ fn run(options: Options, targets: Targets) {
       and job.style == style
   }
 
-  (sensors_file, readings_file) = (Target.of(options.sensors), Target.of(options.readings))
+  sensors_file = Target { name: options.sensors.text(), path: options.sensors.path() }
+  readings_file = Target { name: options.readings.text(), path: options.readings.path() }
   series_file = if targets.out?.is_discarded() == true { none } else { targets.out }
   refuse_to_overwrite(targets.out, sensors_file)
   refuse_to_overwrite(targets.out, readings_file)
@@ -327,10 +282,10 @@ fn run(options: Options, targets: Targets) {
     if targets.fills is some(file) and not names_stream(file) { refuse_to_print_into(file) }
   }
 
-  options.refuse_slips_in_new_names(targets)
-  options.refuse_other_header(targets.out, output.header)
-  options.refuse_other_header(targets.gaps, output.gaps_header)
-  options.refuse_other_header(targets.fills, record.header)
+  refuse_slips_in_new_names(options, targets)
+  refuse_other_header(options, targets.out, output.header)
+  refuse_other_header(options, targets.gaps, output.gaps_header)
+  refuse_other_header(options, targets.fills, record.header)
 
   setup = inputs.read_setup(options.sensors)
   (input, learned) = inputs.read_series(options.readings, setup)
@@ -346,14 +301,14 @@ fn run(options: Options, targets: Targets) {
   lists = outcome.into_lists()
 
   if targets.gaps is some(file) {
-    options.refuse_to_overwrite_saved(file, series_file)
-    write_list(file.path, lists, if is_one_stream { :both } else { :gaps }, options.mode(file))
+    refuse_to_overwrite_saved(options, file, series_file)
+    write_list(file.path, lists, if is_one_stream { :both } else { :gaps }, mode(options, file))
   }
 
   if targets.fills is some(file) and not is_one_stream {
-    options.refuse_to_overwrite_saved(file, series_file)
-    options.refuse_to_overwrite_saved(file, targets.gaps)
-    write_list(file.path, lists, :fills, options.mode(file))
+    refuse_to_overwrite_saved(options, file, series_file)
+    refuse_to_overwrite_saved(options, file, targets.gaps)
+    write_list(file.path, lists, :fills, mode(options, file))
   }
 
   if not options.quiet { io.print_error(report) }
@@ -390,15 +345,8 @@ fn start(options: Options) {
   }
 
   // This comes first, since a refusal's message could overwrite rows too.
-  options.keep_streams_at_end(options.out?.path() else standard_output())
-  if options.gaps is some(file) { options.keep_streams_at_end(file.path()) }
-  if options.fills is some(file) { options.keep_streams_at_end(file.path()) }
-
-  run(options, Targets {
-    out: options.target(options.out),
-    gaps: options.target(options.gaps),
-    fills: options.target(options.fills),
-  })
+  streams.keep_at_end(options)
+  run(options, Targets.of(options))
 }
 
 // A save writes to a hidden file first, so it only runs where a signal lets it remove that.

@@ -2,6 +2,7 @@
 import file_details
 import io
 import system { Disk }
+import ./streams { standard_error, standard_output }
 
 // A name in a folder, which is spelled with a slash at its end, or is empty for the current one.
 pub type Place { pub readonly folder: Text, name: Text }
@@ -37,8 +38,8 @@ pub fn file_behind(path: Path) -> Path {
 
   // A save has other reasons not to follow a link, such as that another user planted it.
   may_follow = Disk.save_target(path) is :other(_)
-    or io.is_same_file(path, "/dev/stdout")
-    or io.is_same_file(path, "/dev/stderr")
+    or io.is_same_file(path, standard_output())
+    or io.is_same_file(path, standard_error())
   end = follow(path)
   if may_follow and not end.is_link() { end.path() } else { path }
 }
