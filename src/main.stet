@@ -5,14 +5,16 @@ import file_details
 import io
 import sockets { Signals }
 import system
+import ./append_checks
 import ./appending
+import ./clashes
 import ./command_line { Options }
-import ./failures { Failure, cannot_access, cannot_start, lost_output }
+import ./failures { Failure, cannot_access, lost_output }
 import ./inputs
 import ./merging
 import ./offsets
 import ./output
-import ./places { Place }
+import ./places
 import ./planning
 import ./record { Record }
 import ./series
@@ -23,50 +25,17 @@ import ./targets { Target, Targets, null_device }
 import ./writing
 
 fn mode(options: Options, target: Target?) -> appending.Mode {
-  if options.append and target is some(file) and not names_stream(file) {
+  if options.append and target is some(file) and not file.names_stream() {
     :append
   } else {
     :replace
   }
 }
 
-fn refuse_other_header(options: Options, target: Target?, header: Str) {
-  (some(file), :append) = (target, mode(options, target)) else return
-  can_add = appending.can_add_to(file.path, header) catch e { fail cannot_access(e) }
-  if not can_add {
-    fail cannot_start(
-      "can't add to {file.name}, since its first line isn't exactly {header.trim()}"
-    )
-  }
-}
-
-// With --append, a slip in a later name would otherwise be found once rows had been added.
-fn refuse_slips_in_new_names(options: Options, targets: Targets) {
-  var earlier = List<(Target, Place)>()
-  for target in [targets.out, targets.gaps, targets.fills] {
-    (some(file), :append) = (target, mode(options, target)) else continue
-    {
-      if io.stat(file.path) is not none { continue }
-      place = places.follow(file.path)
-      if not place.has_folder() {
-        fail cannot_start("can't add to {file.name}, since there's no folder {place.folder}")
-      }
-
-      for (kept, taken) in earlier {
-        if place.is_same(taken) { fail overwriting(file, kept) }
-      }
-
-      earlier.push((file, place))
-    } catch io.Error(e) {
-      fail cannot_access(e)
-    }
-  }
-}
-
 // True unless a failed write is known to leave nothing there.
 fn keeps_part(file: Target) -> Bool {
   not file.is_discarded()
-    and (names_stream(file) or (appending.is_stream(file.path) catch _ { true }))
+    and (file.names_stream() or (appending.is_stream(file.path) catch _ { true }))
 }
 
 fn series_lost(error: io.Error) -> Failure {
@@ -93,55 +62,6 @@ fn write_list(to: Path, lists: writing.Lists, listing: writing.Listing, how: app
   }
 }
 
-// Such a name is written in order, after whatever has been printed, and its file is never replaced.
-fn names_stream(file: Target) -> Bool {
-  file.name == "/dev/stdout" or file.name == "/dev/stderr" or file.name.starts_with("/dev/fd/")
-}
-
-fn refuse_to_overwrite(target: Target?, other: Target?) {
-  (some(file), some(kept)) = (target, other) else return
-  is_same = io.is_same_file(file.path, kept.path) catch e { fail cannot_access(e) }
-
-  if is_same { fail overwriting(file, kept) }
-}
-
-fn overwriting(file: Target, kept: Target) -> Failure {
-  cannot_start("writing {file.name} would overwrite {kept.name}")
-}
-
-// Two names for a new file may only be told to be the same once it exists, as on a disk that
-// ignores case. With --append, it's too late by then for an exit code that says nothing was added.
-fn refuse_to_overwrite_saved(options: Options, file: Target, saved: Target?) {
-  refuse_to_overwrite(file, saved) catch e {
-    fail if options.append { lost_output(e.message) } else { e }
-  }
-}
-
-// True if both lists go to one pipe, device or open stream. That has to be opened just once, since
-// a named pipe's reader would stop after the first list, and a descriptor's file has to be empty.
-fn lists_share_stream(targets: Targets) -> Bool {
-  (some(gaps), some(record)) = (targets.gaps, targets.fills) else return false
-  {
-    io.is_same_file(record.path, gaps.path)
-      and ((names_stream(gaps) and names_stream(record)) or io.stat(gaps.path)?.kind != :file)
-  } catch e {
-    fail cannot_access(e)
-  }
-}
-
-// The shell may have pointed standard output at one of the run's other files.
-fn refuse_to_print_into(file: Target) {
-  is_same = {
-    io.stat(standard_output())?.kind == :file and io.is_same_file(standard_output(), file.path)
-  } catch e {
-    fail cannot_access(e)
-  }
-
-  if is_same {
-    fail cannot_start("standard output is {file.name}, so the merged series can't be printed")
-  }
-}
-
 spec fn was_told_from_inputs(path: Path, options: Options) -> Bool {
   io.is_same_file(path, options.sensors.path()) returned false
     and io.is_same_file(path, options.readings.path()) returned false
@@ -154,7 +74,7 @@ spec fn printing_was_told_from(kept: Path) -> Bool {
 }
 
 spec fn header_was_checked(target: Target?, header: Str) -> Bool {
-  if target is some(file) and not names_stream(file) {
+  if target is some(file) and not file.names_stream() {
     appending.can_add_to(file.path, header) returned true
   }
 }
@@ -219,7 +139,7 @@ fn run(options: Options, targets: Targets) {
     if targets.out is some(out) {
       not writing.write_merged called
         or out.path.display() == "/dev/null"
-        or (not names_stream(out) and appending.is_stream(out.path) returned false)
+        or (not out.names_stream() and appending.is_stream(out.path) returned false)
     }
   }
 
@@ -230,7 +150,7 @@ fn run(options: Options, targets: Targets) {
       and match targets.out {
         some(out) =>
           out.path.display() == "/dev/null" or io.is_same_file(path, out.path) returned false
-        none => names_stream(file) or printing_was_told_from(file.path)
+        none => file.names_stream() or printing_was_told_from(file.path)
       }
   }
 
@@ -262,30 +182,8 @@ fn run(options: Options, targets: Targets) {
       and job.style == style
   }
 
-  sensors_file = Target { name: options.sensors.text(), path: options.sensors.path() }
-  readings_file = Target { name: options.readings.text(), path: options.readings.path() }
-  series_file = if targets.out?.is_discarded() == true { none } else { targets.out }
-  refuse_to_overwrite(targets.out, sensors_file)
-  refuse_to_overwrite(targets.out, readings_file)
-  refuse_to_overwrite(targets.gaps, sensors_file)
-  refuse_to_overwrite(targets.gaps, readings_file)
-  refuse_to_overwrite(targets.gaps, series_file)
-  refuse_to_overwrite(targets.fills, sensors_file)
-  refuse_to_overwrite(targets.fills, readings_file)
-  refuse_to_overwrite(targets.fills, series_file)
-  is_one_stream = lists_share_stream(targets)
-  if not is_one_stream { refuse_to_overwrite(targets.fills, targets.gaps) }
-  if targets.out is none {
-    refuse_to_print_into(sensors_file)
-    refuse_to_print_into(readings_file)
-    if targets.gaps is some(file) and not names_stream(file) { refuse_to_print_into(file) }
-    if targets.fills is some(file) and not names_stream(file) { refuse_to_print_into(file) }
-  }
-
-  refuse_slips_in_new_names(options, targets)
-  refuse_other_header(options, targets.out, output.header)
-  refuse_other_header(options, targets.gaps, output.gaps_header)
-  refuse_other_header(options, targets.fills, record.header)
+  is_one_stream = clashes.refuse(options, targets) is :one_stream
+  if options.append { append_checks.refuse(targets) }
 
   setup = inputs.read_setup(options.sensors)
   (input, learned) = inputs.read_series(options.readings, setup)
@@ -301,13 +199,12 @@ fn run(options: Options, targets: Targets) {
   lists = outcome.into_lists()
 
   if targets.gaps is some(file) {
-    refuse_to_overwrite_saved(options, file, series_file)
+    clashes.refuse_over_saved(file, options, targets.out)
     write_list(file.path, lists, if is_one_stream { :both } else { :gaps }, mode(options, file))
   }
 
   if targets.fills is some(file) and not is_one_stream {
-    refuse_to_overwrite_saved(options, file, series_file)
-    refuse_to_overwrite_saved(options, file, targets.gaps)
+    clashes.refuse_over_saved(file, options, targets.out, targets.gaps)
     write_list(file.path, lists, :fills, mode(options, file))
   }
 

@@ -39,3 +39,8 @@ pub fn Targets.of(options: Options) -> Targets {
 }
 
 pub fn Target.is_discarded(self) -> Bool { @path.display() == "/dev/null" }
+
+// Such a name is written in order, after whatever has been printed, and its file is never replaced.
+pub fn Target.names_stream(self) -> Bool {
+  @name == "/dev/stdout" or @name == "/dev/stderr" or @name.starts_with("/dev/fd/")
+}
