@@ -14,7 +14,7 @@ fn refuse_slips_in_new_names(targets: Targets) {
   var earlier = List<(Target, Place)>()
   for target in [targets.out, targets.gaps, targets.fills] {
     file = target else continue
-    if file.names_stream() or io.stat(file.path) is not none { continue }
+    if io.stat(file.path) is not none or file.is_stream() { continue }
     place = places.follow(file.path)
     if not place.has_folder() {
       fail cannot_start("can't add to {file.name}, since there's no folder {place.folder}")
@@ -30,7 +30,7 @@ fn refuse_slips_in_new_names(targets: Targets) {
 
 fn refuse_other_header(target: Target?, header: Str) {
   file = target else return
-  if not file.names_stream() and not appending.can_add_to(file.path, header) {
+  if not file.is_stream() and not appending.can_add_to(file.path, header) {
     fail cannot_start(
       "can't add to {file.name}, since its first line isn't exactly {header.trim()}"
     )

@@ -3,18 +3,10 @@
 // The file is copied into the save, and isn't added to in place, where a kill or a power cut could
 // leave half of a run's rows in it.
 import io
-import system { Disk }
 import ./stopping { Stopped }
 
+// Only a file can be added to, so a stream is always written as by `replace`.
 pub type Mode = replace | append
-
-// True of a pipe or a device, and of a link to a standard stream, which a save doesn't follow even
-// if the stream has been sent to a file.
-pub fn is_stream(path: Path) -> Bool {
-  found = io.stat(path) else return false
-  found.kind is not :file | :folder
-    or (io.stat_no_follow(path)?.kind == :link and Disk.save_target(path) is :same)
-}
 
 // True if the file is empty, or its first line is the header. A header ends with its line break.
 fn fits_header(file: io.File, header: Str) -> Bool {
@@ -32,17 +24,15 @@ fn fits_header(file: io.File, header: Str) -> Bool {
   start.is_empty() or start == header.bytes or start == header.trim_suffix("\n").bytes
 }
 
-// True if rows that go under this header can be added there.
+// True if rows that go under this header can be added to the file, which may be missing.
 pub fn can_add_to(path: Path, header: Str) -> Bool {
   claim if succeeds {
-    (result and (io.stat(path) returned none or is_stream(path) returned true))
-      or any fits_header(file, given) returned fits {
-        file.name == path.display() and given == header and result == fits
-      }
+    (result and io.stat(path) returned none) or any fits_header(file, given) returned fits {
+      file.name == path.display() and given == header and result == fits
+    }
   }
 
-  if io.stat(path) is none or is_stream(path) { return true }
-  fits_header(io.open(path), header)
+  io.stat(path) is none or fits_header(io.open(path), header)
 }
 
 // Two runs that copied a file at once would each save it without the other's rows, so they take
@@ -90,7 +80,7 @@ pub inline fn with_top<R: Owned, E>(
   header: Str,
   save: fn(Top) -> R fails E | io.Error,
 ) -> R {
-  if mode is :append and to is some(path) and not is_stream(path) {
+  if mode is :append and to is some(path) {
     // A missing file is made, empty, so that there's something to lock.
     is_new = not io.exists(path)
     lock = io.open_appender(path)

@@ -33,8 +33,10 @@ fn refuse_over_series(list: Target, series: Target?) {
 
 fn sharing_of_lists(gaps: Target, fills: Target) -> Sharing {
   if not io.is_same_file(fills.path, gaps.path) { return :apart }
-  is_stream = (gaps.names_stream() and fills.names_stream()) or io.stat(gaps.path)?.kind != :file
-  if is_stream { :one_stream } else { fail overwriting(fills, gaps.name) }
+  both_name_stream = gaps.names_stream() and fills.names_stream()
+  if not both_name_stream and streams.is_on_disk(gaps.path) { fail overwriting(fills, gaps.name) }
+
+  :one_stream
 }
 
 fn refuse_to_print_into(name: Str, path: Path) {

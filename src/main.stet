@@ -24,31 +24,20 @@ import ./summary
 import ./targets { Target, Targets, null_device }
 import ./writing
 
-fn mode(options: Options, target: Target?) -> appending.Mode {
-  if options.append and target is some(file) and not file.names_stream() {
-    :append
-  } else {
-    :replace
-  }
-}
-
-// True unless a failed write is known to leave nothing there.
-fn keeps_part(file: Target) -> Bool {
-  not file.is_discarded()
-    and (file.names_stream() or (appending.is_stream(file.path) catch _ { true }))
-}
-
 fn series_lost(error: io.Error) -> Failure {
   lost_output("the merged series wasn't written: {error}")
 }
 
 fn write_merged(options: Options, out: Target?, job: writing.Job) -> writing.Outcome {
-  writing.write_merged(out?.path, job, mode(options, out)) catch e {
+  writing.write_merged(out?.path, job, out?.mode(options) else :replace) catch e {
     match e {
       io.Error(error) => fail series_lost(error)
       series.Unreadable(error) => {
         // With --append, 2 says that nothing was written, and a stream may have some of the rows.
-        is_cut = options.append and out is some(file) and keeps_part(file)
+        is_cut = options.append
+          and out is some(file)
+          and not file.is_discarded()
+          and (file.is_stream() catch _ { true })
         fail if is_cut { series_lost(error.cause) } else { cannot_access(error.cause) }
       }
       Stopped(stopped) => fail stopped
@@ -56,8 +45,8 @@ fn write_merged(options: Options, out: Target?, job: writing.Job) -> writing.Out
   }
 }
 
-fn write_list(to: Path, lists: writing.Lists, listing: writing.Listing, how: appending.Mode) {
-  writing.write_list(to, lists, listing, how) catch io.Error(e) {
+fn write_list(options: Options, to: Target, lists: writing.Lists, listing: writing.Listing) {
+  writing.write_list(to.path, lists, listing, to.mode(options)) catch io.Error(e) {
     fail lost_output("{listing.if_lost}: {e}")
   }
 }
@@ -75,7 +64,8 @@ spec fn printing_was_told_from(kept: Path) -> Bool {
 
 spec fn header_was_checked(target: Target?, header: Str) -> Bool {
   if target is some(file) and not file.names_stream() {
-    appending.can_add_to(file.path, header) returned true
+    streams.is_stream(file.path) returned true
+      or appending.can_add_to(file.path, header) returned true
   }
 }
 
@@ -139,7 +129,7 @@ fn run(options: Options, targets: Targets) {
     if targets.out is some(out) {
       not writing.write_merged called
         or out.path.display() == "/dev/null"
-        or (not out.names_stream() and appending.is_stream(out.path) returned false)
+        or (not out.names_stream() and streams.is_stream(out.path) returned false)
     }
   }
 
@@ -200,12 +190,12 @@ fn run(options: Options, targets: Targets) {
 
   if targets.gaps is some(file) {
     clashes.refuse_over_saved(file, options, targets.out)
-    write_list(file.path, lists, if is_one_stream { :both } else { :gaps }, mode(options, file))
+    write_list(options, file, lists, if is_one_stream { :both } else { :gaps })
   }
 
   if targets.fills is some(file) and not is_one_stream {
     clashes.refuse_over_saved(file, options, targets.out, targets.gaps)
-    write_list(file.path, lists, :fills, mode(options, file))
+    write_list(options, file, lists, :fills)
   }
 
   if not options.quiet { io.print_error(report) }

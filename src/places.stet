@@ -23,7 +23,7 @@ const most_links = 40
 pub fn follow(path: Path) -> Place {
   var place = Place.of(path.display())
   for _ in 0..=most_links {
-    if not place.is_link() or place.is_descriptor() { return place }
+    if not place.is_link() or streams.has_descriptors(place.folder_path()) { return place }
     target = system.decode_file_name(file_details.link_target(place.path()))
     place = Place.of(if target.starts_with("/") { target } else { place.folder + target })
   }
@@ -47,9 +47,6 @@ pub fn file_behind(path: Path) -> Path {
 pub fn Place.has_folder(self) -> Bool { io.stat(@folder_path()) is not none }
 
 fn Place.is_link(self) -> Bool { @has_folder() and io.stat_no_follow(@path())?.kind == :link }
-
-// A link in /proc, which is where /dev/stdout and /dev/fd/3 lead, stands for an open stream.
-fn Place.is_descriptor(self) -> Bool { io.real_path(@folder_path()).starts_with("/proc/") }
 
 pub fn Place.is_same(self, other: Place) -> Bool {
   @name == other.name and io.is_same_file(@folder_path(), other.folder_path())

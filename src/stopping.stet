@@ -3,9 +3,9 @@
 //
 // `sockets.until_signal` would be simpler, but while its task waits, the runtime doesn't start the
 // disk on each lap (see outlet.stet), and a run takes half as long again.
-import io
 import sockets { SignalQueue }
 import unix
+import ./streams
 
 pub data Stopped { signal: unix.SignalKind }
 
@@ -15,7 +15,7 @@ pub inline fn at_signal<R: Owned, E>(
   write: fn(fn() fails Stopped) -> R fails E | Stopped,
 ) -> R {
   // A write to a pipe or a device leaves nothing to remove, and may be stuck between two checks.
-  if not is_saved(to) {
+  if to.map(path => streams.is_on_disk(path)) != true {
     return write(() => {})
   }
 
@@ -24,12 +24,6 @@ pub inline fn at_signal<R: Owned, E>(
     check(signals)
     written
   })
-}
-
-fn is_saved(to: Path?) -> Bool {
-  path = to else return false
-  found = io.stat(path) else return true
-  found.kind is :file
 }
 
 fn check(signals: SignalQueue) {

@@ -1,9 +1,11 @@
 // Where each of the run's outputs goes.
 import cli
 import io
+import ./appending { Mode }
 import ./command_line { Options }
 import ./failures { cannot_access }
 import ./places
+import ./streams
 
 // An output as the command line names it, and the path that it's checked and written by.
 pub data Target { name: Text, path: Path }
@@ -40,7 +42,12 @@ pub fn Targets.of(options: Options) -> Targets {
 
 pub fn Target.is_discarded(self) -> Bool { @path.display() == "/dev/null" }
 
-// Such a name is written in order, after whatever has been printed, and its file is never replaced.
-pub fn Target.names_stream(self) -> Bool {
-  @name == "/dev/stdout" or @name == "/dev/stderr" or @name.starts_with("/dev/fd/")
+pub fn Target.names_stream(self) -> Bool { streams.is_stream_name(@name) }
+
+// A descriptor's name counts even if it's closed, and so leads nowhere.
+pub fn Target.is_stream(self) -> Bool { @names_stream() or streams.is_stream(@path) }
+
+// Ask this just before the save, since the name may lead somewhere else by then.
+pub fn Target.mode(self, options: Options) -> Mode {
+  if options.append and not @is_stream() { :append } else { :replace }
 }

@@ -12,6 +12,7 @@ import ./output { Pages, Recent, Style }
 import ./record { Entry, Record }
 import ./series { Series, usual_piece_bytes }
 import ./stopping { Stopped }
+import ./streams
 import ./tally { Part, Tally }
 import ./scanning
 
@@ -284,19 +285,13 @@ fn Job.write_in_batches(self, to: Path?, top: Top, check: fn() fails Stopped) ->
   outcome
 }
 
-// True of a regular file or a new name, and not of a pipe, a device or a link such as /dev/stdout.
-fn is_plain_file(path: Path) -> Bool {
-  found = io.stat_no_follow(path) else return true
-  found.kind is :file
-}
-
 pub fn write_merged(to: Path?, job: Job, mode: Mode = :replace) -> Outcome {
   claim if succeeds { result.has_pieces(job.input.piece_count()) }
 
   with Spares = Shelf {} {
     appending.with_top(to, mode, output.header, top => {
       stopping.at_signal(to, check => {
-        if to is some(path) and is_plain_file(path) {
+        if to is some(path) and streams.is_plain_file(path) {
           job.save(path, top, outlet.usual_lap_bytes, check)
         } else {
           job.write_in_batches(to, top, check)
