@@ -4,7 +4,7 @@ import file_changes
 import file_details
 import io
 import sockets { Signals }
-import system
+import system { Disk, Fs, Stdin }
 import ./append_checks
 import ./appending
 import ./clashes
@@ -201,16 +201,17 @@ fn run(options: Options, targets: Targets) {
   if not options.quiet { io.print_error(report) }
 }
 
+spec fn leads_to(option: cli.File?, path: Path) -> Bool {
+  option is some(file)
+    and (path == file.path()
+      or (path == null_device() and io.is_same_file(file.path(), null_device()) returned true)
+      or any places.file_behind(link) returned behind { link == file.path() and behind == path })
+}
+
 spec fn stands_for(target: Target?, option: cli.File?) -> Bool {
   match (target, option) {
     (none, none) => true
-    (some(found), some(file)) => found.name == file.text()
-      and (found.path == file.path()
-        or (found.path == null_device()
-          and io.is_same_file(file.path(), null_device()) returned true)
-        or any places.file_behind(link) returned behind {
-          link == file.path() and behind == found.path
-        })
+    (some(found), some(file)) => found.name == file.text() and leads_to(option, found.path)
     else => false
   }
 }
@@ -234,6 +235,73 @@ fn start(options: Options) {
   // This comes first, since a refusal's message could overwrite rows too.
   streams.keep_at_end(options)
   run(options, Targets.of(options))
+}
+
+// The path is where one of the three output options leads.
+spec fn is_output(path: Path, options: Options) -> Bool {
+  leads_to(options.out, path) or leads_to(options.gaps, path) or leads_to(options.fills, path)
+}
+
+// package.stet lets the program read anything, so these claims say what it does read. It gets a
+// file's contents only by `io.read`, or from a file that `io.open` or `io.open_appender` has
+// opened.
+claim never uses files except [
+  // These only look at names, folders and links.
+  io.stat,
+  io.stat_no_follow,
+  io.exists,
+  io.is_same_file,
+  io.real_path,
+  file_details.link_target,
+  Disk.save_target,
+
+  // These only write or remove.
+  file_changes.save_by_writer,
+  file_changes.Writer.add,
+  io.save_or_print,
+  file_details.append,
+  io.remove,
+
+  // These are the three ways to a file's contents.
+  io.read,
+  io.open,
+  io.open_appender,
+
+  // These need a file that's open already.
+  io.File.size,
+  io.File.stat,
+  io.File.read_at,
+  io.File.read_exact,
+  io.File.reader,
+  io.Reader.fill,
+]
+
+claim never uses Fs.read except [
+  io.read,
+  io.open_appender,
+  io.File.read_at,
+  io.File.read_exact,
+  io.Reader.fill,
+]
+
+claim never uses Stdin except [io.Reader.fill]
+claim never uses io.stdin
+
+// Those are only given the two inputs and, with --append, the outputs.
+claim before io.read(path, _) {
+  any cli.read<Options>(_, _, _, _, _) returned options { path == options.sensors.path() }
+}
+
+claim before io.open(path) {
+  any cli.read<Options>(_, _, _, _, _) returned options {
+    path == options.readings.path() or (options.append and is_output(path, options))
+  }
+}
+
+claim before io.open_appender(path) {
+  any cli.read<Options>(_, _, _, _, _) returned options {
+    options.append and is_output(path, options)
+  }
 }
 
 // A save writes to a hidden file first, so it only runs where a signal lets it remove that.

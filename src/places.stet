@@ -12,7 +12,8 @@ fn Place.of(path: Str) -> Place {
   Place { folder: path[..start], name: path[start..] }
 }
 
-// These are made only of an output's name, and of what's in the links that it leads through.
+// These are made only of an output's name, and of what's in the links that it leads through. The
+// one that `file_behind` returns is later opened as that output.
 fn Place.path(self) -> Path { system.any_path(@folder + @name) }
 fn Place.folder_path(self) -> Path { system.any_path(@folder + ".") }
 
