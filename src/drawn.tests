@@ -1,8 +1,9 @@
-// Draws whole inputs for the command. Each sensor has settings of its own, so that giving it
-// another's changes the output.
+// Draws inputs for the tests. Each sensor has settings of its own, so that giving it another's
+// changes the output.
 import random { Rng }
+import ./merging { Correction, Plan, Readings }
 import ./plain { Row }
-import ./sensors { Backup, Main, Setup }
+import ./sensors { Backup, Main, Screen, Setup, Units }
 
 fn any_backup(edit rng: Rng, column: Text) -> Backup {
   low = F64(rng.below(40) - 20)
@@ -194,4 +195,47 @@ pub fn any_export(edit rng: Rng, setup: Setup, moments: Int, padding: Size) -> T
   }
 
   file
+}
+
+// Limits, codes and readings all come from these few numbers, so that they often tie.
+const tying_numbers: List<F64> = [
+  -9999.0, -1.0, -0.0, 0.0, 5e-324, 0.1, 1.0, 1.0000000000000002, 7.5,
+]
+
+fn any_tying_number(edit rng: Rng) -> F64 { tying_numbers[rng.below(tying_numbers.size)] }
+
+fn any_screen(edit rng: Rng) -> Screen {
+  (a, b) = (any_tying_number(edit rng), any_tying_number(edit rng))
+  var failure_codes = List<F64>()
+  for _ in 0..rng.below(3) { failure_codes.push(any_tying_number(edit rng)) }
+  Screen { min: min(a, b), max: max(a, b), failure_codes }
+}
+
+// A reading often repeats, so that whole vectors are valid or missing.
+fn any_readings(edit rng: Rng, moments: Int) -> List<F64> {
+  odd = [F64.nan(), F64.infinity(), -F64.infinity(), rng.float()]
+  change = if rng.chance(0.5) { 1.0 } else { 0.05 }
+  var column = List<F64>(), reading = any_tying_number(edit rng)
+  for _ in 0..moments {
+    if rng.chance(change) {
+      reading = if rng.chance(0.3) { odd[rng.below(4)] } else { any_tying_number(edit rng) }
+    }
+
+    column.push(reading)
+  }
+
+  column
+}
+
+// The merge's own inputs, with no file behind them.
+pub fn any_readings_and_plan(seed: u64, moments: Int) -> (Readings, Plan) {
+  var rng = random.new(seed), backups = List<Correction>(), columns = List<List<F64>>()
+  for _ in 0..rng.below(5) {
+    units = Units { zero: rng.normal(), scale: rng.normal() }
+    backups.push(Correction { screen: any_screen(edit rng), units, offset: rng.normal() })
+    columns.push(any_readings(edit rng, moments))
+  }
+
+  plan = Plan { main: any_screen(edit rng), backups }
+  (Readings { main: any_readings(edit rng, moments), backups: columns }, plan)
 }

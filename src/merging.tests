@@ -1,3 +1,4 @@
+import ./drawn
 import ./plain
 
 fn bits(values: [F64]) -> List<u64> { values.map(value => value.bits()) }
@@ -27,7 +28,7 @@ test "the main sensor comes first, then each backup in order, and then a gap" {
 }
 
 fn expect_plain_answer(seed: u64, moments: Int) {
-  (readings, plan) = plain.any_case(seed, moments)
+  (readings, plan) = drawn.any_readings_and_plan(seed, moments)
   (merged, expected) = (merge(readings, plan), plain.merge(readings, plan))
   expect merged.sources == expected.sources
   expect bits(merged.values) == bits(expected.values)

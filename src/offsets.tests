@@ -1,5 +1,6 @@
 import io
 import system { FakeDisk }
+import ./drawn
 import ./plain
 import ./sensors { Main }
 
@@ -49,7 +50,7 @@ test "a backup that never worked needs no offset" {
 }
 
 test "the differences match the plain version's" (seed: u64, moments: u8) {
-  (readings, plan) = plain.any_case(seed, moments)
+  (readings, plan) = drawn.any_readings_and_plan(seed, moments)
   for index, backup in plan.backups {
     column = readings.backups[index]
     expect differences(readings.main, plan.main, column, backup.screen, backup.units)

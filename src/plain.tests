@@ -2,7 +2,6 @@
 // vector code.
 import csv
 import printf
-import random
 import ./merging { Correction, Merged, Plan, Readings }
 import ./sensors { Backup, Screen, Setup, Units }
 
@@ -79,46 +78,6 @@ pub fn row(time: Str, main: Str, value: F64, source: Int, names: [Text], decimal
   if source == 0 { return "{time},{main},{names[0]}\n" }
   text = if decimals is some(places) { value.to_fixed(places) } else { "{value}" }
   "{time},{if text.to_float() == 0.0 { text.trim_prefix("-") } else { text }},{names[source]}\n"
-}
-
-// Limits, codes and readings all come from these few numbers, so that they often tie.
-const numbers: List<F64> = [-9999.0, -1.0, -0.0, 0.0, 5e-324, 0.1, 1.0, 1.0000000000000002, 7.5]
-
-fn any_number(edit rng: random.Rng) -> F64 { numbers[rng.below(numbers.size)] }
-
-fn any_screen(edit rng: random.Rng) -> Screen {
-  (a, b) = (any_number(edit rng), any_number(edit rng))
-  var failure_codes = List<F64>()
-  for _ in 0..rng.below(3) { failure_codes.push(any_number(edit rng)) }
-  Screen { min: min(a, b), max: max(a, b), failure_codes }
-}
-
-// A reading often repeats, so that whole vectors are valid or missing.
-fn any_column(edit rng: random.Rng, moments: Int) -> List<F64> {
-  odd = [F64.nan(), F64.infinity(), -F64.infinity(), rng.float()]
-  change = if rng.chance(0.5) { 1.0 } else { 0.05 }
-  var column = List<F64>(), reading = any_number(edit rng)
-  for _ in 0..moments {
-    if rng.chance(change) {
-      reading = if rng.chance(0.3) { odd[rng.below(4)] } else { any_number(edit rng) }
-    }
-
-    column.push(reading)
-  }
-
-  column
-}
-
-pub fn any_case(seed: u64, moments: Int) -> (Readings, Plan) {
-  var rng = random.new(seed), backups = List<Correction>(), columns = List<List<F64>>()
-  for _ in 0..rng.below(5) {
-    units = Units { zero: rng.normal(), scale: rng.normal() }
-    backups.push(Correction { screen: any_screen(edit rng), units, offset: rng.normal() })
-    columns.push(any_column(edit rng, moments))
-  }
-
-  plan = Plan { main: any_screen(edit rng), backups }
-  (Readings { main: any_column(edit rng, moments), backups: columns }, plan)
 }
 
 // A row of READINGS. `cells` has each sensor's text, in order of trust.
