@@ -13,7 +13,7 @@ import unix { FileControl, FileInfo }
 import ./drawn
 import ./merging { Correction, Plan, Readings }
 import ./plain
-import ./sensors { Screen, Units }
+import ./sensors { Screen, Setup, Units }
 
 const demo_sensors: Str = embed "../demo/sensors.json"
 const demo_readings: Str = embed "../demo/readings.csv"
@@ -256,46 +256,76 @@ test "the whole command matches the plain version" (rows: List<(Cell, Cell, Cell
   })
 }
 
-fn expect_plain_run(seed: u64, moments: Int, padding: Size, has_windows: Bool = false) {
+// A drawn run. Its `rows` are none if the plain version has to find them in the file.
+data Case {
+  setup: Setup,
+  file: Text,
+  rows: List<plain.Row>? = none,
+  decimals: Int? = none,
+  is_saved: Bool = false,
+  has_record: Bool,
+}
+
+// A file with no mistakes, and any options. `padding` is the size of a column that isn't read.
+fn sound_case(seed: u64, moments: Int, padding: Size, has_windows: Bool = false) -> Case {
   var rng = random.new(seed)
   var setup = drawn.any_setup(edit rng)
   if has_windows { setup = drawn.with_any_windows(edit rng, setup) }
   rows = drawn.any_rows(edit rng, setup, moments)
   decimals: Int? = if rng.chance(0.5) { rng.below(5) } else { none }
   is_saved = rng.chance(0.5)
-  write_file("sensors", json.encode(setup))
-  write_file("in", drawn.any_file(edit rng, setup, rows, padding))
+  file = drawn.any_file(edit rng, setup, rows, padding)
+  Case { setup, file, rows, decimals, is_saved, has_record: rng.chance(0.5) }
+}
 
-  var command = "sensors in --gaps gaps"
-  if is_saved { command.add(" -o out") }
-  if decimals is some(places) { command.add(" --decimals {places}") }
-  has_record = rng.chance(0.5)
-  if has_record { command.add(" --fills fills") }
-  found = run_command(command)
-  expected = plain.run(setup, rows, decimals) catch plain.NoOffset(backup) {
-    expect found == refusal(1, "{offsets.NoOverlap { column: backup.column }}")
+// A spreadsheet's file, which may have odd names, rows to skip and mistakes.
+fn export_case(seed: u64, moments: Int, padding: Size, has_windows: Bool = false) -> Case {
+  var rng = random.new(seed)
+  usual = drawn.any_setup(edit rng)
+  var setup = drawn.with_any_names(edit rng, usual)
+  if has_windows { setup = drawn.with_any_windows(edit rng, setup) }
+  file = drawn.any_export(edit rng, setup, moments, padding)
+  Case { setup, file, has_record: has_windows }
+}
+
+fn expect_plain_results(case: Case) {
+  var options = "--gaps gaps"
+  if case.is_saved { options.add(" -o out") }
+  if case.decimals is some(places) { options.add(" --decimals {places}") }
+  if case.has_record { options.add(" --fills fills") }
+  found = run_on(case.file, options, json.encode(case.setup))
+  expected = {
+    rows = copy case.rows else plain.moments(case.setup, case.file)
+    plain.run(case.setup, rows, case.decimals)
+  } catch e {
+    expect found == refusal(1, match e {
+      plain.Refused(row) => "in: line {row.line}: {row.what}"
+      plain.NoOffset(backup) => "{offsets.NoOverlap { column: backup.column }}"
+      csv.ParseError(_) => panic("an export is valid CSV")
+    })
+
     expect read_file("out") is none and read_file("gaps") is none and read_file("fills") is none
     return
   }
 
-  stdout = if is_saved { "" } else { expected.series }
+  stdout = if case.is_saved { "" } else { expected.series }
   expect found == CommandResult { stdout, stderr: expected.summary }
-  expect read_file("out") == if is_saved { expected.series } else { none }
+  expect read_file("out") == if case.is_saved { expected.series } else { none }
   expect read_file("gaps") == expected.gaps
-  expect read_file("fills") == if has_record { expected.fills } else { none }
+  expect read_file("fills") == if case.has_record { expected.fills } else { none }
 }
 
 test "so do the series, the gaps and the summary, for any setup" (seed: u64, moments: u8)
     with scenarios {
-  with_tool(() => expect_plain_run(seed, moments, 1))
+  with_tool(() => expect_plain_results(sound_case(seed, moments, 1)))
 }
 
 test "and for a file of several pieces" (seed: u64) with scenarios {
-  with_tool(() => expect_plain_run(seed, 200, series.usual_piece_bytes / 60))
+  with_tool(() => expect_plain_results(sound_case(seed, 200, series.usual_piece_bytes / 60)))
 }
 
 test "and for pieces of many moments" with scenarios {
-  with_tool(() => expect_plain_run(each(1, 2, 3), 12_000, 8))
+  with_tool(() => expect_plain_results(sound_case(each(1, 2, 3), 12_000, 8)))
 }
 
 test "the widest ranges that are allowed give finite values" with scenarios {
@@ -410,42 +440,15 @@ test "other cells are still dropouts, and times and notes can be in any style" w
   })
 }
 
-fn expect_plain_export(seed: u64, moments: Int, padding: Size, has_windows: Bool = false) {
-  var rng = random.new(seed)
-  usual = drawn.any_setup(edit rng)
-  var setup = drawn.with_any_names(edit rng, usual)
-  if has_windows { setup = drawn.with_any_windows(edit rng, setup) }
-  file = drawn.any_export(edit rng, setup, moments, padding)
-  found = run_on(
-    file,
-    if has_windows { "--gaps gaps --fills fills" } else { "--gaps gaps" },
-    json.encode(setup),
-  )
-  expected = plain.run(setup, plain.moments(setup, file), none) catch e {
-    expect found == refusal(1, match e {
-      plain.Refused(row) => "in: line {row.line}: {row.what}"
-      plain.NoOffset(backup) => "{offsets.NoOverlap { column: backup.column }}"
-      csv.ParseError(_) => panic("an export is valid CSV")
-    })
-
-    expect read_file("gaps") is none
-    return
-  }
-
-  expect found == CommandResult { stdout: expected.series, stderr: expected.summary }
-  expect read_file("gaps") == expected.gaps
-  if has_windows { expect read_file("fills") == expected.fills }
-}
-
 test "a spreadsheet's file gives the plain version's results, or its first mistake" (
   seed: u64,
   moments: u8,
 ) with scenarios {
-  with_tool(() => expect_plain_export(seed, moments, 1))
+  with_tool(() => expect_plain_results(export_case(seed, moments, 1)))
 }
 
 test "so does one of several pieces" (seed: u64) with scenarios {
-  with_tool(() => expect_plain_export(seed, 200, series.usual_piece_bytes / 60))
+  with_tool(() => expect_plain_results(export_case(seed, 200, series.usual_piece_bytes / 60)))
 }
 
 test "a spreadsheet's empty rows aren't moments, but other rows with no time are" with scenarios {
@@ -600,15 +603,19 @@ test "local offsets stay finite between the widest differences that are allowed"
 }
 
 test "a run with windows matches the plain version" (seed: u64, moments: u8) with scenarios {
-  with_tool(() => expect_plain_run(seed, moments, 1, has_windows: true))
+  with_tool(() => expect_plain_results(sound_case(seed, moments, 1, has_windows: true)))
 }
 
 test "so does one whose windows span several pieces" (seed: u64) with scenarios {
-  with_tool(() => expect_plain_run(seed, 200, series.usual_piece_bytes / 40, has_windows: true))
+  with_tool(
+    () => expect_plain_results(
+      sound_case(seed, 200, series.usual_piece_bytes / 40, has_windows: true)
+    )
+  )
 }
 
 test "and one whose file has rows that aren't moments" (seed: u64, moments: u8) with scenarios {
-  with_tool(() => expect_plain_export(seed, moments, 1, has_windows: true))
+  with_tool(() => expect_plain_results(export_case(seed, moments, 1, has_windows: true)))
 }
 
 test "a window reaches across other outages, and one side will do" with scenarios {
