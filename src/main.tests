@@ -13,7 +13,8 @@ import unix { FileControl, FileInfo }
 import ./drawn
 import ./merging { Correction, Plan, Readings }
 import ./plain
-import ./sensors { Screen, Setup, Units }
+import ./sensors { Backup, Main, Screen, Setup, Units }
+import ./setups { a_and_b, a_and_double, mast, roof_with, shed }
 
 const demo_sensors: Str = embed "../demo/sensors.json"
 const demo_readings: Str = embed "../demo/readings.csv"
@@ -194,12 +195,22 @@ table Cell | text: Str | reading: F64 {
 }
 
 // The order of trust is a, c, b, which isn't the order of the columns.
-const model_sensors = """
-  \{"time_column": "t", "main": \{"column": "a", "min": -2, "max": 10, "failure_codes": [3]},
-   "backups": [
-    \{"column": "c", "min": 0, "max": 10, "failure_codes": [7], "zero": 1, "scale": 0.3, "fallback_offset": 4},
-    \{"column": "b", "min": -2, "max": 11, "scale": -2, "fallback_offset": 5}]}
-  """
+const model_setup = Setup {
+  time_column: "t",
+  main: Main { column: "a", min: -2.0, max: 10.0, failure_codes: [3.0] },
+  backups: [
+    Backup {
+      column: "c",
+      min: 0.0,
+      max: 10.0,
+      failure_codes: [7.0],
+      zero: 1.0,
+      scale: 0.3,
+      fallback_offset: 4.0,
+    },
+    Backup { column: "b", min: -2.0, max: 11.0, scale: -2.0, fallback_offset: 5.0 },
+  ],
+}
 
 fn model_backup(
   readings: Readings,
@@ -250,9 +261,7 @@ test "the whole command matches the plain version" (rows: List<(Cell, Cell, Cell
   }
 
   with_tool(() => {
-    write_file("sensors", model_sensors)
-    write_file("in", input)
-    expect run_command("sensors in -q") == CommandResult { stdout: expected }
+    expect run_on(input, "-q", model_setup) == CommandResult { stdout: expected }
   })
 }
 
@@ -293,7 +302,7 @@ fn expect_plain_results(case: Case) {
   if case.is_saved { options.add(" -o out") }
   if case.decimals is some(places) { options.add(" --decimals {places}") }
   if case.has_record { options.add(" --fills fills") }
-  found = run_on(case.file, options, json.encode(case.setup))
+  found = run_on(case.file, options, case.setup)
   expected = {
     rows = copy case.rows else plain.moments(case.setup, case.file)
     plain.run(case.setup, rows, case.decimals)
@@ -330,15 +339,7 @@ test "and for pieces of many moments" with scenarios {
 
 test "the widest ranges that are allowed give finite values" with scenarios {
   with_tool(() => {
-    range = `"min": -4.4e307, "max": 4.4e307`
-    write_file(
-      "sensors",
-      """
-        \{"time_column": "t", "main": \{"column": "a", {range}}, "backups": [\{"column": "b", {range}}]}
-        """,
-    )
-    write_file("in", "t,a,b\n1,4.4e307,-4.4e307\n2,,4.4e307\n")
-    expect run_command("sensors in").stdout
+    expect run_on("t,a,b\n1,4.4e307,-4.4e307\n2,,4.4e307\n", "", a_and_b(-4.4e307, 4.4e307)).stdout
       == "time,value,source\n1,4.4e307,a\n2,{4.4e307 * 3.0},b\n"
   })
 }
@@ -388,13 +389,8 @@ test "spaces around any name, in either file, change nothing" with scenarios {
   })
 }
 
-const roof_and_mast = """
-  \{"time_column": "time", "main": \{"column": "roof", "min": -40, "max": 50},
-   "backups": [\{"column": "mast", "min": -40, "max": 122, "zero": 32, "scale": 0.5}]}
-  """
-
-fn run_on(readings: Str, options: Str = "", sensors: Str = roof_and_mast) -> CommandResult {
-  write_file("sensors", sensors)
+fn run_on(readings: Str, options: Str = "", setup: Setup = roof_with([mast])) -> CommandResult {
+  write_file("sensors", json.encode(setup))
   write_file("in", readings)
   run_command("sensors in {options}")
 }
@@ -402,10 +398,12 @@ fn run_on(readings: Str, options: Str = "", sensors: Str = roof_and_mast) -> Com
 const style_advice = "but a number can't have a comma or a Unicode minus"
 
 test "a reading with a thousands separator is refused, and not replaced" with scenarios {
-  sensors = """
-    \{"time_column": "time", "main": \{"column": "baro", "min": 900, "max": 1100},
-     "backups": [\{"column": "spare", "min": 900, "max": 1100}]}
-    """
+  setup = Setup {
+    time_column: "time",
+    main: Main { column: "baro", min: 900.0, max: 1100.0 },
+    backups: [Backup { column: "spare", min: 900.0, max: 1100.0 }],
+  }
+
   readings = """
     time,baro,spare
     06:00,999.5,998.5
@@ -413,7 +411,7 @@ test "a reading with a thousands separator is refused, and not replaced" with sc
     06:20,"1,001.5","1,000.5"
     """
   with_tool(() => {
-    expect run_on(readings, "", sensors)
+    expect run_on(readings, "", setup)
       == refusal(1, "in: line 3: column baro has \"1,000.25\", {style_advice}")
   })
 }
@@ -506,11 +504,11 @@ test "a header with other columns is refused, and skipped rows count in its line
 }
 
 test "if the time column has no name, a row with no time is a header or is empty" with scenarios {
-  sensors = roof_and_mast.replace(`"time"`, `""`)
+  setup = Setup { ..roof_with([mast]), time_column: "" }
   with_tool(() => {
-    expect run_on(",roof,mast\na,5,42\n,,\n\"\",roof,mast\nb,,44\n", "-q", sensors)
+    expect run_on(",roof,mast\na,5,42\n,,\n\"\",roof,mast\nb,,44\n", "-q", setup)
       == CommandResult { stdout: "time,value,source\na,5,roof\nb,6,mast\n" }
-    expect run_on(",roof,mast\na,5,42\n,6,44\n", "", sensors)
+    expect run_on(",roof,mast\na,5,42\n,6,44\n", "", setup)
       == refusal(1, "in: line 3: the headers differ: this one isn't the same as the first")
   })
 }
@@ -544,23 +542,6 @@ test "a header that isn't valid CSV, or has too many cells, is refused like any 
   })
 }
 
-// The main sensor is the roof.
-fn with_backups(backups: Str) -> Text {
-  """
-    \{"time_column": "time", "backups": [{backups}],
-     "main": \{"column": "roof", "min": -40, "max": 50, "failure_codes": [-9999]}}
-    """
-}
-
-fn shed(fields: Str) -> Text { `{"column": "shed", "min": -40, "max": 50` + fields + "}" }
-
-fn mast(window: Int) -> Text {
-  """
-    \{"column": "mast", "min": -40, "max": 122, "failure_codes": [0], "zero": 32, "scale": 0.5,
-     "window": {window}}
-    """
-}
-
 const fills_header = "first_time,last_time,moments,source,first_offset,last_offset,before,after\n"
 
 const one_outage = "time,roof,mast\na,10,34\nb,10,50\nc,10.50,50\nd,11,53\ne,,52\nf,-9999,54\n"
@@ -571,33 +552,32 @@ const one_outage_merged = "time,value,source\na,10,roof\nb,10,roof\nc,10.50,roof
 
 test "an outage is corrected by the readings around it" with scenarios {
   with_tool(() => {
-    expect run_on(one_outage, "--fills /dev/stdout", with_backups(mast(3))) == CommandResult {
-      stdout: one_outage_merged + fills_header + "e,g,3,mast,1.5,2.5,1,3\n",
-      stderr: """
-        roof: 8 values kept
-        mast: 3 values supplied; offset 2, learned from 8 moments; local offsets 1.5 to 2.5
-        0 of 11 moments still missing, in 0 gaps
+    expect run_on(one_outage, "--fills /dev/stdout", roof_with([Backup { ..mast, window: 3.0 }]))
+      == CommandResult {
+        stdout: one_outage_merged + fills_header + "e,g,3,mast,1.5,2.5,1,3\n",
+        stderr: """
+          roof: 8 values kept
+          mast: 3 values supplied; offset 2, learned from 8 moments; local offsets 1.5 to 2.5
+          0 of 11 moments still missing, in 0 gaps
 
-        """,
-    }
+          """,
+      }
   })
 }
 
 test "a window of 0 is refused" with scenarios {
   with_tool(() => {
-    expect run_on("time,roof,shed\na,10,9\nb,,12\n", "", with_backups(shed(`, "window": 0`)))
-      == refusal(1, "sensors: column shed: its window isn't a whole number from 1 to 100,000")
+    expect run_on("time,roof,shed\na,10,9\nb,,12\n", "", roof_with([
+      Backup { ..shed, window: 0.0 },
+    ])) == refusal(1, "sensors: column shed: its window isn't a whole number from 1 to 100,000")
   })
 }
 
 test "local offsets stay finite between the widest differences that are allowed" with scenarios {
-  range = `"min": -4.4e307, "max": 4.4e307`
-  sensors = """
-    \{"time_column": "t", "main": \{"column": "a", {range}},
-     "backups": [\{"column": "b", "window": 1, {range}}]}
-    """
+  var setup = a_and_b(-4.4e307, 4.4e307)
+  setup.backups[0].window = 1.0
   with_tool(() => {
-    expect run_on("t,a,b\n1,4.4e307,-4.4e307\n2,,5\n3,-4.4e307,4.4e307\n", "", sensors).stdout
+    expect run_on("t,a,b\n1,4.4e307,-4.4e307\n2,,5\n3,-4.4e307,4.4e307\n", "", setup).stdout
       == "time,value,source\n1,4.4e307,a\n2,5,b\n3,-4.4e307,a\n"
   })
 }
@@ -621,7 +601,7 @@ test "and one whose file has rows that aren't moments" (seed: u64, moments: u8) 
 test "a window reaches across other outages, and one side will do" with scenarios {
   readings = "time,roof,shed\na,,10\nb,11,10\nc,,10\nd,12,10\ne,14,10\nf,,10\ng,18,10\nh,,10\n"
   with_tool(() => {
-    expect run_on(readings, "--fills /dev/stdout -q", with_backups(shed(`, "window": 2`)))
+    expect run_on(readings, "--fills /dev/stdout -q", roof_with([Backup { ..shed, window: 2.0 }]))
       == CommandResult {
         stdout: """
           time,value,source
@@ -647,8 +627,9 @@ test "skipped rows have no position, and the record isn't rounded" with scenario
   readings = "time,roof,shed\njan-29,5.25,5\njan-30,,6\n,,\ntime,roof,shed\njan-31,,7\nfeb-01,,8\n"
     + ",,\nfeb-02,8.50,9\n"
   with_tool(() => {
-    found =
-      run_on(readings, "--decimals 1 --fills /dev/stdout", with_backups(shed(`, "window": 100000`)))
+    found = run_on(readings, "--decimals 1 --fills /dev/stdout", roof_with([
+      Backup { ..shed, window: 100000.0 },
+    ]))
     expect found.exit_code == 0 and found.stderr.contains("; local offsets -0.3125 to 0.0625\n")
     expect found.stdout == """
       time,value,source
@@ -666,10 +647,10 @@ test "skipped rows have no position, and the record isn't rounded" with scenario
 test "a window with no shared moment needs a fallback, which isn't a local offset" with scenarios {
   readings = "time,roof,shed\na,10,\nb,,12\nc,,13\n"
   with_tool(() => {
-    expect run_on(readings, "", with_backups(shed(`, "window": 5`)))
+    expect run_on(readings, "", roof_with([Backup { ..shed, window: 5.0 }]))
       == refusal(1, "{offsets.NoOverlap { column: "shed" }}")
-    sensors = with_backups(shed(`, "window": 5, "fallback_offset": -1.5`))
-    expect run_on(readings, "--fills /dev/stdout", sensors) == CommandResult {
+    setup = roof_with([Backup { ..shed, window: 5.0, fallback_offset: -1.5 }])
+    expect run_on(readings, "--fills /dev/stdout", setup) == CommandResult {
       stdout: "time,value,source\na,10,roof\nb,10.5,shed\nc,11.5,shed\n{fills_header}b,c,2,shed,-1.5,-1.5,,\n",
       stderr: """
         roof: 1 value kept
@@ -684,7 +665,7 @@ test "a window with no shared moment needs a fallback, which isn't a local offse
 test "the record quotes times and names as the series does" with scenarios {
   readings = "time,roof,\"shed, N\"\na,10,9\n\"May 1, 6:00\",,12\n\"b\",,12\n"
   with_tool(() => {
-    _ = run_on(readings, "--fills fills", with_backups(shed("").replace("shed", "shed, N")))
+    _ = run_on(readings, "--fills fills", roof_with([Backup { ..shed, column: "shed, N" }]))
     expect read_file("fills") == fills_header + "\"May 1, 6:00\",b,2,\"shed, N\",1,1,,\n"
   })
 }
@@ -732,9 +713,9 @@ test "whatever fails, the record is the old one or the new one" with scenarios {
 test "both lists can follow the series on one stream" with scenarios {
   readings = "time,roof,mast,shed\na,10,52,11\nb,10,0,11\nc,,52,11\nd,,52,11\ne,,ERR,13\nf,,,\n"
     + "g,,54,11\nh,,54,\ni,15,54,18\n"
-  sensors = with_backups("{mast(1)}, {shed("")}")
+  setup = roof_with([Backup { ..mast, window: 1.0 }, shed])
   with_tool(() => {
-    expect run_on(readings, "--fills /dev/stdout --gaps /dev/stdout -q", sensors) == CommandResult {
+    expect run_on(readings, "--fills /dev/stdout --gaps /dev/stdout -q", setup) == CommandResult {
       stdout: """
         time,value,source
         a,10,roof
@@ -922,7 +903,7 @@ test "a file keeps its bytes, and gains just the rows of a run without --append"
   })
 
   with_tool(() => {
-    alone = run_on(readings, append_all.replace("--append", ""), json.encode(setup))
+    alone = run_on(readings, append_all.replace("--append", ""), setup)
     rows = outputs().map(text => text.map(whole => copy (whole.cut('\n').1 else "")))
     for index, saved in all_files { write_file(saved.file, earlier[index]) }
     expect run_command("sensors in {append_all}") == alone
@@ -958,11 +939,6 @@ test "a new file that can't be saved isn't left empty, and an old one stays" wit
   })
 }
 
-const a_and_b = """
-  \{"time_column": "t", "main": \{"column": "a", "min": 0, "max": 9},
-   "backups": [\{"column": "b", "min": 0, "max": 99, "scale": 0.5}]}
-  """
-
 const night = "t,a,b\n1,5.0,8\n2,,10\n3,10,100\n"
 
 test "a slip in a list's name is refused before the night is added" with scenarios {
@@ -972,7 +948,7 @@ test "a slip in a list's name is refused before the night is added" with scenari
   )
   with_tool(() => {
     write_file("year.csv", "time,value,source\nold,1,a\n")
-    found = run_on(night, "-q --append -o year.csv {lists}", a_and_b)
+    found = run_on(night, "-q --append -o year.csv {lists}", a_and_double())
     expect read_file("year.csv") == "time,value,source\nold,1,a\n" and read_file("new.csv") is none
     expect found == refusal(2, message)
   })
@@ -1022,7 +998,7 @@ test "however the outputs are named, each gets its rows, or a slip is named and 
   )
   with_tool(() => {
     make_links()
-    write_file("sensors", roof_and_mast)
+    write_file("sensors", json.encode(roof_with([mast])))
     write_file("in", tuesday)
     for index, saved in all_files {
       if are_there[index] and names[index].file is some(file) {
@@ -1066,7 +1042,7 @@ test "two stray quotes are refused, and don't swallow the moments between them" 
     ("t,a,b\r\n0,5,8\r\n1,\",8\r\n\r\n2,6,8\r\n3,\",8\r\n4,\"7,5\",8\r\n", 3),
   )
   with_tool(() => {
-    expect run_on(readings, "-q", a_and_b) == refusal(1, "in: line {line}: {stray_advice}")
+    expect run_on(readings, "-q", a_and_double()) == refusal(1, "in: line {line}: {stray_advice}")
   })
 }
 
@@ -1074,7 +1050,7 @@ test "other rows with quoted line breaks are still moments" with scenarios {
   readings = "t,a,b,note\n1,5.0,8,\"cleaned\nthe screen\"\n"
     + "2,,10,\"checked:\nfan, mast, cable, box\nall sound\"\n3,\"7\n\",12,\n"
   with_tool(() => {
-    expect run_on(readings, "-q", a_and_b)
+    expect run_on(readings, "-q", a_and_double())
       == CommandResult { stdout: "time,value,source\n1,5.0,a\n2,6,b\n3,7,a\n" }
   })
 }
@@ -1098,7 +1074,7 @@ test "stray quotes in any column never lose a moment, and the first is named" (s
   }
 
   with_tool(() => {
-    expect run_on(file, "-o out --gaps gaps", a_and_b)
+    expect run_on(file, "-o out --gaps gaps", a_and_double())
       == refusal(1, "in: line {first_line}: {stray_advice}")
     expect read_file("out") is none and read_file("gaps") is none
   })
@@ -1107,7 +1083,7 @@ test "stray quotes in any column never lose a moment, and the first is named" (s
 test "a header isn't a moment, so its lines may look like rows" with scenarios {
   header = "t,a,b,\"note\nwho,what,when,why\"\n"
   with_tool(() => {
-    expect run_on(header + "1,5,8,\n" + header + "2,6,8,\n", "-q", a_and_b)
+    expect run_on(header + "1,5,8,\n" + header + "2,6,8,\n", "-q", a_and_double())
       == CommandResult { stdout: "time,value,source\n1,5,a\n2,6,a\n" }
   })
 }
@@ -1118,8 +1094,11 @@ test "README.md's way to finish a night adds just the record" with scenarios {
     expect run_on(tuesday, "-q --append -o /dev/null --gaps /dev/null --fills fills.csv")
       == CommandResult {}
     expect read_file("fills.csv") == fills_header + fills_file.monday + fills_file.tuesday
-    expect run_on(night, "-q --append -o /dev/null --gaps /dev/null --fills /dev/stdout", a_and_b)
-      == CommandResult { stdout: fills_header + "2,2,1,b,1,1,,\n" }
+    expect run_on(
+      night,
+      "-q --append -o /dev/null --gaps /dev/null --fills /dev/stdout",
+      a_and_double(),
+    ) == CommandResult { stdout: fills_header + "2,2,1,b,1,1,,\n" }
   })
 }
 
