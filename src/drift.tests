@@ -44,7 +44,7 @@ test "each moment's sides match the plain version's, however the moments are cut
   expect_plain_sides(differences, 1 + window % 8)
 }
 
-test "so they do if shared moments are dense, rare or absent, and the window is long" {
+test "the sides match the plain version's, whether shared moments are dense, rare or absent" {
   (shared_chance, window) = (each(0.0, 0.02, 0.5, 0.95), each(1, 50, 100_000))
   var rng = random.new(1)
   pieces = List.filled_by(20, k => List.filled_by(rng.below(60), _ => {

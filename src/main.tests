@@ -114,7 +114,8 @@ table BadRow  | text: Str   | message: Str {
 }
 
 // The sample for the offsets comes upon the bad row at line 5, but not the later ones.
-test "so is a bad row anywhere in a file of several pieces" with scenarios {
+test "a bad row anywhere in a file of several pieces is refused before anything is written"
+    with scenarios {
   (bad, earlier) = (each(BadRow.all), each(3, 700, 1000))
   row = "{"x".repeat(series.usual_piece_bytes / 400)},10,50,2830\n"
   rows = row.repeat(earlier) + "{bad.text}\n" + row.repeat(1000 - earlier)
@@ -162,7 +163,7 @@ test "whatever fails, the output file is the old one or the new one" with scenar
   })
 }
 
-test "so is the list of gaps" with scenarios {
+test "whatever fails, the list of gaps is the old one or the new one" with scenarios {
   with_tool(() => {
     write_file("gaps", "old")
     check_all_or_nothing("sensors in --gaps gaps")
@@ -324,16 +325,16 @@ fn expect_plain_results(case: Case) {
   expect read_file("fills") == if case.has_record { expected.fills } else { none }
 }
 
-test "so do the series, the gaps and the summary, for any setup" (seed: u64, moments: u8)
+test "every output matches the plain version's, for any setup" (seed: u64, moments: u8)
     with scenarios {
   with_tool(() => expect_plain_results(sound_case(seed, moments, 1)))
 }
 
-test "and for a file of several pieces" (seed: u64) with scenarios {
+test "a file of several pieces gives the plain version's results" (seed: u64) with scenarios {
   with_tool(() => expect_plain_results(sound_case(seed, 200, series.usual_piece_bytes / 60)))
 }
 
-test "and for pieces of many moments" with scenarios {
+test "pieces of many moments give the plain version's results" with scenarios {
   with_tool(() => expect_plain_results(sound_case(each(1, 2, 3), 12_000, 8)))
 }
 
@@ -416,14 +417,15 @@ test "a reading with a thousands separator is refused, and not replaced" with sc
   })
 }
 
-test "so is a Unicode minus, even in a backup that the moment doesn't need" with scenarios {
+test "a Unicode minus is refused, even in a backup that the moment doesn't need" with scenarios {
   with_tool(() => {
     expect run_on("time,roof,mast\n06:00,1,34\n06:10,-18.5,−5\n06:20,,36\n")
       == refusal(1, "in: line 3: column mast has \"−5\", {style_advice}")
   })
 }
 
-test "other cells are still dropouts, and times and notes can be in any style" with scenarios {
+test "a cell that's no number in any style is a dropout, and times and notes aren't checked"
+    with scenarios {
   readings = """
     time,roof,mast,note
     "1,5",5.0,41,"21,5"
@@ -445,7 +447,8 @@ test "a spreadsheet's file gives the plain version's results, or its first mista
   with_tool(() => expect_plain_results(export_case(seed, moments, 1)))
 }
 
-test "so does one of several pieces" (seed: u64) with scenarios {
+test "a spreadsheet's file of several pieces gives the plain version's results" (seed: u64)
+    with scenarios {
   with_tool(() => expect_plain_results(export_case(seed, 200, series.usual_piece_bytes / 60)))
 }
 
@@ -586,7 +589,8 @@ test "a run with windows matches the plain version" (seed: u64, moments: u8) wit
   with_tool(() => expect_plain_results(sound_case(seed, moments, 1, has_windows: true)))
 }
 
-test "so does one whose windows span several pieces" (seed: u64) with scenarios {
+test "windows that span several pieces give the plain version's results" (seed: u64)
+    with scenarios {
   with_tool(
     () => expect_plain_results(
       sound_case(seed, 200, series.usual_piece_bytes / 40, has_windows: true)
@@ -594,7 +598,10 @@ test "so does one whose windows span several pieces" (seed: u64) with scenarios 
   )
 }
 
-test "and one whose file has rows that aren't moments" (seed: u64, moments: u8) with scenarios {
+test "a spreadsheet's file gives the plain version's results with windows too" (
+  seed: u64,
+  moments: u8,
+) with scenarios {
   with_tool(() => expect_plain_results(export_case(seed, moments, 1, has_windows: true)))
 }
 
@@ -679,7 +686,7 @@ test "the record never overwrites an input" with scenarios {
   })
 }
 
-test "nor another output, whether that's new or not" with scenarios {
+test "the record never overwrites another output, whether that's new or not" with scenarios {
   (option, saved) =
     each(("-o", demo_merged), ("--gaps", "first_time,last_time,moments\n06:50,07:00,2\n"))
   with_tool(() => {
@@ -815,7 +822,8 @@ test "a file with no rows yet gets one header, and the same readings are added t
   })
 }
 
-test "any other first line is refused before any output is written" with scenarios {
+test "a first line that isn't the exact header is refused before any output is written"
+    with scenarios {
   (wrong, others_exist) = (each(all_files), each(true, false))
   line = wrong.header.trim()
   contents = each(
@@ -850,7 +858,7 @@ test "--append needs -o" with scenarios {
   })
 }
 
-test "a stream still gets its headers" with scenarios {
+test "a stream gets its headers, even with --append" with scenarios {
   (series, gaps, fills) = (year_file, gaps_file, fills_file)
   with_tool(() => {
     expect run_on(tuesday, "--append -o new.csv --gaps /dev/stdout -q")
@@ -1046,7 +1054,8 @@ test "two stray quotes are refused, and don't swallow the moments between them" 
   })
 }
 
-test "other rows with quoted line breaks are still moments" with scenarios {
+test "a row with quoted line breaks is a moment, if its lines don't each look like a row"
+    with scenarios {
   readings = "t,a,b,note\n1,5.0,8,\"cleaned\nthe screen\"\n"
     + "2,,10,\"checked:\nfan, mast, cable, box\nall sound\"\n3,\"7\n\",12,\n"
   with_tool(() => {

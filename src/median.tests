@@ -23,7 +23,7 @@ test "it's the median, however the numbers are cut up" (stretches: List<List<i8?
   expect_plain_answer(numbers, guess_from_starts(numbers))
 }
 
-test "so it is of many numbers, whether few or most of them tie" {
+test "the median of many numbers is exact, whether few or most of them tie" {
   var rng = random.new(7)
   (distinct, size) = (each(1, 2, 3, 40, 1_000_000), each(2000, 2001))
   numbers = List.filled_by(5, _ => List.filled_by(size, _ => F64(rng.below(distinct))))
@@ -32,13 +32,13 @@ test "so it is of many numbers, whether few or most of them tie" {
   expect search_in(guess, numbers).sure_range() == guess and guess != Range {}
 }
 
-test "and when every sampled number is far from it" {
+test "the median is exact when every sampled number is far from it" {
   outlier = each(-1e6, 1e6)
   numbers = [List.filled_by(2000, k => if k < 50 { outlier } else { F64(k) })]
   expect_plain_answer(numbers, guess_from_starts(numbers))
 }
 
-test "and when there are too many different ones to count" {
+test "the median is exact when there are too many different numbers to count" {
   expect_plain_answer([List.filled_by(most_counted + 5000, k => F64(k * 7919 % 35_000))], Range {})
 }
 

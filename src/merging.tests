@@ -38,6 +38,6 @@ test "sources and values match the plain version's, bit for bit" (seed: u64, mom
   expect_plain_answer(seed, moments)
 }
 
-test "so they do at every length around a vector's" {
+test "sources and values match the plain version's at every length around a vector's" {
   for moments in 0..=3 * width + 1 { expect_plain_answer(u64(moments), moments) }
 }

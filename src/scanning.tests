@@ -80,11 +80,11 @@ test "usual rows take the fast way, and match the CSV reader's" (seed: u64, rows
   expect_plain_answer(bytes)
 }
 
-test "odd rows match too, unless the CSV reader refuses them" (seed: u64) {
+test "odd rows match the CSV reader's, unless it refuses them" (seed: u64) {
   for round in 0..20 { expect_plain_answer(any_rows(seed +% u64(round), 3, 0.1)) }
 }
 
-test "so do rows with any one separator or quote put in, or any byte taken out" {
+test "rows match the CSV reader's with any one separator or quote put in, or any byte taken out" {
   sample = "\"t\",,1.5,\"2\"\r\n,\"\",-3,4\n".bytes
   for at in 0..sample.size - 1 {
     expect_plain_answer(concat([sample[..at], sample[at + 1..]]))

@@ -95,7 +95,7 @@ test "an edit to any byte of the rows after the survey is noticed" {
   expect input.blocks() fails Unreadable { cause: io.Error { reason: :changed, .. } }
 }
 
-test "so is a file that's cut short" {
+test "a file that's cut short after the survey is noticed" {
   input = surveyed(two_pieces, 100)
   io.open_to_write("in").resize(two_pieces.size - 6)
   expect input.block(1) fails Unreadable { cause: io.Error { reason: :changed, .. } }

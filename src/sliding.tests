@@ -33,7 +33,7 @@ fn Shape.number(self, at: Int, edit rng: random.Rng) -> F64 {
   }
 }
 
-test "so it does as it fills, slides and drains, however the numbers move" {
+test "the median is right as the window fills, slides and drains, however the numbers move" {
   (shape, longest, look_chance) = (each(Shape.all), each(1, 2, 33, 300), each(1.0, 0.02))
   var rng = random.new(1), queue = Queue()
   numbers = List.filled_by(1000, at => shape.number(at, edit rng))

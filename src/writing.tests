@@ -108,7 +108,7 @@ test "a save doesn't undo what another program has done to the file during its t
   expect io.read_text("out") == theirs
 }
 
-test "nor does it add to a file whose header has changed since it was checked" {
+test "a save doesn't add to a file whose header has changed since it was checked" {
   job = new_job(20)
   expect write_merged("out", job, :append) fails io.Error { reason: :changed, .. }
   expect io.read_text("out") == "old"
