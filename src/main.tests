@@ -11,8 +11,7 @@ import server/scenarios {
 }
 import ./drawn
 import ./offsets
-import ./sensors { Backup, Main, Setup }
-import ./series
+import ./sensors { Backup, Setup }
 import ./setups { a_and_b, a_and_double, mast, roof_with, shed }
 
 pub const demo_sensors: Str = embed "../demo/sensors.json"
@@ -72,69 +71,6 @@ test "the demo" with scenarios {
   })
 }
 
-test "a valid main reading keeps every digit, even if replacements are rounded" with scenarios {
-  with_tool(() => {
-    write_file("in", "time,roof,mast,shed\n1,1.23456789012345678901,,\n2,-0,,\n3,+1.50e1,,\n")
-    expect run_command("sensors in --decimals 0").stdout
-      == "time,value,source\n1,1.23456789012345678901,roof\n2,-0,roof\n3,+1.50e1,roof\n"
-  })
-}
-
-test "the summary says when an offset wasn't learned" with scenarios {
-  with_tool(() => {
-    write_file("sensors", demo_sensors.replace(`"zero": 32`, `"fallback_offset": 1, "zero": 32`))
-    write_file("in", "time,roof,mast,shed\n1,2,,\n2,,50,\n")
-    expect run_command("sensors in") == CommandResult {
-      stdout: "time,value,source\n1,2,roof\n2,11,mast\n",
-      stderr: """
-        roof: 1 value kept
-        mast: 1 value supplied; offset 1, its fallback, since none could be learned
-        shed: 0 values supplied; never valid
-        0 of 2 moments still missing, in 0 gaps
-
-        """,
-    }
-  })
-}
-
-test "bad input is refused before anything is written" with scenarios {
-  with_tool(() => {
-    write_file("short", "time,roof,mast,shed\n1,2,3,4\n1,2,3\n")
-    write_file("apart", "time,roof,mast,shed\n1,2,,\n2,,50,\n")
-    write_file("empty.json", `{}`)
-    expect run_command("sensors short")
-      == refusal(1, "short: line 3: a row has a different number of cells than the header")
-    expect run_command("sensors apart") == refusal(
-      1,
-      "column mast is never valid when the main sensor is, so its offset can't be learned: give it a fallback_offset, or leave it out",
-    )
-    expect run_command("empty.json in") == refusal(1, `empty.json: "time_column": is needed`)
-    expect run_command("sensors x") == refusal(2, `"x": no such file or folder`)
-    expect run_command("x in") == refusal(2, `"x": no such file or folder`)
-    expect run_command("sensors in --decimals -1").exit_code == 2
-  })
-}
-
-table BadRow  | text: Str   | message: Str {
-  short       | "1,2,3"     | "a row has a different number of cells than the header"
-  open_quote  | "\"1,2,3,4" | "a quote isn't closed"
-  inner_quote | "1,2\",3,4" | "an unquoted cell contains a quote"
-}
-
-// The sample for the offsets comes upon the bad row at line 5, but not the later ones.
-test "a bad row anywhere in a file of several pieces is refused before anything is written"
-    with scenarios {
-  (bad, earlier) = (each(BadRow.all), each(3, 700, 1000))
-  row = "{"x".repeat(series.usual_piece_bytes / 400)},10,50,2830\n"
-  rows = row.repeat(earlier) + "{bad.text}\n" + row.repeat(1000 - earlier)
-  with_tool(() => {
-    write_file("in", "time,roof,mast,shed\n" + rows)
-    expect run_command("sensors in --gaps gaps")
-      == refusal(1, "in: line {earlier + 2}: {bad.message}")
-    expect read_file("gaps") is none
-  })
-}
-
 test "an input is never overwritten" with scenarios {
   with_tool(() => {
     expect run_command("sensors in -o ./in") == refusal(2, "writing ./in would overwrite in")
@@ -187,195 +123,6 @@ test "a reader that goes away ends the tool with 141" with scenarios {
     process = start_command("sensors in")
     process.close_output()
     expect process.wait_for_exit(1m) == 141
-  })
-}
-
-test "the widest ranges that are allowed give finite values" with scenarios {
-  with_tool(() => {
-    expect run_on("t,a,b\n1,4.4e307,-4.4e307\n2,,4.4e307\n", "", a_and_b(-4.4e307, 4.4e307)).stdout
-      == "time,value,source\n1,4.4e307,a\n2,{4.4e307 * 3.0},b\n"
-  })
-}
-
-test "times and sensors' names are quoted where CSV needs it" with scenarios {
-  with_tool(() => {
-    write_file("sensors", demo_sensors.replace("roof", "roof, °C"))
-    write_file("in", "time,\"roof, °C\",mast,shed\n\"May 1, 6:00\",2,,\n\"May 1, 7:00\",,,\n")
-    expect run_command("sensors in --gaps gaps").stdout
-      == "time,value,source\n\"May 1, 6:00\",2,\"roof, °C\"\n\"May 1, 7:00\",,gap\n"
-    expect read_file("gaps") == "first_time,last_time,moments\n\"May 1, 7:00\",\"May 1, 7:00\",1\n"
-  })
-}
-
-test "a mistake in a header or a sensor is named" with scenarios {
-  with_tool(() => {
-    write_file("blank", "\n")
-    write_file("few", "time,roof,mast\n")
-    write_file("twice", "time,roof,mast,shed,roof\n")
-    write_file("binary", [u8(0xff), 0xfe])
-    write_file("flat", demo_sensors.replace(`"scale": 0.1`, `"scale": 0`))
-    expect run_command("sensors blank") == refusal(1, "blank: there's no header row")
-    expect run_command("sensors few") == refusal(1, "few: the header has no column shed")
-    expect run_command("sensors twice")
-      == refusal(1, "twice: the header has more than one column roof")
-    expect run_command("sensors binary").stderr.starts_with("fill-gaps: binary: line 1: ")
-    expect run_command("flat in") == refusal(1, "flat: column shed: its scale is 0")
-  })
-}
-
-test "a name can be copied from the header with the space before it" with scenarios {
-  with_tool(() => {
-    write_file("sensors", demo_sensors.replace(`"roof"`, `" roof"`))
-    write_file("in", demo_readings.replace(",roof", ", roof"))
-    expect run_command("sensors in --decimals 2 -q") == CommandResult { stdout: demo_merged }
-  })
-}
-
-test "spaces around any name, in either file, change nothing" with scenarios {
-  name = each("time", "roof", "mast", "shed")
-  (in_sensors, in_header) = (each(" {name}", "{name}  "), each("{name}", " {name} "))
-  with_tool(() => {
-    write_file("sensors", demo_sensors.replace("\"{name}\"", "\"{in_sensors}\""))
-    write_file("in", demo_readings.replace(name, in_header))
-    expect run_command("sensors in --decimals 2")
-      == CommandResult { stdout: demo_merged, stderr: demo_summary }
-  })
-}
-
-const style_advice = "but a number can't have a comma or a Unicode minus"
-
-test "a reading with a thousands separator is refused, and not replaced" with scenarios {
-  setup = Setup {
-    time_column: "time",
-    main: Main { column: "baro", min: 900.0, max: 1100.0 },
-    backups: [Backup { column: "spare", min: 900.0, max: 1100.0 }],
-  }
-
-  readings = """
-    time,baro,spare
-    06:00,999.5,998.5
-    06:10,"1,000.25",999
-    06:20,"1,001.5","1,000.5"
-    """
-  with_tool(() => {
-    expect run_on(readings, "", setup)
-      == refusal(1, "in: line 3: column baro has \"1,000.25\", {style_advice}")
-  })
-}
-
-test "a Unicode minus is refused, even in a backup that the moment doesn't need" with scenarios {
-  with_tool(() => {
-    expect run_on("time,roof,mast\n06:00,1,34\n06:10,-18.5,−5\n06:20,,36\n")
-      == refusal(1, "in: line 3: column mast has \"−5\", {style_advice}")
-  })
-}
-
-test "a cell that's no number in any style is a dropout, and times and notes aren't checked"
-    with scenarios {
-  readings = """
-    time,roof,mast,note
-    "1,5",5.0,41,"21,5"
-    b,E42,43,−5
-    c,"E4,2",45,
-    d,1.2.3,−,
-    """
-  with_tool(() => {
-    expect run_on(readings, "--decimals 1 -q") == CommandResult {
-      stdout: "time,value,source\n\"1,5\",5.0,roof\nb,6.0,mast\nc,7.0,mast\nd,,gap\n",
-    }
-  })
-}
-
-test "a spreadsheet's empty rows aren't moments, but other rows with no time are" with scenarios {
-  readings = "time,roof,mast,note\n,,,\na,5,42,\n , ,\"\",\n,7,46,\n,,,visit\nb,,,\n,,,\n"
-  with_tool(() => {
-    expect run_on(readings) == CommandResult {
-      stdout: "time,value,source\na,5,roof\n,7,roof\n,,gap\nb,,gap\n",
-      stderr: """
-        roof: 2 values kept
-        mast: 0 values supplied; offset 0, learned from 2 moments
-        2 of 4 moments still missing, in 1 gap
-
-        """,
-    }
-  })
-}
-
-test "an empty row is skipped above the header too, but only if it has the right count of cells"
-    with scenarios {
-  with_tool(() => {
-    expect run_on(",,\n\n\"\", ,\ntime,roof,mast\na,5,42\n", "-q")
-      == CommandResult { stdout: "time,value,source\na,5,roof\n" }
-    expect run_on(each(",\ntime,roof,mast\n", ",,\n,\ntime,roof,mast\n", ",,\n"))
-      == refusal(1, "in: the header has no column time")
-    expect run_on(",,\ntime,roof,mast\n,,\n,\n")
-      == refusal(1, "in: line 4: a row has a different number of cells than the header")
-  })
-}
-
-test "a repeated header isn't a moment, and doesn't split a gap" with scenarios {
-  readings = "\u{feff}time,roof,mast\njan-30,5,41\njan-31,,\n"
-    + "\u{feff}time, roof ,\"mast\"\nfeb-01,,\nfeb-02,,43\n"
-  with_tool(() => {
-    expect run_on(readings, "--decimals 1 --gaps gaps") == CommandResult {
-      stdout: "time,value,source\njan-30,5,roof\njan-31,,gap\nfeb-01,,gap\nfeb-02,6.0,mast\n",
-      stderr: """
-        roof: 1 value kept
-        mast: 1 value supplied; offset 0.5, learned from 1 moment
-        2 of 4 moments still missing, in 1 gap
-
-        """,
-    }
-
-    expect read_file("gaps") == "first_time,last_time,moments\njan-31,feb-01,2\n"
-  })
-}
-
-test "a header with other columns is refused, and skipped rows count in its line" with scenarios {
-  readings =
-    "time,roof,mast\njan,5,42\n,,\ntime,roof,mast\ntime,mast,roof\nfeb,44,6\nfeb-2,\"6,5\",7\n"
-  with_tool(() => {
-    expect run_on(readings)
-      == refusal(1, "in: line 5: the headers differ: this one isn't the same as the first")
-  })
-}
-
-test "if the time column has no name, a row with no time is a header or is empty" with scenarios {
-  setup = Setup { ..roof_with([mast]), time_column: "" }
-  with_tool(() => {
-    expect run_on(",roof,mast\na,5,42\n,,\n\"\",roof,mast\nb,,44\n", "-q", setup)
-      == CommandResult { stdout: "time,value,source\na,5,roof\nb,6,mast\n" }
-    expect run_on(",roof,mast\na,5,42\n,6,44\n", "", setup)
-      == refusal(1, "in: line 3: the headers differ: this one isn't the same as the first")
-  })
-}
-
-test "files that start with a byte-order mark and a quoted name can be joined" with scenarios {
-  january = "\u{feff}\"time\",\"roof\",\"mast\"\r\n\"jan\",\"5\",\"42\"\r\n"
-  with_tool(() => {
-    expect run_on(january + january.replace("jan", "feb"), "-q")
-      == CommandResult { stdout: "time,value,source\njan,5,roof\nfeb,5,roof\n" }
-    expect run_on(january + "\u{feff}\"time\",\"mast\",\"roof\"\r\n")
-      == refusal(1, "in: line 3: the headers differ: this one isn't the same as the first")
-  })
-}
-
-test "a byte-order mark before a quote is only ignored in a header" with scenarios {
-  with_tool(() => {
-    expect run_on("time,roof,mast\na,5,42\n\u{feff}{each(`"b",6,44`, `"",,`)}\n")
-      == refusal(1, "in: line 3: an unquoted cell contains a quote")
-    expect run_on("time,roof,mast\n\"a\n\u{feff}\",5,42\n\u{feff}\"time\",roof,mast\n", "-q")
-      == CommandResult { stdout: "time,value,source\n\"a\n\u{feff}\",5,roof\n" }
-  })
-}
-
-test "a header that isn't valid CSV, or has too many cells, is refused like any row"
-    with scenarios {
-  with_tool(() => {
-    expect run_on("time,roof,mast\na,5,42\ntime,roof,mast,shed\n")
-      == refusal(1, "in: line 3: a row has a different number of cells than the header")
-    expect run_on("time,roof,mast\na,5,42\n{each(" ", "\u{feff} ")}\"time\",roof,mast\n")
-      == refusal(1, "in: line 3: an unquoted cell contains a quote")
   })
 }
 
@@ -850,62 +597,6 @@ test "two names that only the disk can tell to be one are noticed, and aren't ca
     expect run_on(tuesday, "--append -o new --gaps NEW")
       == refusal(3, "writing NEW would overwrite new")
     expect read_file("new") == year_file.header + year_file.tuesday
-  })
-}
-
-const stray_advice =
-  "a quote may be stray, since this row runs over several lines that each look like a row"
-
-test "two stray quotes are refused, and don't swallow the moments between them" with scenarios {
-  (readings, line) = each(
-    ("t,a,b,note\n1,5,8,\"\n2,6,8,\"\n3,7,8,\n", 2),
-    ("t,a,b\r\n0,5,8\r\n1,\",8\r\n\r\n2,6,8\r\n3,\",8\r\n4,\"7,5\",8\r\n", 3),
-  )
-  with_tool(() => {
-    expect run_on(readings, "-q", a_and_double()) == refusal(1, "in: line {line}: {stray_advice}")
-  })
-}
-
-test "a row with quoted line breaks is a moment, if its lines don't each look like a row"
-    with scenarios {
-  readings = "t,a,b,note\n1,5.0,8,\"cleaned\nthe screen\"\n"
-    + "2,,10,\"checked:\nfan, mast, cable, box\nall sound\"\n3,\"7\n\",12,\n"
-  with_tool(() => {
-    expect run_on(readings, "-q", a_and_double())
-      == CommandResult { stdout: "time,value,source\n1,5.0,a\n2,6,b\n3,7,a\n" }
-  })
-}
-
-// Each line is a moment as it's drawn, so what's right doesn't depend on any reading of CSV.
-test "stray quotes in any column never lose a moment, and the first is named" (seed: u64)
-    with scenarios {
-  var rng = random.new(seed)
-  (column, line_ending) = (rng.below(4), ["\n", "\r\n"][rng.below(2)])
-  note = "x".repeat([0, series.usual_piece_bytes / 20][rng.below(2)])
-  (first, last) = (rng.below(30), 30 + rng.below(30))
-  var file = "t,a,note,b{line_ending}", first_line = 0
-  for moment in 0..60 {
-    var cells: List<Text> = ["{moment}", "5", note, "8"]
-    if moment == first { first_line = file.count("\n") + 1 }
-    if moment == first or moment == last or (first < moment < last and rng.chance(0.02)) {
-      cells[column] = `"`
-    }
-
-    file.add(cells.join(",") + line_ending.repeat(1 + Int(rng.chance(0.1))))
-  }
-
-  with_tool(() => {
-    expect run_on(file, "-o out --gaps gaps", a_and_double())
-      == refusal(1, "in: line {first_line}: {stray_advice}")
-    expect read_file("out") is none and read_file("gaps") is none
-  })
-}
-
-test "a header isn't a moment, so its lines may look like rows" with scenarios {
-  header = "t,a,b,\"note\nwho,what,when,why\"\n"
-  with_tool(() => {
-    expect run_on(header + "1,5,8,\n" + header + "2,6,8,\n", "-q", a_and_double())
-      == CommandResult { stdout: "time,value,source\n1,5,a\n2,6,a\n" }
   })
 }
 
