@@ -3,7 +3,7 @@
 import json
 import server/scenarios { CommandResult, read_file, run_command, write_file }
 import ./sensors { Setup }
-import ./setups { mast, roof_with, shed }
+import ./setups { mast, roof_with }
 
 pub const demo_sensors: Str = embed "../demo/sensors.json"
 pub const demo_readings: Str = embed "../demo/readings.csv"

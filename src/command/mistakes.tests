@@ -6,7 +6,7 @@ import ../main {
 }
 import ../sensors { Backup, Main, Setup }
 import ../series
-import ../setups { a_and_double, mast, shed }
+import ../setups { a_and_double }
 
 test "bad input is refused before anything is written" with scenarios {
   with_tool(() => {

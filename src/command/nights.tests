@@ -4,7 +4,6 @@ import system { Disk, Fs }
 import unix { FileControl, FileInfo }
 import server/scenarios { read_file, write_file }
 import ../main { fills_header }
-import ../setups { mast }
 
 pub const tuesday = "time,roof,mast\ntue1,10.50,52\ntue2,,54\ntue3,,\ntue4,13.5,58\n"
 pub const append_all = "--append -o year.csv --gaps gaps.csv --fills fills.csv"

@@ -2,7 +2,7 @@
 import server/scenarios { CommandResult, read_file }
 import ../main { refusal, run_on, with_tool }
 import ../sensors { Setup }
-import ../setups { mast, roof_with, shed }
+import ../setups { mast, roof_with }
 
 test "a spreadsheet's empty rows aren't moments, but other rows with no time are" with scenarios {
   readings = "time,roof,mast,note\n,,,\na,5,42,\n , ,\"\",\n,7,46,\n,,,visit\nb,,,\n,,,\n"

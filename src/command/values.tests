@@ -1,7 +1,7 @@
 // What the series and the summary say, for readings that are written out here.
 import server/scenarios { CommandResult, read_file, run_command, write_file }
 import ../main { demo_sensors, run_on, with_tool }
-import ../setups { a_and_b, mast, shed }
+import ../setups { a_and_b }
 
 test "a valid main reading keeps every digit, even if replacements are rounded" with scenarios {
   with_tool(() => {
