@@ -30,6 +30,23 @@ diff expected out
 cat in | "$PROGRAM" sensors.json /dev/stdin -o merged
 diff expected merged
 
+# A pipe's last row needs no line break, and its gaps can follow the series.
+cat > wide.json <<'END'
+{"time_column": "t", "main": {"column": "a", "min": -50, "max": 50},
+ "backups": [{"column": "b", "min": -50, "max": 50}]}
+END
+printf 't,a,b\n"May 1, 6:00", 5 ,\n"May 1, 7:00",,ERR\n"late",,' |
+  expect_exit 0 "$PROGRAM" wide.json /dev/stdin --gaps /dev/stdout
+expect_text err 'b: 0 values supplied; never valid'
+diff - out <<'END'
+time,value,source
+"May 1, 6:00",5,a
+"May 1, 7:00",,gap
+late,,gap
+first_time,last_time,moments
+"May 1, 7:00",late,2
+END
+
 ln -s in link
 expect_exit 2 "$PROGRAM" sensors.json in -o link
 expect_text err 'would overwrite in'

@@ -7,7 +7,7 @@ import server/scenarios {
 }
 import ../drawn
 import ../main { demo_readings, fills_header, refusal, run_on, with_tool }
-import ../setups { a_and_double, mast, roof_with }
+import ../setups { a_and_b, a_and_double, mast, roof_with }
 import ./nights {
   all_files, append_all, fills_file, gaps_file, make_links, outputs, tuesday, write_monday,
   year_file,
@@ -145,6 +145,16 @@ test "a first line that isn't the exact header is refused before any output is w
     expect run_on(tuesday, append_all)
       == refusal(2, "can't add to {wrong.file}, since its first line isn't exactly {line}")
     expect outputs() == before
+  })
+}
+
+test "a file whose lines end in CR LF is refused, and keeps its rows" with scenarios {
+  had = "time,value,source\r\nold,1,a\r\n"
+  with_tool(() => {
+    write_file("year.csv", had)
+    expect run_on("t,a,b\n1,5.0,4\n2,,7\n3,,\n", "-q --append -o year.csv", a_and_b(-50.0, 50.0))
+      == refusal(2, "can't add to year.csv, since its first line isn't exactly time,value,source")
+    expect read_file("year.csv") == had
   })
 }
 

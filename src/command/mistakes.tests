@@ -6,7 +6,7 @@ import ../main {
 }
 import ../sensors { Backup, Main, Setup }
 import ../series
-import ../setups { a_and_double }
+import ../setups { a_and_b, a_and_double }
 
 test "bad input is refused before anything is written" with scenarios {
   with_tool(() => {
@@ -23,6 +23,13 @@ test "bad input is refused before anything is written" with scenarios {
     expect run_command("sensors x") == refusal(2, `"x": no such file or folder`)
     expect run_command("x in") == refusal(2, `"x": no such file or folder`)
     expect run_command("sensors in --decimals -1").exit_code == 2
+  })
+}
+
+test "a backup that's only valid while the main sensor isn't needs a fallback" with scenarios {
+  with_tool(() => {
+    found = run_on("t,a,b\n1,5,\n2,,6\n", "", a_and_b(-50.0, 50.0))
+    expect found.exit_code == 1 and found.stdout == "" and found.stderr.contains("fallback_offset")
   })
 }
 

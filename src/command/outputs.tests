@@ -1,4 +1,5 @@
 // Where the outputs may go, and what is left when a save fails.
+import json
 import server/scenarios {
   CommandResult, check_all_or_nothing, check_concurrent, read_file, run_command, start_command,
   write_file,
@@ -6,9 +7,11 @@ import server/scenarios {
 import ../main {
   demo_merged, demo_readings, demo_sensors, fills_header, refusal, run_on, with_tool,
 }
-import ../sensors { Backup }
-import ../setups { mast, roof_with, shed }
+import ../sensors { Backup, Main, Setup }
+import ../setups { a_and_b, mast, roof_with, shed }
 import ./nights { all_files, make_links, outputs, tuesday, write_monday }
+
+const three_moments = "t,a,b\n1,5.0,4\n2,,7\n3,,\n"
 
 test "an input is never overwritten" with scenarios {
   with_tool(() => {
@@ -36,6 +39,22 @@ test "the gaps never overwrite the merged series" with scenarios {
     expect run_command("sensors in --decimals 2 -o out --gaps ./out")
       == refusal(2, "writing ./out would overwrite out")
     expect read_file("out") == demo_merged
+  })
+}
+
+test "a series that's saved before its clash is found can be read back" with scenarios {
+  as_readings = Setup {
+    time_column: "time",
+    main: Main { column: "value", min: -1000.0, max: 1000.0 },
+    backups: [],
+  }
+
+  with_tool(() => {
+    expect run_on(three_moments, "-q -o new.csv --gaps ./new.csv", a_and_b(-50.0, 50.0))
+      == refusal(2, "writing ./new.csv would overwrite new.csv")
+    write_file("series.json", json.encode(as_readings))
+    expect run_command("series.json new.csv -q")
+      == CommandResult { stdout: "time,value,source\n1,5.0,value\n2,8,value\n3,,gap\n" }
   })
 }
 
@@ -109,6 +128,16 @@ test "output that can't be written is reported" with scenarios {
       == refusal(3, `the merged series wasn't written: "no/out": no such file or folder`)
     expect run_command("sensors in -o out --gaps no/gaps")
       == refusal(3, `the gaps weren't written: "no/gaps": no such file or folder`)
+  })
+}
+
+test "the series is still printed if its gaps can't be saved" with scenarios {
+  with_tool(() => {
+    expect run_on(three_moments, "-q --gaps nodir/gaps.csv", a_and_b(-50.0, 50.0))
+      == CommandResult {
+        ..refusal(3, `the gaps weren't written: "nodir/gaps.csv": no such file or folder`),
+        stdout: "time,value,source\n1,5.0,a\n2,8,b\n3,,gap\n",
+      }
   })
 }
 

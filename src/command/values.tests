@@ -1,6 +1,7 @@
 // What the series and the summary say, for readings that are written out here.
 import server/scenarios { CommandResult, read_file, run_command, write_file }
 import ../main { demo_sensors, run_on, with_tool }
+import ../sensors { Backup, Main, Setup }
 import ../setups { a_and_b }
 
 test "a valid main reading keeps every digit, even if replacements are rounded" with scenarios {
@@ -42,5 +43,34 @@ test "times and sensors' names are quoted where CSV needs it" with scenarios {
     expect run_command("sensors in --gaps gaps").stdout
       == "time,value,source\n\"May 1, 6:00\",2,\"roof, °C\"\n\"May 1, 7:00\",,gap\n"
     expect read_file("gaps") == "first_time,last_time,moments\n\"May 1, 7:00\",\"May 1, 7:00\",1\n"
+  })
+}
+
+test "each sensor is screened by its own range and codes, in the order of trust" with scenarios {
+  setup = Setup {
+    time_column: "t",
+    main: Main { column: "a", min: 0.0, max: 10.0, failure_codes: [7.0] },
+    backups: [
+      Backup { column: "b", min: 32.0, max: 122.0, zero: 32.0, scale: 0.5 },
+      Backup { column: "c", min: 0.0, max: 20.0 },
+    ],
+  }
+
+  readings =
+    "t,c,b,a\n1,1,34,0\n2,8,54,1e1\n3,5,44,7.0\n4,5,122,10.01\n5,5,122.5,NaN\n6,21,31,inf\n"
+  with_tool(() => {
+    found = run_on(readings, "", setup)
+    expect found.stdout == "time,value,source\n1,0,a\n2,1e1,a\n3,5,b\n4,44,b\n5,5.5,c\n6,,gap\n"
+    expect found.exit_code == 0
+    expect found.stderr.contains("c: 1 value supplied; offset 0.5, learned from 2 moments")
+  })
+}
+
+test "a tie is rounded away from zero, and a rounded zero has no minus" with scenarios {
+  readings = "t,a,b\n1,1.23456,1.23456\n2,,1.125\n3,,-1.125\n4,,1.005\n5,,-0.004\n"
+  with_tool(() => {
+    expect run_on(readings, "--decimals 2 -q", a_and_b(-50.0, 50.0)) == CommandResult {
+      stdout: "time,value,source\n1,1.23456,a\n2,1.13,b\n3,-1.13,b\n4,1.00,b\n5,0.00,b\n",
+    }
   })
 }
