@@ -1,7 +1,7 @@
 #!/bin/sh
 # Runs a million moments with long windows through the built program, and checks every value and
 # every row of the record. Each backup drifts one way, so a window's median is at its middle.
-set -eu
+. "$(dirname "$0")/helpers.sh"
 
 cat > sensors.json <<'END'
 {"time_column": "t",
