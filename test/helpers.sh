@@ -37,3 +37,25 @@ END
   printf 'first_time,last_time,moments,source,first_offset,last_offset,before,after\n' > expected_fills
   printf '2,2,1,b,1,1,,\n' >> expected_fills
 }
+
+# Writes sensors.json for large readings, whose columns are t, a, b and c.
+write_three_sensors() {
+  cat > sensors.json <<'END'
+{"time_column": "t",
+ "main": {"column": "a", "min": -50, "max": 50, "failure_codes": [33]},
+ "backups": [
+   {"column": "b", "min": -100, "max": 200, "failure_codes": [0.25], "zero": 32, "scale": 0.5},
+   {"column": "c", "min": 2000, "max": 3500, "zero": 2730, "scale": 0.1}]}
+END
+}
+
+# Writes four million moments in the file in. Every other one is a gap, and many are filled, so each
+# output takes a while to save. Those are left in whole-o, whole--gaps and whole--fills.
+write_long_outputs() {
+  write_three_sensors
+  awk 'BEGIN {
+    print "t,a,b,c"
+    for (i = 0; i < 4000000; i++) print i "," (i % 4 == 1 ? 1 : "") "," (i % 2 ? 34 : "") ","
+  }' > in
+  "$PROGRAM" sensors.json in -q -o whole-o --gaps whole--gaps --fills whole--fills
+}

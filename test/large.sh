@@ -1,15 +1,9 @@
 #!/bin/sh
 # Runs two million moments through the built program, on real vector instructions and on one core
-# and several. The expected output is worked out as the readings are made.
-set -eu
-
-cat > sensors.json <<'END'
-{"time_column": "t",
- "main": {"column": "a", "min": -50, "max": 50, "failure_codes": [33]},
- "backups": [
-   {"column": "b", "min": -100, "max": 200, "failure_codes": [0.25], "zero": 32, "scale": 0.5},
-   {"column": "c", "min": 2000, "max": 3500, "zero": 2730, "scale": 0.1}]}
-END
+# and several. The expected output is worked out as the readings are made. The same readings are then
+# given rows to skip and mistakes, and are changed during a run.
+. "$(dirname "$0")/helpers.sh"
+write_three_sensors
 
 # b reads 1.5 too high and c reads 2 too low. Now and then all three are out for long enough to span
 # several of the program's blocks, or a time has a comma, which the fast parser leaves alone.
@@ -72,140 +66,51 @@ cmp expected_gaps gaps
 cmp summary joined_summary
 cat joined | "$PROGRAM" sensors.json /dev/stdin --decimals 1 -q | cmp expected -
 
-# Of the mistakes far down a file or a pipe, the earliest is named, and nothing is printed.
+# Checks that the file named wrong is refused, even from a pipe, and that nothing is printed.
 expect_refused() {
-  awk -v first="$1" -v second="$2" '
-    NR == 1500000 { print first } NR == 1520000 { print second } { print }' joined > wrong
   for name in wrong /dev/stdin; do
-    code=0
-    cat wrong | "$PROGRAM" sensors.json $name > printed 2> err || code=$?
-    test "$code" = 1
-    test ! -s printed
-    grep -qF "line 1500000: $3" err
+    cat wrong | expect_exit 1 "$PROGRAM" sensors.json $name
+    test ! -s out
+    expect_text err "$1"
   done
 }
 
-expect_refused '"2,750",late,39,2' 'c,t,a,b' 'column c has "2,750"'
-expect_refused '2750,late,39,−2' '1,2' 'column a has "−2"'
-expect_refused 'c,t,a,b' '2750,late,39,−2' 'the headers differ'
+# Of the mistakes far down a file or a pipe, the earliest is named.
+expect_first_named() {
+  awk -v first="$1" -v second="$2" '
+    NR == 1500000 { print first } NR == 1520000 { print second } { print }' joined > wrong
+  expect_refused "line 1500000: $3"
+}
+
+expect_first_named '"2,750",late,39,2' 'c,t,a,b' 'column c has "2,750"'
+expect_first_named '2750,late,39,−2' '1,2' 'column a has "−2"'
+expect_first_named 'c,t,a,b' '2750,late,39,−2' 'the headers differ'
 
 # Two stray quotes are refused however many pieces lie between them.
 awk 'BEGIN { FS = OFS = "," } NR == 1500100 || NR == 1590000 { $3 = "\"" } { print }' in > wrong
-for name in wrong /dev/stdin; do
-  code=0
-  cat wrong | "$PROGRAM" sensors.json $name > printed 2> err || code=$?
-  test "$code" = 1
-  test ! -s printed
-  grep -qF 'line 1500100: a quote may be stray' err
-done
+expect_refused 'line 1500100: a quote may be stray'
 
-# Runs a command once output has begun, while the full pipe holds the program up.
-options=
+# Runs the program with these options, and then the command once output has begun, while the full
+# pipe holds the program up.
 midway() {
+  options=$1
+  shift
   { "$PROGRAM" sensors.json in --decimals 1 -q $options 2> err && echo 0 > code || echo $? > code; } |
     { dd bs=1 count=1 2> /dev/null; "$@"; cat; } > merged
 }
 
+# A row that's added during a run is left out, and one that's edited stops it.
 add_row() { echo '2750,late,39,2' >> in; }
-midway add_row
+midway '' add_row
 test "$(cat code)" = 0
 cmp expected merged
 
 edit_row() { printf "$1" | dd of=in bs=1 seek=30000000 conv=notrunc 2> /dev/null; }
-midway edit_row x
+midway '' edit_row x
 test "$(cat code)" = 2
 grep -q '^fill-gaps: "in": .*changed' err
 
 # With --append, 2 would say that nothing was written, and part of the series has been printed.
-options='--append -o /dev/stdout'
-midway edit_row y
+midway '--append -o /dev/stdout' edit_row y
 test "$(cat code)" = 3
 grep -q '^fill-gaps: the merged series wasn.t written: "in": .*changed' err
-
-# Sends a signal once a save has begun. The program is paused first, to be sure that it's still
-# saving. If it had finished, this tries again. The file has the one line $old, or is missing if
-# that's empty.
-old=old
-stop_while_saving() {
-  signal=$1
-  shift
-  for _ in $(seq 20); do
-    rm -rf saved
-    mkdir saved
-    if [ -n "$old" ]; then echo "$old" > saved/file; fi
-    ln -sf saved/file link
-    "$@" 2> err > /dev/null &
-    while ! is_saving && kill -0 $! 2> /dev/null && is_unsaved; do :; done
-
-    kill -STOP $! 2> /dev/null || true
-    was_saving=false
-    if is_saving; then was_saving=true; kill "-$signal" $!; fi
-    kill -CONT $! 2> /dev/null || true
-    code=0
-    wait $! || code=$?
-    if $was_saving; then return; fi
-  done
-
-  echo "no save was caught under way: $*"
-  exit 1
-}
-
-is_unsaved() {
-  [ ! -s saved/file ] || { read -r line && [ "$line" = "$old" ] && ! read -r line; } < saved/file
-}
-
-is_saving() {
-  set -- saved/.[!.]*
-  [ -e "$1" ]
-}
-
-# Every other moment is a gap, and many are filled, so each file takes a while to save.
-awk 'BEGIN {
-  print "t,a,b,c"
-  for (i = 0; i < 4000000; i++) print i "," (i % 4 == 1 ? 1 : "") "," (i % 2 ? 34 : "") ","
-}' > in
-"$PROGRAM" sensors.json in -q -o whole-o --gaps whole--gaps --fills whole--fills
-
-# A stopped run ends by its signal, and leaves nothing but the old file or the whole new one.
-for signal in INT TERM HUP; do
-  for option in -o --gaps --fills; do
-    for name in saved/file link; do
-      stop_while_saving $signal env --default-signal "$PROGRAM" sensors.json in -q $option $name
-      test "$(ls -A saved)" = file || { echo "$signal $option $name left:" $(ls -A saved); exit 1; }
-      echo old | cmp -s - saved/file || cmp "whole$option" saved/file
-      test "$(kill -l "$code")" = $signal
-    done
-  done
-done
-
-stop_while_saving HUP nohup "$PROGRAM" sensors.json in -q -o saved/file
-test "$code" = 0
-cmp whole-o saved/file
-
-# So does one with --append, whether its file is new or has a header.
-for option in -o --gaps --fills; do
-  out=$([ $option = -o ] || echo -o /dev/null)
-  for old in "" "$(head -n 1 "whole$option")"; do
-    stop_while_saving TERM "$PROGRAM" sensors.json in -q --append $out $option saved/file
-    test "$(kill -l "$code")" = TERM
-    if [ -z "$old$(ls -A saved)" ]; then continue; fi
-    test "$(ls -A saved)" = file
-    echo "$old" | cmp -s - saved/file || cmp "whole$option" saved/file
-  done
-done
-
-# A large file is kept whole, and a run's rows follow it, on one core and several.
-for cores in 1 4; do
-  for option in -o --gaps --fills; do cp "whole$option" "twice$option"; done
-  STET_CORES=$cores "$PROGRAM" sensors.json in -q --append \
-    -o twice-o --gaps twice--gaps --fills twice--fills
-  for option in -o --gaps --fills; do
-    tail -n +2 "whole$option" | cat "whole$option" - | cmp - "twice$option"
-  done
-done
-
-# A signal still ends a run at once if it's stuck on a pipe that nobody reads.
-mkfifo stuck
-code=0
-timeout --preserve-status -k 4 2 "$PROGRAM" sensors.json in -q -o stuck || code=$?
-test "$(kill -l "$code")" = TERM
