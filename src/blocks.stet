@@ -147,7 +147,7 @@ fn is_header(cells: [Text], layout: Layout) -> Bool {
 
 // True if the row runs over several lines, and each that isn't empty has a whole row's commas. Two
 // stray quotes make such a row of all the moments between them.
-fn looks_like_several_rows(cells: [Text]) -> Bool {
+fn may_have_stray_quote(cells: [Text]) -> Bool {
   if not cells.any(cell => cell.has('\n')) { return false }
 
   // The first and the last line each had a quote, so neither is empty.
@@ -193,7 +193,7 @@ pub fn parse(take piece: Piece, layout: Layout) -> Block {
     if cells.size != layout.names.size { fail Problem.bad_row(line, :wrong_cell_count) }
     if is_empty_row(cells) or names_in(cells) == layout.names { return }
     if is_header(cells, layout) { fail Problem.other_header(line) }
-    if looks_like_several_rows(cells) { fail Problem.stray_quote(line) }
+    if may_have_stray_quote(cells) { fail Problem.stray_quote(line) }
     for column in layout.sensors() {
       if is_in_other_style(cells[column]) {
         fail Problem.other_style(line, layout.names[column], cells[column])

@@ -1,7 +1,7 @@
 // Cuts the input into pieces of whole rows.
 import io
 import ./blocks { Piece, Problem, byte_order_mark }
-import ./scanning { count_byte }
+import ./counting { count_byte }
 
 pub data Input { reader: io.Reader, next_line: Int = 1 }
 

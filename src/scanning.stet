@@ -3,6 +3,7 @@
 import masks
 import ./blocks { Block, Layout, Piece }
 import ./cells { Cells, Work }
+import ./counting { count_byte }
 import ./lanes
 import ./merging { Readings }
 import ./numbers { batch }
@@ -79,16 +80,6 @@ simd fn find_separators(bytes: [u8], take spare: List<Size>) -> Separators {
   found.add(last, at, bytes.size - at)
   found.starts.truncate(found.count)
   found
-}
-
-pub simd fn count_byte(bytes: [u8], wanted: u8) -> Int {
-  var count = 0, at: Size = 0
-  while at + 64 <= bytes.size {
-    count += masks.bitmask_x64(k => bytes[at + k] == wanted).count_ones()
-    at += 64
-  }
-
-  count + bytes[at..].count(byte => byte == wanted)
 }
 
 // True if these cells are the ones that a CSV reader would find. That's so if each line has the
@@ -321,12 +312,20 @@ fn split_in_place(
   })
 
   if not is_regular { return :irregular(take found.text) }
-  if not has_doubt { return :split(found) }
+  if has_doubt and not sifting.sift(edit found, layout, [], not is_ascii) {
+    return :irregular(take found.text)
+  }
 
-  signs: List<Size> = if is_ascii { [] } else { sifting.find_signs(found.text) }
-  skipped = sifting.rows_to_skip(found, layout, signs) else return :irregular(take found.text)
-  found.remove_rows(skipped)
   :split(found)
+}
+
+// Returns none if the rows are left to `blocks.parse`.
+fn tidy_and_check(bytes: [u8], layout: Layout, needed: Work = :sifting) -> Cells? {
+  var tidied = try tidying.tidy(bytes, layout)
+  if needed != :sifting { return take tidied.cells }
+  if sifting.may_have_stray_quote(bytes, tidied.cells.rows(), layout.names.size) { return none }
+  is_sound = sifting.sift(edit tidied.cells, layout, tidied.quoted_dropouts, may_have_signs: true)
+  if is_sound { take tidied.cells } else { none }
 }
 
 // Gives the same moments as `blocks.parse`, or the same failure. The cells' starts overwrite
@@ -355,7 +354,7 @@ pub fn parse(
   found = match take split_in_place(bytes, layout, spare, needed) {
     :split(in_place) => in_place
     :irregular(same) => {
-      tidied = tidying.tidy(same, layout, needed)
+      tidied = tidy_and_check(same, layout, needed)
         else return blocks.parse(Piece { bytes: same, first_line }, layout)
       tidied
     }

@@ -1,7 +1,6 @@
 import random
 import ./drawn
 import ./plain
-import ./tidying
 
 const layout = Layout { names: ["time", "c", "a", "b"], time: 0, main: 2, backups: [3, 1] }
 
@@ -60,11 +59,11 @@ fn is_split_in_place(bytes: [u8]) -> Bool { split_in_place(bytes, layout, [9, 9,
 fn expect_plain_answer(bytes: [u8]) {
   piece = Piece { bytes, first_line: 1 }
   expected = blocks.parse(piece, layout) catch _ {
-    expect not is_split_in_place(bytes) and tidying.tidy(bytes, layout) is none
+    expect not is_split_in_place(bytes) and tidy_and_check(bytes, layout) is none
     return
   }
 
-  expect tidying.tidy(bytes, layout) is not none
+  expect tidy_and_check(bytes, layout) is not none
   block = parse(piece, layout)
   expect parse(piece, layout, needed: block.cells.work).cells == block.cells
   expect reading_bits(block) == reading_bits(expected)

@@ -3,6 +3,7 @@
 import masks
 import ./blocks { Layout, byte_order_mark, unicode_minus }
 import ./cells { Cells }
+import ./counting { count_byte }
 
 // A tidied cell still has its quotes if it needs them.
 inline fn unquoted(cells: Cells, cell: Size) -> [u8] {
@@ -46,7 +47,7 @@ inline fn is_sign_at(bytes: [u8], at: Int) -> Bool {
 }
 
 // Returns places in order, with one in each number that has a Unicode minus and no comma.
-pub simd fn find_signs(bytes: [u8]) -> List<Size> {
+simd fn find_signs(bytes: [u8]) -> List<Size> {
   var places = List<Size>(), at: Size = 0
   if bytes.starts_with(unicode_minus) { places.push(0) }
   while at + 68 <= bytes.size {
@@ -111,10 +112,8 @@ fn next_doubtful(cells: Cells, from: Int, is_doubtful: [Bool; 256]) -> Int? {
   none
 }
 
-// Returns the rows that aren't moments, in order, or none if a row has a mistake. `suspects` are
-// places in order, with one in each sensor's cell that may be a number in another style.
-pub fn rows_to_skip(cells: Cells, layout: Layout, suspects: [Size]) -> List<Size>? {
-  if has_number_in_other_style(cells, layout, suspects) { return none }
+// Returns the rows that aren't moments, in order, or none if one is a header that differs.
+fn rows_to_skip(cells: Cells, layout: Layout) -> List<Size>? {
   is_doubtful = doubtful_bytes(layout.names[layout.time])
   var skipped = List<Size>(), from: Int = layout.time
   while next_doubtful(cells, from, is_doubtful) is some(time) {
@@ -130,9 +129,36 @@ pub fn rows_to_skip(cells: Cells, layout: Layout, suspects: [Size]) -> List<Size
   skipped
 }
 
+// Removes the rows that aren't moments. It returns false, and removes none, if a row has a mistake.
+//
+// A number in another style has a comma, so that it's among the `quoted_dropouts`, or else a
+// Unicode minus, which ASCII doesn't have.
+pub fn sift(
+  edit cells: Cells,
+  layout: Layout,
+  quoted_dropouts: [Size],
+  may_have_signs: Bool,
+) -> Bool {
+  proved require cells.is_sound()
+  claim cells.is_sound() and cells.per_row == old cells.per_row
+
+  if has_number_in_other_style(cells, layout, quoted_dropouts) { return false }
+  if may_have_signs and has_number_in_other_style(cells, layout, find_signs(cells.text)) {
+    return false
+  }
+
+  cells.remove_rows(rows_to_skip(cells, layout) else return false)
+  true
+}
+
 // True if a row of this valid CSV runs over several lines, and each that isn't empty has a whole
-// row's commas.
-pub simd fn may_have_stray_quote(bytes: [u8], per_row: Size) -> Bool {
+// row's commas. It may be a header, which is allowed that, so `blocks.parse` has the last word.
+pub simd fn may_have_stray_quote(bytes: [u8], rows: Size, per_row: Size) -> Bool {
+  // Stray quotes have both commas and line breaks between them.
+  if count_byte(bytes, ',') <= rows * (per_row - 1) or count_byte(bytes, '\n') <= rows {
+    return false
+  }
+
   var commas = 0, quotes = 0, line_start = 0  // Commas are counted from the start of the line.
   var is_long = false, all_fit = true         // These are about the row's earlier lines.
   var window = [u8(0); 64]

@@ -1,9 +1,7 @@
 // Copies the cells of valid CSV that the vector code can't split, such as any with blank lines or
 // commas between quotes, into a form whose numbers it can read.
 import ./blocks { Layout, needs_quotes }
-import ./cells { Cells, Work }
-import ./scanning
-import ./sifting
+import ./cells { Cells }
 
 // The place of the first comma, quote or line ending from `from` on.
 inline fn next_special(bytes: [u8], from: Int) -> Int {
@@ -22,20 +20,26 @@ fn closing_quote(bytes: [u8], from: Int) -> Int? {
   }
 }
 
-// Returns none if there's a mistake in the rows, a byte-order mark before a quote, or a header that
-// looks like several rows. The rows have to end with a line feed.
+// `quoted_dropouts` are the places in the cells' text, in order, of the sensors' cells that need
+// their quotes and aren't numbers.
+pub data Tidied { cells: Cells, quoted_dropouts: List<Size> }
+
+// Returns none if the bytes aren't valid CSV with the layout's count of cells in each row, as when
+// a byte-order mark comes before a quote. They have to end with a line feed.
 //
 // A cell keeps its quotes just if it needs them, unless it's a sensor's number with a line break
-// beside it, which is trimmed. `needed` is as for `scanning.parse`.
-pub fn tidy(bytes: [u8], layout: Layout, needed: Work = :sifting) -> Cells? {
+// beside it, which is trimmed.
+pub fn tidy(bytes: [u8], layout: Layout) -> Tidied? {
   require bytes.last() == '\n'
-  claim if result is some(tidied) { tidied.is_sound() and tidied.per_row == layout.names.size }
+  claim if result is some(tidied) {
+    tidied.cells.is_sound() and tidied.cells.per_row == layout.names.size
+  }
 
   if bytes.utf8() is none { return none }
   var text = List<u8>(), starts: List<Size> = [0], at = 0, column = 0
   text.reserve(bytes.size)
   sensors = layout.sensors()
-  var suspects = List<Size>()  // places in `text` that may be in a number in another style
+  var quoted_dropouts = List<Size>()
   while at < bytes.size {
     start = at
     if bytes[start] != '"' {
@@ -50,7 +54,7 @@ pub fn tidy(bytes: [u8], layout: Layout, needed: Work = :sifting) -> Cells? {
       } else if column == layout.time or not sensors.has(column) {
         text.extend(bytes[start..at])
       } else if blocks.to_reading(inside).is_nan() {
-        suspects.push(text.size)
+        quoted_dropouts.push(text.size)
         text.extend(bytes[start..at])
       } else {
         text.extend(inside.trim())
@@ -70,20 +74,8 @@ pub fn tidy(bytes: [u8], layout: Layout, needed: Work = :sifting) -> Cells? {
     column = if is_last { 0 } else { column + 1 }
   }
 
-  var tidied = Cells { text, starts, per_row: layout.names.size, work: :tidying }
-  if needed != :sifting { return tidied }
-
-  // Stray quotes have both commas and line breaks between them.
-  rows = tidied.rows()
-  if scanning.count_byte(bytes, ',') > rows * (tidied.per_row - 1)
-      and scanning.count_byte(bytes, '\n') > rows
-      and sifting.may_have_stray_quote(bytes, tidied.per_row) {
-    return none
+  Tidied {
+    cells: Cells { text, starts, per_row: layout.names.size, work: :tidying },
+    quoted_dropouts,
   }
-
-  suspects.append(sifting.find_signs(tidied.text))
-  suspects.sort()
-  skipped = try sifting.rows_to_skip(tidied, layout, suspects)
-  tidied.remove_rows(skipped)
-  tidied
 }
