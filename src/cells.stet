@@ -1,10 +1,13 @@
 // Rows of cells that are left where they were read, so that nothing is copied until it's written.
 
+// How a piece's cells were found.
+pub type Way =
+  | in_place  // They were split where they lay.
+  | tidied    // They had to be copied.
+  | plain     // They were left to `blocks.parse`, which skips rows as it goes.
+
 // What it took to get a row of cells for each moment from a piece's bytes.
-pub type Work =
-  | splitting  // They were split where they lay, and each row was a moment.
-  | tidying    // They had to be copied, but each row was still a moment.
-  | sifting    // Some rows may have been skipped.
+pub data Work { way: Way, removed_rows: Bool = false }
 
 pub data Cells {
   text: List<u8>,      // the cells, each with a separator after it
@@ -12,7 +15,7 @@ pub data Cells {
   per_row: Size,
   has_returns: Bool = false,  // a carriage return at a cell's end isn't part of it
   has_quotes: Bool = false,   // nor is a pair of quotes around it
-  work: Work = :sifting,
+  work: Work = Work { way: :plain },
 }
 
 // Each cell starts after the one before it, and has room for its separator.
@@ -91,7 +94,7 @@ pub fn Cells.remove_rows(edit self, rows: [Size]) {
   claim @is_sound() and @per_row == old @per_row
 
   if rows.is_empty() { return }
-  @work = :sifting
+  @work.removed_rows = true
   var kept: Size = 0, next: Size = 0
   for row in rows {
     invariant @is_sound_around(kept, next)

@@ -274,35 +274,38 @@ fn read_sensors(cells: Cells, layout: Layout, wanted: Wanted) -> Readings {
   Readings { main, backups }
 }
 
-// Gives the bytes back if they can't be split that way, or have a mistake.
-type Attempt = split(Cells) | irregular(List<u8>)
+// Cells that may not be the real ones, and the counts that `are_regular` needs to tell.
+data Split { cells: Cells, line_feeds: Int, returns: Int, quotes: Int, is_unusual: Bool }
 
-fn split_in_place(
-  take bytes: List<u8>,
-  layout: Layout,
-  take spare: List<Size>,
-  needed: Work = :sifting,
-) -> Attempt {
-  if needed == :tidying { return :irregular(bytes) }
+// Takes every comma and line feed for a separator. The cells' starts overwrite `spare`.
+fn split(take bytes: List<u8>, per_row: Size, take spare: List<Size>) -> Split {
   Separators { starts, line_feeds, unusual, .. } = take find_separators(bytes, spare)
-  is_ascii = unusual == 0 or bytes.is_ascii()
   var returns = 0, quotes = 0
   if unusual != 0 {
-    if not is_ascii and bytes.utf8() is none { return :irregular(bytes) }
     (returns, quotes) = (count_byte(bytes, '\r'), count_byte(bytes, '"'))
   }
 
-  per_row = layout.names.size
-  var found = Cells {
+  found = Cells {
     text: bytes,
     starts,
     per_row,
     has_returns: returns > 0,
     has_quotes: quotes > 0,
-    work: :splitting,
+    work: Work { way: :in_place },
   }
 
-  if needed == :splitting { return :split(found) }
+  Split { cells: found, line_feeds, returns, quotes, is_unusual: unusual != 0 }
+}
+
+// The bytes are given back if they need a slower way, as they do if they have a mistake.
+type Attempt = found(Cells) | given_back(List<u8>)
+
+fn split_and_check(take bytes: List<u8>, layout: Layout, take spare: List<Size>) -> Attempt {
+  Split { cells: unchecked, line_feeds, returns, quotes, is_unusual } =
+    take split(bytes, layout.names.size, spare)
+  var found = take unchecked
+  is_ascii = not is_unusual or found.text.is_ascii()
+  if not is_ascii and found.text.utf8() is none { return :given_back(take found.text) }
 
   // A glance at each time, while its row is being checked, shows that most pieces need no sifting.
   (is_doubtful, time) = (sifting.doubtful_bytes(layout.names[layout.time]), layout.time)
@@ -311,32 +314,59 @@ fn split_in_place(
     has_doubt |= is_doubtful[found.text[found.starts[first + time]]]
   })
 
-  if not is_regular { return :irregular(take found.text) }
-  if has_doubt and not sifting.sift(edit found, layout, [], not is_ascii) {
-    return :irregular(take found.text)
+  if not is_regular { return :given_back(take found.text) }
+  if has_doubt and not sifting.sift(edit found, layout, [], may_have_signs: not is_ascii) {
+    return :given_back(take found.text)
   }
 
-  :split(found)
+  :found(found)
 }
 
 // Returns none if the rows are left to `blocks.parse`.
-fn tidy_and_check(bytes: [u8], layout: Layout, needed: Work = :sifting) -> Cells? {
+fn tidy_and_check(bytes: [u8], layout: Layout) -> Cells? {
   var tidied = try tidying.tidy(bytes, layout)
-  if needed != :sifting { return take tidied.cells }
   if sifting.may_have_stray_quote(bytes, tidied.cells.rows(), layout.names.size) { return none }
-  is_sound = sifting.sift(edit tidied.cells, layout, tidied.quoted_dropouts, may_have_signs: true)
-  if is_sound { take tidied.cells } else { none }
+  is_sifted = sifting.sift(edit tidied.cells, layout, tidied.quoted_dropouts, may_have_signs: true)
+  if is_sifted { take tidied.cells } else { none }
+}
+
+// For bytes that haven't been seen yet. It tries the faster way first, and checks everything.
+fn find_cells(take bytes: List<u8>, layout: Layout, take spare: List<Size>) -> Attempt {
+  match take split_and_check(bytes, layout, spare) {
+    :found(in_place) => :found(in_place)
+    :given_back(same) => :found(tidy_and_check(same, layout) else return :given_back(same))
+  }
+}
+
+// For bytes that have passed those checks. It only does the work that they took then.
+fn find_cells_again(
+  take bytes: List<u8>,
+  layout: Layout,
+  take spare: List<Size>,
+  work: Work,
+) -> Attempt {
+  var found = match work.way {
+    :in_place => split(bytes, layout.names.size, spare).cells
+    :tidied => (tidying.tidy(bytes, layout) else panic("these bytes were tidied before")).cells
+    :plain => return :given_back(bytes)
+  }
+
+  if work.removed_rows {
+    found.remove_rows(sifting.rows_to_skip(found, layout) else panic("these rows had no mistake"))
+  }
+
+  :found(found)
 }
 
 // Gives the same moments as `blocks.parse`, or the same failure. The cells' starts overwrite
-// `spare`. If these bytes have been parsed before, `needed` is the work that their cells took
-// then, which saves checking and sifting them again.
+// `spare`. If these bytes have been parsed before, `earlier` is the work that their cells took
+// then.
 pub fn parse(
   take piece: Piece,
   layout: Layout,
   wanted: Wanted = :all,
   take spare: List<Size> = [],
-  needed: Work = :sifting,
+  earlier: Work? = none,
 ) -> Block {
   claim if succeeds { result.is_sound() }
 
@@ -351,13 +381,14 @@ pub fn parse(
   }
 
   Piece { bytes, first_line } = take piece
-  found = match take split_in_place(bytes, layout, spare, needed) {
-    :split(in_place) => in_place
-    :irregular(same) => {
-      tidied = tidy_and_check(same, layout, needed)
-        else return blocks.parse(Piece { bytes: same, first_line }, layout)
-      tidied
-    }
+  attempt = match earlier {
+    none => find_cells(bytes, layout, spare)
+    some(work) => find_cells_again(bytes, layout, spare, work)
+  }
+
+  found = match take attempt {
+    :found(quickly) => quickly
+    :given_back(same) => return blocks.parse(Piece { bytes: same, first_line }, layout)
   }
 
   readings = read_sensors(found, layout, wanted)

@@ -54,7 +54,7 @@ fn reading_bits(block: Block) -> List<List<u64>> {
   ([block.readings.main] + block.readings.backups).map(column => column.map(x => x.bits()))
 }
 
-fn is_split_in_place(bytes: [u8]) -> Bool { split_in_place(bytes, layout, [9, 9, 9]) is :split(_) }
+fn is_split_in_place(bytes: [u8]) -> Bool { split_and_check(bytes, layout, [9, 9, 9]) is :found(_) }
 
 fn expect_plain_answer(bytes: [u8]) {
   piece = Piece { bytes, first_line: 1 }
@@ -65,7 +65,7 @@ fn expect_plain_answer(bytes: [u8]) {
 
   expect tidy_and_check(bytes, layout) is not none
   block = parse(piece, layout)
-  expect parse(piece, layout, needed: block.cells.work).cells == block.cells
+  expect parse(piece, layout, earlier: block.cells.work).cells == block.cells
   expect reading_bits(block) == reading_bits(expected)
   for moment, reading in expected.readings.main {
     expect block.time(moment) == expected.time(moment)
@@ -181,19 +181,19 @@ test "rows that are nearly headers, or nearly empty, match the plain parser's to
 
 test "a piece is only sifted again if it had a row to skip" {
   cases: List<(Text, Work)> = [
-    ("\"0\",1,2,3\r\n", :splitting),
-    ("\"0,5\",1,2,3\n", :tidying),
-    ("0,1,2,3\n\n", :tidying),
-    ("0,1,2,3\n,,,\n", :sifting),
-    ("\"0,5\",1,2,3\ntime,c,a,b\n", :sifting),
-    ("0,1,2,3\n\u{feff}\"time\",c,a,b\n", :sifting),
+    ("\"0\",1,2,3\r\n", Work { way: :in_place }),
+    ("\"0,5\",1,2,3\n", Work { way: :tidied }),
+    ("0,1,2,3\n\n", Work { way: :tidied }),
+    ("0,1,2,3\n,,,\n", Work { way: :in_place, removed_rows: true }),
+    ("\"0,5\",1,2,3\ntime,c,a,b\n", Work { way: :tidied, removed_rows: true }),
+    ("0,1,2,3\n\u{feff}\"time\",c,a,b\n", Work { way: :plain }),
   ]
 
   for (text, work) in cases {
     piece = Piece { bytes: text.bytes, first_line: 1 }
     block = parse(piece, layout)
     expect block.cells.work == work and block.cells.rows() == 1
-    expect parse(piece, layout, needed: work).cells == block.cells
+    expect parse(piece, layout, earlier: work).cells == block.cells
   }
 }
 

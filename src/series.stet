@@ -200,8 +200,8 @@ fn Series.load(self, index: Int, wanted: Wanted, take spare: Spare) -> (Block, u
   }
 
   piece = Piece { bytes, first_line }
-  needed: Work = if @is_surveyed { @work[index] } else { :sifting }
-  (scanning.parse(piece, @layout, wanted, take spare.starts, needed), checksum)
+  earlier: Work? = if @is_surveyed { @work[index] } else { none }
+  (scanning.parse(piece, @layout, wanted, take spare.starts, earlier), checksum)
 }
 
 // Fails if the piece isn't what it was when the series was surveyed.

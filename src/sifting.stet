@@ -113,7 +113,7 @@ fn next_doubtful(cells: Cells, from: Int, is_doubtful: [Bool; 256]) -> Int? {
 }
 
 // Returns the rows that aren't moments, in order, or none if one is a header that differs.
-fn rows_to_skip(cells: Cells, layout: Layout) -> List<Size>? {
+pub fn rows_to_skip(cells: Cells, layout: Layout) -> List<Size>? {
   is_doubtful = doubtful_bytes(layout.names[layout.time])
   var skipped = List<Size>(), from: Int = layout.time
   while next_doubtful(cells, from, is_doubtful) is some(time) {

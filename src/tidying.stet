@@ -1,7 +1,7 @@
 // Copies the cells of valid CSV that the vector code can't split, such as any with blank lines or
 // commas between quotes, into a form whose numbers it can read.
 import ./blocks { Layout, needs_quotes }
-import ./cells { Cells }
+import ./cells { Cells, Work }
 
 // The place of the first comma, quote or line ending from `from` on.
 inline fn next_special(bytes: [u8], from: Int) -> Int {
@@ -75,7 +75,7 @@ pub fn tidy(bytes: [u8], layout: Layout) -> Tidied? {
   }
 
   Tidied {
-    cells: Cells { text, starts, per_row: layout.names.size, work: :tidying },
+    cells: Cells { text, starts, per_row: layout.names.size, work: Work { way: :tidied } },
     quoted_dropouts,
   }
 }
