@@ -4,6 +4,7 @@ import io
 import ./appending
 import ./clashes
 import ./failures { cannot_access, cannot_start }
+import ./gap_list
 import ./output
 import ./places { Place }
 import ./record
@@ -41,7 +42,7 @@ pub fn refuse(targets: Targets) {
   {
     refuse_slips_in_new_names(targets)
     refuse_other_header(targets.out, output.header)
-    refuse_other_header(targets.gaps, output.gaps_header)
+    refuse_other_header(targets.gaps, gap_list.header)
     refuse_other_header(targets.fills, record.header)
   } catch io.Error(e) {
     fail cannot_access(e)

@@ -16,7 +16,6 @@ import ./offsets
 import ./output
 import ./places
 import ./planning
-import ./record { Record }
 import ./series
 import ./stopping { Stopped }
 import ./streams { standard_output }
@@ -182,7 +181,7 @@ fn run(options: Options, targets: Targets) {
     plan: planning.make_plan(setup, learned),
     style: output.Style(setup, options.decimals),
     lists_gaps: targets.gaps is not none,
-    blank_record: targets.fills.map(_ => Record(setup.backups.map(backup => backup.column))),
+    lists_fills: targets.fills is not none,
   })
 
   report = summary.text(setup, learned, outcome.total, outcome.spreads)

@@ -1,9 +1,8 @@
-// Writes the merged series and the list of its gaps, as CSV.
+// Writes the merged series as CSV.
 import ./blocks { Block }
 import ./cells { Cells }
 import ./merging { Merged, gap, main_source }
 import ./sensors { Setup }
-import ./tally { Gap }
 
 pub const header = "time,value,source\n"
 
@@ -26,7 +25,8 @@ fn Padded.new(text: Str) -> Padded {
 }
 
 pub type Style {
-  endings: List<Padded>,  // what follows the value, for each source
+  pub readonly labels: List<Text>,  // each source's name, as a CSV cell
+  endings: List<Padded>,            // what follows the value, for each source
   gap_ending: Padded,
   decimals: Decimals?,
 }
@@ -46,6 +46,7 @@ pub fn Style.new(setup: Setup, decimals: Decimals?) -> Style {
   claim result.ending(gap) == ",gap\n".bytes and result.decimals == decimals
 
   Style {
+    labels: setup.sensor_columns().map(name => blocks.csv_cell(name)),
     endings: setup.sensor_columns().map(name => Padded(",{blocks.csv_cell(name)}\n")),
     gap_ending: Padded(",{sensors.gap_label}\n"),
     decimals,
@@ -263,50 +264,4 @@ pub simd fn rows(
 
   out.bytes.truncate(out.size)
   out.bytes
-}
-
-pub const gaps_header = "first_time,last_time,moments\n"
-
-// A list's rows are kept in pages, so that none has to move as more are added.
-pub data Pages { pages: List<List<u8>> = [] }
-
-const page_bytes = 32 * 1024
-
-pub spec fn plain_gap_rows(runs: [Gap]) -> [u8] {
-  runs.flat_map(
-    run => run.first_time
-      + [',']
-      + run.last_time
-      + [',']
-      + signed_decimal(run.end - run.start)
-      + ['\n']
-  )
-}
-
-pub spec fn Pages.text(self) -> [u8] { @pages.flat_map(page => page) }
-
-// Starts another page unless the last has room for `size` more bytes.
-inline fn Pages.make_room(edit self, size: Int) {
-  if (@pages.last()?.size else page_bytes) + size > page_bytes {
-    @pages.push([])
-    @pages[@pages.size - 1].reserve_exact(page_bytes)
-  }
-}
-
-pub fn Pages.add(edit self, row: [u8]) {
-  @make_room(row.size)
-  @pages[@pages.size - 1].extend(row)
-}
-
-pub fn Pages.add_gap(edit self, run: Gap) {
-  claim @text() == (old self).text() + plain_gap_rows([run])
-
-  @make_room(run.first_time.size + run.last_time.size + 24)
-  edit out = @pages[@pages.size - 1]
-  out.extend(run.first_time)
-  out.push(',')
-  out.extend(run.last_time)
-  out.push(',')
-  out.extend_number(run.end - run.start, 10)
-  out.push('\n')
 }

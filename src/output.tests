@@ -58,14 +58,3 @@ test "rows match the plain version's, however long their parts are" (seed: u64, 
   used = List.filled(rng.below(9000), u8('x'))
   expect rows(blocks.parse(piece, layout), merged, style, used, edit recent) == expected.bytes
 }
-
-test "the rows of gaps are all there, over several pages" {
-  var listed = Pages {}, expected = ""
-  for count in 1..100 {
-    time = "t".repeat(if count == 50 { page_bytes } else { 10 * count })
-    listed.add_gap(Gap { start: 5, end: 5 + count, first_time: time.bytes, last_time: ['u'] })
-    expected.add("{time},u,{count}\n")
-  }
-
-  expect listed.pages.size > 2 and listed.pages.flatten() == expected.bytes
-}

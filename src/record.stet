@@ -1,7 +1,8 @@
 // The record of fills: a row for each whole run of moments that one backup supplied.
 import ./blocks { Block }
 import ./fills { Fill, Run }
-import ./output { Pages }
+import ./output
+import ./pages { Pages }
 
 pub const header = "first_time,last_time,moments,source,first_offset,last_offset,before,after\n"
 
@@ -12,31 +13,29 @@ pub fn Entry.of(fill: Fill, block: Block) -> Entry {
 }
 
 pub type Record {
-  names: List<Text>,  // each backup's, as a CSV cell
+  labels: List<Text>,  // each source's name, as a CSV cell
   rows: Pages = Pages {},
   last: Entry? = none,  // It may yet grow.
 }
 
-pub fn Record.new(backups: [Text]) -> Record {
-  Record { names: backups.map(name => blocks.csv_cell(name)) }
-}
+pub fn Record.new(labels: [Text]) -> Record { Record { labels } }
 
 fn in_full(number: F64?) -> Text { output.replacement_text(number else return "", none) }
 
-fn row(entry: Entry, names: [Text]) -> List<u8> {
+fn row(entry: Entry, labels: [Text]) -> List<u8> {
   (fill, run) = (entry.fill, entry.fill.run)
   concat([
     entry.first_time,
     ",",
     entry.last_time,
-    ",{run.end - run.start},{names[run.source - 1]}",
+    ",{run.end - run.start},{labels[run.source]}",
     ",{in_full(fill.first_offset)},{in_full(fill.last_offset)}",
     ",{in_full(fill.before)},{in_full(fill.after)}\n",
   ])
 }
 
 fn Record.finish_last(edit self) {
-  if @last.take() is some(entry) { @rows.add(row(entry, @names)) }
+  if @last.take() is some(entry) { @rows.add(row(entry, @labels)) }
 }
 
 // Adds the next block's entries, whose moments count from `first`.

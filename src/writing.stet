@@ -6,9 +6,11 @@ import ./appending { Mode, Top }
 import ./cells { Spare }
 import ./fills { Fill, Spread }
 import ./following { Lookahead, Turn }
+import ./gap_list { GapList }
 import ./merging { Merged, Plan, Readings }
 import ./outlet { Outlet }
-import ./output { Pages, Recent, Style }
+import ./output { Recent, Style }
+import ./pages { Pages }
 import ./record { Entry, Record }
 import ./series { Series, usual_piece_bytes }
 import ./stopping { Stopped }
@@ -16,14 +18,7 @@ import ./streams
 import ./tally { Part, Tally }
 import ./scanning
 
-// `blank_record` is none if nobody wants a record of the fills.
-pub data Job {
-  input: Series,
-  plan: Plan,
-  style: Style,
-  lists_gaps: Bool,
-  blank_record: Record? = none,
-}
+pub data Job { input: Series, plan: Plan, style: Style, lists_gaps: Bool, lists_fills: Bool }
 
 // What came of merging the piece with this number.
 data Rows { index: Int, text: List<u8>, part: Part, filled: List<Fill>, entries: List<Entry> }
@@ -32,13 +27,13 @@ data Rows { index: Int, text: List<u8>, part: Part, filled: List<Fill>, entries:
 pub type Outcome {
   pub readonly total: Tally,
   pub readonly spreads: List<Spread?>,
-  gap_rows: Pages?,
+  gap_rows: GapList?,
   fill_rows: Record?,
   pieces: ProofOnly<List<Rows>> = proof_only([]),
 }
   claim @total.seen.sources == @pieces.flat_map(piece => piece.part.seen.sources)
   claim @total.seen.times == @pieces.flat_map(piece => piece.part.seen.times)
-  claim if @gap_rows is some(rows) { rows.text() == output.plain_gap_rows(@total.finished) }
+  claim if @gap_rows is some(rows) { rows.text() == gap_list.plain_rows(@total.finished) }
 
 // It has the first `count` pieces, each once and in order.
 spec fn Outcome.has_pieces(self, count: Int) -> Bool {
@@ -54,15 +49,7 @@ fn Outcome.append(edit self, take piece: Rows) -> List<u8> {
   for fill in filled { fills.widen(edit @spreads, fill) }
   if edit @fill_rows is some(rows) { rows.append(@total.moments, entries) }
   finished = @total.append(part)
-  if edit @gap_rows is some(rows) {
-    spec earlier = rows.text()
-    for done, run in finished {
-      invariant rows.text() == earlier + output.plain_gap_rows(finished[..done])
-
-      rows.add_gap(run)
-    }
-  }
-
+  if edit @gap_rows is some(rows) { rows.append(finished) }
   text
 }
 
@@ -74,11 +61,11 @@ pub fn Outcome.into_lists(take self) -> Lists {
   spec runs = tally.all_gaps(old @total.finished, old @total.last_gap)
   claim (result.gaps is none) == (old @gap_rows is none)
   claim if result.gaps is some(rows) {
-    (old @total.seen).have_gaps(runs) and rows.text() == output.plain_gap_rows(runs)
+    (old @total.seen).have_gaps(runs) and rows.text() == gap_list.plain_rows(runs)
   }
 
-  var lists = Lists { gaps: take @gap_rows, fills: none }
-  if edit lists.gaps is some(rows) and @total.last_gap is some(run) { rows.add_gap(run) }
+  var lists = Lists { gaps: none, fills: none }
+  if take @gap_rows is some(rows) { lists.gaps = rows.finish(@total.last_gap) }
   if take @fill_rows is some(rows) { lists.fills = rows.finish() }
   lists
 }
@@ -86,12 +73,11 @@ pub fn Outcome.into_lists(take self) -> Lists {
 fn Job.start(self) -> Outcome {
   claim result.pieces.is_empty()
 
-  gap_rows: Pages? = if @lists_gaps { Pages {} } else { none }
   Outcome {
     total: Tally(1 + @plan.backups.size),
     spreads: List.filled(@plan.backups.size, none),
-    gap_rows,
-    fill_rows: @blank_record,
+    gap_rows: if @lists_gaps { GapList() } else { none },
+    fill_rows: if @lists_fills { Record(@style.labels) } else { none },
   }
 }
 
@@ -117,7 +103,7 @@ fn reuse(take text: List<u8>) { Spares.put_output(text) }
 
 // Otherwise the merge's own values stand, and nobody asks about its runs.
 fn Job.needs_fills(self) -> Bool {
-  @blank_record is not none or @plan.backups.any(backup => backup.window is not none)
+  @lists_fills or @plan.backups.any(backup => backup.window is not none)
 }
 
 fn Job.merge(self, readings: Readings, turn: Turn) -> (Merged, List<Fill>) {
@@ -156,11 +142,7 @@ fn Job.merge_piece(self, turn: Turn) -> Rows {
   block =
     @input.block(turn.index, :where_main_fails(@plan.main), replace(edit scratch.spare, Spare {}))
   (merged, filled) = @merge(block.readings, turn)
-  entries: List<Entry> = if @blank_record is none {
-    []
-  } else {
-    filled.map(fill => Entry.of(fill, block))
-  }
+  entries: List<Entry> = if @lists_fills { filled.map(fill => Entry.of(fill, block)) } else { [] }
 
   part = Part.of(merged.sources, 1 + @plan.backups.size, block)
   text = output.rows(block, merged, @style, Spares.take_output(), edit scratch.recent)
@@ -308,7 +290,7 @@ pub table Listing | if_lost: Str {
 }
 
 pub fn write_list(to: Path, lists: Lists, listing: Listing, mode: Mode = :replace) {
-  header = if listing is :fills { record.header } else { output.gaps_header }
+  header = if listing is :fills { record.header } else { gap_list.header }
   appending.with_top(to, mode, header, top => {
     stopping.at_signal(to, check => {
       io.save_or_print(to, add => {

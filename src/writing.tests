@@ -26,7 +26,7 @@ fn new_job(piece_bytes: Size, file: Str = readings) -> Job {
   offset = offsets.learn(setup, edit input)[0].amount()
   backup = Correction { screen: spare.screen(), units: spare.units(), offset }
   plan = Plan { main: setup.main.screen(), backups: [backup] }
-  Job { input, plan, style: Style(setup, none), lists_gaps: true }
+  Job { input, plan, style: Style(setup, none), lists_gaps: true, lists_fills: false }
 }
 
 test "the series and its gaps are the same, whatever the sizes of pieces and laps" {
@@ -40,7 +40,7 @@ test "the series and its gaps are the same, whatever the sizes of pieces and lap
 
   write_list("gaps", outcome.into_lists(), :gaps)
   expect io.read_text("out") == merged
-  expect io.read_text("gaps") == output.gaps_header + "3,5,3\n".repeat(4)
+  expect io.read_text("gaps") == gap_list.header + "3,5,3\n".repeat(4)
 }
 
 test "skipped rows change nothing, even if they fill whole pieces in the middle of a gap" {
@@ -49,7 +49,7 @@ test "skipped rows change nothing, even if they fill whole pieces in the middle 
   job = new_job(each(1, 7, 40, 10_000), readings.replace("\n", "\n" + skipped))
   write_list("gaps", write_merged("out", job).into_lists(), :gaps)
   expect io.read_text("out") == merged
-  expect io.read_text("gaps") == output.gaps_header + "3,5,3\n".repeat(4)
+  expect io.read_text("gaps") == gap_list.header + "3,5,3\n".repeat(4)
 }
 
 test "however the cores take turns and whatever fails, the file is the old one or the new one" {
@@ -74,7 +74,7 @@ test "local offsets and the record are the same, whatever the sizes of pieces an
   skipped = each("", ",,\nt,a,b\n".repeat(3))
   file = "t,a,b\n1,,1\n2,5,4\n3,9,\n4,,3\n5,,3\n6,,3\n7,,\n8,,2\n9,9,\n10,7,2\n11,,1\n12,,1\n"
   var job = new_job(each(1, 7, 40, 1000), file.replace("\n", "\n" + skipped))
-  (job.plan.backups[0].window, job.blank_record) = (1, Record(["b"]))
+  (job.plan.backups[0].window, job.lists_fills) = (1, true)
   lap_bytes: Size? = each(none, 1, 64)
   outcome = if lap_bytes is some(size) {
     job.save("out", Top(output.header), size, () => {})
