@@ -38,9 +38,9 @@ fn Follower.pass(edit self, piece: Int, input: Series, plan: Plan, edit spare: S
   Stretches { start: @starts[piece], sides: @track.pass(@starts[piece], @starts[piece + 1]) }
 }
 
-// A piece's number, and the sides of each backup's stretches in it. A backup with no window has
-// none.
-pub data Turn { index: Int, stretches: List<Stretches> }
+// What a core needs to merge a piece: its number, and the sides of each backup's stretches in it. A
+// backup with no window has none.
+pub data Assignment { index: Int, stretches: List<Stretches> }
 
 pub type Lookahead {
   pub readonly next: Int = 0,
@@ -61,7 +61,7 @@ pub fn Lookahead.new(plan: Plan) -> Lookahead {
   Lookahead { followers }
 }
 
-pub fn Lookahead.take_turn(edit self, input: Series, plan: Plan) -> Turn {
+pub fn Lookahead.assign_next(edit self, input: Series, plan: Plan) -> Assignment {
   claim if succeeds { result.index == old @next and @next == old @next + 1 }
 
   var stretches = List.filled(plan.backups.size, Stretches {})
@@ -70,5 +70,5 @@ pub fn Lookahead.take_turn(edit self, input: Series, plan: Plan) -> Turn {
   }
 
   @next += 1
-  Turn { index: @next - 1, stretches }
+  Assignment { index: @next - 1, stretches }
 }

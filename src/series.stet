@@ -17,15 +17,15 @@ import ./sensors { Setup }
 pub const usual_piece_bytes = 128 * 1024
 
 // Where a piece is in its file. `checksum` is of what the first reading found there.
-data Place { start: Size, end: Size, first_line: Int = 0, checksum: u64 = 0 }
+data Extent { start: Size, end: Size, first_line: Int = 0, checksum: u64 = 0 }
 
-// The places follow one another from `start` to `end`, so each byte between is in just one.
-spec fn cover(places: [Place], start: Int, end: Int) -> Bool {
-  if places.is_empty() { return start == end }
-  places[0].start == start
-    and places[places.size - 1].end == end
-    and (every place in places { place.start < place.end })
-    and every k in 1..places.size { places[k - 1].end == places[k].start }
+// The extents follow one another from `start` to `end`, so each byte between is in just one.
+spec fn cover(extents: [Extent], start: Int, end: Int) -> Bool {
+  if extents.is_empty() { return start == end }
+  extents[0].start == start
+    and extents[extents.size - 1].end == end
+    and (every extent in extents { extent.start < extent.end })
+    and every k in 1..extents.size { extents[k - 1].end == extents[k].start }
 }
 
 type Store =
@@ -36,15 +36,15 @@ pub type Series {
   layout: Layout,
   piece_bytes: Size,
   store: Store,
-  body: Place = Place { start: 0, end: 0 },  // all the rows after the header, unless they're held
+  body: Extent = Extent { start: 0, end: 0 },  // all the rows after the header, unless they're held
 
   // Until the file has been surveyed, these are cut at line feeds that may be between quotes, and
   // only the first has its line number.
-  places: List<Place> = [],
+  extents: List<Extent> = [],
   is_surveyed: Bool = false,
   work: List<Work> = [],  // what the survey needed for each piece
 }
-  claim cover(@places, @body.start, @body.end)
+  claim cover(@extents, @body.start, @body.end)
 
 // Sets a failure to read the series apart from one to write the results.
 pub data Unreadable { cause: io.Error }
@@ -67,7 +67,7 @@ fn hold(take input: Input, layout: Layout, piece_bytes: Size) -> List<Piece> {
 // Finding a line feed is too little work to hand to another core.
 const cuts_per_job = 256
 
-fn cut_at_line_feeds(file: io.File, body: Place, piece_bytes: Size) -> List<Place> {
+fn cut_at_line_feeds(file: io.File, body: Extent, piece_bytes: Size) -> List<Extent> {
   proved require body.start <= body.end
   claim if succeeds { cover(result, body.start, body.end) }
 
@@ -82,38 +82,38 @@ fn cut_at_line_feeds(file: io.File, body: Place, piece_bytes: Size) -> List<Plac
   cut_at(ends.flatten(), body)
 }
 
-fn cut_at(ends: [Size], body: Place) -> List<Place> {
+fn cut_at(ends: [Size], body: Extent) -> List<Extent> {
   proved require body.start <= body.end
   claim cover(result, body.start, body.end)
 
-  var places = List<Place>(), start = body.start
+  var extents = List<Extent>(), start = body.start
   for end in ends {
     if start < end < body.end {
-      places.push(Place { ..body, start, end })
+      extents.push(Extent { ..body, start, end })
       start = end
     }
   }
 
-  if start < body.end { places.push(Place { ..body, start }) }
-  places
+  if start < body.end { extents.push(Extent { ..body, start }) }
+  extents
 }
 
-fn cut_at_row_ends(file: io.File, body: Place, piece_bytes: Size) -> List<Place> {
+fn cut_at_row_ends(file: io.File, body: Extent, piece_bytes: Size) -> List<Extent> {
   claim if succeeds { cover(result, body.start, body.end) }
 
   reader = file.reader(at: body.start, max_bytes: body.end - body.start)
   var input = Input { reader, next_line: body.first_line }
-  var places = List<Place>(), start = body.start
+  var extents = List<Extent>(), start = body.start
   while input.next(piece_bytes) is some(piece) {
-    invariant cover(places, body.start, start) and start == input.reader.position()
+    invariant cover(extents, body.start, start) and start == input.reader.position()
 
     end = input.reader.position()
-    places.push(Place { start, end, first_line: piece.first_line })
+    extents.push(Extent { start, end, first_line: piece.first_line })
     start = end
   }
 
   if start != body.end { fail file.error(:changed) }
-  places
+  extents
 }
 
 // Rows that are added to the file after this aren't part of the series.
@@ -128,19 +128,19 @@ pub fn open(path: Path, setup: Setup, piece_bytes: Size = usual_piece_bytes) -> 
     return Series { layout, piece_bytes, store: :held(hold(input, layout, piece_bytes)) }
   }
 
-  body = Place { start, end, first_line: input.next_line }
-  places = cut_at_line_feeds(file, body, piece_bytes)
-  Series { layout, piece_bytes, store: :in_file(file), body, places }
+  body = Extent { start, end, first_line: input.next_line }
+  extents = cut_at_line_feeds(file, body, piece_bytes)
+  Series { layout, piece_bytes, store: :in_file(file), body, extents }
 }
 
 pub fn Series.piece_count(self) -> Size {
   // No row is beyond the pieces that are counted.
   claim match @store {
     :held(held) => result == held.size
-    :in_file(_) => result <= @places.size and cover(@places[..result], @body.start, @body.end)
+    :in_file(_) => result <= @extents.size and cover(@extents[..result], @body.start, @body.end)
   }
 
-  if @store is :held(held) { held.size } else { @places.size }
+  if @store is :held(held) { held.size } else { @extents.size }
 }
 
 // The first `most` bytes of a piece. They go in `spare`, since a new list would have to be cleared.
@@ -149,9 +149,9 @@ fn Series.bytes(self, index: Int, take spare: List<u8>, most: Size = Size.larges
   claim never uses files except [files.read]
   claim every contents: List<u8> {
     if succeeds and @store is :in_file(file) and io.holds(file.name, contents) {
-      place = @places[index]
-      result.size == min(place.end - place.start, most)
-        and appears_at(contents, result, place.start)
+      extent = @extents[index]
+      result.size == min(extent.end - extent.start, most)
+        and appears_at(contents, result, extent.start)
     }
   }
 
@@ -161,12 +161,12 @@ fn Series.bytes(self, index: Int, take spare: List<u8>, most: Size = Size.larges
       spare.extend(held[index].bytes.first_items(most))
     }
     :in_file(file) => {
-      place = @places[index]
-      size = min(place.end - place.start, most)
+      extent = @extents[index]
+      size = min(extent.end - extent.start, most)
       if spare.is_empty() { spare.reserve_exact(size + size / 64) }  // Pieces vary a little.
       spare.truncate(size)
       spare.grow_to(size, 0)
-      count = file.read_at(place.start, edit spare) catch cause { fail Unreadable { cause } }
+      count = file.read_at(extent.start, edit spare) catch cause { fail Unreadable { cause } }
       if count < size { fail Unreadable { cause: file.error(:changed) } }
     }
   }
@@ -189,13 +189,13 @@ fn Series.load(self, index: Int, wanted: Wanted, take spare: Spare) -> (Block, u
   (first_line, checksum) = match @store {
     :held(held) => (held[index].first_line, u64(0))
     :in_file(file) => {
-      (place, found) = (@places[index], pieces.checksum(bytes))
-      if bytes.last() != '\n' and index == @places.size - 1 { bytes.push('\n') }
-      if bytes.last() != '\n' or (@is_surveyed and found != place.checksum) {
+      (extent, found) = (@extents[index], pieces.checksum(bytes))
+      if bytes.last() != '\n' and index == @extents.size - 1 { bytes.push('\n') }
+      if bytes.last() != '\n' or (@is_surveyed and found != extent.checksum) {
         fail Unreadable { cause: file.error(:changed) }
       }
 
-      (place.first_line, found)
+      (extent.first_line, found)
     }
   }
 
@@ -331,7 +331,7 @@ pub inline fn Series.survey<S: Owned + Copy, R: Owned + Copy>(
     @fold(initial, look, add)
   }
 
-  for index, edit place in @places { place.checksum = visits[index].checksum }
+  for index, edit extent in @extents { extent.checksum = visits[index].checksum }
   @work = visits.map(visit => visit.work)
   @is_surveyed = true
   total
@@ -339,5 +339,5 @@ pub inline fn Series.survey<S: Owned + Copy, R: Owned + Copy>(
 
 fn Series.cut_again(edit self) {
   :in_file(file) = @store else return
-  @places = cut_at_row_ends(file, @body, @piece_bytes) catch cause { fail Unreadable { cause } }
+  @extents = cut_at_row_ends(file, @body, @piece_bytes) catch cause { fail Unreadable { cause } }
 }

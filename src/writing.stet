@@ -5,7 +5,7 @@ import io
 import ./appending { Mode, Top }
 import ./cells { Spare }
 import ./fills { Fill, Spread }
-import ./following { Lookahead, Turn }
+import ./following { Lookahead, Assignment }
 import ./gap_list { GapList }
 import ./merging { Merged, Plan, Readings }
 import ./outlet { Outlet }
@@ -106,32 +106,32 @@ fn Job.needs_fills(self) -> Bool {
   @lists_fills or @plan.backups.any(backup => backup.window is not none)
 }
 
-fn Job.merge(self, readings: Readings, turn: Turn) -> (Merged, List<Fill>) {
+fn Job.merge(self, readings: Readings, assignment: Assignment) -> (Merged, List<Fill>) {
   claim last merging.merge(given, _) returned merged
     and identical(given, readings)
     and fills.differs_only_by_windows(result.0, merged, @plan)
 
   var merged = merging.merge(readings, @plan), filled = List<Fill>()
   if @needs_fills() {
-    filled = fills.correct(edit merged, readings, @plan, turn.stretches)
+    filled = fills.correct(edit merged, readings, @plan, assignment.stretches)
   }
 
   (merged, filled)
 }
 
-fn Job.merge_piece(self, turn: Turn) -> Rows {
+fn Job.merge_piece(self, assignment: Assignment) -> Rows {
   // Backups are skipped by the same screen that the merge judges the main sensor by.
   claim before merging.merge(_, plan) { identical(plan, @plan) }
   claim before scanning.read_sensors(_, _, wanted) {
     wanted is :where_main_fails(screen) and identical(screen, @plan.main)
   }
 
-  claim if succeeds { result.index == turn.index }
+  claim if succeeds { result.index == assignment.index }
 
   // The text has one row for each of the piece's own, and is made from the merge of its readings.
   claim if succeeds {
     last Series.block(_, loaded, _, _) returned block
-      and loaded == turn.index
+      and loaded == assignment.index
       and last Job.merge(_, readings, _) returned merged
       and identical(readings, block.readings)
       and result.part.seen == tally.Moments.of(merged.0.sources, block)
@@ -139,16 +139,19 @@ fn Job.merge_piece(self, turn: Turn) -> Rows {
   }
 
   var scratch = Spares.take_scratch()
-  block =
-    @input.block(turn.index, :where_main_fails(@plan.main), replace(edit scratch.spare, Spare {}))
-  (merged, filled) = @merge(block.readings, turn)
+  block = @input.block(
+    assignment.index,
+    :where_main_fails(@plan.main),
+    replace(edit scratch.spare, Spare {}),
+  )
+  (merged, filled) = @merge(block.readings, assignment)
   entries: List<Entry> = if @lists_fills { filled.map(fill => Entry.of(fill, block)) } else { [] }
 
   part = Part.of(merged.sources, 1 + @plan.backups.size, block)
   text = output.rows(block, merged, @style, Spares.take_output(), edit scratch.recent)
   scratch.spare = (take block.cells).into_spare()
   Spares.put_scratch(scratch)
-  Rows { index: turn.index, text, part, filled, entries }
+  Rows { index: assignment.index, text, part, filled, entries }
 }
 
 type Progress {
@@ -185,11 +188,11 @@ fn Job.run_lap(self, take ahead: Lookahead, take progress: Progress) -> (Progres
         return none
       }
 
-      rest.take_turn(@input, @plan)
+      rest.assign_next(@input, @plan)
     },
     :in_order,
     progress,
-    (take turn) => @merge_piece(turn),
+    (take assignment) => @merge_piece(assignment),
     Progress.add,
   )
 }
@@ -228,9 +231,9 @@ fn Job.merge_batch(self, edit ahead: Lookahead, count: Size) -> List<Rows> {
       and every k, piece in result { piece.index == old ahead.next + k }
   }
 
-  var turns = List<Turn>()
-  for _ in 0..count { turns.push(ahead.take_turn(@input, @plan)) }
-  cores.map(turns, turn => @merge_piece(turn))
+  var assignments = List<Assignment>()
+  for _ in 0..count { assignments.push(ahead.assign_next(@input, @plan)) }
+  cores.map(assignments, assignment => @merge_piece(assignment))
 }
 
 fn Job.add_batches(self, add: fn([u8]) fails io.Error, check: fn() fails Stopped) -> Outcome {
