@@ -1,4 +1,4 @@
-// The command: its options, its files and its exit codes.
+// Runs the command's stages in order, and claims what a run may do to files.
 import cli
 import file_changes
 import file_details
@@ -275,6 +275,7 @@ claim never uses files except [
   io.Reader.fill,
 ]
 
+// A save or a look at a name reads no contents, and standard input is only read as a named input.
 claim never uses Fs.read except [
   io.read,
   io.open_appender,
@@ -284,9 +285,8 @@ claim never uses Fs.read except [
 ]
 
 claim never uses Stdin except [io.Reader.fill]
-claim never uses io.stdin
 
-// Those are only given the two inputs and, with --append, the outputs.
+// The three ways are only given the two inputs and, with --append, the outputs.
 claim before io.read(path, _) {
   any cli.read<Options>(_, _, _, _, _) returned options { path == options.sensors.path() }
 }

@@ -45,9 +45,10 @@ pub fn Style.new(setup: Setup, decimals: Decimals?) -> Style {
 
   claim result.ending(gap) == ",gap\n".bytes and result.decimals == decimals
 
+  labels = setup.sensor_columns().map(name => blocks.csv_cell(name))
   Style {
-    labels: setup.sensor_columns().map(name => blocks.csv_cell(name)),
-    endings: setup.sensor_columns().map(name => Padded(",{blocks.csv_cell(name)}\n")),
+    labels,
+    endings: labels.map(label => Padded(",{label}\n")),
     gap_ending: Padded(",{sensors.gap_label}\n"),
     decimals,
   }
