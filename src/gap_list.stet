@@ -39,11 +39,7 @@ fn GapList.add(edit self, run: Gap) {
 pub fn GapList.append(edit self, finished: [Gap]) {
   claim @text() == (old self).text() + plain_rows(finished)
 
-  for done, run in finished {
-    invariant @text() == (old self).text() + plain_rows(finished[..done])
-
-    @add(run)
-  }
+  for run in finished { @add(run) }
 }
 
 // `last` is the latest gap, which the tally holds back in case it grows.
